@@ -53,3 +53,8 @@ pub fn final_run(flags: [Bool]) -> Int {
   last_unset = flags.find_last(false) else return flags.size
   flags.size - last_unset - 1
 }
+
+// The numbers from `start` up to `end`, which is left out.
+pub fn numbers(start: Int, end: Int) -> List<Int> {
+  List.filled_by(max(end - start, 0), step => start + step)
+}

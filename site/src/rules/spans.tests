@@ -11,3 +11,6 @@ test "runs come in order, with a gap between each and the next" (flags: List<Boo
   expect found.sum(span => span.hours()) == flags.count(flag => flag)
   for at in 1..found.size { expect found[at - 1].end < found[at].start }
 }
+
+expect numbers(2, 5) == [2, 3, 4]
+expect numbers(5, 2) == []
