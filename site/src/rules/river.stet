@@ -1,0 +1,30 @@
+// What everyone knows about a river before the shift begins. Its travel times and its weather are
+// kept elsewhere, out of the adviser's reach.
+import ./spans { numbers }
+
+// A place on the map. x runs from 0 in the hills to 100 at the last town, and y from 0 to 100.
+pub data Spot { x: Int, y: Int }
+
+// A gauge in the hills, or a town with a gauge of its own. Water levels are in centimeters.
+// `inflows` has the ids of the stations directly upstream, and a hill gauge has none.
+pub data Station { name: Text, spot: Spot, inflows: List<Int>, usual_level: Int, flood_line: Int }
+
+// A station's id is its place in the list, where it comes after all that flow into it.
+pub data River { name: Text, stations: List<Station> }
+
+// A gauge's level in centimeters, or none if it was silent.
+pub type Reading = Int?
+
+// One hour's readings, by station id.
+pub type Readings = List<Reading>
+
+pub fn Station.is_town(self) -> Bool { not @inflows.is_empty() }
+
+pub fn River.ids(self) -> List<Int> { numbers(0, @stations.size) }
+
+pub fn River.towns(self) -> List<Int> { @ids().filter(id => @stations[id].is_town()) }
+
+// The town that a station's water reaches next. The last town has none.
+pub fn River.downstream(self, id: Int) -> Int? {
+  @stations.find_where(station => station.inflows.has(id))
+}
