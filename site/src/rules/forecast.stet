@@ -1,0 +1,117 @@
+// Estimates a station's level in the hours to come, and in any hours when its gauge was silent.
+import ./river { Reading, Readings, River }
+import ./routing { Routing, learn_routing, rises_of }
+
+// The adviser looks this many hours ahead.
+pub const horizon = 8
+
+// `levels` has an entry for each hour of the log, and then one for each hour up to the horizon.
+pub data Forecast { routing: Routing, levels: List<Int> }
+
+pub fn readings_at(log: [Readings], id: Int) -> List<Reading> { log.map(readings => readings[id]) }
+
+pub fn forecast(river: River, log: [Readings], id: Int) -> Forecast {
+  require log.size > 0
+  claim result.levels.size == log.size + horizon
+  claim every hour, readings in log {
+    if readings[id] is some(level) { result.levels[hour] == level }
+  }
+
+  // While a gauge is silent, its water is never taken to be any lower than the hour before.
+  claim every hour in 1..result.levels.size {
+    if log[min(hour, log.size - 1)][id] is none { result.levels[hour] >= result.levels[hour - 1] }
+  }
+
+  station = river.stations[id]
+  readings = readings_at(log, id)
+  routing = learn_routing(
+    rises_of(readings),
+    station.inflows.map(inflow => rises_of(readings_at(log, inflow))),
+  )
+  expected = if station.is_town() {
+    routed_rises(routing, station.inflows.map(inflow => rises_sent(river, log, inflow)), log.size)
+  } else {
+    fading_rises(readings)
+  }
+
+  Forecast { routing, levels: follow(readings, expected, station.flood_line) }
+}
+
+// A gauge that's silent in the last hour of its readings is taken to stay silent.
+fn is_silent(readings: [Reading], hour: Int) -> Bool {
+  readings[min(hour, readings.size - 1)] is none
+}
+
+// Follows the readings where there are any, and the expected rises elsewhere. A gauge that has
+// never reported is taken to be at its flood line.
+fn follow(readings: [Reading], expected: [Int], flood_line: Int) -> List<Int> {
+  require 0 < readings.size <= expected.size
+  claim result.size == expected.size
+  claim every hour, reading in readings {
+    if reading is some(level) { result[hour] == level }
+  }
+
+  claim if readings[0] is none { result[0] >= flood_line }
+  claim every hour in 1..result.size {
+    if is_silent(readings, hour) { result[hour] >= result[hour - 1] }
+  }
+
+  var levels = List<Int>()
+  for hour, rise in expected {
+    invariant if hour > 0 and readings[0] is none { levels[0] >= flood_line }
+
+    before = levels.last() else flood_line
+    if hour < readings.size and readings[hour] is some(level) {
+      levels.push(level)
+    } else if is_silent(readings, hour) {
+      levels.push(before + max(rise, 0))
+    } else {
+      levels.push(before + rise)
+    }
+  }
+
+  levels
+}
+
+// Nothing upstream tells of a hill gauge, so each hour it's expected to keep most of its last rise.
+fn fading_rises(readings: [Reading]) -> List<Int> {
+  var rises = List<Int>()
+  seen = rises_of(readings)
+  for hour in 0..readings.size + horizon {
+    fading = (rises.last() else 0) * 2 / 3
+    rises.push(if hour < seen.size { seen[hour] else fading } else { fading })
+  }
+
+  rises
+}
+
+// The hourly rises that a station sends downstream. When a gauge comes back lower than was feared,
+// the drop is only a correction, and so it isn't sent on as a fall.
+fn rises_sent(river: River, log: [Readings], id: Int) -> List<Int> {
+  require log.size > 0
+
+  // A silence upstream is never passed on as falling water.
+  claim every hour in 1..result.size {
+    if log[min(hour, log.size - 1)][id] is none or log[min(hour - 1, log.size - 1)][id] is none {
+      result[hour] >= 0
+    }
+  }
+
+  readings = readings_at(log, id)
+  levels = forecast(river, log, id).levels
+  List.filled_by(levels.size, hour => {
+    rise = levels[hour] - levels[max(hour - 1, 0)]
+    if is_silent(readings, max(hour - 1, 0)) { max(rise, 0) } else { rise }
+  })
+}
+
+fn routed_rises(routing: Routing, inflows: [List<Int>], hours_logged: Int) -> List<Int> {
+  List.filled_by(hours_logged + horizon, hour => {
+    var arriving = 0
+    for at, delay in routing.delays {
+      if hour >= delay { arriving += inflows[at][hour - delay] }
+    }
+
+    arriving * routing.percent / 100
+  })
+}
