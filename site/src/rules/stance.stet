@@ -1,0 +1,107 @@
+// Turns the evidence about a town, hour after hour, into the level that the adviser gives it.
+import ./level { Level }
+import ./river { Reading }
+
+// How many safe readings in a row the adviser needs before it lowers a level.
+pub type SafeRun = Int where 1 <= it <= 6
+
+// The adviser warns of a flood that's this many hours off or less. Further out, it only watches.
+pub const warning_lead = 6
+
+// It also watches a town whose water should come within this many centimeters of the flood line.
+pub const watch_margin = 40
+
+// What's known of one town in one hour. `floods_in` and `crest` are estimates, up to the horizon.
+pub data Evidence {
+  reading: Reading,
+  flood_line: Int,
+  is_upstream_silent: Bool,
+  floods_in: Int?,
+  crest: Int,
+  is_rising: Bool,
+}
+
+// `safe_hours` counts the safe readings in a row, up to and including this hour's.
+pub data Advice { level: Level, safe_hours: Int, evidence: Evidence }
+
+pub fn Evidence.is_blind(self) -> Bool { @reading is none or @is_upstream_silent }
+
+pub fn Evidence.is_flooded(self) -> Bool { @reading is some(level) and level >= @flood_line }
+
+pub fn Evidence.calls_for_warning(self) -> Bool {
+  @is_flooded() or (@floods_in is some(hours) and hours <= warning_lead)
+}
+
+pub fn Evidence.is_close(self) -> Bool { @crest >= @flood_line - watch_margin }
+
+pub fn Evidence.is_safe(self) -> Bool {
+  claim if result {
+    @reading is some(level) and level < @flood_line and not @is_upstream_silent
+  }
+
+  not @is_blind() and not @calls_for_warning()
+}
+
+// The level that this hour's evidence asks for by itself.
+fn wanted_level(current: Level, evidence: Evidence) -> Level {
+  if evidence.calls_for_warning() { return :warning }
+  if evidence.is_blind() or (evidence.is_close() and evidence.is_rising) { return :watch }
+  match current {
+    :warning => :receding
+    :watch | :receding if evidence.is_close() => current
+    else => :normal
+  }
+}
+
+// Raising a level takes one reading, but lowering it takes a whole run of safe ones.
+fn next_advice(current: Level, safe_before: Int, evidence: Evidence, safe_run: SafeRun) -> Advice {
+  safe_hours = if evidence.is_safe() { safe_before + 1 } else { 0 }
+  wanted = wanted_level(current, evidence)
+  is_too_soon = wanted.urgency < current.urgency and safe_hours < safe_run
+  Advice { level: if is_too_soon { current } else { wanted }, safe_hours, evidence }
+}
+
+// Whether a level that's lowered in this hour has had its run of safe readings.
+pub spec fn waits_for_safe_run(advice: [Advice], hour: Int, safe_run: Int) -> Bool {
+  if hour > 0 and advice[hour].level.urgency < advice[hour - 1].level.urgency {
+    hour + 1 >= safe_run
+      and every at in hour + 1 - safe_run..=hour { advice[at].evidence.is_safe() }
+  }
+}
+
+pub fn advise(hours: [Evidence], safe_run: SafeRun) -> List<Advice> {
+  claim result.size == hours.size
+    and every hour, advice in result { advice.evidence == hours[hour] }
+  claim every hour in 0..result.size { waits_for_safe_run(result, hour, safe_run) }
+
+  // It doesn't wait any longer than that to lower a warning.
+  claim every hour in safe_run - 1..result.size {
+    if every at in hour + 1 - safe_run..=hour { hours[at].is_safe() } {
+      result[hour].level != :warning
+    }
+  }
+
+  // A town that's reported to be under water always has a warning.
+  claim every advice in result {
+    if advice.evidence.is_flooded() { advice.level == :warning }
+  }
+
+  // A town is never told that all is well while the adviser can't see.
+  claim every advice in result {
+    if advice.evidence.is_blind() { advice.level is :watch | :warning }
+  }
+
+  var given = List<Advice>(), level = Level.normal, safe_hours = 0
+  for now, evidence in hours {
+    invariant given.size == now and 0 <= safe_hours <= now
+    invariant if now > 0 { level == given[now - 1].level }
+    invariant every at in now - safe_hours..now { hours[at].is_safe() }
+    invariant safe_hours == now or not hours[now - safe_hours - 1].is_safe()
+
+    advice = next_advice(level, safe_hours, evidence, safe_run)
+    (level, safe_hours) = (advice.level, advice.safe_hours)
+    given.push(advice)
+  }
+
+  given
+}

@@ -1,0 +1,59 @@
+// A letter stands for each hour's evidence: ~ a flood, ! one that's 6 hours off, 7 one that's 7
+// off, ^ water that's close and rising, v close and falling, ? a silence here, and u one upstream.
+fn evidence_of(letter: u8) -> Evidence {
+  calm = Evidence {
+    reading: 100,
+    flood_line: 200,
+    is_upstream_silent: false,
+    floods_in: none,
+    crest: 159,
+    is_rising: false,
+  }
+
+  match letter {
+    '~' => Evidence { ..calm, reading: 200, floods_in: 0, crest: 200 }
+    '!' => Evidence { ..calm, floods_in: 6, crest: 220, is_rising: true }
+    '7' => Evidence { ..calm, floods_in: 7, crest: 220, is_rising: true }
+    '^' => Evidence { ..calm, crest: 160, is_rising: true }
+    'v' => Evidence { ..calm, reading: 190, crest: 190 }
+    '?' => Evidence { ..calm, reading: none }
+    'u' => Evidence { ..calm, is_upstream_silent: true }
+    else => calm
+  }
+}
+
+table letter_of(level: Level) -> Text {
+  :normal   => "."
+  :watch    => "w"
+  :warning  => "W"
+  :receding => "r"
+}
+
+fn levels(hours: Str, safe_run: SafeRun) -> Text {
+  advise(hours.bytes.map(evidence_of), safe_run).map(advice => letter_of(advice.level)).join("")
+}
+
+test "a flood takes a town through every level" { expect levels(".^7!~~vvvv.", 3) == ".wwWWWWWrr." }
+
+test "a warning is lowered on the last reading of the chosen run" {
+  expect levels("~vvvvvv", 1) == "Wrrrrrr"
+  expect levels("~vvvvvv", 2) == "WWrrrrr"
+  expect levels("~vvvvvv", 6) == "WWWWWWr"
+}
+
+test "safe readings from before a warning don't count toward lowering it" {
+  expect levels("....!...", 3) == "....WWWr"
+}
+
+test "a silence, here or upstream, starts the run again" {
+  expect levels("~vv?vvv", 3) == "WWWWWWr"
+  expect levels("~vvuvvv", 3) == "WWWWWWr"
+  expect levels("~????????", 1) == "WWWWWWWWW"
+}
+
+test "a silence puts a quiet town on watch" { expect levels(".?..u..", 2) == ".ww.ww." }
+
+test "water that's still rising isn't called receding" {
+  expect levels("!^^", 2) == "WWw"
+  expect levels("~vv^", 2) == "WWrw"
+}
