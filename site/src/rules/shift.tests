@@ -1,0 +1,33 @@
+fn new_shift() -> Shift {
+  Shift(Settings { river: 1, weather: :single, safe_run: 3, shows_advice: true })
+}
+
+test "a level holds until it's changed, and only an hour's last move is issued" {
+  var shift = new_shift()
+  shift.advance()
+  shift.move(4, :warning)
+  shift.move(4, :watch)
+  shift.advance()
+  shift.advance()
+  shift.move(4, :warning)
+  expect List.filled_by(4, hour => shift.level_at(4, hour)) == [:normal, :watch, :watch, :warning]
+  expect shift.level(5) == :normal
+}
+
+test "nothing changes once the shift is over" {
+  var shift = new_shift()
+  for _ in 0..30 { shift.advance() }
+  finished = shift
+  shift.advance()
+  shift.move(4, :warning)
+  expect shift.is_over() and shift == finished
+}
+
+test "a saved shift reads back, unless it has been edited past its end" {
+  var shift = new_shift()
+  shift.move(4, :watch)
+  shift.advance()
+  saved = json.encode(shift)
+  expect json.try_decode<Shift>(saved) == shift
+  expect json.try_decode<Shift>(saved.replace(`"hour":1`, `"hour":31`)) is none
+}
