@@ -1,0 +1,22 @@
+// Steps that the page tests share.
+import test_tabs { BrowserTab, css, open_tab }
+
+// Opens river 1 in one storm. From the hills down, its towns are Selwyn, Penny, Quarley, Lynmoor,
+// Yarnton and Bramwell.
+pub fn start_shift() -> BrowserTab {
+  tab = open_tab("/")
+  tab.click("Start the shift")
+  tab
+}
+
+pub fn pass_hours(tab: BrowserTab, hours: Int) {
+  for _ in 0..hours { tab.click("Next hour") }
+}
+
+pub fn towns_at(tab: BrowserTab, level: Str) -> List<Text> {
+  tab.texts(css(".lane[data-level={level}] .town-card button"))
+}
+
+pub fn lane(level: Str) -> Text { css(".lane[data-level={level}] ul") }
+
+pub fn card(town: Str) -> Text { css(".town-card[data-town={town}]") }

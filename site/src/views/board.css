@@ -1,0 +1,46 @@
+.board { display: grid; grid-template-columns: repeat(4, minmax(0, 1fr)); gap: 0.65rem }
+
+.lane {
+  display: flex;
+  flex-direction: column;
+  border-top: 4px solid var(--level);
+  border-radius: var(--radius);
+  background: var(--level-wash);
+
+  & header { display: flex; flex-wrap: wrap; gap: 0 0.5rem; align-items: baseline; padding: 0.3rem 0.6rem 0 }
+  & h2 { color: var(--level-ink); font-size: 1.05rem }
+  & small { color: var(--muted-foreground); font-size: 0.72rem }
+  & :global(ul) { flex: 1; align-content: start; gap: 4px; margin: 0; padding: 0.3rem 0.4rem 0.4rem }
+  & :global(.sortable-row) { gap: 0; padding: 3px 0.5rem 3px 0.1rem; background: var(--panel) }
+  & :global(.sortable-row:has(.selected)) { border-color: var(--primary-text); box-shadow: 0 0 0 1px var(--primary-text) }
+}
+
+.town-card {
+  position: relative;
+  display: grid;
+  flex: 1;
+  grid-template: "name advice" auto "standing trend" auto / 1fr auto;
+  align-items: center;
+  padding-bottom: 4px;
+  line-height: 1.3;
+
+  & button { grid-area: name; justify-self: start; background: none; font-size: 0.9rem; font-weight: 700 }
+  & .level-tag { grid-area: advice }
+  &.flooded .standing { color: var(--flood); font-weight: 700 }
+  &.silent .standing { color: var(--foreground); font-style: italic }
+  &.silent .fill { background: var(--hatch) }
+}
+
+.standing, .trend { color: var(--muted-foreground); font-size: 0.78rem; white-space: nowrap }
+.standing { grid-area: standing }
+.trend { grid-area: trend; justify-self: end }
+
+.fill {
+  position: absolute;
+  bottom: 0;
+  left: 0;
+  height: 3px;
+  border-radius: 2px;
+  background: var(--water);
+  transition: width 0.4s;
+}

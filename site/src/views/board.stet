@@ -1,0 +1,64 @@
+// The four columns that towns are dragged between.
+import extra/sortable
+import ../desk
+import ../rules/level { Level }
+import ../rules/shift { Shift }
+import ../rules/situation { Situation }
+import ./words
+
+data Card { town: Int, name: Text }
+
+pub view Board(now: Situation, shift: Shift, edit selected: Int) {
+  // A column keeps its towns in the river's order, so only the column that one is dropped in
+  // matters.
+  live cards = now.river.towns().map(town => Card { town, name: now.river.stations[town].name })
+  live columns = Level.all.map(level => @cards.filter(card => shift.level(card.town) == level))
+  live board = sortable.board(@columns, card => card.town, card => card.name, on.move: drop(value))
+
+  fn drop(move: sortable.Move<Int>) {
+    desk.move(move.id, Level.all[move.to.list])
+    @selected = move.id
+  }
+
+  <div class="board">
+    for at, level in Level.all key level {
+      <section class="lane" data-level={level.name}>
+        <header><h2>{level.label}</h2><small>{level.meaning}</small></header>
+        <sortable.Column board={@board} index={at} label={level.label}>
+          view row(card) {
+            <TownCard
+              now={now}
+              town={card.town}
+              level={level}
+              is_selected={card.town == @selected}
+              on.select={@selected = card.town}
+            />
+          }
+        </sortable.Column>
+      </section>
+    }
+  </div>
+}
+
+view TownCard(now: Situation, town: Int, level: Level, is_selected: Bool, on.select) {
+  live name = now.river.stations[town].name
+
+  // A drag can't begin on a button, so the button is only the name, and its click bubbles up.
+  <div
+    class="town-card"
+    role="presentation"
+    data-town={@name}
+    class.selected={is_selected}
+    class.flooded={now.reads_flood(town)}
+    class.silent={now.reading(town) is none}
+    on.click={on.select()}
+  >
+    <button class="plain" aria-label="Show {@name}" aria-pressed={is_selected}>{@name}</button>
+    if now.advice.get(town) is some(advice) and advice.level != level {
+      <span class="level-tag" data-level={advice.level.name}>"Adviser: {advice.level.label}"</span>
+    }
+    <span class="standing">{words.standing(now, town)}</span>
+    if now.rise(town) is some(rise) { <span class="trend">{words.trend(rise)}</span> }
+    <span class="fill" style.width="{min(now.percent_full(town) else 100, 100)}%"></span>
+  </div>
+}

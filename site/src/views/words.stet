@@ -1,0 +1,25 @@
+// How times, levels and rises are written.
+import ../rules/situation { Situation }
+
+// Every shift begins at 06:00 on a Monday, and its lead-in on the Sunday.
+const first_hour = 24 + 6
+const days: List<Text> = ["Sun", "Mon", "Tue", "Wed"]
+
+pub fn hour_of_day(hour: Int) -> Int { (first_hour + hour) % 24 }
+
+pub fn time(hour: Int) -> Text { "{hour_of_day(hour).zero_pad(2)}:00" }
+
+pub fn day_and_time(hour: Int) -> Text { "{days[(first_hour + hour) / 24]} {time(hour)}" }
+
+pub fn meters(centimeters: Int) -> Text { "{(F64(centimeters) / 100.0).to_fixed(2)} m" }
+
+pub fn trend(rise: Int) -> Text {
+  if rise > 2 { "▲ {rise} cm" } else if rise < -2 { "▼ {-rise} cm" } else { "steady" }
+}
+
+// A station's reading, measured from its flood line.
+pub fn standing(now: Situation, id: Int) -> Text {
+  level = now.reading(id) else return "Gauge silent"
+  room = now.river.stations[id].flood_line - level
+  if room > 0 { "{room} cm to go" } else { "Flooded by {-room} cm" }
+}
