@@ -20,3 +20,5 @@ pub fn towns_at(tab: BrowserTab, level: Str) -> List<Text> {
 pub fn lane(level: Str) -> Text { css(".lane[data-level={level}] ul") }
 
 pub fn card(town: Str) -> Text { css(".town-card[data-town={town}]") }
+
+pub fn marker(station: Str) -> Text { css(".marker[data-station='{station}']") }

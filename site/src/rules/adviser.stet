@@ -1,11 +1,8 @@
 // The adviser, from the revealed readings through to a level for each hour.
 import ./forecast { forecast }
-import ./river { Readings, River, Station }
+import ./river { Readings, River, Station, wobble }
 import ./scenario { Scenario, lead_in }
 import ./stance { Advice, Evidence, SafeRun, advise }
-
-// A rise of this many centimeters or less may be only a gauge's wobble.
-const wobble = 3
 
 spec fn reports(readings: Readings, id: Int) -> Bool { readings.get(id) is some(some(_)) }
 

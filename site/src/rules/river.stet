@@ -2,6 +2,9 @@
 // kept elsewhere, out of the adviser's reach.
 import ./spans { numbers }
 
+// A change of this many centimeters or less may be only a gauge's wobble.
+pub const wobble = 3
+
 // A place on the map. x runs from 0 in the hills to 100 at the last town, and y from 0 to 100.
 pub data Spot { x: Int, y: Int }
 

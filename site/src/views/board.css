@@ -1,4 +1,4 @@
-.board { display: grid; grid-template-columns: repeat(4, minmax(0, 1fr)); gap: 0.65rem }
+.board { display: grid; min-height: 22rem; grid-template-columns: repeat(4, minmax(0, 1fr)); gap: 0.65rem }
 
 .lane {
   display: flex;

@@ -28,3 +28,11 @@
   & span { color: var(--muted-foreground); font-size: 0.85rem }
   & progress { grid-column: 1 / -1; width: 100%; height: 5px }
 }
+
+.watching {
+  display: grid;
+  grid-template: clamp(20rem, 100dvh - 27.2rem, 36rem) / minmax(0, 11fr) minmax(0, 8fr);
+  gap: 0.65rem;
+}
+
+.map-frame { overflow: hidden }

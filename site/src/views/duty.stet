@@ -5,6 +5,7 @@ import ../rules/scenario { Scenario }
 import ../rules/shift { Shift }
 import ../rules/situation { situation_at }
 import ./board { Board }
+import ./map { RiverMap }
 import ./words
 
 pub view Duty(scenario: Scenario, shift: Shift) {
@@ -34,6 +35,11 @@ pub view Duty(scenario: Scenario, shift: Shift) {
         </button>
       </div>
     </header>
+    <div class="watching">
+      <div class="panel map-frame">
+        <RiverMap now={@now} shift={shift} selected={@selected} on.select={@selected = value}/>
+      </div>
+    </div>
     <Board now={@now} shift={shift} selected={edit @selected}/>
   </main>
 }

@@ -1,4 +1,5 @@
 // How times, levels and rises are written.
+import ../rules/river { wobble }
 import ../rules/situation { Situation }
 
 // Every shift begins at 06:00 on a Monday, and its lead-in on the Sunday.
@@ -14,7 +15,7 @@ pub fn day_and_time(hour: Int) -> Text { "{days[(first_hour + hour) / 24]} {time
 pub fn meters(centimeters: Int) -> Text { "{(F64(centimeters) / 100.0).to_fixed(2)} m" }
 
 pub fn trend(rise: Int) -> Text {
-  if rise > 2 { "▲ {rise} cm" } else if rise < -2 { "▼ {-rise} cm" } else { "steady" }
+  if rise > wobble { "▲ {rise} cm" } else if rise < -wobble { "▼ {-rise} cm" } else { "steady" }
 }
 
 // A station's reading, measured from its flood line.
@@ -22,4 +23,10 @@ pub fn standing(now: Situation, id: Int) -> Text {
   level = now.reading(id) else return "Gauge silent"
   room = now.river.stations[id].flood_line - level
   if room > 0 { "{room} cm to go" } else { "Flooded by {-room} cm" }
+}
+
+pub fn reading(now: Situation, id: Int) -> Text {
+  level = meters(now.reading(id) else return "silent")
+  rise = now.rise(id) else return level
+  if rise > wobble { "{level} ▲" } else if rise < -wobble { "{level} ▼" } else { level }
 }
