@@ -1,7 +1,8 @@
 // Learns how long water takes to reach a town, and how much of it arrives, from the rises so far.
 import ./river { Reading }
 
-pub const longest_delay = 6
+// Rain on a town lifts it along with its inflows, which would pass for a shorter delay than these.
+const possible_delays: List<Int> = [2, 3, 4, 5, 6]
 
 // What's assumed until a rise has been seen to pass.
 const usual_delay = 3
@@ -50,8 +51,7 @@ pub fn learn_routing(town: [Rise], inflows: [List<Rise>]) -> Routing {
 
 fn delay_choices(inflows: Int) -> List<List<Int>> {
   if inflows == 0 { return [[]] }
-  delay_choices(inflows - 1)
-    .flat_map(others => List.filled_by(longest_delay, at => others + [at + 1]))
+  delay_choices(inflows - 1).flat_map(others => possible_delays.map(delay => others + [delay]))
 }
 
 // Hours that a silence hides are left out.

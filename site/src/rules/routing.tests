@@ -9,7 +9,7 @@ fn heard(levels: [Int]) -> List<Rise> { rises_of(levels.map(level => some(100 + 
 expect rises_of([10, 14, none, 30, 27]) == [none, some(4), none, none, some(-3)]
 
 test "it finds the delay and the share of a single stream" {
-  delay = each(1..=6)
+  delay = each(2..=6)
   learned = learn_routing(heard(crest(3 + delay, 8)), [heard(crest(3, 10))])
   expect learned == Routing { delays: [delay], percent: 80, is_learned: true }
 }
