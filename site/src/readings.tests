@@ -8,8 +8,8 @@
 //   12:00     138        245         186?       240      245     138     173      120      175      176
 //   13:00     153        205         244?       255      277     143     224      133      188      195
 //   14:00     159        165         263        244      291     154     273      166      208      215
-import test_tabs { css }
-import ./helpers { card, lane, marker, pass_hours, start_shift }
+import test_tabs { BrowserTab, css }
+import ./helpers { card, lane, marker, pass_hours, start_shift, towns_at }
 
 with test_tabs
 
@@ -42,4 +42,74 @@ test "a town on the map takes the color of its level" {
   tab.drag(card("Quarley"), lane("watch"))
   expect tab.attribute(marker("Quarley"), "data-level") == "watch"
   expect tab.attribute(marker("Penny"), "data-level") == "normal"
+}
+
+fn number_in(text: Str?) -> F64 { text?.to_float() else panic("that isn't a number") }
+
+// Reads a line of the chart against its own axis, as hours from now and centimeters.
+fn charted(tab: BrowserTab, line: Str) -> List<(Int, Int)> {
+  one_meter = number_in(tab.attribute(css("[data-meters='1']"), "y")) - 4.0
+  two_meters = number_in(tab.attribute(css("[data-meters='2']"), "y")) - 4.0
+  now = number_in(tab.attribute(css("rect.future"), "x"))
+  hour_width = number_in(tab.attribute(css("rect.future"), "width")) / 8.0
+  path = tab.attribute(css(line), "d") else panic("the line isn't drawn")
+  path.words()
+    .list()
+    .chunks(3)
+    .list()
+    .map(
+      step => (
+        ((number_in(step[1]) - now) / hour_width).round().to_int_clamped(),
+        (100.0 + 100.0 * (number_in(step[2]) - one_meter) / (two_meters - one_meter)).round()
+          .to_int_clamped(),
+      )
+    )
+}
+
+test "the chart has a town's readings up to now, the rises upstream and the estimate" {
+  tab = start_shift()
+  pass_hours(tab, 6)
+  expect charted(tab, "path.heard").last_items(3) == [(-2, 132), (-1, 187), (0, 245)]
+
+  // Selwyn is usually 30 cm higher than Raven Gill, and 60 cm higher than Hart Moss.
+  expect charted(tab, "path[data-inflow='0']").last() == (0, 275)
+  expect charted(tab, "path[data-inflow='1']").last() == (-2, 120)
+  estimate = charted(tab, "path.estimate")
+  expect estimate.size == 9 and estimate[0] == (0, 245) and estimate[1].1 > 245
+  expect tab.is_visible("Flood line, 2.80 m")
+}
+
+test "the chart of a silent gauge stops at its last reading" {
+  tab = start_shift()
+  pass_hours(tab, 7)
+  tab.click(marker("Hart Moss"))
+  expect charted(tab, "path.heard").last() == (-3, 60)
+  expect tab.count(css("rect.silence")) == 1 and tab.count(css("circle.latest")) == 0
+  expect tab.is_visible("Nobody lives at this hill gauge. Its water reaches Selwyn next.")
+  pass_hours(tab, 1)
+  expect tab.count(css("path.heard")) == 2
+}
+
+test "the adviser counts safe readings, and stands down on the third" {
+  tab = start_shift()
+
+  // Selwyn is at its line at 17:00, and below it from 18:00.
+  pass_hours(tab, 11)
+  expect tab.texts(css(".advice"))
+    == ["Adviser: Warning The town is flooded, and the water should rise no further."]
+  pass_hours(tab, 2)
+  expect tab.texts(css(".advice"))
+    == ["Adviser: Warning Safe readings in a row: 2 of the 3 that I need to stand down."]
+  pass_hours(tab, 1)
+  expect tab.texts(css(".advice .level-tag")) == ["Adviser: Receding"]
+}
+
+test "a card shows the advice only while the town is at another level" {
+  tab = start_shift()
+  pass_hours(tab, 9)
+  tab.click("Show Quarley")
+  expect tab.texts(css("[data-town=Quarley] .level-tag")) == ["Adviser: Warning"]
+  tab.click("Warning")
+  expect towns_at(tab, "warning") == ["Quarley"]
+  expect tab.texts(css("[data-town=Quarley] .level-tag")) == []
 }

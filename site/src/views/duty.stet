@@ -6,6 +6,7 @@ import ../rules/shift { Shift }
 import ../rules/situation { situation_at }
 import ./board { Board }
 import ./map { RiverMap }
+import ./station { StationPanel }
 import ./words
 
 pub view Duty(scenario: Scenario, shift: Shift) {
@@ -39,6 +40,7 @@ pub view Duty(scenario: Scenario, shift: Shift) {
       <div class="panel map-frame">
         <RiverMap now={@now} shift={shift} selected={@selected} on.select={@selected = value}/>
       </div>
+      <StationPanel now={@now} id={@selected} level={shift.level(@selected)}/>
     </div>
     <Board now={@now} shift={shift} selected={edit @selected}/>
   </main>

@@ -1,0 +1,38 @@
+import ../rules/level { Level }
+
+const calm = Evidence {
+  reading: 100,
+  flood_line: 200,
+  is_upstream_silent: false,
+  floods_in: none,
+  crest: 120,
+  is_rising: false,
+}
+
+fn said(level: Level, safe_hours: Int, evidence: Evidence) -> Text {
+  reason(Advice { level, safe_hours, evidence }, 3)
+}
+
+expect said(:normal, 1, calm)
+  == "The water should stay at least 80 cm below the flood line for the next 8 hours."
+
+expect said(:watch, 5, Evidence { ..calm, crest: 185, is_rising: true })
+  == "The water should rise to within 15 cm of the flood line."
+
+expect said(:watch, 1, Evidence { ..calm, floods_in: 7, crest: 210, is_rising: true })
+  == "I expect a flood in about 7 hours, reaching 2.10 m."
+
+expect said(:warning, 0, Evidence { ..calm, reading: 205, floods_in: 0, crest: 205 })
+  == "The town is flooded, and the water should rise no further."
+
+expect said(:warning, 0, Evidence { ..calm, reading: none, floods_in: 0, crest: 205 })
+  == "The gauge is silent, and I have to assume that the town is flooded."
+
+expect said(:watch, 0, Evidence { ..calm, reading: none })
+  == "The gauge is silent, so I can't count this hour as safe."
+
+expect said(:watch, 0, Evidence { ..calm, is_upstream_silent: true })
+  == "A gauge just upstream is silent, so I can't count this hour as safe."
+
+expect said(:warning, 2, Evidence { ..calm, crest: 190 })
+  == "Safe readings in a row: 2 of the 3 that I need to stand down."
