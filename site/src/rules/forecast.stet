@@ -1,6 +1,6 @@
 // Estimates a station's level in the hours to come, and in any hours when its gauge was silent.
 import ./river { Reading, Readings, River }
-import ./routing { Routing, learn_routing, rises_of }
+import ./routing { Rise, Routing, learn_routing, rises_of }
 
 // The adviser looks this many hours ahead.
 pub const horizon = 8
@@ -31,7 +31,7 @@ pub fn forecast(river: River, log: [Readings], id: Int) -> Forecast {
   expected = if station.is_town() {
     routed_rises(routing, station.inflows.map(inflow => rises_sent(river, log, inflow)), log.size)
   } else {
-    fading_rises(readings)
+    hill_rises(river, log, id)
   }
 
   Forecast { routing, levels: follow(readings, expected, station.flood_line) }
@@ -74,15 +74,26 @@ fn follow(readings: [Reading], expected: [Int], flood_line: Int) -> List<Int> {
 }
 
 // Nothing upstream tells of a hill gauge, so each hour it's expected to keep most of its last rise.
-fn fading_rises(readings: [Reading]) -> List<Int> {
+// A storm covers all the hills, so one that's silent is also taken to keep up with the others.
+fn hill_rises(river: River, log: [Readings], id: Int) -> List<Int> {
+  hills = river.hill_gauges().map(hill => rises_of(readings_at(log, hill)))
+  seen = rises_of(readings_at(log, id))
   var rises = List<Int>()
-  seen = rises_of(readings)
-  for hour in 0..readings.size + horizon {
+  for hour in 0..log.size + horizon {
     fading = (rises.last() else 0) * 2 / 3
-    rises.push(if hour < seen.size { seen[hour] else fading } else { fading })
+    if hour < log.size {
+      rises.push(seen[hour] else max(fading, average_rise(hills, hour)))
+    } else {
+      rises.push(fading)
+    }
   }
 
   rises
+}
+
+fn average_rise(gauges: [List<Rise>], hour: Int) -> Int {
+  known = gauges.filter_map(rises => rises[hour])
+  known.sum() / max(known.size, 1)
 }
 
 // The hourly rises that a station sends downstream. When a gauge comes back lower than was feared,

@@ -35,3 +35,10 @@ test "a gauge that comes back low doesn't drain the town below" {
 test "a gauge that has never reported is taken to be at its flood line" {
   expect ahead(town, "100 100", "? ?") == List.filled(9, 200)
 }
+
+test "a hill gauge that goes silent before a storm is taken to rise with its neighbors" {
+  var hills = brook()
+  hills.stations[town].inflows = []
+  log = log_of("100 100 ? ?", "100 100 130 190")
+  expect forecast(hills, log, hill).levels[..4] == [100, 100, 130, 190]
+}

@@ -27,6 +27,8 @@ pub fn River.ids(self) -> List<Int> { numbers(0, @stations.size) }
 
 pub fn River.towns(self) -> List<Int> { @ids().filter(id => @stations[id].is_town()) }
 
+pub fn River.hill_gauges(self) -> List<Int> { @ids().filter(id => not @stations[id].is_town()) }
+
 // The town that a station's water reaches next. The last town has none.
 pub fn River.downstream(self, id: Int) -> Int? {
   @stations.find_where(station => station.inflows.has(id))
