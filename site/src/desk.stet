@@ -4,16 +4,19 @@ import storage
 import ./rules/level { Level }
 import ./rules/shift { Settings, Shift }
 
-data Saved { shift: Shift? = none }
+data Saved { shift: Shift? = none, last_settings: Settings? = none }
 Saved is Json
 
 live saved = storage.slot("shift", Saved {})
 
 pub live current = @saved.value.shift
+pub live last_settings = @saved.value.last_settings
 
-pub fn start(settings: Settings) { @saved.set(Saved { shift: Shift(settings) }) }
+pub fn start(settings: Settings) {
+  @saved.set(Saved { shift: Shift(settings), last_settings: settings })
+}
 
-pub fn leave() { @saved.set(Saved {}) }
+pub fn leave() { @saved.change(it => it.shift = none) }
 
 pub fn move(town: Int, level: Level) {
   @saved.change(it => if edit it.shift is some(shift) { shift.move(town, level) })

@@ -5,6 +5,7 @@ import test_tabs { BrowserTab, css, open_tab }
 // Yarnton and Bramwell.
 pub fn start_shift() -> BrowserTab {
   tab = open_tab("/")
+  tab.type("River number", "1")
   tab.click("Start the shift")
   tab
 }

@@ -2,7 +2,9 @@
 import random { Rng }
 import ./river { River, Spot, Station }
 
-pub type RiverNumber = Int where 1 <= it <= 999, "Choose a river from 1 to 999."
+pub const river_count = 999
+
+pub type RiverNumber = Int where 1 <= it <= river_count
 
 const hill_gauges = 4
 

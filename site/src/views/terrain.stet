@@ -68,7 +68,7 @@ fn landmark_at(x: F64) -> Landmark {
 
 // The part of a round gauge that's under water, as the data of a path around the origin.
 pub fn water_in_gauge(radius: F64, percent: Int) -> Text {
-  surface = radius * (1.0 - 2.0 * F64(percent.clamp(8, 99)) / 100.0)
+  surface = radius * (1.0 - 2.0 * F64(percent.clamp(15, 99)) / 100.0)
   half = (radius * radius - surface * surface).sqrt()
   (left, right) = (Point { x: -half, y: surface }, Point { x: half, y: surface })
   "M {left.text()} A {radius} {radius} 0 {if surface < 0.0 { 1 } else { 0 }} 0 {right.text()} Z"

@@ -1,0 +1,50 @@
+import test_tabs { css, open_tab }
+import ./helpers { pass_hours }
+
+with test_tabs
+
+test "the briefing shows the river that the shift will be on" {
+  tab = open_tab("/")
+  tab.type("River number", "1")
+  expect tab.texts(css(".preview h2")) == ["River Orre"]
+  tab.click("Another river")
+  number = tab.value("River number")
+  names = tab.texts(css(".marker .name"))
+  tab.click("Twin storms")
+  tab.click("Start the shift")
+  expect number != "1" and tab.is_visible("River {number} · Twin storms")
+  expect tab.texts(css(".marker .name")) == names
+  expect tab.is_visible("Hour 1 of 42")
+}
+
+test "a river that doesn't exist can't be started" {
+  tab = open_tab("/")
+  tab.type("River number", each("", "0", "1000", "Orre"))
+  tab.press_in("River number", "enter")
+  expect tab.is_visible("Choose a river from 1 to 999.") and tab.is_disabled("Start the shift")
+}
+
+test "the adviser waits for the run of safe readings that was chosen" {
+  tab = open_tab("/")
+  tab.type("River number", "1")
+  tab.type(css("[type=range]"), "5")
+  tab.click("Start the shift")
+
+  // Selwyn's first reading below the line is 12 hours in.
+  pass_hours(tab, 15)
+  expect tab.texts(css(".advice .level-tag")) == ["Adviser: Warning"]
+  pass_hours(tab, 1)
+  expect tab.texts(css(".advice .level-tag")) == ["Adviser: Receding"]
+}
+
+test "working alone hides the advice, the estimate and the travel times" {
+  is_alone = each(true, false)
+  tab = open_tab("/")
+  tab.type("River number", "1")
+  if is_alone { tab.click("Show the adviser during the shift") }
+  tab.click("Start the shift")
+  pass_hours(tab, 9)
+  for hint in [".level-tag", ".travel", "figcaption .estimate", "path.estimate[d^=M]"] {
+    expect (tab.count(css(hint)) == 0) == is_alone
+  }
+}
