@@ -1,0 +1,86 @@
+// Looks back over a finished shift, and scores the trainee and the adviser against the real river.
+import ./adviser { advice_until }
+import ./level { Level }
+import ./river { Station }
+import ./scenario { Scenario, lead_in }
+import ./score { Hour, Totals, TownScore, add_up, score_town }
+import ./shift { Shift }
+import ./stance { Evidence, SafeRun, advise }
+
+// The level that one forecaster gave a town in each hour, and how that turned out.
+pub data Calls { levels: List<Level>, score: TownScore }
+
+pub data TownReview {
+  station: Station,
+  water: List<Int>,
+  is_silent: List<Bool>,
+  evidence: List<Evidence>,
+  trainee: Calls,
+  adviser: Calls,
+}
+
+pub data Review { towns: List<TownReview>, trainee: Totals, adviser: Totals }
+
+// Whether each hour of real flooding is in exactly one scored flood, and no other hour is in any.
+spec fn scores_each_flood_once(calls: Calls, water: [Int], flood_line: Int) -> Bool {
+  every hour, level in water {
+    calls.score.floods.count(flood => flood.span.covers(hour))
+      == if level >= flood_line { 1 } else { 0 }
+  }
+}
+
+fn judge(levels: [Level], water: [Int], flood_line: Int) -> Calls {
+  claim scores_each_flood_once(result, water, flood_line)
+
+  hours = List.filled_by(water.size, at => Hour {
+    is_flooded: water[at] >= flood_line,
+    level: levels[at],
+  })
+
+  Calls { levels, score: score_town(hours) }
+}
+
+fn review_town(scenario: Scenario, shift: Shift, id: Int) -> TownReview {
+  claim result.station == scenario.river.stations[id] and result.water == scenario.levels(id)
+  claim scores_each_flood_once(result.trainee, result.water, result.station.flood_line)
+  claim scores_each_flood_once(result.adviser, result.water, result.station.flood_line)
+
+  station = scenario.river.stations[id]
+  water = scenario.levels(id)
+  issued = List.filled_by(water.size, hour => shift.level_at(id, hour))
+  advice = advice_until(scenario, water.size - 1, id, shift.settings.safe_run)
+  TownReview {
+    is_silent: scenario.samples[lead_in..].map(row => row[id].is_silent),
+    evidence: advice.map(it => it.evidence),
+    trainee: judge(issued, water, station.flood_line),
+    adviser: judge(advice.map(it => it.level), water, station.flood_line),
+    station,
+    water,
+  }
+}
+
+pub fn review_shift(scenario: Scenario, shift: Shift) -> Review {
+  // Each town is reviewed once, and both forecasters answer for each of its floods once.
+  claim result.towns.size == scenario.river.towns().size
+  claim every at, id in scenario.river.towns() {
+    town = result.towns[at]
+    town.water == scenario.levels(id)
+      and scores_each_flood_once(town.trainee, town.water, scenario.river.stations[id].flood_line)
+      and scores_each_flood_once(town.adviser, town.water, scenario.river.stations[id].flood_line)
+  }
+
+  towns = scenario.river.towns().map(id => review_town(scenario, shift, id))
+  Review {
+    trainee: add_up(towns.map(town => town.trainee.score)),
+    adviser: add_up(towns.map(town => town.adviser.score)),
+    towns,
+  }
+}
+
+// How the adviser would have done in the same shift if it had waited for another run.
+pub fn Review.adviser_with(self, safe_run: SafeRun) -> Totals {
+  add_up(@towns.map(town => {
+    levels = advise(town.evidence, safe_run).map(advice => advice.level)
+    judge(levels, town.water, town.station.flood_line).score
+  }))
+}
