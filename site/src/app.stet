@@ -3,10 +3,11 @@ import ./desk
 import ./rules/shift { Shift }
 import ./rules/weather { invent_scenario }
 import ./views/briefing { Briefing }
+import ./views/debrief { Debrief }
 import ./views/duty { Duty }
 
 view Page() {
-  if desk.current is some(shift) and not shift.is_over() {
+  if desk.current is some(shift) {
     <Exercise key={shift.settings} shift={shift}/>
   } else {
     <Briefing/>
@@ -17,5 +18,9 @@ view Exercise(shift: Shift) {
   live settings = shift.settings
   live scenario = invent_scenario(@settings.river, @settings.weather)
 
-  <Duty scenario={@scenario} shift={shift}/>
+  if shift.is_over() {
+    <Debrief scenario={@scenario} shift={shift}/>
+  } else {
+    <Duty scenario={@scenario} shift={shift}/>
+  }
 }

@@ -23,3 +23,9 @@ pub fn lane(level: Str) -> Text { css(".lane[data-level={level}] ul") }
 pub fn card(town: Str) -> Text { css(".town-card[data-town={town}]") }
 
 pub fn marker(station: Str) -> Text { css(".marker[data-station='{station}']") }
+
+// Moves a town with the buttons above its chart.
+pub fn move(tab: BrowserTab, town: Str, level: Str) {
+  tab.click("Show {town}")
+  tab.click(level)
+}

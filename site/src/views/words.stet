@@ -30,3 +30,11 @@ pub fn reading(now: Situation, id: Int) -> Text {
   rise = now.rise(id) else return level
   if rise > wobble { "{level} ▲" } else if rise < -wobble { "{level} ▼" } else { level }
 }
+
+pub fn crest(level: Int, flood_line: Int) -> Text {
+  if level >= flood_line {
+    "Crest {level - flood_line} cm over"
+  } else {
+    "Crest {flood_line - level} cm under"
+  }
+}

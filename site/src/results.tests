@@ -1,0 +1,78 @@
+// These read back the debrief of river 1 in one storm. Counting from hour 0, Selwyn floods in hours
+// 8 to 11, Quarley in 10 and 11, and Yarnton in 13 to 16. The adviser warns Selwyn in hours 4 to
+// 13, Quarley in 5 to 13, Yarnton in 6 to 18, and Bramwell, which stays dry, in 8 to 13.
+import test_tabs { BrowserTab, css }
+import ./helpers { move, pass_hours, start_shift, towns_at }
+
+with test_tabs
+
+// Warns Selwyn in time, Lynmoor for nothing, Quarley too late and Yarnton not at all.
+fn finish_mixed_shift() -> BrowserTab {
+  tab = start_shift()
+  pass_hours(tab, 5)
+  move(tab, "Selwyn", "Warning")
+  move(tab, "Lynmoor", "Warning")
+  pass_hours(tab, 4)
+  move(tab, "Lynmoor", "Normal")
+
+  // A move that's taken back within its hour is never issued.
+  move(tab, "Penny", "Warning")
+  move(tab, "Penny", "Normal")
+  pass_hours(tab, 2)
+  move(tab, "Quarley", "Warning")
+  pass_hours(tab, 3)
+  move(tab, "Quarley", "Receding")
+  move(tab, "Selwyn", "Receding")
+  pass_hours(tab, 15)
+  tab.click("End the shift")
+  tab
+}
+
+// The first hour and the length of a band on a timeline, whose 30 hours are 1,000 wide.
+fn band(tab: BrowserTab, selector: Str) -> List<Int> {
+  ["x", "width"].map(name => {
+    length = tab.attribute(css("{selector} rect"), name)?.to_float() else panic("there's no band")
+    (length * 30.0 / 1000.0).round().to_int_clamped()
+  })
+}
+
+test "the debrief compares the trainee's totals with the adviser's" {
+  tab = finish_mixed_shift()
+  expect tab.texts(css("h1")) == ["The adviser had the better shift."]
+  expect tab.texts(css(".summary"))
+    == ["You warned of 1 of 3 floods, gave 3 hours of notice in all, and raised 1 false alarm."]
+  expect tab.texts(css(".scorecards h2")) == [
+    "Hours of notice",
+    "Missed floods",
+    "Needless reversals",
+    "False alarms",
+    "Unwarned flood hours",
+    "Idle warning hours",
+  ]
+  expect tab.texts(css("[data-who=You] b")) == ["3", "2", "1", "1", "5", "8"]
+  expect tab.texts(css("[data-who=Adviser] b")) == ["16", "0", "0", "1", "0", "12"]
+  expect tab.texts(css("[data-standing]")) == [
+    "Adviser did better", "Adviser did better", "Adviser did better", "Tied", "Adviser did better",
+    "You did better",
+  ]
+}
+
+test "the timelines show each flood, each warning and how it turned out" {
+  tab = finish_mixed_shift()
+  expect band(tab, "[data-town=Yarnton] .flood") == [13, 4]
+  expect band(tab, "[data-town=Selwyn] [data-who=You] [data-level=warning]") == [5, 9]
+  expect band(tab, "[data-town=Yarnton] [data-who=Adviser] [data-level=warning]") == [6, 13]
+  expect tab.texts(css("[data-who=You] .outcome")) == ["3 h ▸", "missed ▸", "missed ▸"]
+  expect tab.texts(css("[data-who=Adviser] .outcome")) == ["4 h ▸", "5 h ▸", "7 h ▸"]
+  expect tab.count(css("[data-town=Lynmoor] [data-who=You] :is(.false-alarm, .reversal)")) == 2
+  expect tab.texts(css(".timeline small"))[..2] == ["Crest 18 cm over", "Crest 106 cm under"]
+}
+
+test "a reload scores nothing twice, and trying again starts clean" {
+  tab = finish_mixed_shift()
+  before = tab.screen()
+  tab.reload()
+  expect tab.screen() == before
+  tab.click("Try it again")
+  expect tab.is_visible("Hour 1 of 30") and towns_at(tab, "normal").size == 6
+}

@@ -1,0 +1,16 @@
+.debrief {
+  display: grid;
+  grid-template-columns: minmax(0, 1fr);
+  gap: 1.6rem;
+  max-width: 78rem;
+  margin: auto;
+  padding: 1.6rem clamp(0.8rem, 3vw, 1.5rem) 3rem;
+}
+
+header { display: flex; flex-wrap: wrap; gap: 1rem; align-items: end; justify-content: space-between }
+h1 { margin: 0.1rem 0 0.3rem; outline: none; font-size: clamp(1.7rem, 4vw, 2.3rem); line-height: 1.15 }
+h2 { font: 700 1.45rem var(--font-heading) }
+p { margin: 0; color: var(--muted-foreground) }
+section { display: grid; grid-template-columns: minmax(0, 1fr); gap: 0.6rem; align-content: start }
+
+.summary { color: var(--foreground); font-size: 1.1rem }

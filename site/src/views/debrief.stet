@@ -1,0 +1,45 @@
+// The screen that follows a shift.
+import icons { Icon }
+import ../desk
+import ../rules/review { review_shift }
+import ../rules/scenario { Scenario }
+import ../rules/score { Totals }
+import ../rules/shift { Shift }
+import ../rules/verdict { headline }
+import ./scorecards { Scorecards }
+import ./timeline { Timelines }
+
+fn summary(totals: Totals) -> Text {
+  floods = (totals.warned_floods + totals.missed_floods).with_noun("flood", "floods")
+  notice = totals.notice.with_noun("hour", "hours")
+  alarms = totals.false_alarms.with_noun("false alarm", "false alarms")
+  "You warned of {totals.warned_floods} of {floods}, gave {notice} of notice in all, and raised {alarms}."
+}
+
+pub view Debrief(scenario: Scenario, shift: Shift) {
+  live review = review_shift(scenario, shift)
+  live settings = shift.settings
+
+  <main class="debrief">
+    <header>
+      <div>
+        <p>
+          "Debrief · {scenario.river.name} · River {@settings.river} · {@settings.weather.label}"
+        </p>
+        <h1 tabindex="-1" autofocus>{headline(@review.trainee, @review.adviser)}</h1>
+        <p class="summary">{summary(@review.trainee)}</p>
+      </div>
+      <div class="controls">
+        <button on.click={desk.start(@settings)}>
+          <Icon name={icons.rotate_ccw}/>"Try it again"
+        </button>
+        <button class="primary" on.click={desk.leave()}>"New river"</button>
+      </div>
+    </header>
+    <Scorecards trainee={@review.trainee} adviser={@review.adviser}/>
+    <section>
+      <h2>"What the river did, and what you each said"</h2>
+      <Timelines towns={@review.towns}/>
+    </section>
+  </main>
+}

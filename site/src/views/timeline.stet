@@ -1,0 +1,101 @@
+// One town's real water levels through the shift, above the levels that each forecaster gave it.
+import ../rules/level { Level }
+import ../rules/review { Calls, TownReview }
+import ../rules/spans { Span, numbers, runs }
+import ./plot { Plot }
+import ./words
+
+const width = 1000.0
+const water_height = 58.0
+const ribbon_height = 17.0
+
+pub view Timelines(towns: [TownReview]) {
+  <div class="legend">
+    for level in Level.all {
+      <span class="level-tag" data-level={level.name}>{level.label}</span>
+    }
+    <span><i class="flood"></i>"Flood"</span>
+    <span><i class="silence"></i>"Gauge silent"</span>
+    <span><b>"4 h ▸"</b>" Notice"</span>
+    <span><b>"✕"</b>" False alarm"</span>
+    <span><b>"↺"</b>" Needless reversal"</span>
+  </div>
+  <div class="panel timelines" tabindex="0" role="region" aria-label="Timelines">
+    for town in towns key town.station.name { <Timeline town={town}/> }
+  </div>
+}
+
+fn plot_for(town: TownReview) -> Plot {
+  Plot {
+    first_hour: 0,
+    last_hour: town.water.size,
+    low: town.station.usual_level - 10,
+    high: max(town.water.max() else 0, town.station.flood_line) + 15,
+    width,
+    height: water_height,
+  }
+}
+
+view Timeline(town: TownReview) {
+  live plot = plot_for(town)
+  live name = town.station.name
+
+  <div class="timeline" data-town={@name}>
+    <h3>{@name} <small>{words.crest(town.water.max() else 0, town.station.flood_line)}</small></h3>
+    <svg viewBox="-52 -14 1056 116" role="img" aria-label="The shift at {@name}">
+      for hour in numbers(0, town.water.size).filter(it => words.hour_of_day(it) % 6 == 0) {
+        <path class="grid" d="M {@plot.x(hour)} -12 V {water_height}"/>
+        <text class="time" x={@plot.x(hour) + 4.0} y="-3">{words.day_and_time(hour)}</text>
+      }
+      for span in runs(town.is_silent) key span.start {
+        <g class="silence"><Band plot={@plot} span={span} height={water_height}/></g>
+      }
+      <path class="under" d={@plot.area(0, town.water)}/>
+      for flood in town.trainee.score.floods key flood.span.start {
+        <g class="flood"><Band plot={@plot} span={flood.span} height={water_height + 41.0}/></g>
+      }
+      <path class="water" d={@plot.line(0, town.water)}/>
+      <path class="flood-line" d="M 0 {@plot.y(town.station.flood_line)} H {width}"/>
+      <Ribbon plot={@plot} who="You" calls={town.trainee} top={water_height + 4.0}/>
+      <Ribbon plot={@plot} who="Adviser" calls={town.adviser} top={water_height + 24.0}/>
+    </svg>
+  </div>
+}
+
+view Band(plot: Plot, span: Span, height: F64) {
+  <rect x={plot.x(span.start)} width={plot.x(span.end) - plot.x(span.start)} height={height}/>
+}
+
+view Ribbon(plot: Plot, who: Str, calls: Calls, top: F64) {
+  <g class="ribbon" data-who={who} transform="translate(0 {top})">
+    <text class="who" x="-6" y="13">{who}</text>
+    for level in Level.all {
+      <g data-level={level.name}>
+        for span in runs(calls.levels.map(it => it == level)) key span.start {
+          <Band plot={plot} span={span} height={ribbon_height}/>
+        }
+      </g>
+    }
+    for flood in calls.score.floods key flood.span.start {
+      <text
+        class="outcome"
+        class.missed={flood.notice == 0}
+        x={plot.x(flood.span.start) - 3.0}
+        y="13"
+      >
+        if flood.notice == 0 { "missed ▸" } else { "{flood.notice} h ▸" }
+      </text>
+    }
+    for alarm in calls.score.false_alarms key alarm.start {
+      <text class="false-alarm" x={(plot.x(alarm.start) + plot.x(alarm.end)) / 2.0} y="13">
+        if alarm.hours() >= 4 { "false alarm" } else { "✕" }
+      </text>
+    }
+    for hour in calls.score.reversals {
+      <g class="reversal" transform="translate({plot.x(hour)} 8.5)">
+        <circle r="7"/>
+        <text y="4">"↺"</text>
+      </g>
+    }
+  </g>
+}
