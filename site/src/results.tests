@@ -76,3 +76,21 @@ test "a reload scores nothing twice, and trying again starts clean" {
   tab.click("Try it again")
   expect tab.is_visible("Hour 1 of 30") and towns_at(tab, "normal").size == 6
 }
+
+test "the tables list each flood and each false alarm once" {
+  tab = finish_mixed_shift()
+  expect tab.texts(css("#floods td")) == [
+    "Selwyn", "Mon 14:00", "4 h", "18 cm", "3 h", "4 h",
+    "Quarley", "Mon 16:00", "2 h", "2 cm", "Missed", "5 h",
+    "Yarnton", "Mon 19:00", "4 h", "29 cm", "Missed", "7 h",
+  ]
+  expect tab.texts(css("#alarms td")) == [
+    "Lynmoor", "You", "Mon 11:00", "4 h", "86 cm under",
+    "Bramwell", "Adviser", "Mon 14:00", "6 h", "52 cm under",
+  ]
+
+  // Each reading more keeps each of the adviser's four warnings up for another hour.
+  runs = tab.texts(css("#runs td"))
+  expect runs[12..18] == ["Your choice: 3", "16", "0", "0", "1", "12"]
+  expect runs[18..24] == ["4", "16", "0", "0", "1", "16"]
+}

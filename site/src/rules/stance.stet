@@ -2,8 +2,10 @@
 import ./level { Level }
 import ./river { Reading }
 
+pub const longest_safe_run = 6
+
 // How many safe readings in a row the adviser needs before it lowers a level.
-pub type SafeRun = Int where 1 <= it <= 6
+pub type SafeRun = Int where 1 <= it <= longest_safe_run
 
 // The adviser warns of a flood that's this many hours off or less. Further out, it only watches.
 pub const warning_lead = 6

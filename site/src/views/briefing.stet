@@ -4,7 +4,7 @@ import ../desk
 import ../rules/basin { RiverNumber, river_count }
 import ../rules/shift { Settings, Shift }
 import ../rules/situation { situation_at }
-import ../rules/stance { SafeRun }
+import ../rules/stance { SafeRun, longest_safe_run }
 import ../rules/weather { Weather, invent_scenario }
 import ./map { RiverMap }
 
@@ -48,7 +48,7 @@ pub view Briefing() {
       <WeatherChoice weather={edit @weather}/>
       <label>
         "Safe readings before the adviser stands down: {@safe_run}"
-        <input type="range" min="1" max="6" value={edit @safe_run}/>
+        <input type="range" min="1" max={longest_safe_run} value={edit @safe_run}/>
       </label>
       <label>
         <input type="checkbox" role="switch" checked={edit @shows_advice}/>

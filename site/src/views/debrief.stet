@@ -6,6 +6,7 @@ import ../rules/scenario { Scenario }
 import ../rules/score { Totals }
 import ../rules/shift { Shift }
 import ../rules/verdict { headline }
+import ./ledgers { AlarmLedger, FloodLedger, RunLedger }
 import ./scorecards { Scorecards }
 import ./timeline { Timelines }
 
@@ -40,6 +41,22 @@ pub view Debrief(scenario: Scenario, shift: Shift) {
     <section>
       <h2>"What the river did, and what you each said"</h2>
       <Timelines towns={@review.towns}/>
+    </section>
+    <section class="panel ledger">
+      <h2>"Every flood"</h2>
+      <FloodLedger review={@review}/>
+    </section>
+    <section class="panel ledger">
+      <h2>"Every false alarm"</h2>
+      <AlarmLedger review={@review}/>
+    </section>
+    <section class="panel ledger">
+      <h2>"What patience costs"</h2>
+      <p>
+        "This is the adviser's shift again, with each run of safe readings that you could have chosen. "
+        "Waiting longer tends to save reversals, but keeps dry towns under warning."
+      </p>
+      <RunLedger review={@review} chosen={@settings.safe_run}/>
     </section>
   </main>
 }
