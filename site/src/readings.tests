@@ -113,3 +113,21 @@ test "a card shows the advice only while the town is at another level" {
   expect towns_at(tab, "warning") == ["Quarley"]
   expect tab.texts(css("[data-town=Quarley] .level-tag")) == []
 }
+
+test "the duty log has what has happened so far, latest first" {
+  tab = start_shift()
+  pass_hours(tab, 8)
+  expect tab.texts(css("[data-event] time"))
+    == ["14:00", "14:00", "11:00", "10:00", "10:00", "10:00", "08:00"]
+  expect tab.texts(css("[data-event] span")) == [
+    "Hart Moss is reporting again.",
+    "Selwyn has flooded.",
+    "Hart Moss has gone silent.",
+    "Grey Scar is rising fast.",
+    "Hart Moss is rising fast.",
+    "Lark Moor is rising fast.",
+    "Raven Gill is rising fast.",
+  ]
+  tab.click(css("[data-event=silenced] button"))
+  expect tab.texts(css(".station h2")) == ["Hart Moss 2.63 m"]
+}

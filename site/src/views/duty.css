@@ -35,4 +35,5 @@
   gap: 0.65rem;
 }
 
+.deciding { display: grid; grid-template-columns: minmax(0, 1fr) 14.5rem; gap: 0.65rem }
 .map-frame { overflow: hidden }

@@ -5,6 +5,7 @@ import ../rules/scenario { Scenario }
 import ../rules/shift { Shift }
 import ../rules/situation { situation_at }
 import ./board { Board }
+import ./logbook { Logbook }
 import ./map { RiverMap }
 import ./station { StationPanel }
 import ./words
@@ -42,6 +43,9 @@ pub view Duty(scenario: Scenario, shift: Shift) {
       </div>
       <StationPanel now={@now} id={@selected} level={shift.level(@selected)}/>
     </div>
-    <Board now={@now} shift={shift} selected={edit @selected}/>
+    <div class="deciding">
+      <Board now={@now} shift={shift} selected={edit @selected}/>
+      <Logbook now={@now} on.select={@selected = value}/>
+    </div>
   </main>
 }

@@ -1,13 +1,11 @@
 // The river from above, with this hour's reading at each station.
 import ../rules/level { Level }
+import ../rules/news { fast_rise }
 import ../rules/river { River }
 import ../rules/shift { Shift }
 import ../rules/situation { Situation }
 import ./terrain { Landmark, path_through, place, reach }
 import ./words
-
-// A hill gauge that rises this many centimeters in an hour is drawn under a rain cloud.
-const rainy_rise = 10
 
 pub view RiverMap(now: Situation, shift: Shift, selected: Int?, on.select: Int) {
   live river = now.river
@@ -104,7 +102,7 @@ view Marker(now: Situation, id: Int, level: Level?, is_selected: Bool, on.select
   >
     <circle class="halo" r={@radius + 9.0}/>
     if level is not none and now.reads_flood(id) { <circle class="ripple" r="30"/> }
-    if level is none and now.rise(id) is some(rise) and rise >= rainy_rise { <RainCloud/> }
+    if level is none and now.rise(id) is some(rise) and rise >= fast_rise { <RainCloud/> }
     <circle class="face" r={@radius}/>
     if now.percent_full(id) is some(percent) {
       <path class="depth" d={terrain.water_in_gauge(@radius - 2.0, percent)}/>
