@@ -8,12 +8,19 @@ import ./words
 
 data Card { town: Int, name: Text }
 
-pub view Board(now: Situation, shift: Shift, edit selected: Int) {
+pub view Board(now: Situation, shift: Shift, edit selected: Int, on.hold: Bool) {
   // A column keeps its towns in the river's order, so only the column that one is dropped in
   // matters.
   live cards = now.river.towns().map(town => Card { town, name: now.river.stations[town].name })
   live columns = Level.all.map(level => @cards.filter(card => shift.level(card.town) == level))
   live board = sortable.board(@columns, card => card.town, card => card.name, on.move: drop(value))
+  live is_held = @board.is_pressed or @board.holding is not none
+
+  task report_hold {
+    restart on @is_held
+
+    on.hold(@is_held)
+  }
 
   fn drop(move: sortable.Move<Int>) {
     desk.move(move.id, Level.all[move.to.list])

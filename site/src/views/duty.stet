@@ -1,42 +1,82 @@
 // The screen on which a shift is worked.
-import icons { Icon }
+import widgets/dialog
+import widgets/shortcuts
+import widgets/tooltips
 import ../desk
 import ../rules/scenario { Scenario }
 import ../rules/shift { Shift }
 import ../rules/situation { situation_at }
 import ./board { Board }
+import ./commands { Action, Help, commands }
 import ./logbook { Logbook }
 import ./map { RiverMap }
 import ./station { StationPanel }
-import ./words
+import ./top_bar { TopBar }
+
+const played_hour = 2500ms
 
 pub view Duty(scenario: Scenario, shift: Shift) {
   var selected = scenario.river.towns()[0]
+  var is_playing = false
+  var is_holding_town = false
+  var shows_help = false
+  var listener = shortcuts.Listener()
 
   // These two are kept apart from the shift, so that moving a town doesn't run the adviser again.
   live settings = shift.settings
   live hour = shift.hour
   live now = situation_at(scenario, @settings, @hour)
-  live is_last_hour = @hour + 1 == @settings.weather.hours
+  live towns = scenario.river.towns()
 
-  <main class="duty">
-    <header class="top-bar">
-      <hgroup>
-        <h1>{@now.river.name}</h1>
-        <p>"River {@settings.river} · {@settings.weather.label}"</p>
-      </hgroup>
-      <div class="clock">
-        <strong>{words.day_and_time(@hour)}</strong>
-        <span>"Hour {@hour + 1} of {@settings.weather.hours}"</span>
-        <progress aria-label="Shift" value={@hour + 1} max={@settings.weather.hours}></progress>
-      </div>
-      <div class="controls">
-        <button class="primary" on.click={desk.advance()}>
-          if @is_last_hour { "End the shift" } else { "Next hour" }
-          <Icon name={icons.arrow_right}/>
-        </button>
-      </div>
-    </header>
+  // The clock waits for a town that's being dragged, and stops if nobody is looking.
+  task play {
+    run while @is_playing and not @is_holding_town and not @shows_help
+    restart on @hour
+
+    await sleep(played_hour)
+    if Window.is_visible() { desk.advance() } else { @is_playing = false }
+  }
+
+  fn run(action: Action) {
+    match action {
+      :next_hour => desk.advance()
+      :play => @is_playing = not @is_playing
+      :select(step) => @selected = match @towns.find(@selected) {
+        some(at) => @towns[(at + step).floor_mod(@towns.size)]
+        none => @towns[0]
+      }
+      :move(level) => if @towns.has(@selected) { desk.move(@selected, level) }
+      :help => @shows_help = true
+    }
+  }
+
+  action leave() {
+    skip if running
+
+    @is_playing = false
+    detail = "It won't be scored, and your calls so far will be lost."
+    if await dialog.confirm(
+      "Leave this shift?",
+      detail: detail,
+      accept: "Leave",
+      decline: "Stay",
+      is_destructive: true,
+    ) {
+      desk.leave()
+    }
+  }
+
+  <main
+    class="duty"
+    on.keydown={if @listener.press(event, commands) is some(action) { run(action) }}
+  >
+    <TopBar
+      river_name={scenario.river.name}
+      shift={shift}
+      is_playing={@is_playing}
+      on.run={run(value)}
+      on.leave={leave()}
+    />
     <div class="watching">
       <div class="panel map-frame">
         <RiverMap now={@now} shift={shift} selected={@selected} on.select={@selected = value}/>
@@ -44,8 +84,11 @@ pub view Duty(scenario: Scenario, shift: Shift) {
       <StationPanel now={@now} id={@selected} level={shift.level(@selected)}/>
     </div>
     <div class="deciding">
-      <Board now={@now} shift={shift} selected={edit @selected}/>
+      <Board now={@now} shift={shift} selected={edit @selected} on.hold={@is_holding_town = value}/>
       <Logbook now={@now} on.select={@selected = value}/>
     </div>
+    if @shows_help { <Help on.close={@shows_help = false}/> }
+    <dialog.ConfirmDialog/>
+    <tooltips.Tooltips/>
   </main>
 }

@@ -1,4 +1,5 @@
-// The debrief's tables. A column that shows a time or a phrase holds a number, so that it sorts well.
+// The debrief's tables. A column that shows a time or a phrase holds a number, so that it sorts
+// well.
 import fields
 import extra/data_table { column }
 import ../rules/review { Calls, Review, TownReview }
@@ -56,7 +57,13 @@ pub view FloodLedger(review: Review) {
     column("trainee", "Your notice", numeric: true),
     column("adviser", "Adviser's notice", numeric: true),
   ]
-  live table = data_table.table(@rows, row => "{row.town} {row.began}", @columns, default_sort: "began", is_paged: false)
+  live table = data_table.table(
+    @rows,
+    row => "{row.town} {row.began}",
+    @columns,
+    default_sort: "began",
+    is_paged: false,
+  )
 
   <data_table.Table table={@table} label="Floods" id="floods">
     view cell(row, field) {
@@ -86,9 +93,20 @@ pub view AlarmLedger(review: Review) {
     column("hours", "Stood for", numeric: true),
     column("closest", "Closest the water came", numeric: true),
   ]
-  live table = data_table.table(@rows, row => "{row.who} {row.town} {row.issued}", @columns, default_sort: "issued", is_paged: false)
+  live table = data_table.table(
+    @rows,
+    row => "{row.who} {row.town} {row.issued}",
+    @columns,
+    default_sort: "issued",
+    is_paged: false,
+  )
 
-  <data_table.Table table={@table} label="False alarms" id="alarms" empty="Neither of you raised a false alarm.">
+  <data_table.Table
+    table={@table}
+    label="False alarms"
+    id="alarms"
+    empty="Neither of you raised a false alarm."
+  >
     view cell(row, field) {
       match field {
         "town" => "{row.town}"
@@ -113,6 +131,7 @@ pub view RunLedger(review: Review, chosen: Int) {
       idle: totals.idle_hours,
     }
   })
+
   live columns = [
     column("run", "Safe readings"),
     column("notice", Measure.notice.label, numeric: true),

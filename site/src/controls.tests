@@ -1,0 +1,105 @@
+import test_tabs { css, open_tab, wait }
+import ./helpers { card, marker, move, pass_hours, start_shift, towns_at }
+
+with test_tabs
+
+test "Play moves the clock on until it's paused" {
+  tab = start_shift()
+  tab.click("Play")
+  wait(5100ms)
+  expect tab.is_visible("Hour 3 of 30")
+  tab.click("Pause")
+  wait(10s)
+  expect tab.is_visible("Hour 3 of 30")
+}
+
+test "the clock waits while a town is held, and while the help is open" {
+  tab = start_shift()
+  tab.click("Play")
+  tab.press_in("Move Penny", "space")
+  wait(6s)
+  tab.press("escape")
+  tab.click("Help")
+  wait(6s)
+  tab.click("Back to the river")
+  expect tab.is_visible("Hour 1 of 30")
+  wait(3s)
+  expect tab.is_visible("Hour 2 of 30")
+}
+
+test "the clock stops when the tab is hidden" {
+  tab = start_shift()
+  tab.click("Play")
+  tab.hide()
+  wait(1m)
+  tab.show()
+  expect tab.is_visible("Hour 1 of 30") and tab.is_visible("Play")
+}
+
+test "a drag that's called off moves nothing" {
+  tab = start_shift()
+  tab.point_at(card("Penny"), 120.0, 10.0)
+  tab.pointer_down()
+  tab.point_at(css(".lane[data-level=warning]"), 50.0, 80.0)
+  tab.press("escape")
+  tab.pointer_up()
+  expect towns_at(tab, "normal").size == 6
+}
+
+test "a shift can be worked by its keys" {
+  tab = start_shift()
+  for key in ["j", "3", "k", "k", "2", "n"] { tab.press(key) }
+  expect towns_at(tab, "warning") == ["Penny"] and towns_at(tab, "watch") == ["Bramwell"]
+  expect tab.is_visible("Hour 2 of 30")
+
+  // A hill gauge has no level to change.
+  tab.click(marker("Lark Moor"))
+  saved = tab.stored(:local, "shift")
+  tab.press("3")
+  expect tab.stored(:local, "shift") == saved
+}
+
+test "the keys go on working after the focused town has moved" {
+  tab = start_shift()
+  tab.click("Show Quarley")
+  for key in ["2", "3", "n"] { tab.press(key) }
+  expect towns_at(tab, "warning") == ["Quarley"] and tab.is_visible("Hour 2 of 30")
+}
+
+test "leaving asks first, and the briefing remembers the last choices" {
+  tab = open_tab("/")
+  tab.click("Wild night")
+  tab.click("Start the shift")
+  pass_hours(tab, 1)
+  tab.click("Leave the shift")
+  tab.press("n")
+  tab.click("Stay")
+  expect tab.is_visible("Hour 2 of 48")
+  tab.click("Leave the shift")
+  tab.click("Leave")
+  expect tab.is_checked("Wild night")
+}
+
+test "two tabs that work one shift keep each other's moves" {
+  tab = start_shift()
+  other = open_tab("/")
+  move(tab, "Penny", "Watch")
+  move(other, "Yarnton", "Warning")
+  wait(1s)
+  for each_tab in [tab, other] {
+    expect towns_at(each_tab, "watch") == ["Penny"] and towns_at(each_tab, "warning") == ["Yarnton"]
+  }
+}
+
+test "a shift goes on when it can't be saved" {
+  tab = start_shift()
+  tab.set_storage_full(true)
+  move(tab, "Penny", "Watch")
+  pass_hours(tab, 2)
+  expect towns_at(tab, "watch") == ["Penny"] and tab.is_visible("Hour 3 of 30")
+}
+
+test "random use breaks nothing" {
+  set_time_limit(2m)
+  start_shift().run_random_steps(120)
+}

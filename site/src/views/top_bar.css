@@ -1,0 +1,24 @@
+.top-bar {
+  display: grid;
+  grid-template-columns: 1fr auto 1fr;
+  gap: 0.5rem 1rem;
+  align-items: center;
+
+  & h1 { font-size: 1.4rem; line-height: 1.1 }
+  & p { margin: 0; font-size: 0.8rem }
+}
+
+.clock {
+  display: grid;
+  grid-template-columns: 1fr auto;
+  gap: 0.2rem 1.5rem;
+  align-items: baseline;
+  min-width: 16rem;
+
+  & strong { font-size: 1.3rem; line-height: 1.2 }
+  & span { color: var(--muted-foreground); font-size: 0.85rem }
+  & progress { grid-column: 1 / -1; width: 100%; height: 5px }
+}
+
+.running { justify-content: end }
+.play { min-width: 5.6rem }
