@@ -5,9 +5,9 @@
 :root {
   --font-heading: "Iowan Old Style", "Palatino Linotype", Palatino, Georgia, serif;
   --radius: 10px;
-  --paper: light-dark(#f4f1e8, #12181c);
-  --panel: light-dark(#fffefb, #1b2329);
-  --rule: light-dark(#dfd9c9, #303c44);
+  --paper: light-dark(#f4f1e8, #141513);
+  --panel: light-dark(#fffefb, #1f211e);
+  --rule: light-dark(#dfd9c9, #383b35);
   --water: light-dark(#2f86b3, #58b2e0);
   --flood: light-dark(#174f9c, #8dbcff);
   --hatch: repeating-linear-gradient(135deg, var(--muted-foreground) 0 2px, transparent 2px 6px);

@@ -7,6 +7,16 @@ import ./views/debrief { Debrief }
 import ./views/duty { Duty }
 
 view Page() {
+  live stage = desk.current.map(shift => shift.is_over())
+
+  // The briefing, the shift and the debrief each begin at the top.
+  task scroll_up {
+    restart on @stage
+
+    await next_draw()
+    Window.scroll_to("screen")
+  }
+
   if desk.current is some(shift) {
     <Exercise key={shift.settings} shift={shift}/>
   } else {

@@ -7,8 +7,8 @@
   border-radius: var(--radius);
   background: var(--level-wash);
 
-  & header { display: flex; flex-wrap: wrap; gap: 0 0.5rem; align-items: baseline; padding: 0.3rem 0.6rem 0 }
-  & h2 { color: var(--level-ink); font-size: 1.05rem }
+  & header { display: flex; flex-wrap: wrap; gap: 0 0.5rem; align-items: baseline; padding: 0.4rem 0.6rem 0.15rem }
+  & h2 { margin: 0 0 0.1rem; color: var(--level-ink); font-size: 1.05rem }
   & small { color: var(--muted-foreground); font-size: 0.72rem }
   & :global(ul) { flex: 1; align-content: start; gap: 4px; margin: 0; padding: 0.3rem 0.4rem 0.4rem }
   & :global(.sortable-row) { gap: 0; padding: 3px 0.5rem 3px 0.1rem; background: var(--panel) }
@@ -43,4 +43,14 @@
   border-radius: 2px;
   background: var(--water);
   transition: width 0.4s;
+}
+
+@media (width < 56rem) {
+  .board { grid-template-columns: repeat(2, minmax(0, 1fr)); gap: 0.4rem }
+  .lane { min-height: 8rem }
+}
+
+@media (width < 32rem) {
+  .town-card { grid-template: "name" auto "standing" auto "advice" auto / 1fr; justify-items: start }
+  .trend { display: none }
 }

@@ -23,7 +23,7 @@ pub view Briefing() {
     shows_advice: @shows_advice,
   })
 
-  <main class="briefing">
+  <main id="screen" class="briefing">
     <header>
       <h1>"River Warning Level Board"</h1>
       <p>

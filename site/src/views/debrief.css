@@ -14,4 +14,5 @@ p { margin: 0; color: var(--muted-foreground) }
 section { display: grid; grid-template-columns: minmax(0, 1fr); gap: 0.6rem; align-content: start }
 
 .summary { color: var(--foreground); font-size: 1.1rem }
-.ledger { --background: var(--panel); gap: 0.2rem; padding: 1rem 1.2rem }
+.ledger { gap: 0.4rem; padding: 1rem 1.2rem }
+.ledger :global(:is(div, table, tr, th, td)) { background: none }

@@ -21,7 +21,7 @@ pub view Debrief(scenario: Scenario, shift: Shift) {
   live review = review_shift(scenario, shift)
   live settings = shift.settings
 
-  <main class="debrief">
+  <main id="screen" class="debrief">
     <header>
       <div>
         <p>

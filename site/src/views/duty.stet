@@ -67,6 +67,7 @@ pub view Duty(scenario: Scenario, shift: Shift) {
   }
 
   <main
+    id="screen"
     class="duty"
     on.keydown={if @listener.press(event, commands) is some(action) { run(action) }}
   >

@@ -33,3 +33,7 @@ figcaption {
   & span::before { content: ""; display: inline-block; width: 1rem; margin-right: 0.3rem; border-top: 2px solid var(--line); vertical-align: middle }
   & .estimate::before { border-top-style: dashed }
 }
+
+@media (width < 36rem) {
+  text { font-size: 14px }
+}

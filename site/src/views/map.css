@@ -58,3 +58,11 @@
 
 @keyframes flow { to { stroke-dashoffset: -20 } }
 @keyframes ripple { from { transform: scale(0.8) } }
+
+/* The whole map is shrunk to fit a phone, so its lettering is drawn larger. */
+@media (width < 36rem) {
+  .marker .name { font-size: 20px }
+  .marker.town .name { font-size: 22px }
+  .marker .reading { font-size: 18px; translate: 0 3px }
+  .travel > * { scale: 1.35 }
+}

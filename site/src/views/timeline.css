@@ -47,3 +47,9 @@ path { fill: none }
   & circle { fill: var(--foreground) }
   & text { fill: var(--panel); text-anchor: middle }
 }
+
+@media (width < 56rem) {
+  .timeline { grid-template-columns: minmax(46rem, 1fr) }
+  .timeline h3 { justify-self: start }
+  .timeline small { display: inline; margin-left: 0.6rem }
+}

@@ -1,4 +1,9 @@
 .top-bar {
+  position: sticky;
+  top: 0;
+  z-index: 3;
+  padding-block: 0.5rem;
+  background: var(--paper);
   display: grid;
   grid-template-columns: 1fr auto 1fr;
   gap: 0.5rem 1rem;
@@ -22,3 +27,12 @@
 
 .running { justify-content: end }
 .play { min-width: 5.6rem }
+
+@media (width < 56rem) {
+  .top-bar { grid-template-columns: 1fr auto; gap: 0.3rem }
+  .top-bar h1 { font-size: 1.15rem }
+  .clock { grid-template-columns: auto; gap: 0; min-width: 0; text-align: right }
+  .clock strong { font-size: 1.1rem }
+  .running { grid-column: 1 / -1 }
+  .running .primary { flex: 1 }
+}

@@ -1,0 +1,27 @@
+import test_tabs { css, open_tab, wait }
+import ./helpers { pass_hours, start_shift }
+
+with test_tabs
+
+test "every screen fits a phone, and begins at its top" {
+  tab = open_tab("/")
+  tab.resize(360, 640)
+  expect not tab.overflows_horizontally(css("html"))
+  tab.click("Start the shift")
+  wait(1s)
+  expect tab.bounding_box(css("main")).y == 0.0
+  for _ in 0..29 { tab.press("n") }
+  expect not tab.overflows_horizontally(css("html"))
+  tab.focus(css("[role=log]"))
+  tab.press("n")
+  wait(1s)
+  expect tab.is_visible("Every flood") and tab.bounding_box(css("main")).y == 0.0
+  expect not tab.overflows_horizontally(css("html"))
+}
+
+test "the map, the chart and all six towns fit a laptop's window" {
+  tab = start_shift()
+  tab.resize(1280, 800)
+  pass_hours(tab, 8)
+  expect tab.bounding_box(css("main")).height <= 800.0
+}
