@@ -1,5 +1,6 @@
 import ./basin { RiverNumber }
 import ./shift { Settings }
+import ./verdict { headline }
 import ./weather { Weather, invent_scenario }
 
 // Works a whole shift, taking each town's level from its id and the hour.
@@ -43,4 +44,12 @@ test "doing nothing misses every flood, and warning everyone raises false alarms
   expect asleep.trainee.missed_floods == floods and asleep.trainee.notice == 0
   expect panicked.trainee.warned_floods == floods and panicked.trainee.false_alarms >= 1
   expect panicked.trainee.idle_hours > panicked.adviser.idle_hours
+}
+
+test "warning every town for the whole shift never outdoes the adviser" (weather: Weather) {
+  for river in 1..=60 {
+    settings = Settings { river, weather, safe_run: 1 + river % 6, shows_advice: true }
+    review = played(invent_scenario(river, weather), settings, (_, _) => :warning)
+    expect headline(review.trainee, review.adviser).ends_with("but cried wolf more.")
+  }
 }

@@ -1,6 +1,9 @@
 // Compares the trainee's totals with the adviser's.
 import ./score { Totals }
 
+// A false alarm or a reversal troubles a town as much as this many hours of idle warning.
+const hours_per_upset = 3
+
 pub table Measure | label: Str {
   notice          | "Hours of notice"
   missed          | "Missed floods"
@@ -42,11 +45,10 @@ fn protection(trainee: Totals, adviser: Totals) -> Standing {
   standing_by(trainee.notice - trainee.unwarned_hours - (adviser.notice - adviser.unwarned_hours))
 }
 
-// How little the towns were troubled for nothing.
-fn restraint(trainee: Totals, adviser: Totals) -> Standing {
-  standings =
-    [Measure.reversals, Measure.false_alarms, Measure.idle].map(it => it.standing(trainee, adviser))
-  standing_by(standings.count(it => it == :ahead) - standings.count(it => it == :behind))
+// How much the towns were troubled for nothing. The measures are weighed and not just counted, or
+// a warning that was never lifted would win for its lack of reversals.
+fn trouble(totals: Totals) -> Int {
+  totals.idle_hours + hours_per_upset * (totals.false_alarms + totals.reversals)
 }
 
 table headline_for(protected: Standing, restrained: Standing) -> Str {
@@ -59,5 +61,5 @@ table headline_for(protected: Standing, restrained: Standing) -> Str {
 }
 
 pub fn headline(trainee: Totals, adviser: Totals) -> Text {
-  headline_for(protection(trainee, adviser), restraint(trainee, adviser))
+  headline_for(protection(trainee, adviser), standing_by(trouble(adviser) - trouble(trainee)))
 }
