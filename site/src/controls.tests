@@ -68,7 +68,7 @@ test "the keys go on working after the focused town has moved" {
 
 test "leaving asks first, and the briefing remembers the last choices" {
   tab = open_tab("/")
-  tab.click("Wild night")
+  tab.click("Storm train")
   tab.click("Start the shift")
   pass_hours(tab, 1)
   tab.click("Leave the shift")
@@ -77,7 +77,7 @@ test "leaving asks first, and the briefing remembers the last choices" {
   expect tab.is_visible("Hour 2 of 48")
   tab.click("Leave the shift")
   tab.click("Leave")
-  expect tab.is_checked("Wild night")
+  expect tab.is_checked("Storm train")
 }
 
 test "two tabs that work one shift keep each other's moves" {

@@ -8,7 +8,7 @@
 //   12:00     138        245         186?       240      245     138     173      120      175      176
 //   13:00     153        205         244?       255      277     143     224      133      188      195
 //   14:00     159        165         263        244      291     154     273      166      208      215
-import test_tabs { BrowserTab, css }
+import test_tabs { BrowserTab, css, open_tab }
 import ./helpers { card, lane, marker, pass_hours, start_shift, towns_at }
 
 with test_tabs
@@ -48,22 +48,17 @@ fn number_in(text: Str?) -> F64 { text?.to_float() else panic("that isn't a numb
 
 // Reads a line of the chart against its own axis, as hours from now and centimeters.
 fn charted(tab: BrowserTab, line: Str) -> List<(Int, Int)> {
-  one_meter = number_in(tab.attribute(css("[data-meters='1']"), "y")) - 4.0
-  two_meters = number_in(tab.attribute(css("[data-meters='2']"), "y")) - 4.0
+  lowest = tab.texts(css(".meters"))[0].cut(' ').0.to_int() else panic("the axis has no numbers")
+  mark = number_in(tab.attribute(css("[data-meters='{lowest}']"), "y")) - 4.0
+  meter = number_in(tab.attribute(css("[data-meters='{lowest + 1}']"), "y")) - 4.0 - mark
   now = number_in(tab.attribute(css("rect.future"), "x"))
   hour_width = number_in(tab.attribute(css("rect.future"), "width")) / 8.0
   path = tab.attribute(css(line), "d") else panic("the line isn't drawn")
-  path.words()
-    .list()
-    .chunks(3)
-    .list()
-    .map(
-      step => (
-        ((number_in(step[1]) - now) / hour_width).round().to_int_clamped(),
-        (100.0 + 100.0 * (number_in(step[2]) - one_meter) / (two_meters - one_meter)).round()
-          .to_int_clamped(),
-      )
-    )
+  path.words().list().chunks(3).list().map(step => {
+    hours = (number_in(step[1]) - now) / hour_width
+    meters = F64(lowest) + (number_in(step[2]) - mark) / meter
+    (hours.round().to_int_clamped(), (100.0 * meters).round().to_int_clamped())
+  })
 }
 
 test "the chart has a town's readings up to now, the rises upstream and the estimate" {
@@ -77,6 +72,7 @@ test "the chart has a town's readings up to now, the rises upstream and the esti
   estimate = charted(tab, "path.estimate")
   expect estimate.size == 9 and estimate[0] == (0, 245) and estimate[1].1 > 245
   expect tab.is_visible("Flood line, 2.80 m")
+  expect charted(tab, ".flood-line path").map(point => point.1) == [280, 280]
 }
 
 test "the chart of a silent gauge stops at its last reading" {
@@ -130,4 +126,43 @@ test "the duty log has what has happened so far, latest first" {
   ]
   tab.click(css("[data-event=silenced] button"))
   expect tab.texts(css(".station h2")) == ["Hart Moss 2.63 m"]
+}
+
+test "the map has the travel times that the adviser has learned" {
+  tab = start_shift()
+  pass_hours(tab, 16)
+
+  // Grey Scar crests at 14:00 and Penny at 18:00, Lark Moor at 13:00 and Lynmoor at 17:00.
+  expect tab.texts(css("[data-from='Grey Scar']")) == ["≈4 h"]
+  expect tab.texts(css("[data-from='Lark Moor']")) == ["≈4 h"]
+
+  // Two streams meet at Yarnton, which the weather gives these delays.
+  expect tab.texts(css("[data-from=Quarley]")) == ["≈2 h"]
+  expect tab.texts(css("[data-from=Lynmoor]")) == ["≈4 h"]
+}
+
+test "a card's bar fills from the usual level to the flood line" {
+  tab = start_shift()
+  pass_hours(tab, 11)
+
+  // Penny is at 191, on the way from 110 to 300.
+  expect tab.attribute(css("[data-town=Penny] .fill"), "style") == "width: 42%;"
+  expect tab.texts(css("[data-town=Selwyn] .standing")) == ["At the flood line"]
+}
+
+test "a silent town is never shown as a low one" {
+  tab = open_tab("/")
+  tab.type("River number", "212")
+  tab.click("Storm train")
+  tab.click("Start the shift")
+  pass_hours(tab, 11)
+  tab.click("Show Dunmere")
+  expect tab.texts(css("[data-town=Dunmere] :is(.standing, .trend)")) == ["Gauge silent"]
+  expect tab.attribute(css("[data-town=Dunmere] .fill"), "style") == "width: 100%;"
+  expect tab.texts(css(".advice"))
+    == ["Adviser: Warning The gauge is silent, and I have to assume that the town is flooded."]
+
+  // The estimate carries on from the last reading, three hours ago.
+  expect charted(tab, "path.estimate")[0] == charted(tab, "path.heard").last()
+  expect charted(tab, "path.estimate")[0].0 == -3
 }

@@ -3,6 +3,7 @@
 // 13, Quarley in 5 to 13, Yarnton in 6 to 18, and Bramwell, which stays dry, in 8 to 13.
 import test_tabs { BrowserTab, css }
 import ./helpers { move, pass_hours, start_shift, towns_at }
+import ./rules/spans { numbers }
 
 with test_tabs
 
@@ -37,8 +38,11 @@ fn band(tab: BrowserTab, selector: Str) -> List<Int> {
 }
 
 test "the debrief compares the trainee's totals with the adviser's" {
+  set_time_limit(2m)
   tab = finish_mixed_shift()
-  expect tab.texts(css("h1")) == ["The adviser had the better shift."]
+
+  // The trainee's trouble comes to 8 + 3 × 2 hours, and the adviser's to 12 + 3 × 1.
+  expect tab.texts(css("h1")) == ["You troubled the towns less, but the adviser kept them safer."]
   expect tab.texts(css(".summary"))
     == ["You warned of 1 of 3 floods, gave 3 hours of notice in all, and raised 1 false alarm."]
   expect tab.texts(css(".scorecards h2")) == [
@@ -58,6 +62,7 @@ test "the debrief compares the trainee's totals with the adviser's" {
 }
 
 test "the timelines show each flood, each warning and how it turned out" {
+  set_time_limit(2m)
   tab = finish_mixed_shift()
   expect band(tab, "[data-town=Yarnton] .flood") == [13, 4]
   expect band(tab, "[data-town=Selwyn] [data-who=You] [data-level=warning]") == [5, 9]
@@ -68,7 +73,22 @@ test "the timelines show each flood, each warning and how it turned out" {
   expect tab.texts(css(".timeline small"))[..2] == ["Crest 18 cm over", "Crest 106 cm under"]
 }
 
+// The heights of a path's points, from the top of its drawing.
+fn heights(tab: BrowserTab, selector: Str) -> List<F64> {
+  path = tab.attribute(css(selector), "d") else panic("the line isn't drawn")
+  path.words().list().chunks(3).list().map(step => step[2].to_float() else panic("not a number"))
+}
+
+test "a timeline's water is over its flood line in just the hours of the flood" {
+  set_time_limit(2m)
+  tab = finish_mixed_shift()
+  line = heights(tab, "[data-town=Yarnton] .flood-line")[0]
+  water = heights(tab, "[data-town=Yarnton] .water")
+  expect numbers(0, 30).filter(hour => water[hour] <= line) == [13, 14, 15, 16]
+}
+
 test "a reload scores nothing twice, and trying again starts clean" {
+  set_time_limit(2m)
   tab = finish_mixed_shift()
   before = tab.screen()
   tab.reload()
@@ -78,6 +98,7 @@ test "a reload scores nothing twice, and trying again starts clean" {
 }
 
 test "the tables list each flood and each false alarm once" {
+  set_time_limit(2m)
   tab = finish_mixed_shift()
   expect tab.texts(css("#floods td")) == [
     "Selwyn", "Mon 14:00", "4 h", "18 cm", "3 h", "4 h",

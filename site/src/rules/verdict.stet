@@ -56,7 +56,7 @@ table headline_for(protected: Standing, restrained: Standing) -> Str {
   :ahead or :level | :ahead or :level => "You outdid the adviser."
   :ahead           | :behind          => "You kept the towns safer, but cried wolf more."
   :level           | :behind          => "You kept the towns as safe, but cried wolf more."
-  :behind          | :ahead           => "You were calmer, but the adviser kept the towns safer."
+  :behind          | :ahead           => "You troubled the towns less, but the adviser kept them safer."
   :behind          | _                => "The adviser had the better shift."
 }
 

@@ -21,5 +21,5 @@ expect headline(Totals { ..rival, notice: 24, false_alarms: 3 }, rival)
 
 test "no amount of notice or restraint makes up for a missed flood" {
   expect headline(Totals { ..rival, notice: 99, missed_floods: 1, reversals: 0 }, rival)
-    == "You were calmer, but the adviser kept the towns safer."
+    == "You troubled the towns less, but the adviser kept them safer."
 }

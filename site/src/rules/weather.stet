@@ -8,7 +8,7 @@ import ./spans { Span, runs }
 pub table Weather | label: Str    | hours: Int | storms: Int | outages: Int | summary: Str {
   single          | "One storm"   | 30         | 1           | 2            | "A single crest. Learn to read the river."
   twin            | "Twin storms" | 42         | 2           | 4            | "A second crest tests when you stand down."
-  wild            | "Wild night"  | 48         | 3           | 9            | "Three storms, and the gauges keep failing."
+  wild            | "Storm train" | 48         | 3           | 9            | "Three storms, and the gauges keep failing."
 }
 
 // Most weather makes a dull or unfair exercise, so it's drawn again, up to this many times.

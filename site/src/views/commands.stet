@@ -25,7 +25,7 @@ pub view Help(on.close) {
     <p>
       "Drag towns between the columns, or select one and use the buttons above its chart. "
       "Levels are issued when the hour ends, so you can change your mind until then. "
-      "Only a warning counts as notice. The times on the map are the adviser's estimates of how "
+      "Only a warning counts as notice. Any times on the map are the adviser's estimates of how "
       "long the water takes."
     </p>
     <div class="parts">

@@ -64,9 +64,9 @@ pub view Hydrograph(now: Situation, id: Int) {
         <path class="heard" d={@plot.line(part.start, part.levels)}/>
       }
       <path class="estimate" d={@plot.line(@plot.last_hour + 1 - @expected.size, @expected)}/>
-      <g class="flood-line" transform="translate(0 {@plot.y(@station.flood_line).to_fixed(1)})">
-        <path d="M 0 0 H {width}"/>
-        <text x="4" y="-5">
+      <g class="flood-line">
+        <path d={@plot.across(@station.flood_line)}/>
+        <text x="4" y={@plot.y(@station.flood_line) - 5.0}>
           "{if @station.is_town() { "Flood line" } else { "Top of the bank" }}, {words.meters(@station.flood_line)}"
         </text>
       </g>
@@ -86,7 +86,7 @@ pub view Hydrograph(now: Situation, id: Int) {
 
 view Axes(plot: Plot) {
   for meters in plot.low.ceil_div(100)..=plot.high / 100 {
-    <path class="grid" d="M 0 {plot.y(100 * meters)} H {width}"/>
+    <path class="grid" d={plot.across(100 * meters)}/>
     <text class="meters" data-meters={meters} x="-5" y={plot.y(100 * meters) + 4.0}>
       "{meters} m"
     </text>

@@ -76,7 +76,11 @@ view Reach(course: Str, percent: Int?) {
 view TravelTime(river: River, from: Int, hours: Int) {
   live course = reach(river, from)
 
-  <g class="travel" transform="translate({@course[@course.size / 2].text()})">
+  <g
+    class="travel"
+    data-from={river.stations[from].name}
+    transform="translate({@course[@course.size / 2].text()})"
+  >
     <rect x="-17" y="-8" width="34" height="16" rx="8"/>
     <text y="4">"≈{hours} h"</text>
   </g>

@@ -24,6 +24,11 @@ pub fn Plot.area(self, start: Int, levels: [Int]) -> Text {
   "{@line(start, levels)} V {@height} H {@x(start)} Z"
 }
 
+// A flat line across the whole chart.
+pub fn Plot.across(self, level: Int) -> Text {
+  path_through([Point { x: 0.0, y: @y(level) }, Point { x: @width, y: @y(level) }])
+}
+
 // An unbroken run of readings.
 pub data Stretch { start: Int, levels: List<Int> }
 

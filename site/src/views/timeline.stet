@@ -55,7 +55,7 @@ view Timeline(town: TownReview) {
         <g class="flood"><Band plot={@plot} span={flood.span} height={water_height + 41.0}/></g>
       }
       <path class="water" d={@plot.line(0, town.water)}/>
-      <path class="flood-line" d="M 0 {@plot.y(town.station.flood_line)} H {width}"/>
+      <path class="flood-line" d={@plot.across(town.station.flood_line)}/>
       <Ribbon plot={@plot} who="You" calls={town.trainee} top={water_height + 4.0}/>
       <Ribbon plot={@plot} who="Adviser" calls={town.adviser} top={water_height + 24.0}/>
     </svg>

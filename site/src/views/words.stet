@@ -22,7 +22,13 @@ pub fn trend(rise: Int) -> Text {
 pub fn standing(now: Situation, id: Int) -> Text {
   level = now.reading(id) else return "Gauge silent"
   room = now.river.stations[id].flood_line - level
-  if room > 0 { "{room} cm to go" } else { "Flooded by {-room} cm" }
+  if room > 0 {
+    "{room} cm to go"
+  } else if room == 0 {
+    "At the flood line"
+  } else {
+    "Flooded by {-room} cm"
+  }
 }
 
 pub fn reading(now: Situation, id: Int) -> Text {
