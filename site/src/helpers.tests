@@ -10,6 +10,15 @@ pub fn start_shift() -> BrowserTab {
   tab
 }
 
+// Opens river 212, where Dunmere's gauge fails just before it floods.
+pub fn start_storm_train() -> BrowserTab {
+  tab = open_tab("/")
+  tab.type("River number", "212")
+  tab.click("Storm train")
+  tab.click("Start the shift")
+  tab
+}
+
 pub fn pass_hours(tab: BrowserTab, hours: Int) {
   for _ in 0..hours { tab.click("Next hour") }
 }

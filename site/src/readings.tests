@@ -8,8 +8,8 @@
 //   12:00     138        245         186?       240      245     138     173      120      175      176
 //   13:00     153        205         244?       255      277     143     224      133      188      195
 //   14:00     159        165         263        244      291     154     273      166      208      215
-import test_tabs { BrowserTab, css, open_tab }
-import ./helpers { card, lane, marker, pass_hours, start_shift, towns_at }
+import test_tabs { BrowserTab, css }
+import ./helpers { card, lane, marker, pass_hours, start_shift, start_storm_train, towns_at }
 
 with test_tabs
 
@@ -23,6 +23,11 @@ test "the map gives each reading, and never the level behind a silent gauge" {
   expect tab.count(css(".reach.silent")) == 1
   expect tab.count(css(".marker[data-station='Hart Moss'] .depth")) == 0
   expect tab.count(css(".cloud")) == 2
+
+  // The silent reach is drawn as wide as a full one, and Selwyn has come 135 cm of its 170.
+  expect tab.attribute(css(".reach.silent .water"), "style") == "stroke-width: 11.8333px;"
+  expect tab.attribute(css("[data-station=Selwyn] .depth"), "d")
+    == "M -9.0 -6.4 A 11 11 0 1 0 9.0 -6.4 Z"
 }
 
 test "a card says how far its town is from the flood line" {
@@ -107,6 +112,7 @@ test "a card shows the advice only while the town is at another level" {
   expect tab.texts(css("[data-town=Quarley] .level-tag")) == ["Adviser: Warning"]
   tab.click("Warning")
   expect towns_at(tab, "warning") == ["Quarley"]
+  expect tab.texts(css(".station [aria-pressed=true]")) == ["Warning"]
   expect tab.texts(css("[data-town=Quarley] .level-tag")) == []
 }
 
@@ -151,10 +157,7 @@ test "a card's bar fills from the usual level to the flood line" {
 }
 
 test "a silent town is never shown as a low one" {
-  tab = open_tab("/")
-  tab.type("River number", "212")
-  tab.click("Storm train")
-  tab.click("Start the shift")
+  tab = start_storm_train()
   pass_hours(tab, 11)
   tab.click("Show Dunmere")
   expect tab.texts(css("[data-town=Dunmere] :is(.standing, .trend)")) == ["Gauge silent"]

@@ -2,7 +2,7 @@
 // 8 to 11, Quarley in 10 and 11, and Yarnton in 13 to 16. The adviser warns Selwyn in hours 4 to
 // 13, Quarley in 5 to 13, Yarnton in 6 to 18, and Bramwell, which stays dry, in 8 to 13.
 import test_tabs { BrowserTab, css }
-import ./helpers { move, pass_hours, start_shift, towns_at }
+import ./helpers { move, pass_hours, start_shift, start_storm_train, towns_at }
 import ./rules/spans { numbers }
 
 with test_tabs
@@ -29,11 +29,11 @@ fn finish_mixed_shift() -> BrowserTab {
   tab
 }
 
-// The first hour and the length of a band on a timeline, whose 30 hours are 1,000 wide.
-fn band(tab: BrowserTab, selector: Str) -> List<Int> {
+// The first hour and the length of a band on a timeline, which is 1,000 wide.
+fn band(tab: BrowserTab, selector: Str, hours: F64 = 30.0) -> List<Int> {
   ["x", "width"].map(name => {
     length = tab.attribute(css("{selector} rect"), name)?.to_float() else panic("there's no band")
-    (length * 30.0 / 1000.0).round().to_int_clamped()
+    (length * hours / 1000.0).round().to_int_clamped()
   })
 }
 
@@ -55,6 +55,8 @@ test "the debrief compares the trainee's totals with the adviser's" {
   ]
   expect tab.texts(css("[data-who=You] b")) == ["3", "2", "1", "1", "5", "8"]
   expect tab.texts(css("[data-who=Adviser] b")) == ["16", "0", "0", "1", "0", "12"]
+  expect tab.attribute(css("[data-measure=notice] [data-who=You] .track span"), "style")
+    == "width: 18%;"
   expect tab.texts(css("[data-standing]")) == [
     "Adviser did better", "Adviser did better", "Adviser did better", "Tied", "Adviser did better",
     "You did better",
@@ -70,6 +72,7 @@ test "the timelines show each flood, each warning and how it turned out" {
   expect tab.texts(css("[data-who=You] .outcome")) == ["3 h ▸", "missed ▸", "missed ▸"]
   expect tab.texts(css("[data-who=Adviser] .outcome")) == ["4 h ▸", "5 h ▸", "7 h ▸"]
   expect tab.count(css("[data-town=Lynmoor] [data-who=You] :is(.false-alarm, .reversal)")) == 2
+  expect tab.attribute(css(".reversal"), "transform") == "translate(300 8.5)"
   expect tab.texts(css(".timeline small"))[..2] == ["Crest 18 cm over", "Crest 106 cm under"]
 }
 
@@ -85,6 +88,18 @@ test "a timeline's water is over its flood line in just the hours of the flood" 
   line = heights(tab, "[data-town=Yarnton] .flood-line")[0]
   water = heights(tab, "[data-town=Yarnton] .water")
   expect numbers(0, 30).filter(hour => water[hour] <= line) == [13, 14, 15, 16]
+}
+
+test "a flood that begins behind a silent gauge is scored once, and so is the next one there" {
+  set_time_limit(2m)
+  tab = start_storm_train()
+  for _ in 0..48 { tab.press("n") }
+
+  // Dunmere is silent in hours 9 to 12, and floods in hours 10 to 13 and 22 to 24.
+  expect band(tab, "[data-town=Dunmere] .silence", hours: 48.0) == [9, 4]
+  rows = tab.texts(css("#floods td")).chunks(6).list()
+  expect rows.filter(row => row[0] == "Dunmere").map(row => row[1..3].join(" for "))
+    == ["Mon 16:00 for 4 h", "Tue 04:00 for 3 h"]
 }
 
 test "a reload scores nothing twice, and trying again starts clean" {
