@@ -5,6 +5,7 @@ import ./river { Station }
 import ./scenario { Scenario, lead_in }
 import ./score { Hour, Totals, TownScore, add_up, score_town }
 import ./shift { Shift }
+import ./spans { is_whole_run }
 import ./stance { Evidence, SafeRun, advise }
 
 // The level that one forecaster gave a town in each hour, and how that turned out.
@@ -21,11 +22,13 @@ pub data TownReview {
 
 pub data Review { towns: List<TownReview>, trainee: Totals, adviser: Totals }
 
-// Whether each hour of real flooding is in exactly one scored flood, and no other hour is in any.
+// Whether each hour of real flooding is in exactly one scored flood and no other hour is in any,
+// with no flood split in two and none made up.
 spec fn scores_each_flood_once(calls: Calls, water: [Int], flood_line: Int) -> Bool {
-  every hour, level in water {
-    calls.score.floods.count(flood => flood.span.covers(hour))
-      == if level >= flood_line { 1 } else { 0 }
+  floods = calls.score.floods
+  is_flooded = water.map(level => level >= flood_line)
+  (every flood in floods { is_whole_run(flood.span, is_flooded) }) and every hour in 0..water.size {
+    floods.count(flood => flood.span.covers(hour)) == if is_flooded[hour] { 1 } else { 0 }
   }
 }
 
@@ -68,6 +71,12 @@ pub fn review_shift(scenario: Scenario, shift: Shift) -> Review {
       and scores_each_flood_once(town.trainee, town.water, scenario.river.stations[id].flood_line)
       and scores_each_flood_once(town.adviser, town.water, scenario.river.stations[id].flood_line)
   }
+
+  // The totals count each of those floods once, as warned or as missed.
+  claim result.trainee.warned_floods + result.trainee.missed_floods
+    == result.towns.map(town => town.trainee.score).flat_map(score => score.floods).size
+  claim result.adviser.warned_floods + result.adviser.missed_floods
+    == result.towns.map(town => town.adviser.score).flat_map(score => score.floods).size
 
   towns = scenario.river.towns().map(id => review_town(scenario, shift, id))
   Review {

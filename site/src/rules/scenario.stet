@@ -28,7 +28,12 @@ pub fn Scenario.revealed(self, hour: Int) -> List<Readings> {
 }
 
 // The real level at a station in each hour of the shift.
-pub fn Scenario.levels(self, id: Int) -> List<Int> { @samples[lead_in..].map(row => row[id].level) }
+pub fn Scenario.levels(self, id: Int) -> List<Int> {
+  claim result.size == @samples.size - lead_in
+  claim every hour, level in result { level == @samples[lead_in + hour][id].level }
+
+  @samples[lead_in..].map(row => row[id].level)
+}
 
 // A town is flooded from the moment that the water reaches its line, even if its gauge is silent.
 pub fn Scenario.flooded(self, id: Int) -> List<Bool> {
