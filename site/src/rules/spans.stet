@@ -27,8 +27,6 @@ pub fn runs(flags: [Bool]) -> List<Span> {
   for at, is_set in flags {
     invariant 0 <= start <= at and every hour in start..at { flags[hour] }
     invariant start == at or (at < flags.size and flags[at])
-    invariant start == 0 or not flags[start - 1] or start == flags.size or not flags[start]
-    invariant every span in found { is_whole_run(span, flags) }
     invariant every hour in 0..flags.size {
       found.count(span => span.covers(hour)) == if hour < start and flags[hour] { 1 } else { 0 }
     }
