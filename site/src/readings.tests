@@ -34,8 +34,12 @@ test "a card says how far its town is from the flood line" {
   tab = start_shift()
   pass_hours(tab, 8)
   expect tab.texts(css(".town-card .standing")) == [
-    "Flooded by 11 cm", "146 cm to go", "37 cm to go", "134 cm to go", "112 cm to go",
-    "155 cm to go",
+    "Flooded by 11 cm",
+    "146 cm below the line",
+    "37 cm below the line",
+    "134 cm below the line",
+    "112 cm below the line",
+    "155 cm below the line",
   ]
   expect tab.texts(css(".town-card .trend"))
     == ["▲ 14 cm", "▲ 11 cm", "▲ 49 cm", "▲ 33 cm", "▲ 20 cm", "▲ 20 cm"]

@@ -19,13 +19,14 @@
   position: relative;
   display: grid;
   flex: 1;
-  grid-template: "name advice" auto "standing trend" auto / 1fr auto;
+  grid-template: "name advice advice" auto "standing standing trend" auto / auto 1fr auto;
   align-items: center;
   padding-bottom: 4px;
+  background: linear-gradient(var(--rule) 0 0) bottom / 100% 3px no-repeat;
   line-height: 1.3;
 
   & button { grid-area: name; justify-self: start; background: none; font-size: 0.9rem; font-weight: 700 }
-  & .level-tag { grid-area: advice }
+  & .level-tag { grid-area: advice; justify-self: end }
   &.flooded .standing { color: var(--flood); font-weight: 700 }
   &.silent .standing { color: var(--foreground); font-style: italic }
   &.silent .fill { background: var(--hatch) }
@@ -52,5 +53,7 @@
 
 @media (width < 32rem) {
   .town-card { grid-template: "name" auto "standing" auto "advice" auto / 1fr; justify-items: start }
+  .town-card .level-tag { justify-self: start }
+  .standing { white-space: normal }
   .trend { display: none }
 }

@@ -1,5 +1,4 @@
 // The adviser's reason for its advice, in a sentence.
-import ../rules/forecast { horizon }
 import ../rules/stance { Advice, Evidence }
 import ./words
 
@@ -26,7 +25,7 @@ pub fn reason(advice: Advice, safe_run: Int) -> Text {
     return "The water should rise to within {room} cm of the flood line."
   }
 
-  "The water should stay at least {room} cm below the flood line for the next {horizon} hours."
+  "On the readings so far, the water should stay {room} cm or more below the flood line."
 }
 
 fn flood_in_sight(evidence: Evidence) -> Text {

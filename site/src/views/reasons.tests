@@ -14,7 +14,7 @@ fn said(level: Level, safe_hours: Int, evidence: Evidence) -> Text {
 }
 
 expect said(:normal, 1, calm)
-  == "The water should stay at least 80 cm below the flood line for the next 8 hours."
+  == "On the readings so far, the water should stay 80 cm or more below the flood line."
 
 expect said(:watch, 5, Evidence { ..calm, crest: 185, is_rising: true })
   == "The water should rise to within 15 cm of the flood line."

@@ -23,7 +23,7 @@ pub fn standing(now: Situation, id: Int) -> Text {
   level = now.reading(id) else return "Gauge silent"
   room = now.river.stations[id].flood_line - level
   if room > 0 {
-    "{room} cm to go"
+    "{room} cm below the line"
   } else if room == 0 {
     "At the flood line"
   } else {
