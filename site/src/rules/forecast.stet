@@ -96,8 +96,7 @@ fn average_rise(gauges: [List<Rise>], hour: Int) -> Int {
   known.sum() / max(known.size, 1)
 }
 
-// The hourly rises that a station sends downstream. When a gauge comes back lower than was feared,
-// the drop is only a correction, and so it isn't sent on as a fall.
+// The hourly rises that a station sends downstream.
 fn rises_sent(river: River, log: [Readings], id: Int) -> List<Int> {
   require log.size > 0
 
@@ -112,8 +111,25 @@ fn rises_sent(river: River, log: [Readings], id: Int) -> List<Int> {
   levels = forecast(river, log, id).levels
   List.filled_by(levels.size, hour => {
     rise = levels[hour] - levels[max(hour - 1, 0)]
-    if is_silent(readings, max(hour - 1, 0)) { max(rise, 0) } else { rise }
+    if is_silent(readings, hour) {
+      rise + share_of_surprise(readings, levels, hour)
+    } else if is_silent(readings, max(hour - 1, 0)) {
+      share_of_surprise(readings, levels, hour)
+    } else {
+      rise
+    }
   })
+}
+
+// When a gauge comes back higher than was feared, the extra water is spread over its silence, since
+// some has already gone by. When it comes back lower, that's only a correction and not a fall.
+fn share_of_surprise(readings: [Reading], levels: [Int], hour: Int) -> Int {
+  claim result >= 0
+
+  if hour >= readings.size { return 0 }
+  last_heard = readings[..hour].find_last_where(reading => reading is not none) else return 0
+  heard_again = hour + (readings[hour..].find_where(reading => reading is not none) else return 0)
+  max(levels[heard_again] - levels[heard_again - 1], 0) / (heard_again - last_heard)
 }
 
 fn routed_rises(routing: Routing, inflows: [List<Int>], hours_logged: Int) -> List<Int> {

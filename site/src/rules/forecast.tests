@@ -42,3 +42,8 @@ test "a hill gauge that goes silent before a storm is taken to rise with its nei
   log = log_of("100 100 ? ?", "100 100 130 190")
   expect forecast(hills, log, hill).levels[..4] == [100, 100, 130, 190]
 }
+
+test "a rise that was hidden by a silence isn't sent downstream all at once" {
+  // The hill rose by 90 over three hours, and the first third of that has already reached the town.
+  expect ahead(town, "100 100 ? ? 190 190", "100 100 100 100 100 130")[..3] == [130, 160, 190]
+}
