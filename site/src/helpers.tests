@@ -10,14 +10,16 @@ pub fn start_shift() -> BrowserTab {
   tab
 }
 
-// Opens river 212, where Dunmere's gauge fails just before it floods.
-pub fn start_storm_train() -> BrowserTab {
+pub fn start_on(river: Int, weather: Str) -> BrowserTab {
   tab = open_tab("/")
-  tab.type("River number", "212")
-  tab.click("Storm train")
+  tab.type("River number", "{river}")
+  tab.click(weather)
   tab.click("Start the shift")
   tab
 }
+
+// Opens river 212, where Dunmere's gauge fails just before it floods.
+pub fn start_storm_train() -> BrowserTab { start_on(212, "Storm train") }
 
 pub fn pass_hours(tab: BrowserTab, hours: Int) {
   for _ in 0..hours { tab.click("Next hour") }

@@ -9,7 +9,9 @@
 //   13:00     153        205         244?       255      277     143     224      133      188      195
 //   14:00     159        165         263        244      291     154     273      166      208      215
 import test_tabs { BrowserTab, css }
-import ./helpers { card, lane, marker, pass_hours, start_shift, start_storm_train, towns_at }
+import ./helpers {
+  card, lane, marker, pass_hours, start_on, start_shift, start_storm_train, towns_at,
+}
 
 with test_tabs
 
@@ -107,6 +109,32 @@ test "the adviser counts safe readings, and stands down on the third" {
     == ["Adviser: Warning Safe readings in a row: 2 of the 3 that I need to stand down."]
   pass_hours(tab, 1)
   expect tab.texts(css(".advice .level-tag")) == ["Adviser: Receding"]
+}
+
+test "a town whose card shows a rise is put on watch, and isn't called receding" {
+  tab = start_on(193, "One storm")
+  tab.click("Show Holt")
+  pass_hours(tab, 7)
+  expect tab.texts(css(".advice .level-tag")) == ["Adviser: Warning"]
+  pass_hours(tab, 1)
+  expect tab.texts(css(".station h2")) == ["Holt 2.39 m ▲"]
+  expect tab.texts(css("[data-town=Holt] :is(.level-tag, .trend)")) == ["Adviser: Watch", "▲ 59 cm"]
+  expect tab.texts(css(".advice"))[0].starts_with("Adviser: Watch The water is still rising.")
+
+  // The trainee may disagree.
+  tab.click("Receding")
+  expect towns_at(tab, "receding") == ["Holt"]
+  pass_hours(tab, 1)
+  expect tab.texts(css(".advice .level-tag")) == ["Adviser: Warning"]
+}
+
+test "a town that's falling is put on watch if its estimate climbs" {
+  tab = start_on(1, "Twin storms")
+  pass_hours(tab, 16)
+  expect tab.texts(css(".station h2")) == ["Selwyn 1.82 m ▼"]
+  expect tab.texts(css("[data-town=Selwyn] .trend")) == ["▼ 30 cm"]
+  expect charted(tab, "path.estimate").map(point => point.1).max() == 196
+  expect tab.texts(css(".advice"))[0].starts_with("Adviser: Watch The water is expected to rise.")
 }
 
 test "a card shows the advice only while the town is at another level" {

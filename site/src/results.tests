@@ -2,7 +2,7 @@
 // 8 to 11, Quarley in 10 and 11, and Yarnton in 13 to 16. The adviser warns Selwyn in hours 4 to
 // 13, Quarley in 5 to 13, Yarnton in 6 to 18, and Bramwell, which stays dry, in 8 to 13.
 import test_tabs { BrowserTab, css }
-import ./helpers { move, pass_hours, start_shift, start_storm_train, towns_at }
+import ./helpers { move, pass_hours, start_on, start_shift, start_storm_train, towns_at }
 import ./rules/spans { numbers }
 
 with test_tabs
@@ -30,9 +30,10 @@ fn finish_mixed_shift() -> BrowserTab {
 }
 
 // The first hour and the length of a band on a timeline, which is 1,000 wide.
-fn band(tab: BrowserTab, selector: Str, hours: F64 = 30.0) -> List<Int> {
+fn band(tab: BrowserTab, selector: Str, hours: F64 = 30.0, which: Str = "rect") -> List<Int> {
   ["x", "width"].map(name => {
-    length = tab.attribute(css("{selector} rect"), name)?.to_float() else panic("there's no band")
+    length =
+      tab.attribute(css("{selector} {which}"), name)?.to_float() else panic("there's no band")
     (length * hours / 1000.0).round().to_int_clamped()
   })
 }
@@ -100,6 +101,20 @@ test "a flood that begins behind a silent gauge is scored once, and so is the ne
   rows = tab.texts(css("#floods td")).chunks(6).list()
   expect rows.filter(row => row[0] == "Dunmere").map(row => row[1..3].join(" for "))
     == ["Mon 16:00 for 4 h", "Tue 04:00 for 3 h"]
+}
+
+test "the debrief has a rising town on watch after its warning, and scores it so" {
+  set_time_limit(2m)
+  tab = start_on(37, "One storm")
+  for _ in 0..30 { tab.press("n") }
+
+  // Monday at 20:00 is hour 14.
+  row = "[data-town=Bramwell] [data-who=Adviser]"
+  expect tab.count(css("{row} [data-level=receding] rect")) == 0
+  expect band(tab, "{row} [data-level=warning]") == [8, 6]
+  expect band(tab, "{row} [data-level=watch]", which: "rect:last-of-type") == [14, 8]
+  expect tab.texts(css("[data-who=Adviser] b")) == ["12", "0", "1", "2", "0", "17"]
+  expect tab.texts(css("#runs td"))[12..18] == ["Your choice: 3", "12", "0", "1", "2", "17"]
 }
 
 test "a reload scores nothing twice, and trying again starts clean" {

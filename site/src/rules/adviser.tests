@@ -1,5 +1,6 @@
 import ./basin { RiverNumber }
 import ./helpers { brook, log_of, town }
+import ./level { Level }
 import ./score { Hour, TownScore, add_up, score_town }
 import ./weather { Weather, invent_scenario }
 
@@ -29,6 +30,49 @@ test "later readings never change earlier advice" {
     whole = advice_until(scenario, 47, id, 3)
     for hour in 0..48 by 5 { expect advice_until(scenario, hour, id, 3) == whole[..=hour] }
   }
+}
+
+// A town's reading and advice in one hour of an exercise. Hour 0 is Monday at 06:00.
+fn advised(
+  number: RiverNumber,
+  weather: Weather,
+  safe_run: SafeRun,
+  name: Str,
+  hour: Int,
+) -> (Int?, Level) {
+  scenario = invent_scenario(number, weather)
+  id = scenario.river.stations.find_where(it => it.name == name) else panic("there's no such town")
+  advice = advice_until(scenario, hour, id, safe_run)[hour]
+  (advice.evidence.reading, advice.level)
+}
+
+test "a town that has risen goes from warning to watch, though its estimate goes no higher" {
+  expect advised(4, :single, 3, "Penny", 10) == (267, :watch)
+  expect advised(4, :single, 3, "Penny", 11).1 == :watch
+  expect advised(4, :single, 3, "Penny", 12).1 == :normal
+}
+
+test "a town that's up 3 cm may be receding, but one that's up 4 may not" {
+  expect advised(39, :twin, 3, "Penny", 23).0 == 344
+  expect advised(39, :twin, 3, "Penny", 24) == (347, :receding)
+  expect advised(9, :twin, 3, "Penny", 12).0 == 312
+  expect advised(9, :twin, 3, "Penny", 13) == (316, :watch)
+}
+
+test "a receding town goes back on watch when it rises again" {
+  expect advised(216, :twin, 3, "Upwell", 12) == (303, :receding)
+  expect advised(216, :twin, 3, "Upwell", 13) == (311, :watch)
+}
+
+test "just after a silence, only the estimate says whether a town is rising" {
+  expect advised(3, :wild, 1, "Ashford", 10).0 is none
+  expect advised(3, :wild, 1, "Ashford", 11) == (216, :receding)
+  expect advised(24, :single, 1, "Norwick", 11).0 is none
+  expect advised(24, :single, 1, "Norwick", 12) == (218, :watch)
+}
+
+test "a town that's falling, and should go no higher, is receding" {
+  expect advised(1, :single, 3, "Selwyn", 14) == (194, :receding)
 }
 
 fn adviser_scores(number: RiverNumber, weather: Weather) -> List<TownScore> {
