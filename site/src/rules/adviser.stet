@@ -14,6 +14,15 @@ spec fn reads_flood(readings: Readings, station: Station, id: Int) -> Bool {
   readings.get(id) is some(some(level)) and level >= station.flood_line
 }
 
+// A town is rising if its latest reading is more than 3 cm above the one before, or if the estimate
+// for any of the next 8 hours is more than 3 cm above that reading.
+pub spec fn is_rising(river: River, log: [Readings], town: Int) -> Bool {
+  now = log.size - 1
+  some(some(level)) = log.get(now)?.get(town) else return false
+  (log.get(now - 1)?.get(town) is some(some(before)) and level > before + 3)
+    or any ahead in 1..=8 { forecast(river, log, town).levels[now + ahead] > level + 3 }
+}
+
 spec fn is_faithful(evidence: Evidence, readings: Readings, station: Station, id: Int) -> Bool {
   evidence.is_blind() != all_report(readings, station, id)
     and evidence.is_flooded() == reads_flood(readings, station, id)
@@ -61,6 +70,13 @@ pub fn counsel(river: River, log: [Readings], town: Int, safe_run: SafeRun) -> L
 
   claim every hour, advice in result {
     if reads_flood(log[lead_in + hour], station, town) { advice.level == :warning }
+  }
+
+  // A town is only told that the worst has passed when its gauge reports and it isn't rising.
+  claim every hour, advice in result {
+    if advice.level == :receding {
+      reports(log[lead_in + hour], town) and not is_rising(river, log[..=lead_in + hour], town)
+    }
   }
 
   // Each hour is judged on the log as it stood then, so that hindsight can't improve old advice.

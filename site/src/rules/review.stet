@@ -1,5 +1,5 @@
 // Looks back over a finished shift, and scores the trainee and the adviser against the real river.
-import ./adviser { advice_until }
+import ./adviser { advice_until, is_rising }
 import ./level { Level }
 import ./river { Station }
 import ./scenario { Scenario, lead_in }
@@ -47,6 +47,12 @@ fn review_town(scenario: Scenario, shift: Shift, id: Int) -> TownReview {
   claim result.station == scenario.river.stations[id] and result.water == scenario.levels(id)
   claim scores_each_flood_once(result.trainee, result.water, result.station.flood_line)
   claim scores_each_flood_once(result.adviser, result.water, result.station.flood_line)
+
+  // The debrief never has the adviser call a town receding in an hour when it was rising.
+  claim every hour, level in result.adviser.levels {
+    log = scenario.revealed(result.water.size - 1)
+    if level == :receding { not is_rising(scenario.river, log[..=lead_in + hour], id) }
+  }
 
   station = scenario.river.stations[id]
   water = scenario.levels(id)

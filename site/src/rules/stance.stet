@@ -83,6 +83,15 @@ pub fn advise(hours: [Evidence], safe_run: SafeRun) -> List<Advice> {
     }
   }
 
+  // A town is warned in just the hours that call for it, and then until its run of safe readings.
+  claim every hour, advice in result {
+    was_warned = hour > 0 and result[hour - 1].level == :warning
+    has_safe_run = hour + 1 >= safe_run
+      and every at in hour + 1 - safe_run..=hour { hours[at].is_safe() }
+    (advice.level == :warning)
+      == (hours[hour].calls_for_warning() or (was_warned and not has_safe_run))
+  }
+
   // A town that's reported to be under water always has a warning.
   claim every advice in result {
     if advice.evidence.is_flooded() { advice.level == :warning }
