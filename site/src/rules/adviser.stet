@@ -1,6 +1,7 @@
 // The adviser, from the revealed readings through to a level for each hour.
-import ./forecast { forecast }
+import ./forecast { forecast, readings_at }
 import ./river { Readings, River, Station, wobble }
+import ./routing { rises_of }
 import ./scenario { Scenario, lead_in }
 import ./stance { Advice, Evidence, SafeRun, advise }
 
@@ -32,6 +33,7 @@ spec fn is_faithful(evidence: Evidence, readings: Readings, station: Station, id
 fn evidence_from(river: River, log: [Readings], town: Int) -> Evidence {
   require log.size > 0 and 0 <= town < river.stations.size
   claim is_faithful(result, log[log.size - 1], river.stations[town], town)
+  claim if reports(log[log.size - 1], town) { result.is_rising() == is_rising(river, log, town) }
 
   station = river.stations[town]
   latest = log[log.size - 1]
@@ -39,11 +41,12 @@ fn evidence_from(river: River, log: [Readings], town: Int) -> Evidence {
   crest = ahead.max() else panic("a forecast reaches past its log")
   Evidence {
     reading: latest[town],
+    has_risen: rises_of(readings_at(log, town))[log.size - 1] is some(rise) and rise > wobble,
     flood_line: station.flood_line,
     is_upstream_silent: station.inflows.any(inflow => latest[inflow] is none),
     floods_in: ahead.find_where(level => level >= station.flood_line),
     crest,
-    is_rising: crest > ahead[0] + wobble,
+    is_expected_to_rise: crest > ahead[0] + wobble,
   }
 }
 
@@ -85,6 +88,10 @@ pub fn counsel(river: River, log: [Readings], town: Int, safe_run: SafeRun) -> L
     invariant hours.size == now - lead_in
     invariant every at, evidence in hours {
       is_faithful(evidence, log[lead_in + at], station, town)
+    }
+
+    invariant every at, evidence in hours {
+      if is_rising(river, log[..=lead_in + at], town) { evidence.is_rising() }
     }
 
     hours.push(evidence_from(river, log[..=now], town))

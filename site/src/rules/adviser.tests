@@ -16,11 +16,12 @@ test "it warns a town of a rise that's still upstream, and stands down once that
     == "normal warning warning warning warning warning warning receding normal"
   expect advice[2].evidence == Evidence {
     reading: 100,
+    has_risen: false,
     flood_line: 200,
     is_upstream_silent: false,
     floods_in: 2,
     crest: 220,
-    is_rising: true,
+    is_expected_to_rise: true,
   }
 }
 

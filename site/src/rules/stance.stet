@@ -14,17 +14,20 @@ pub const warning_lead = 6
 pub const watch_margin = 40
 
 // What's known of one town in one hour. `floods_in` and `crest` are estimates, up to the horizon.
+// `has_risen` says that the reading is up on the hour before by more than a wobble.
 pub data Evidence {
   reading: Reading,
+  has_risen: Bool,
   flood_line: Int,
   is_upstream_silent: Bool,
   floods_in: Int?,
   crest: Int,
-  is_rising: Bool,
+  is_expected_to_rise: Bool,
 }
 
 // `safe_hours` counts the safe readings in a row, up to and including this hour's.
-pub data Advice { level: Level, safe_hours: Int, evidence: Evidence }
+// `is_held_by_rise` marks a watch that would have been receding if the town weren't rising.
+pub data Advice { level: Level, safe_hours: Int, is_held_by_rise: Bool, evidence: Evidence }
 
 pub fn Evidence.is_blind(self) -> Bool { @reading is none or @is_upstream_silent }
 
@@ -35,6 +38,8 @@ pub fn Evidence.calls_for_warning(self) -> Bool {
 }
 
 pub fn Evidence.is_close(self) -> Bool { @crest >= @flood_line - watch_margin }
+
+pub fn Evidence.is_rising(self) -> Bool { @has_risen or @is_expected_to_rise }
 
 pub fn Evidence.is_safe(self) -> Bool {
   claim if result {
@@ -47,7 +52,7 @@ pub fn Evidence.is_safe(self) -> Bool {
 // The level that this hour's evidence asks for by itself.
 fn wanted_level(current: Level, evidence: Evidence) -> Level {
   if evidence.calls_for_warning() { return :warning }
-  if evidence.is_blind() or (evidence.is_close() and evidence.is_rising) { return :watch }
+  if evidence.is_blind() or (evidence.is_close() and evidence.is_expected_to_rise) { return :watch }
   match current {
     :warning => :receding
     :watch | :receding if evidence.is_close() => current
@@ -60,7 +65,16 @@ fn next_advice(current: Level, safe_before: Int, evidence: Evidence, safe_run: S
   safe_hours = if evidence.is_safe() { safe_before + 1 } else { 0 }
   wanted = wanted_level(current, evidence)
   is_too_soon = wanted.urgency < current.urgency and safe_hours < safe_run
-  Advice { level: if is_too_soon { current } else { wanted }, safe_hours, evidence }
+  level = if is_too_soon { current } else { wanted }
+
+  // The worst hasn't passed while the water is rising, however far it is from the flood line.
+  is_held_by_rise = level == :receding and evidence.is_rising()
+  Advice {
+    level: if is_held_by_rise { :watch } else { level },
+    safe_hours,
+    is_held_by_rise,
+    evidence,
+  }
 }
 
 // Whether a level that's lowered in this hour has had its run of safe readings.
@@ -90,6 +104,18 @@ pub fn advise(hours: [Evidence], safe_run: SafeRun) -> List<Advice> {
       and every at in hour + 1 - safe_run..=hour { hours[at].is_safe() }
     (advice.level == :warning)
       == (hours[hour].calls_for_warning() or (was_warned and not has_safe_run))
+  }
+
+  // A rising town is never told that the worst has passed.
+  claim every advice in result {
+    if advice.evidence.is_rising() { advice.level != :receding }
+  }
+
+  // When a warning ends, the town is on watch if it's rising, and is otherwise receding.
+  claim every hour in 1..result.size {
+    if result[hour - 1].level == :warning and result[hour].level != :warning {
+      result[hour].level == if hours[hour].is_rising() { Level.watch } else { Level.receding }
+    }
   }
 
   // A town that's reported to be under water always has a warning.

@@ -1,21 +1,26 @@
 // A letter stands for each hour's evidence: ~ a flood, ! one that's 6 hours off, 7 one that's 7
 // off, ^ water that's close and rising, v close and falling, ? a silence here, and u one upstream.
+// Far below the line, + has risen and e is expected to rise. * is close, and has only risen.
 fn evidence_of(letter: u8) -> Evidence {
   calm = Evidence {
     reading: 100,
+    has_risen: false,
     flood_line: 200,
     is_upstream_silent: false,
     floods_in: none,
     crest: 159,
-    is_rising: false,
+    is_expected_to_rise: false,
   }
 
   match letter {
     '~' => Evidence { ..calm, reading: 200, floods_in: 0, crest: 200 }
-    '!' => Evidence { ..calm, floods_in: 6, crest: 220, is_rising: true }
-    '7' => Evidence { ..calm, floods_in: 7, crest: 220, is_rising: true }
-    '^' => Evidence { ..calm, crest: 160, is_rising: true }
+    '!' => Evidence { ..calm, floods_in: 6, crest: 220, is_expected_to_rise: true }
+    '7' => Evidence { ..calm, floods_in: 7, crest: 220, is_expected_to_rise: true }
+    '^' => Evidence { ..calm, crest: 160, is_expected_to_rise: true }
     'v' => Evidence { ..calm, reading: 190, crest: 190 }
+    '+' => Evidence { ..calm, has_risen: true }
+    'e' => Evidence { ..calm, is_expected_to_rise: true }
+    '*' => Evidence { ..calm, reading: 190, has_risen: true, crest: 190 }
     '?' => Evidence { ..calm, reading: none }
     'u' => Evidence { ..calm, is_upstream_silent: true }
     else => calm
@@ -56,4 +61,21 @@ test "a silence puts a quiet town on watch" { expect levels(".?..u..", 2) == ".w
 test "water that's still rising isn't called receding" {
   expect levels("!^^", 2) == "WWw"
   expect levels("~vv^", 2) == "WWrw"
+  expect levels("!.+.", 2) == "WWw."
+  expect levels("!.e.", 2) == "WWw."
+  expect levels("~vv*v.", 2) == "WWrww."
+}
+
+test "a rise far below the line doesn't raise a town, or keep it from going back to normal" {
+  expect levels(".+e", 2) == "..."
+  expect levels("~vv+", 2) == "WWr."
+  expect levels("!+++", 2) == "WWw."
+}
+
+test "only the hour in which a watch replaces receding is marked as held" {
+  advice = advise("~v**v".bytes.map(evidence_of), 2)
+  expect advice.map(it => it.is_held_by_rise) == [false, false, true, false, false]
+
+  // Water that's close and expected to rise calls for a watch anyway.
+  expect not advise("!^^".bytes.map(evidence_of), 2).any(it => it.is_held_by_rise)
 }

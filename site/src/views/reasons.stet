@@ -1,8 +1,15 @@
-// The adviser's reason for its advice, in a sentence.
+// The adviser's reason for its advice, in a sentence or two.
 import ../rules/stance { Advice, Evidence }
 import ./words
 
 pub fn reason(advice: Advice, safe_run: Int) -> Text {
+  outlook = usual_reason(advice, safe_run)
+  if not advice.is_held_by_rise { return outlook }
+  trend = if advice.evidence.has_risen { "still rising" } else { "expected to rise" }
+  "The water is {trend}. {outlook}"
+}
+
+fn usual_reason(advice: Advice, safe_run: Int) -> Text {
   evidence = advice.evidence
   room = evidence.flood_line - evidence.crest
   if evidence.calls_for_warning() { return flood_in_sight(evidence) }
@@ -21,7 +28,7 @@ pub fn reason(advice: Advice, safe_run: Int) -> Text {
   }
 
   if evidence.floods_in is not none { return flood_in_sight(evidence) }
-  if evidence.is_close() and evidence.is_rising {
+  if evidence.is_close() and evidence.is_expected_to_rise {
     return "The water should rise to within {room} cm of the flood line."
   }
 
@@ -31,7 +38,12 @@ pub fn reason(advice: Advice, safe_run: Int) -> Text {
 fn flood_in_sight(evidence: Evidence) -> Text {
   crest = words.meters(evidence.crest)
   if evidence.is_flooded() {
-    outlook = if evidence.is_rising { "should reach {crest}" } else { "should rise no further" }
+    outlook = if evidence.is_expected_to_rise {
+      "should reach {crest}"
+    } else {
+      "should rise no further"
+    }
+
     return "The town is flooded, and the water {outlook}."
   }
 

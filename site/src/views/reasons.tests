@@ -2,24 +2,25 @@ import ../rules/level { Level }
 
 const calm = Evidence {
   reading: 100,
+  has_risen: false,
   flood_line: 200,
   is_upstream_silent: false,
   floods_in: none,
   crest: 120,
-  is_rising: false,
+  is_expected_to_rise: false,
 }
 
 fn said(level: Level, safe_hours: Int, evidence: Evidence) -> Text {
-  reason(Advice { level, safe_hours, evidence }, 3)
+  reason(Advice { level, safe_hours, is_held_by_rise: false, evidence }, 3)
 }
 
 expect said(:normal, 1, calm)
   == "On the readings so far, the water should stay 80 cm or more below the flood line."
 
-expect said(:watch, 5, Evidence { ..calm, crest: 185, is_rising: true })
+expect said(:watch, 5, Evidence { ..calm, crest: 185, is_expected_to_rise: true })
   == "The water should rise to within 15 cm of the flood line."
 
-expect said(:watch, 1, Evidence { ..calm, floods_in: 7, crest: 210, is_rising: true })
+expect said(:watch, 1, Evidence { ..calm, floods_in: 7, crest: 210, is_expected_to_rise: true })
   == "I expect a flood in about 7 hours, reaching 2.10 m."
 
 expect said(:warning, 0, Evidence { ..calm, reading: 205, floods_in: 0, crest: 205 })
@@ -36,3 +37,16 @@ expect said(:watch, 0, Evidence { ..calm, is_upstream_silent: true })
 
 expect said(:warning, 2, Evidence { ..calm, crest: 190 })
   == "Safe readings in a row: 2 of the 3 that I need to stand down."
+
+fn said_when_held(evidence: Evidence) -> Text {
+  reason(Advice { level: :watch, safe_hours: 3, is_held_by_rise: true, evidence }, 3)
+}
+
+expect said_when_held(Evidence { ..calm, has_risen: true, is_expected_to_rise: each(true, false) })
+  == "The water is still rising. On the readings so far, the water should stay 80 cm or more below the flood line."
+
+expect said_when_held(Evidence { ..calm, is_expected_to_rise: true })
+  == "The water is expected to rise. On the readings so far, the water should stay 80 cm or more below the flood line."
+
+expect said_when_held(Evidence { ..calm, reading: 198, has_risen: true, floods_in: 7, crest: 201 })
+  == "The water is still rising. I expect a flood in about 7 hours, reaching 2.01 m."
