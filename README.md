@@ -17,7 +17,7 @@ It's written in Stet, and has no server. Stet's pages are experimental, and this
 Levels are issued when the hour ends, so you can change your mind until then. The shift is saved in the browser, and is the same in every tab.
 
 ## How it's scored
-The brief leaves these definitions open, so they're choices that its owner may want to change.
+The owner has settled the 8-hour cap on notice, that a watch gives none, the 4-hour window for a reversal, the two measures of unwarned and idle hours, and that the adviser waits for its safe run before it lowers any level.
 
 - A **flood** is an unbroken run of hours with the real water at or over a town's flood line, whether or not its gauge reported.
 - **Notice** is the unbroken warning in the dry hours just before a flood, up to 8 hours. A flood with none was **missed**. A watch gives no notice.
@@ -28,6 +28,12 @@ The brief leaves these definitions open, so they're choices that its owner may w
 
 The adviser fits each town's travel times, and the share of a rise that arrives, to the rises seen so far. It looks 8 hours ahead, watches water that should come within 40 cm of the line, and warns of a flood that's 6 hours off or less. A reading is **safe** if the town is below its line, no such warning is called for, and neither its gauge nor one directly upstream is silent.
 
+A town is **rising** in an hour if either of these holds:
+- Its reading is more than 3 cm above the previous hour's, which is when its card shows ▲. If either hour was silent, only the estimate decides.
+- The adviser's estimate for any of the next 8 hours is more than 3 cm above the present reading.
+
+Wherever the adviser would give or keep receding for a rising town, it gives watch, and goes on as from any other watch. So a town that's well below its line can be back at normal an hour later, even if it's still rising. In the hour of the change, the reason says that the water is still rising or, if only the estimate rises, that it's expected to rise. You may still put any town at any level.
+
 ## The rules that it keeps
 These are proved for every input, for calls that return.
 
@@ -37,13 +43,16 @@ These are proved for every input, for calls that return.
 
 **The adviser lowers a warning only after the chosen run of safe readings.** It lowers no level until the town has read below its line for that many hours in a row, with no silence there or directly upstream. A town that reads at or over its line always has a warning, and a warning never outlasts a full run of safe readings.
 
+**The adviser never calls a rising town receding,** during the shift or in the debrief's timelines. When a warning ends, the town goes to watch if it's rising, and otherwise to receding. That has no bearing on the hours under warning, which are just those that call for one, and those that follow until the run of safe readings is full.
+
 **Each flood at each town is scored exactly once.** For both forecasters, every flooded hour is in exactly one scored flood, no flood is split or made up, and the totals count each as either warned or missed. In scoring a town, notice is only given for hours of warning, and a warning that stood during a flood is never a false alarm.
 
 **A move can't be backdated.** It changes no earlier hour and no other town.
 
 These are only tested:
 - How good the estimates are, and when they call for a watch or a warning, which also makes a reading unsafe. A silent hill gauge is taken to rise at least as fast as the hill gauges' average.
-- That the debrief replays the levels that you and the adviser gave at the time.
+- That the debrief replays the levels that you and the adviser gave at the time, and that "What patience costs" gives the adviser the same evidence again.
+- The adviser's reasons, and that a card's ▲ and the chart's estimate agree with its idea of rising.
 - Reversals, idle and unwarned hours, finding every false alarm, the other totals and the headline.
 - That all 999 rivers are trees, and that in each weather they have fair floods and a town that's spared.
 - All that's drawn, including that the board shows nothing unrevealed, and the dragging, keys, clock and saving.
