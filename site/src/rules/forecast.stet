@@ -10,6 +10,15 @@ pub data Forecast { routing: Routing, levels: List<Int> }
 
 pub fn readings_at(log: [Readings], id: Int) -> List<Reading> { log.map(readings => readings[id]) }
 
+// Whether a gauge gives any ground to think that its water falls in this hour. It has to report in
+// this hour and the one before, and unless the hour is still to come, to have read lower.
+spec fn may_fall(log: [Readings], id: Int, hour: Int) -> Bool {
+  if hour < 1 { return false }
+  some(some(before)) = log.get(min(hour - 1, log.size - 1))?.get(id) else return false
+  some(some(level)) = log.get(min(hour, log.size - 1))?.get(id) else return false
+  hour >= log.size or level < before
+}
+
 pub fn forecast(river: River, log: [Readings], id: Int) -> Forecast {
   require log.size > 0
   claim result.levels.size == log.size + horizon
@@ -22,6 +31,20 @@ pub fn forecast(river: River, log: [Readings], id: Int) -> Forecast {
     if log[min(hour, log.size - 1)][id] is none { result.levels[hour] >= result.levels[hour - 1] }
   }
 
+  // One that has never reported is taken to be in flood.
+  claim if log[0][id] is none { result.levels[0] >= river.stations[id].flood_line }
+
+  // A silence upstream never drains a town. Its estimate only falls if a gauge directly upstream
+  // gave ground for that, one travel time earlier.
+  claim result.routing.delays.size == river.stations[id].inflows.size
+  claim every hour in log.size..result.levels.size {
+    if river.stations[id].is_town() and result.levels[hour] < result.levels[hour - 1] {
+      any at, inflow in river.stations[id].inflows {
+        may_fall(log, inflow, hour - result.routing.delays[at])
+      }
+    }
+  }
+
   station = river.stations[id]
   readings = readings_at(log, id)
   routing = learn_routing(
@@ -29,9 +52,20 @@ pub fn forecast(river: River, log: [Readings], id: Int) -> Forecast {
     station.inflows.map(inflow => rises_of(readings_at(log, inflow))),
   )
   expected = if station.is_town() {
-    routed_rises(routing, station.inflows.map(inflow => rises_sent(river, log, inflow)), log.size)
+    sent = station.inflows.map(inflow => rises_sent(river, log, inflow))
+    prove every at, inflow in station.inflows {
+      every hour, rise in sent[at] { rise >= 0 or may_fall(log, inflow, hour) }
+    }
+
+    routed_rises(routing, sent, log.size)
   } else {
     hill_rises(river, log, id)
+  }
+
+  prove every hour, rise in expected {
+    if station.is_town() and rise < 0 {
+      any at, inflow in station.inflows { may_fall(log, inflow, hour - routing.delays[at]) }
+    }
   }
 
   Forecast { routing, levels: follow(readings, expected, station.flood_line) }
@@ -54,6 +88,10 @@ fn follow(readings: [Reading], expected: [Int], flood_line: Int) -> List<Int> {
   claim if readings[0] is none { result[0] >= flood_line }
   claim every hour in 1..result.size {
     if is_silent(readings, hour) { result[hour] >= result[hour - 1] }
+  }
+
+  claim every hour in readings.size..result.size {
+    result[hour] >= result[hour - 1] + expected[hour]
   }
 
   var levels = List<Int>()
@@ -107,6 +145,9 @@ fn rises_sent(river: River, log: [Readings], id: Int) -> List<Int> {
     }
   }
 
+  // Nor is water that was seen to hold or rise.
+  claim every hour, rise in result { rise >= 0 or may_fall(log, id, hour) }
+
   readings = readings_at(log, id)
   levels = forecast(river, log, id).levels
   List.filled_by(levels.size, hour => {
@@ -132,7 +173,25 @@ fn share_of_surprise(readings: [Reading], levels: [Int], hour: Int) -> Int {
   max(levels[heard_again] - levels[heard_again - 1], 0) / (heard_again - last_heard)
 }
 
+// What each inflow sent one travel time before this hour. Nothing was sent before the log began.
+spec fn due_in(hour: Int, delays: [Int], inflows: [List<Int>]) -> [Int] {
+  range_list(0, delays.size).map(at => inflows.get(at)?.get(hour - delays[at]) else 0)
+}
+
 fn routed_rises(routing: Routing, inflows: [List<Int>], hours_logged: Int) -> List<Int> {
+  proved require routing.percent >= 0
+  claim result.size == hours_logged + horizon
+  claim every hour, rise in result {
+    rise == due_in(hour, routing.delays, inflows).sum() * routing.percent / 100
+  }
+
+  // A fall only arrives if one was sent.
+  claim every hour, rise in result {
+    rise >= 0 or any at, delay in routing.delays {
+      inflows.get(at)?.get(hour - delay) is some(sent) and sent < 0
+    }
+  }
+
   List.filled_by(hours_logged + horizon, hour => {
     var arriving = 0
     for at, delay in routing.delays {

@@ -47,3 +47,17 @@ test "a rise that was hidden by a silence isn't sent downstream all at once" {
   // The hill rose by 90 over three hours, and the first third of that has already reached the town.
   expect ahead(town, "100 100 ? ? 190 190", "100 100 100 100 100 130")[..3] == [130, 160, 190]
 }
+
+test "where two streams meet, a silent one adds nothing to the other's fall" {
+  var fork = brook()
+  fork.stations.insert(0, brook().stations[hill])
+  fork.stations[2].inflows = [0, 1]
+
+  // Half of the first stream's 40 cm arrives, three hours after it left.
+  log: List<Readings> = [[250, 250, 180], [210, none, 180], [210, none, 180]]
+  expect forecast(fork, log, 2).levels[2..] == [180, 180, 160, 160, 160, 160, 160, 160, 160]
+}
+
+test "a gauge that's first heard below its flood line doesn't drain the town below" {
+  expect ahead(town, "? ? 100", "180 180 180") == List.filled(9, 180)
+}

@@ -27,6 +27,12 @@ pub fn rises_of(readings: [Reading]) -> List<Rise> {
     (rise is none) == (hour == 0 or readings[hour] is none or readings[hour - 1] is none)
   }
 
+  claim every hour in 1..result.size {
+    if readings[hour - 1] is some(before) and readings[hour] is some(level) {
+      result[hour] is some(rise) and rise == level - before
+    }
+  }
+
   List.filled_by(readings.size, hour => rise_at(readings, hour))
 }
 
@@ -37,6 +43,12 @@ fn rise_at(readings: [Reading], hour: Int) -> Rise {
 
 // Tries every choice of delays, and keeps the one that best explains the town's rises.
 pub fn learn_routing(town: [Rise], inflows: [List<Rise>]) -> Routing {
+  claim result.delays.size == inflows.size
+  claim every delay in result.delays { delay > 0 }
+
+  // A negative share would turn a rise upstream into a fall.
+  claim result.percent >= 0
+
   fits = delay_choices(inflows.size).map(delays => fit(town, inflows, delays))
   if fits.max_by(it => it.percent_explained()) is some(best) and best.percent_explained() >= 50 {
     return Routing { delays: best.delays, percent: best.percent(), is_learned: true }
@@ -50,6 +62,10 @@ pub fn learn_routing(town: [Rise], inflows: [List<Rise>]) -> Routing {
 }
 
 fn delay_choices(inflows: Int) -> List<List<Int>> {
+  claim every delays in result {
+    delays.size == inflows and every delay in delays { delay > 0 }
+  }
+
   if inflows == 0 { return [[]] }
   delay_choices(inflows - 1).flat_map(others => possible_delays.map(delay => others + [delay]))
 }
