@@ -1,5 +1,6 @@
 // The adviser, from the revealed readings through to a level for each hour.
 import ./forecast { forecast, readings_at }
+import ./level { Level }
 import ./river { Readings, River, Station, wobble }
 import ./routing { rises_of }
 import ./scenario { Scenario, lead_in }
@@ -24,16 +25,51 @@ pub spec fn is_rising(river: River, log: [Readings], town: Int) -> Bool {
     or any ahead in 1..=8 { forecast(river, log, town).levels[now + ahead] > level + 3 }
 }
 
-spec fn is_faithful(evidence: Evidence, readings: Readings, station: Station, id: Int) -> Bool {
-  evidence.is_blind() != all_report(readings, station, id)
-    and evidence.is_flooded() == reads_flood(readings, station, id)
+// Whether a town's estimate reaches this level in the log's last hour, or within `hours` of it.
+spec fn should_reach(river: River, log: [Readings], town: Int, level: Int, hours: Int) -> Bool {
+  any ahead in 0..=hours {
+    forecast(river, log, town).levels[log.size - 1 + ahead] >= level
+  }
 }
 
-// The evidence about a town in the last hour of the log.
+spec fn should_rise(river: River, log: [Readings], town: Int) -> Bool {
+  should_reach(river, log, town, forecast(river, log, town).levels[log.size - 1] + 4, 8)
+}
+
+// The next three are about one hour of the shift, and only look at the log as it stood then.
+spec fn is_flood_near(river: River, log: [Readings], town: Int, hour: Int) -> Bool {
+  should_reach(river, log[..=lead_in + hour], town, river.stations[town].flood_line, 6)
+}
+
+spec fn is_line_close(river: River, log: [Readings], town: Int, hour: Int) -> Bool {
+  should_reach(river, log[..=lead_in + hour], town, river.stations[town].flood_line - 40, 8)
+}
+
+// A reading is safe if the town is below its line, no flood is near, and neither its gauge nor one
+// directly upstream is silent.
+spec fn has_safe_run(river: River, log: [Readings], town: Int, hour: Int, safe_run: Int) -> Bool {
+  hour + 1 >= safe_run and every at in hour + 1 - safe_run..=hour {
+    all_report(log[lead_in + at], river.stations[town], town)
+      and not reads_flood(log[lead_in + at], river.stations[town], town)
+      and not is_flood_near(river, log, town, at)
+  }
+}
+
+// Whether this is the evidence about a town in the last hour of the log.
+spec fn is_faithful(evidence: Evidence, river: River, log: [Readings], town: Int) -> Bool {
+  (station, latest) = (river.stations[town], log[log.size - 1])
+  evidence.is_blind() != all_report(latest, station, town)
+    and evidence.is_flooded() == reads_flood(latest, station, town)
+    and evidence.calls_for_warning() == should_reach(river, log, town, station.flood_line, 6)
+    and (evidence.crest >= evidence.flood_line - 40)
+      == should_reach(river, log, town, station.flood_line - 40, 8)
+    and evidence.is_expected_to_rise == should_rise(river, log, town)
+    and if reports(latest, town) { evidence.is_rising() == is_rising(river, log, town) }
+}
+
 fn evidence_from(river: River, log: [Readings], town: Int) -> Evidence {
   require log.size > 0 and 0 <= town < river.stations.size
-  claim is_faithful(result, log[log.size - 1], river.stations[town], town)
-  claim if reports(log[log.size - 1], town) { result.is_rising() == is_rising(river, log, town) }
+  claim is_faithful(result, river, log, town)
 
   station = river.stations[town]
   latest = log[log.size - 1]
@@ -56,14 +92,10 @@ pub fn counsel(river: River, log: [Readings], town: Int, safe_run: SafeRun) -> L
   spec station = river.stations[town]
   claim result.size == log.size - lead_in
 
-  // A level is only lowered after the chosen run of hours in which the town read below its flood
-  // line, and neither its gauge nor any directly upstream was silent.
+  // A level is only lowered after the chosen run of safe readings.
   claim every hour in 1..result.size {
     if result[hour].level.urgency < result[hour - 1].level.urgency {
-      hour + 1 >= safe_run and every at in hour + 1 - safe_run..=hour {
-        all_report(log[lead_in + at], station, town)
-          and not reads_flood(log[lead_in + at], station, town)
-      }
+      has_safe_run(river, log, town, hour, safe_run)
     }
   }
 
@@ -82,16 +114,56 @@ pub fn counsel(river: River, log: [Readings], town: Int, safe_run: SafeRun) -> L
     }
   }
 
+  // A town is warned in just the hours when a flood is near, and then until the chosen run is full.
+  claim every hour, advice in result {
+    is_kept = hour > 0
+      and result[hour - 1].level == :warning
+      and not has_safe_run(river, log, town, hour, safe_run)
+    (advice.level == :warning) == (is_flood_near(river, log, town, hour) or is_kept)
+  }
+
+  // A warning never outlasts that run.
+  claim every hour, advice in result {
+    if has_safe_run(river, log, town, hour, safe_run) { advice.level != :warning }
+  }
+
+  // When a warning ends, the town is on watch if it's rising, and is otherwise receding.
+  claim every hour in 1..result.size {
+    if result[hour - 1].level == :warning and result[hour].level != :warning {
+      result[hour].level
+        == if is_rising(river, log[..=lead_in + hour], town) { Level.watch } else { Level.receding }
+    }
+  }
+
+  // Water that should rise to within 40 cm of the line is at least watched. Only that, a silence or
+  // a flood that's near takes a town off normal.
+  claim every hour, advice in result {
+    has_cause = is_flood_near(river, log, town, hour)
+      or not all_report(log[lead_in + hour], station, town)
+      or (is_line_close(river, log, town, hour)
+        and should_rise(river, log[..=lead_in + hour], town))
+    if has_cause {
+      advice.level is :watch | :warning
+    } else if hour == 0 or result[hour - 1].level == :normal {
+      advice.level == :normal
+    }
+  }
+
+  // A town isn't kept on alert for nothing. After a full run, with the line far off, it's back at
+  // normal, unless its warning has only just ended.
+  claim every hour in 1..result.size {
+    if has_safe_run(river, log, town, hour, safe_run)
+        and not is_line_close(river, log, town, hour) {
+      result[hour].level == :normal or result[hour - 1].level == :warning
+    }
+  }
+
   // Each hour is judged on the log as it stood then, so that hindsight can't improve old advice.
   var hours = List<Evidence>()
   for now in lead_in..log.size {
     invariant hours.size == now - lead_in
     invariant every at, evidence in hours {
-      is_faithful(evidence, log[lead_in + at], station, town)
-    }
-
-    invariant every at, evidence in hours {
-      if is_rising(river, log[..=lead_in + at], town) { evidence.is_rising() }
+      is_faithful(evidence, river, log[..=lead_in + at], town)
     }
 
     hours.push(evidence_from(river, log[..=now], town))

@@ -128,10 +128,28 @@ pub fn advise(hours: [Evidence], safe_run: SafeRun) -> List<Advice> {
     if advice.evidence.is_blind() { advice.level is :watch | :warning }
   }
 
+  // Water that's close and expected to rise is at least watched, and nothing is raised without
+  // cause.
+  claim every hour, evidence in hours {
+    if evidence.crest >= evidence.flood_line - watch_margin and evidence.is_expected_to_rise {
+      result[hour].level is :watch | :warning
+    } else if evidence.is_safe() and (hour == 0 or result[hour - 1].level == :normal) {
+      result[hour].level == :normal
+    }
+  }
+
+  // After a full run, with the line far off, only a warning that has just ended isn't at normal.
+  claim every hour in max(safe_run - 1, 1)..result.size {
+    if (every at in hour + 1 - safe_run..=hour { hours[at].is_safe() })
+        and hours[hour].crest < hours[hour].flood_line - watch_margin {
+      result[hour].level == :normal or result[hour - 1].level == :warning
+    }
+  }
+
   var given = List<Advice>(), level = Level.normal, safe_hours = 0
   for now, evidence in hours {
     invariant given.size == now and 0 <= safe_hours <= now
-    invariant if now > 0 { level == given[now - 1].level }
+    invariant level == if now > 0 { given[now - 1].level } else { Level.normal }
     invariant every at in now - safe_hours..now { hours[at].is_safe() }
     invariant safe_hours == now or not hours[now - safe_hours - 1].is_safe()
 
