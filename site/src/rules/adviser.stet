@@ -4,7 +4,9 @@ import ./level { Level }
 import ./river { Readings, River, Station, wobble }
 import ./routing { rises_of }
 import ./scenario { Scenario, lead_in }
-import ./stance { Advice, Evidence, SafeRun, advise }
+import ./stance {
+  Advice, Evidence, SafeRun, advise, is_given_in_turn, same_evidence_gives_same_advice,
+}
 
 spec fn reports(readings: Readings, id: Int) -> Bool { readings.get(id) is some(some(_)) }
 
@@ -91,6 +93,10 @@ pub fn counsel(river: River, log: [Readings], town: Int, safe_run: SafeRun) -> L
   require log.size >= lead_in and 0 <= town < river.stations.size
   spec station = river.stations[town]
   claim result.size == log.size - lead_in
+  claim is_given_in_turn(result, safe_run)
+  claim every hour, advice in result {
+    advice.evidence == evidence_from(river, log[..=lead_in + hour], town)
+  }
 
   // A level is only lowered after the chosen run of safe readings.
   claim every hour in 1..result.size {
@@ -198,4 +204,27 @@ pub proof fn advice_uses_only_what_is_revealed(
   require 0 <= hour < min(a.samples.size, b.samples.size) - lead_in
   require look_alike(a, b, hour)
   claim advice_until(a, hour, town, safe_run) == advice_until(b, hour, town, safe_run)
+}
+
+// Advice that's asked for later, as the debrief's is, begins with just what was given at the time.
+pub proof fn hindsight_changes_no_advice(
+  scenario: Scenario,
+  hour: Int,
+  later: Int,
+  town: Int,
+  safe_run: SafeRun,
+) {
+  require 0 <= hour <= later < scenario.samples.size - lead_in
+  require advice_until(scenario, hour, town, safe_run) returns _
+  require advice_until(scenario, later, town, safe_run) returns _
+  claim advice_until(scenario, later, town, safe_run)[..=hour]
+    == advice_until(scenario, hour, town, safe_run)
+
+  then = advice_until(scenario, hour, town, safe_run)
+  now = advice_until(scenario, later, town, safe_run)
+  prove every at in 0..=hour {
+    scenario.revealed(later)[..=lead_in + at] == scenario.revealed(hour)[..=lead_in + at]
+  }
+
+  same_evidence_gives_same_advice(then, now, safe_run, hour + 1)
 }

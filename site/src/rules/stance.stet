@@ -85,9 +85,37 @@ pub spec fn waits_for_safe_run(advice: [Advice], hour: Int, safe_run: Int) -> Bo
   }
 }
 
+// Whether each hour's advice comes from its own evidence and the advice of the hour before.
+pub spec fn is_given_in_turn(advice: [Advice], safe_run: SafeRun) -> Bool {
+  every hour, given in advice {
+    given
+      == if hour == 0 {
+        next_advice(:normal, 0, given.evidence, safe_run)
+      } else {
+        next_advice(advice[hour - 1].level, advice[hour - 1].safe_hours, given.evidence, safe_run)
+      }
+  }
+}
+
+// Two lists of advice agree for as long as their evidence does.
+pub proof fn same_evidence_gives_same_advice(
+  a: [Advice],
+  b: [Advice],
+  safe_run: SafeRun,
+  hours: Int,
+) {
+  require 0 <= hours <= min(a.size, b.size)
+  require is_given_in_turn(a, safe_run) and is_given_in_turn(b, safe_run)
+  require every hour in 0..hours { a[hour].evidence == b[hour].evidence }
+  claim every hour in 0..hours { a[hour] == b[hour] }
+
+  if hours > 0 { same_evidence_gives_same_advice(a, b, safe_run, hours - 1) }
+}
+
 pub fn advise(hours: [Evidence], safe_run: SafeRun) -> List<Advice> {
   claim result.size == hours.size
     and every hour, advice in result { advice.evidence == hours[hour] }
+  claim is_given_in_turn(result, safe_run)
   claim every hour in 0..result.size { waits_for_safe_run(result, hour, safe_run) }
 
   // It doesn't wait any longer than that to lower a warning.
@@ -150,6 +178,8 @@ pub fn advise(hours: [Evidence], safe_run: SafeRun) -> List<Advice> {
   for now, evidence in hours {
     invariant given.size == now and 0 <= safe_hours <= now
     invariant level == if now > 0 { given[now - 1].level } else { Level.normal }
+    invariant safe_hours == if now > 0 { given[now - 1].safe_hours } else { 0 }
+    invariant is_given_in_turn(given, safe_run)
     invariant every at in now - safe_hours..now { hours[at].is_safe() }
     invariant safe_hours == now or not hours[now - safe_hours - 1].is_safe()
 
