@@ -185,7 +185,7 @@ pub fn advice_until(scenario: Scenario, hour: Int, town: Int, safe_run: SafeRun)
 
 // Whether two scenarios have looked the same so far. They may differ in any later hour, and in the
 // water behind any silent gauge.
-spec fn look_alike(a: Scenario, b: Scenario, hour: Int) -> Bool {
+pub spec fn look_alike(a: Scenario, b: Scenario, hour: Int) -> Bool {
   a.river == b.river and every at in 0..=lead_in + hour {
     a.samples[at].size == b.samples[at].size and every id, sample in a.samples[at] {
       other = b.samples[at][id]

@@ -25,7 +25,14 @@ pub fn Station.is_town(self) -> Bool { not @inflows.is_empty() }
 
 pub fn River.ids(self) -> List<Int> { numbers(0, @stations.size) }
 
-pub fn River.towns(self) -> List<Int> { @ids().filter(id => @stations[id].is_town()) }
+pub fn River.towns(self) -> List<Int> {
+  // No town is left out or listed twice, so none goes unadvised or has its floods counted again.
+  claim every id in result { 0 <= id < @stations.size }
+  claim every id, station in @stations { result.has(id) == (station.inflows.size > 0) }
+  claim every at in 1..result.size { result[at - 1] < result[at] }
+
+  @ids().filter(id => @stations[id].is_town())
+}
 
 pub fn River.hill_gauges(self) -> List<Int> { @ids().filter(id => not @stations[id].is_town()) }
 

@@ -19,3 +19,19 @@ test "no town is called receding beside a card or a chart that shows it rising" 
     }
   }
 }
+
+// The proof is about calls that return, so this also shows that it applies to a real exercise.
+test "the board is the same if the river is dry wherever nobody has seen it" {
+  settings = Settings { river: 212, weather: :wild, safe_run: 2, shows_advice: true }
+  hour = each(0, 11, 47)
+  real = invent_scenario(settings.river, settings.weather)
+  var drained = copy real
+  for at, edit row in drained.samples {
+    for edit sample in row {
+      if sample.is_silent or at > lead_in + hour { sample.level = 0 }
+    }
+  }
+
+  expect drained != real
+  expect situation_at(drained, settings, hour) == situation_at(real, settings, hour)
+}
