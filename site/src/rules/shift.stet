@@ -13,10 +13,23 @@ data Order { hour: Int, town: Int, level: Level }
 pub type Shift { pub readonly settings: Settings, pub readonly hour: Int, orders: List<Order> }
   claim 0 <= @hour <= @settings.weather.hours
   claim every order in @orders { order.hour <= @hour }
+  // No method can rewrite the past or the trainee's choices, even one that's added later.
+  claim every method { keeps_the_past(old self, self) }
 
 pub Shift is Json
 
-pub fn Shift.new(settings: Settings) -> Shift { Shift { settings, hour: 0, orders: [] } }
+spec fn keeps_the_past(was: Shift, now: Shift) -> Bool {
+  now.settings == was.settings and now.hour >= was.hour and every town: Int {
+    every hour in 0..was.hour { now.level_at(town, hour) == was.level_at(town, hour) }
+  }
+}
+
+pub fn Shift.new(settings: Settings) -> Shift {
+  claim result.settings == settings and result.hour == 0
+  claim every town: Int { result.level_at(town, 0) == :normal }
+
+  Shift { settings, hour: 0, orders: [] }
+}
 
 pub fn Shift.is_over(self) -> Bool { @hour == @settings.weather.hours }
 
@@ -29,6 +42,8 @@ pub fn Shift.level(self, town: Int) -> Level { @level_at(town, @hour) }
 
 pub fn Shift.move(edit self, town: Int, level: Level) {
   claim @is_over() or @level(town) == level
+  claim @hour == old @hour
+  claim if @hour == @settings.weather.hours { identical(self, old self) }
 
   // A warning can't be backdated, and no other town is moved.
   claim every other: Int {
@@ -46,6 +61,12 @@ pub fn Shift.move(edit self, town: Int, level: Level) {
 // Issues this hour's levels, and goes on to the next.
 pub fn Shift.advance(edit self) {
   claim @hour == min(old @hour + 1, @settings.weather.hours) and @orders == old @orders
+
+  // What's issued is what the board showed, and each town begins the next hour there.
+  claim every town: Int {
+    shown = (old self).level(town)
+    @level_at(town, old @hour) == shown and @level(town) == shown
+  }
 
   if not @is_over() { @hour += 1 }
 }
