@@ -1,7 +1,7 @@
 // Scores a forecaster's levels against what the river really did. The trainee and the adviser are
 // both scored here, by the same rules.
 import ./level { Level }
-import ./spans { Span, final_run, is_whole_run, numbers, runs }
+import ./spans { Span, are_in_order, final_run, is_whole_run, numbers, runs }
 
 // A town can't use more notice than this. Without a limit, warning everyone at once would win.
 pub const most_notice = 8
@@ -67,10 +67,69 @@ fn move_at(hours: [Hour], at: Int) -> Int {
 
 // Standing down after a flood is never needless, however short the flood was.
 fn is_reversal(hours: [Hour], at: Int) -> Bool {
+  require 0 <= at < hours.size
+  claim result == turns_back(hours, at)
+
   recent = numbers(max(at - reversal_window, 0), at)
+  prove every earlier in max(at - 4, 0)..at { recent[earlier - max(at - 4, 0)] == earlier }
   last_move = recent.last_where(earlier => move_at(hours, earlier) != 0) else return false
   if move_at(hours, at) * move_at(hours, last_move) >= 0 { return false }
   move_at(hours, at) > 0 or not hours[last_move..=at].any(hour => hour.is_flooded)
+}
+
+// A false alarm is a warning with no flood during it, or at the reading that ended it.
+spec fn is_false_alarm(span: Span, hours: [Hour]) -> Bool {
+  is_whole_run(span, hours.map(hour => hour.level == :warning))
+    and every at in span.start..=span.end { at == hours.size or not hours[at].is_flooded }
+}
+
+// A town's place among the levels, from the lowest up. It's at normal before the shift.
+spec fn rank_at(hours: [Hour], at: Int) -> Int {
+  match hours.get(at)?.level else Level.normal {
+    :normal => 0
+    :receding => 1
+    :watch => 2
+    :warning => 3
+  }
+}
+
+spec fn goes_up(hours: [Hour], at: Int) -> Bool { rank_at(hours, at) > rank_at(hours, at - 1) }
+
+spec fn goes_down(hours: [Hour], at: Int) -> Bool { rank_at(hours, at) < rank_at(hours, at - 1) }
+
+// Whether this hour goes against the town's last move, within 4 hours of it, and isn't a stand-down
+// with a flood since that move.
+spec fn turns_back(hours: [Hour], at: Int) -> Bool {
+  any last in max(at - 4, 0)..at {
+    is_last = every since in last + 1..at { rank_at(hours, since) == rank_at(hours, since - 1) }
+    stayed_dry = every since in last..=at { not hours[since].is_flooded }
+    is_last
+      and ((goes_down(hours, last) and goes_up(hours, at))
+        or (goes_up(hours, last) and goes_down(hours, at) and stayed_dry))
+  }
+}
+
+// Floods that begin by `end` have no more notice in all than there were dry hours of warning.
+proof fn notice_fits(hours: [Hour], floods: [Flood], end: Int) {
+  require 0 <= end <= hours.size
+  require every flood in floods {
+    start = flood.span.start
+    0 <= flood.notice <= start <= end
+      and every at in start - flood.notice..start { is_dry_warning(hours[at]) }
+  }
+
+  require every at in 1..floods.size {
+    floods[at - 1].span.start <= floods[at].span.start - floods[at].notice
+  }
+
+  claim floods.sum(flood => flood.notice) <= hours[..end].count(is_dry_warning)
+
+  if floods.last() is some(last) {
+    (first, start) = (last.span.start - last.notice, last.span.start)
+    notice_fits(hours, floods[..floods.size - 1], first)
+    prove hours[first..start].count(is_dry_warning) == last.notice
+    prove hours[..end] == hours[..first] + hours[first..start] + hours[start..end]
+  }
 }
 
 pub fn score_town(hours: [Hour]) -> TownScore {
@@ -90,12 +149,46 @@ pub fn score_town(hours: [Hour]) -> TownScore {
       and (flood.notice > 0) == (start > 0 and hours[start - 1].level == :warning)
   }
 
+  // Nor is anybody given less than they earned: notice is all the dry hours of unbroken warning
+  // just before the flood, up to 8.
+  claim every flood in result.floods {
+    first = flood.span.start - flood.notice
+    flood.notice <= 8
+      and (every at in first..flood.span.start { not hours[at].is_flooded })
+      and (flood.notice == 8
+        or first == 0
+        or hours[first - 1].level != :warning
+        or hours[first - 1].is_flooded)
+  }
+
   // A warning that stood during a flood is never called a false alarm.
   claim every alarm in result.false_alarms {
     every at in alarm.start..alarm.end { hours[at].level == :warning and not hours[at].is_flooded }
   }
 
+  // Every false alarm is found, and is listed once.
+  claim every span: Span { result.false_alarms.has(span) == is_false_alarm(span, hours) }
+  claim are_in_order(result.false_alarms)
+  claim are_in_order(result.floods.map(flood => flood.span))
+
+  // So is every needless reversal.
+  claim every at: Int {
+    result.reversals.has(at) == (0 <= at < hours.size and turns_back(hours, at))
+  }
+
+  claim every at in 1..result.reversals.size { result.reversals[at - 1] < result.reversals[at] }
+
+  // A flooded hour is warned or unwarned, and an hour of warning is notice, flood or idle.
+  spec warned_flood_hours = hours.count(it => it.is_flooded and it.level == :warning)
+  claim hours.count(it => it.is_flooded) == warned_flood_hours + result.unwarned_hours
+  claim hours.count(it => it.level == :warning)
+    == result.floods.sum(flood => flood.notice) + warned_flood_hours + result.idle_hours
+
+  // No hour is counted as notice twice, which could leave fewer than none.
+  claim result.idle_hours >= 0
+
   floods = find_floods(hours)
+  proof notice_fits(hours, floods, hours.size)
   TownScore {
     false_alarms: find_false_alarms(hours),
     reversals: numbers(0, hours.size).filter(at => is_reversal(hours, at)),
@@ -108,6 +201,16 @@ pub fn score_town(hours: [Hour]) -> TownScore {
 pub fn add_up(towns: [TownScore]) -> Totals {
   // Every flood counts as warned or as missed, and never as both.
   claim result.warned_floods + result.missed_floods == towns.flat_map(town => town.floods).size
+
+  // It's warned just if it had some notice.
+  claim result.warned_floods == towns.sum(town => town.floods.count(flood => flood.notice >= 1))
+  claim result.missed_floods == towns.sum(town => town.floods.count(flood => flood.notice < 1))
+
+  claim result.notice == towns.sum(town => town.floods.sum(flood => flood.notice))
+  claim result.false_alarms == towns.flat_map(town => town.false_alarms).size
+  claim result.reversals == towns.flat_map(town => town.reversals).size
+  claim result.unwarned_hours == towns.sum(town => town.unwarned_hours)
+  claim result.idle_hours == towns.sum(town => town.idle_hours)
 
   floods = towns.flat_map(town => town.floods)
   Totals {

@@ -15,9 +15,20 @@ pub spec fn is_whole_run(span: Span, flags: [Bool]) -> Bool {
     and (span.end == flags.size or not flags[span.end])
 }
 
+pub spec fn are_in_order(spans: [Span]) -> Bool {
+  every later in 0..spans.size {
+    every earlier in 0..later { spans[earlier].end <= spans[later].start }
+  }
+}
+
 // Returns each run of true flags once, in order.
 pub fn runs(flags: [Bool]) -> List<Span> {
   claim every span in result { is_whole_run(span, flags) }
+  claim every span: Span {
+    if is_whole_run(span, flags) { result.has(span) }
+  }
+
+  claim are_in_order(result)
   claim every hour in 0..flags.size {
     result.count(span => span.covers(hour)) == if flags[hour] { 1 } else { 0 }
   }
