@@ -1,5 +1,5 @@
 // Looks back over a finished shift, and scores the trainee and the adviser against the real river.
-import ./adviser { advice_until, is_rising }
+import ./adviser { advice_until, hindsight_changes_no_advice, is_rising }
 import ./level { Level }
 import ./river { Station }
 import ./scenario { Scenario, lead_in }
@@ -32,21 +32,46 @@ spec fn scores_each_flood_once(calls: Calls, water: [Int], flood_line: Int) -> B
   }
 }
 
+// Whether the score is of the levels beside it, against this water.
+spec fn scores_its_levels(calls: Calls, water: [Int], flood_line: Int) -> Bool {
+  calls.levels.size == water.size
+    and hours_of(calls.levels, water, flood_line) returns _
+    and score_town(hours_of(calls.levels, water, flood_line)) returns _
+    and calls.score == score_town(hours_of(calls.levels, water, flood_line))
+}
+
+// Whether each forecaster answers for the level that they gave in each hour, at the time.
+spec fn replays(town: TownReview, scenario: Scenario, shift: Shift, id: Int) -> Bool {
+  (every hour, level in town.trainee.levels { level == shift.level_at(id, hour) })
+    and every hour, level in town.adviser.levels {
+      if advice_until(scenario, hour, id, shift.settings.safe_run) returns given {
+        given.last()?.level == level
+      }
+    }
+}
+
+fn hours_of(levels: [Level], water: [Int], flood_line: Int) -> List<Hour> {
+  require levels.size == water.size
+  claim result.map(hour => hour.level) == levels
+  claim result.map(hour => hour.is_flooded) == water.map(level => level >= flood_line)
+
+  List.filled_by(water.size, at => Hour { is_flooded: water[at] >= flood_line, level: levels[at] })
+}
+
 fn judge(levels: [Level], water: [Int], flood_line: Int) -> Calls {
+  claim result.levels == levels and scores_its_levels(result, water, flood_line)
   claim scores_each_flood_once(result, water, flood_line)
 
-  hours = List.filled_by(water.size, at => Hour {
-    is_flooded: water[at] >= flood_line,
-    level: levels[at],
-  })
-
-  Calls { levels, score: score_town(hours) }
+  Calls { levels, score: score_town(hours_of(levels, water, flood_line)) }
 }
 
 fn review_town(scenario: Scenario, shift: Shift, id: Int) -> TownReview {
   claim result.station == scenario.river.stations[id] and result.water == scenario.levels(id)
   claim scores_each_flood_once(result.trainee, result.water, result.station.flood_line)
   claim scores_each_flood_once(result.adviser, result.water, result.station.flood_line)
+  claim scores_its_levels(result.trainee, result.water, result.station.flood_line)
+  claim scores_its_levels(result.adviser, result.water, result.station.flood_line)
+  claim replays(result, scenario, shift, id)
 
   // The debrief never has the adviser call a town receding in an hour when it was rising.
   claim every hour, level in result.adviser.levels {
@@ -58,6 +83,14 @@ fn review_town(scenario: Scenario, shift: Shift, id: Int) -> TownReview {
   water = scenario.levels(id)
   issued = List.filled_by(water.size, hour => shift.level_at(id, hour))
   advice = advice_until(scenario, water.size - 1, id, shift.settings.safe_run)
+  prove every hour in 0..water.size {
+    if advice_until(scenario, hour, id, shift.settings.safe_run) returns given {
+      given.last() == advice[hour]
+    }
+  } by {
+    hindsight_changes_no_advice(scenario, hour, water.size - 1, id, shift.settings.safe_run)
+  }
+
   TownReview {
     is_silent: scenario.samples[lead_in..].map(row => row[id].is_silent),
     evidence: advice.map(it => it.evidence),
@@ -77,6 +110,19 @@ pub fn review_shift(scenario: Scenario, shift: Shift) -> Review {
       and scores_each_flood_once(town.trainee, town.water, scenario.river.stations[id].flood_line)
       and scores_each_flood_once(town.adviser, town.water, scenario.river.stations[id].flood_line)
   }
+
+  // What's scored is what each of them said at the time.
+  claim every at, id in scenario.river.towns() {
+    town = result.towns[at]
+    town.station == scenario.river.stations[id]
+      and replays(town, scenario, shift, id)
+      and scores_its_levels(town.trainee, town.water, town.station.flood_line)
+      and scores_its_levels(town.adviser, town.water, town.station.flood_line)
+  }
+
+  // Each gets the totals of their own scores.
+  claim result.trainee == add_up(result.towns.map(town => town.trainee.score))
+  claim result.adviser == add_up(result.towns.map(town => town.adviser.score))
 
   // The totals count each of those floods once, as warned or as missed.
   claim result.trainee.warned_floods + result.trainee.missed_floods
