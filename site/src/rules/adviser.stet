@@ -88,15 +88,24 @@ fn evidence_from(river: River, log: [Readings], town: Int) -> Evidence {
   }
 }
 
+// Whether these are the evidence for each hour of the shift, from the log as it stood then.
+pub spec fn is_evidence_of(hours: [Evidence], river: River, log: [Readings], town: Int) -> Bool {
+  hours.size == log.size - lead_in and every hour, evidence in hours {
+    evidence == evidence_from(river, log[..=lead_in + hour], town)
+  }
+}
+
 // The advice for a town in each hour of the shift that the log reaches.
 pub fn counsel(river: River, log: [Readings], town: Int, safe_run: SafeRun) -> List<Advice> {
   require log.size >= lead_in and 0 <= town < river.stations.size
   spec station = river.stations[town]
   claim result.size == log.size - lead_in
+
+  // The advice keeps each hour's evidence, and can be worked out again from that alone.
   claim is_given_in_turn(result, safe_run)
-  claim every hour, advice in result {
-    advice.evidence == evidence_from(river, log[..=lead_in + hour], town)
-  }
+  claim is_evidence_of(result.map(advice => advice.evidence), river, log, town)
+  claim advise(result.map(advice => advice.evidence), safe_run) returns _
+  claim result == advise(result.map(advice => advice.evidence), safe_run)
 
   // A level is only lowered after the chosen run of safe readings.
   claim every hour in 1..result.size {

@@ -1,5 +1,5 @@
 // Looks back over a finished shift, and scores the trainee and the adviser against the real river.
-import ./adviser { advice_until, hindsight_changes_no_advice, is_rising }
+import ./adviser { advice_until, hindsight_changes_no_advice, is_evidence_of, is_rising }
 import ./level { Level }
 import ./river { Station }
 import ./scenario { Scenario, lead_in }
@@ -50,6 +50,18 @@ spec fn replays(town: TownReview, scenario: Scenario, shift: Shift, id: Int) -> 
     }
 }
 
+// Whether the evidence that's kept is what the adviser had, and leads to the levels that it gave.
+spec fn keeps_the_evidence(
+  town: TownReview,
+  scenario: Scenario,
+  safe_run: SafeRun,
+  id: Int,
+) -> Bool {
+  is_evidence_of(town.evidence, scenario.river, scenario.revealed(town.water.size - 1), id)
+    and advise(town.evidence, safe_run) returns _
+    and town.adviser.levels == advise(town.evidence, safe_run).map(advice => advice.level)
+}
+
 fn hours_of(levels: [Level], water: [Int], flood_line: Int) -> List<Hour> {
   require levels.size == water.size
   claim result.map(hour => hour.level) == levels
@@ -72,6 +84,7 @@ fn review_town(scenario: Scenario, shift: Shift, id: Int) -> TownReview {
   claim scores_its_levels(result.trainee, result.water, result.station.flood_line)
   claim scores_its_levels(result.adviser, result.water, result.station.flood_line)
   claim replays(result, scenario, shift, id)
+  claim keeps_the_evidence(result, scenario, shift.settings.safe_run, id)
 
   // The debrief never has the adviser call a town receding in an hour when it was rising.
   claim every hour, level in result.adviser.levels {
@@ -116,6 +129,7 @@ pub fn review_shift(scenario: Scenario, shift: Shift) -> Review {
     town = result.towns[at]
     town.station == scenario.river.stations[id]
       and replays(town, scenario, shift, id)
+      and keeps_the_evidence(town, scenario, shift.settings.safe_run, id)
       and scores_its_levels(town.trainee, town.water, town.station.flood_line)
       and scores_its_levels(town.adviser, town.water, town.station.flood_line)
   }
@@ -138,10 +152,33 @@ pub fn review_shift(scenario: Scenario, shift: Shift) -> Review {
   }
 }
 
+fn TownReview.score_with(self, safe_run: SafeRun) -> TownScore {
+  judge(advise(@evidence, safe_run).map(advice => advice.level), @water, @station.flood_line).score
+}
+
 // How the adviser would have done in the same shift if it had waited for another run.
 pub fn Review.adviser_with(self, safe_run: SafeRun) -> Totals {
-  add_up(@towns.map(town => {
-    levels = advise(town.evidence, safe_run).map(advice => advice.level)
-    judge(levels, town.water, town.station.flood_line).score
-  }))
+  add_up(@towns.map(town => town.score_with(safe_run)))
+}
+
+// Each row of "What patience costs" has just the totals that the adviser gets in a shift for which
+// that run was chosen.
+pub proof fn another_run_is_scored_as_if_chosen(scenario: Scenario, shift: Shift, other: Shift) {
+  require review_shift(scenario, shift) returns _ and review_shift(scenario, other) returns _
+  require review_shift(scenario, shift).adviser_with(other.settings.safe_run) returns _
+  claim review_shift(scenario, shift).adviser_with(other.settings.safe_run)
+    == review_shift(scenario, other).adviser
+
+  (review, wanted) = (review_shift(scenario, shift), review_shift(scenario, other))
+  safe_run = other.settings.safe_run
+  prove every at, _ in scenario.river.towns() {
+    review.towns[at].evidence == wanted.towns[at].evidence
+  }
+
+  prove every at, _ in scenario.river.towns() {
+    review.towns[at].score_with(safe_run) == wanted.towns[at].adviser.score
+  }
+
+  prove review.towns.map(town => town.score_with(safe_run))
+    == wanted.towns.map(town => town.adviser.score)
 }

@@ -32,6 +32,16 @@ test "a trainee who copies the advice each hour gets just the adviser's score" {
   expect review.adviser_with(settings.safe_run) == review.trainee
 }
 
+test "a replay with another run gives the totals of a shift for which it was chosen" {
+  settings = Settings { river: 212, weather: :wild, safe_run: 3, shows_advice: false }
+  safe_run: SafeRun = each(1, 2, 4, 5, 6)
+  scenario = invent_scenario(settings.river, settings.weather)
+  review = played(scenario, settings, (_, _) => :normal)
+  other = played(scenario, Settings { ..settings, safe_run }, (_, _) => :warning)
+  expect other.adviser != review.adviser
+  expect review.adviser_with(safe_run) == other.adviser
+}
+
 test "doing nothing misses every flood, and warning everyone raises false alarms" (
   river: RiverNumber,
   weather: Weather,
