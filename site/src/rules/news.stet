@@ -32,6 +32,11 @@ pub fn duty_log(now: Situation) -> List<Entry> {
 }
 
 fn latest_event(station: Station, readings: [Reading]) -> Event? {
+  // A silence never ends a flood. That takes a reading below the line.
+  claim if result is some(:cleared) {
+    readings.last() is some(some(level)) and level < station.flood_line
+  }
+
   [.., earlier, before, latest] = readings else return none
   level = latest else return if before is none { none } else { some(:silenced) }
 

@@ -124,6 +124,12 @@ pub fn review_shift(scenario: Scenario, shift: Shift) -> Review {
       and scores_each_flood_once(town.adviser, town.water, scenario.river.stations[id].flood_line)
   }
 
+  // The table of floods pairs the two forecasters' notice by position.
+  claim every town in result.towns {
+    town.trainee.score.floods.map(flood => flood.span)
+      == town.adviser.score.floods.map(flood => flood.span)
+  }
+
   // What's scored is what each of them said at the time.
   claim every at, id in scenario.river.towns() {
     town = result.towns[at]

@@ -141,6 +141,9 @@ pub fn score_town(hours: [Hour]) -> TownScore {
 
   claim every flood in result.floods { is_whole_run(flood.span, hours.map(it => it.is_flooded)) }
 
+  // The floods and their order depend on the water alone, so both forecasters have the same list.
+  claim result.floods.map(flood => flood.span) == runs(hours.map(it => it.is_flooded))
+
   // Nobody is credited with notice that the town didn't get, or blamed for a flood they warned of.
   claim every flood in result.floods {
     start = flood.span.start
@@ -169,7 +172,6 @@ pub fn score_town(hours: [Hour]) -> TownScore {
   // Every false alarm is found, and is listed once.
   claim every span: Span { result.false_alarms.has(span) == is_false_alarm(span, hours) }
   claim are_in_order(result.false_alarms)
-  claim are_in_order(result.floods.map(flood => flood.span))
 
   // So is every needless reversal.
   claim every at: Int {

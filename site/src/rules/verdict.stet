@@ -60,6 +60,29 @@ table headline_for(protected: Standing, restrained: Standing) -> Str {
   :behind          | _                => "The adviser had the better shift."
 }
 
+spec fn sign_of(lead: Int) -> Standing {
+  if lead < 0 { :behind } else if lead > 0 { :ahead } else { :level }
+}
+
 pub fn headline(trainee: Totals, adviser: Totals) -> Text {
+  // Safety goes by missed floods, and then by notice less unwarned hours.
+  spec fewer_missed = adviser.missed_floods - trainee.missed_floods
+  spec more_cover =
+    trainee.notice - adviser.notice + adviser.unwarned_hours - trainee.unwarned_hours
+  spec safer_by = if fewer_missed != 0 { fewer_missed } else { more_cover }
+
+  // Trouble goes by idle hours, plus 3 for each false alarm or reversal.
+  spec calmer_by = adviser.idle_hours
+    - trainee.idle_hours
+    + 3 * (adviser.false_alarms - trainee.false_alarms)
+    + 3 * (adviser.reversals - trainee.reversals)
+  claim result == headline_for(sign_of(safer_by), sign_of(calmer_by))
+
+  // Nobody who missed more floods than the adviser is told that they did as well.
+  claim if trainee.missed_floods > adviser.missed_floods {
+    result == "The adviser had the better shift."
+      or result == "You troubled the towns less, but the adviser kept them safer."
+  }
+
   headline_for(protection(trainee, adviser), standing_by(trouble(adviser) - trouble(trainee)))
 }
