@@ -59,6 +59,14 @@ test "a shift can be worked by its keys" {
   expect tab.stored(:local, "shift") == saved
 }
 
+test "each level has its key" {
+  tab = start_shift()
+  for (key, level) in [("4", "receding"), ("3", "warning"), ("2", "watch"), ("1", "normal")] {
+    tab.press(key)
+    expect towns_at(tab, level).first() == "Selwyn"
+  }
+}
+
 test "the keys go on working after the focused town has moved" {
   tab = start_shift()
   tab.click("Show Quarley")

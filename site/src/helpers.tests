@@ -1,5 +1,6 @@
 // Steps that the page tests share.
 import test_tabs { BrowserTab, css, open_tab }
+import ./rules/shift { Settings }
 
 // Opens river 1 in one storm. From the hills down, its towns are Selwyn, Penny, Quarley, Lynmoor,
 // Yarnton and Bramwell.
@@ -20,6 +21,16 @@ pub fn start_on(river: Int, weather: Str) -> BrowserTab {
 
 // Opens river 212, where Dunmere's gauge fails just before it floods.
 pub fn start_storm_train() -> BrowserTab { start_on(212, "Storm train") }
+
+pub fn start_with(settings: Settings) -> BrowserTab {
+  tab = open_tab("/")
+  tab.type("River number", "{settings.river}")
+  tab.click(settings.weather.label)
+  tab.type(css("[type=range]"), "{settings.safe_run}")
+  if not settings.shows_advice { tab.click("Show the adviser during the shift") }
+  tab.click("Start the shift")
+  tab
+}
 
 pub fn pass_hours(tab: BrowserTab, hours: Int) {
   for _ in 0..hours { tab.click("Next hour") }

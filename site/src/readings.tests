@@ -10,8 +10,13 @@
 //   14:00     159        165         263        244      291     154     273      166      208      215
 import test_tabs { BrowserTab, css }
 import ./helpers {
-  card, lane, marker, pass_hours, start_on, start_shift, start_storm_train, towns_at,
+  card, lane, marker, move, pass_hours, start_on, start_shift, start_storm_train, start_with,
+  towns_at,
 }
+import ./rules/level { Level }
+import ./rules/shift { Settings }
+import ./rules/situation { Situation, situation_at }
+import ./rules/weather { invent_scenario }
 
 with test_tabs
 
@@ -186,6 +191,9 @@ test "a card's bar fills from the usual level to the flood line" {
   // Penny is at 191, on the way from 110 to 300.
   expect tab.attribute(css("[data-town=Penny] .fill"), "style") == "width: 42%;"
   expect tab.texts(css("[data-town=Selwyn] .standing")) == ["At the flood line"]
+
+  // That counts as a flood, and Quarley is over its line too.
+  expect tab.texts(css(".town-card.flooded button")) == ["Selwyn", "Quarley"]
 }
 
 test "a silent town is never shown as a low one" {
@@ -193,6 +201,7 @@ test "a silent town is never shown as a low one" {
   pass_hours(tab, 11)
   tab.click("Show Dunmere")
   expect tab.texts(css("[data-town=Dunmere] :is(.standing, .trend)")) == ["Gauge silent"]
+  expect tab.count(css(".town-card.silent[data-town=Dunmere]")) == 1
   expect tab.attribute(css("[data-town=Dunmere] .fill"), "style") == "width: 100%;"
   expect tab.texts(css(".advice"))
     == ["Adviser: Warning The gauge is silent, and I have to assume that the town is flooded."]
@@ -200,4 +209,35 @@ test "a silent town is never shown as a low one" {
   // The estimate carries on from the last reading, three hours ago.
   expect charted(tab, "path.estimate")[0] == charted(tab, "path.heard").last()
   expect charted(tab, "path.estimate")[0].0 == -3
+}
+
+fn learned_travel_times(now: Situation) -> List<Text> {
+  routings = now.river.towns().map(town => now.forecasts[town].routing)
+  routings.filter(it => it.is_learned).flat_map(it => it.delays).map(hours => "≈{hours} h")
+}
+
+// The proofs stop at the situation, and this follows it onto the screen.
+test "in every hour, the cards, the chart and the map show what the adviser worked out" {
+  set_time_limit(2m)
+  settings = Settings { river: 212, weather: :wild, safe_run: 2, shows_advice: true }
+  scenario = invent_scenario(settings.river, settings.weather)
+  towns = scenario.river.towns()
+  tab = start_with(settings)
+
+  // Every town is held at one level. The last to be moved is the one on the chart.
+  held = each(Level.normal, Level.warning)
+  for town in towns { move(tab, scenario.river.stations[town].name, held.label) }
+  for hour in 0..settings.weather.hours {
+    now = situation_at(scenario, settings, hour)
+    advised = towns.map(town => now.advice[town].level).filter(level => level != held)
+    expect tab.texts(css(".town-card .level-tag")) == advised.map(it => "Adviser: {it.label}")
+    expect tab.count(css(".town-card.silent")) == towns.count(town => now.reading(town) is none)
+    expect tab.texts(css(".travel")) == learned_travel_times(now)
+
+    ahead = now.forecasts[towns[5]].levels.last_items(9)
+    expect charted(tab, "path.estimate").last_items(9) == List.filled_by(9, at => (at, ahead[at]))
+    expect tab.texts(css(".marker .reading")).map(text => text.ends_with("▲"))
+      == now.river.ids().map(id => now.rise(id) is some(rise) and rise > 3)
+    tab.press("n")
+  }
 }

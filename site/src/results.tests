@@ -145,3 +145,12 @@ test "the tables list each flood and each false alarm once" {
   expect runs[12..18] == ["Your choice: 3", "16", "0", "0", "1", "12"]
   expect runs[18..24] == ["4", "16", "0", "0", "1", "16"]
 }
+
+test "a flood that the adviser warned of too late is missed in every table" {
+  set_time_limit(2m)
+  tab = start_on(2, "One storm")
+  for _ in 0..30 { tab.press("n") }
+  expect tab.texts(css("#floods td")).chunks(6).list().count(row => row[5] == "Missed") == 1
+  expect tab.texts(css("[data-who=Adviser] b")) == ["8", "1", "5", "0", "0", "6"]
+  expect tab.texts(css("#runs b")) == ["Your choice: 3", "8", "1", "5", "0", "6"]
+}

@@ -1,5 +1,6 @@
 import test_tabs { css, open_tab }
-import ./helpers { pass_hours }
+import ./helpers { pass_hours, start_with }
+import ./rules/shift { Settings }
 
 with test_tabs
 
@@ -32,7 +33,8 @@ test "the adviser waits for the run of safe readings that was chosen" {
 
   // Selwyn's first reading below the line is 12 hours in.
   pass_hours(tab, 15)
-  expect tab.texts(css(".advice .level-tag")) == ["Adviser: Warning"]
+  expect tab.texts(css(".advice"))
+    == ["Adviser: Warning Safe readings in a row: 4 of the 5 that I need to stand down."]
   pass_hours(tab, 1)
   expect tab.texts(css(".advice .level-tag")) == ["Adviser: Receding"]
 }
@@ -47,4 +49,23 @@ test "working alone hides the advice, the estimate and the travel times" {
   for hint in [".level-tag", ".travel", "figcaption .estimate", "path.estimate[d^=M]"] {
     expect (tab.count(css(hint)) == 0) == is_alone
   }
+}
+
+test "the choices hold through the debrief, a second try and the next briefing" {
+  set_time_limit(2m)
+  tab = start_with(Settings { river: 1, weather: :single, safe_run: 5, shows_advice: false })
+  at_start = tab.stored(:local, "shift")
+  for _ in 0..30 { tab.press("n") }
+
+  // With 3 the adviser has 12 idle hours, and each of its four warnings now stands 2 hours longer.
+  expect tab.texts(css("[data-measure=idle] [data-who=Adviser] b")) == ["20"]
+
+  // Selwyn isn't back at normal until hour 17, which makes its watch in hour 21 a reversal.
+  expect tab.texts(css("#runs b")) == ["Your choice: 5", "16", "0", "1", "1", "20"]
+  tab.click("Try it again")
+  expect tab.stored(:local, "shift") == at_start
+  for _ in 0..30 { tab.press("n") }
+  tab.click("New river")
+  expect tab.value(css("[type=range]")) == "5"
+  expect not tab.is_checked("Show the adviser during the shift")
 }

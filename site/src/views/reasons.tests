@@ -26,6 +26,14 @@ expect said(:watch, 1, Evidence { ..calm, floods_in: 7, crest: 210, is_expected_
 expect said(:warning, 0, Evidence { ..calm, reading: 205, floods_in: 0, crest: 205 })
   == "The town is flooded, and the water should rise no further."
 
+expect said(:warning, 0, Evidence {
+  ..calm,
+  reading: 205,
+  floods_in: 0,
+  crest: 230,
+  is_expected_to_rise: true,
+}) == "The town is flooded, and the water should reach 2.30 m."
+
 expect said(:warning, 0, Evidence { ..calm, reading: none, floods_in: 0, crest: 205 })
   == "The gauge is silent, and I have to assume that the town is flooded."
 
