@@ -35,3 +35,18 @@ test "a silence at the crest doesn't shrink what it learns" {
   expect learn_routing(rises_of(town), [heard(crest(3, 10))])
     == Routing { delays: [4], percent: 80, is_learned: true }
 }
+
+test "a silence upstream isn't taken for a flat river" {
+  var hill = crest(3, 10).map(level => some(100 + level))
+  hill[5] = none
+
+  // Half of each stream's crest arrives, and both in the same hours.
+  expect learn_routing(heard(crest(7, 10)), [rises_of(hill), heard(crest(5, 10))])
+    == Routing { delays: [4, 2], percent: 50, is_learned: true }
+}
+
+test "a ripple of 9 cm is too small to learn from, and one of 10 isn't" {
+  height = each(9, 10)
+  learned = learn_routing(heard([0, 0, 0, 0, 0, height, 0]), [heard([0, height, 0, 0, 0, 0, 0])])
+  expect learned.is_learned == (height == 10)
+}
