@@ -62,6 +62,7 @@ pub fn forecast(river: River, log: [Readings], id: Int) -> Forecast {
     hill_rises(river, log, id)
   }
 
+  // A fall that's expected at a town can be traced back to the gauge that sent it.
   prove every hour, rise in expected {
     if station.is_town() and rise < 0 {
       any at, inflow in station.inflows { may_fall(log, inflow, hour - routing.delays[at]) }

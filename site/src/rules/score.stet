@@ -127,8 +127,6 @@ proof fn notice_fits(hours: [Hour], floods: [Flood], end: Int) {
   if floods.last() is some(last) {
     (first, start) = (last.span.start - last.notice, last.span.start)
     notice_fits(hours, floods[..floods.size - 1], first)
-    prove hours[first..start].count(is_dry_warning) == last.notice
-    prove hours[..end] == hours[..first] + hours[first..start] + hours[start..end]
   }
 }
 

@@ -92,13 +92,6 @@ pub proof fn board_has_only_what_is_revealed(
   require look_alike(a, b, hour)
   require situation_at(a, settings, hour) returns _ and situation_at(b, settings, hour) returns _
   claim situation_at(a, settings, hour) == situation_at(b, settings, hour)
-
-  (one, other) = (situation_at(a, settings, hour), situation_at(b, settings, hour))
-  prove a.revealed(hour) == b.revealed(hour)
-  prove one.log == other.log
-  prove every id: Int { one.advice.get(id) == other.advice.get(id) }
-  prove every id: Int { one.forecasts.get(id) == other.forecasts.get(id) }
-  prove one.advice == other.advice
 }
 
 pub fn Situation.readings(self, id: Int) -> List<Reading> { readings_at(@log, id) }

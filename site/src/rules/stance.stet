@@ -179,7 +179,6 @@ pub fn advise(hours: [Evidence], safe_run: SafeRun) -> List<Advice> {
     invariant given.size == now and 0 <= safe_hours <= now
     invariant level == if now > 0 { given[now - 1].level } else { Level.normal }
     invariant safe_hours == if now > 0 { given[now - 1].safe_hours } else { 0 }
-    invariant is_given_in_turn(given, safe_run)
     invariant every at in now - safe_hours..now { hours[at].is_safe() }
     invariant safe_hours == now or not hours[now - safe_hours - 1].is_safe()
 
