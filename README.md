@@ -22,11 +22,11 @@ The owner has settled the 8-hour cap on notice, that a watch gives none, the 4-h
 - A **flood** is an unbroken run of hours with the real water at or over a town's flood line, whether or not its gauge reported.
 - **Notice** is the unbroken warning in the dry hours just before a flood, up to 8 hours. A flood with none was **missed**. A watch gives no notice.
 - A **false alarm** is a warning with no flood during it, or at the reading that ended it.
-- A **needless reversal** is a move against the direction of the town's last move, within 4 hours of it. Standing down after a flood isn't one. From the lowest up, the levels are normal, receding, watch and warning, and a town may go from any to any other.
+- A **needless reversal** is a move against the direction of the town's last move, within 4 hours of it. Standing down isn't one if the town has been flooded since that move. From the lowest up, the levels are normal, receding, watch and warning, and a town may go from any to any other.
 - **Unwarned flood hours** are flooded hours without a warning, and **idle warning hours** are those that were neither notice nor flood.
 - The headline judges safety by missed floods, and then by notice less unwarned hours. It judges trouble by idle hours, plus 3 for each false alarm or reversal.
 
-The adviser fits each town's travel times, and the share of a rise that arrives, to the rises seen so far. It looks 8 hours ahead, watches water that should come within 40 cm of the line, and warns of a flood that's 6 hours off or less. A reading is **safe** if the town is below its line, no such warning is called for, and neither its gauge nor one directly upstream is silent.
+The adviser fits each town's travel times, and the share of a rise that arrives, to the rises seen so far. It looks 8 hours ahead, watches water that should rise to within 40 cm of the line, and warns of a flood that's 6 hours off or less. A reading is **safe** if the town is below its line, no such warning is called for, and neither its gauge nor one directly upstream is silent.
 
 A town is **rising** in an hour if either of these holds:
 - Its reading is more than 3 cm above the previous hour's, which is when its card shows ▲. If either hour was silent, only the estimate decides.
@@ -37,25 +37,30 @@ Wherever the adviser would give or keep receding for a rising town, it gives wat
 ## The rules that it keeps
 These are proved for every input, for calls that return.
 
-**Advice uses only readings already revealed.** Two exercises on the same river that have shown the same readings get the same advice, whatever comes later and whatever a silent gauge hides.
+**Advice uses only readings already revealed.** If two exercises on the same river have shown the same readings, the board is given the same advice, estimates and travel times, whatever comes later and whatever a silent gauge hides. Later readings never change an earlier hour's advice. The board gets the present hour's advice for every town, or for none if you work alone.
 
-**A silent gauge is never treated as a low one.** While a gauge is silent, the estimate of its level never falls, and it sends no fall downstream. A town is on watch or warning whenever its gauge or one directly upstream is silent, and such an hour never counts toward standing down.
+**A silent gauge is never treated as a low one.** While a gauge is silent, the estimate of its level never falls, and it sends no fall downstream. A town's estimate for a coming hour only falls if, one travel time earlier, a gauge directly upstream was reporting and wasn't seen to hold or rise. A town is on watch or warning whenever its gauge or one directly upstream is silent, and such an hour never counts toward standing down.
 
-**The adviser lowers a warning only after the chosen run of safe readings.** It lowers no level until the town has read below its line for that many hours in a row, with no silence there or directly upstream. A town that reads at or over its line always has a warning, and a warning never outlasts a full run of safe readings.
+**The adviser lowers a warning only after the chosen run of safe readings.** It lowers no level until it has had that many in a row, and the board and the debrief both use the run that the shift began with. A town is under warning in just the hours when its estimate reaches the line within 6 hours, and those that follow until the run is full. So a town that reads at or over its line always has a warning, and a warning never outlasts a full run.
 
-**The adviser never calls a rising town receding,** during the shift or in the debrief's timelines. When a warning ends, the town goes to watch if it's rising, and otherwise to receding. That has no bearing on the hours under warning, which are just those that call for one, and those that follow until the run of safe readings is full.
+**The adviser raises no town without cause.** Only a warning, a silence or water that should rise to within 40 cm of the line takes a town off normal, and each of them does. After a full run, with an estimate that stays further off than that, a town on watch or receding goes back to normal.
 
-**Each flood at each town is scored exactly once.** For both forecasters, every flooded hour is in exactly one scored flood, no flood is split or made up, and the totals count each as either warned or missed. In scoring a town, notice is only given for hours of warning, and a warning that stood during a flood is never a false alarm.
+**The adviser never calls a rising town receding,** on the board or in the debrief. When a warning ends, the town goes to watch if it's rising, and otherwise to receding.
 
-**A move can't be backdated.** It changes no earlier hour and no other town.
+**Each flood at each town is scored exactly once.** For both forecasters, every flooded hour is in exactly one scored flood, and no flood is split or made up. The totals count it as warned if it had any notice, and otherwise as missed.
 
-These are only tested:
-- How good the estimates are, and when they call for a watch or a warning, which also makes a reading unsafe. A silent hill gauge is taken to rise at least as fast as the hill gauges' average.
-- That the debrief replays the levels that you and the adviser gave at the time, and that "What patience costs" gives the adviser the same evidence again.
-- The adviser's reasons, and that a card's ▲ and the chart's estimate agree with its idea of rising.
-- Reversals, idle and unwarned hours, finding every false alarm, the other totals and the headline.
-- That all 999 rivers are trees, and that in each weather they have fair floods and a town that's spared.
-- All that's drawn, including that the board shows nothing unrevealed, and the dragging, keys, clock and saving.
+**The debrief scores what was said at the time.** Your levels are those that stood when each hour ended, and the adviser's are those that it gave in that hour. Notice, false alarms, reversals, and unwarned and idle hours are just as "How it's scored" defines them, and each forecaster's totals add up their own towns. A replay with another safe run gives the totals that the adviser would have had if you'd chosen it. The headline weighs the totals as described, and never says that you did as well if you missed more floods.
+
+**A move can't be backdated.** It changes no earlier hour and no other town. Nothing that's done to a shift changes its past or its settings.
+
+### Where the proofs stop
+They cover site/src/rules, from an exercise and a shift to the values that the views are given. They take the adviser's estimate as it is, so they say what follows from it, and not that it's right. These are only tested:
+- How good the estimates are. That includes learning travel times and shares, which leaves out silent hours, and taking a silent hill gauge to rise at least as fast as the hill gauges' average.
+- That the calls return on real exercises. An index, a sum or a `require` that isn't proved safe is checked at run time.
+- That all 999 rivers are trees, that in each weather they have fair floods and a town that's spared, and that no exercise's water or silences have changed, which a saved shift relies on.
+- The adviser's reasons, the duty log, the headline's wording, and who did better on each scorecard.
+- That the page starts the shift that you chose, and gives the rules the right exercise, hour and run.
+- All that's drawn, including that the cards, the chart and the map show what they're given and nothing unrevealed, and the dragging, keys, clock and saving.
 
 ## The code
 | Where | What |
@@ -63,5 +68,6 @@ These are only tested:
 | site/src/rules | Plain functions, with all the claims. `basin` and `weather` invent a `scenario`. `routing`, `forecast` and `stance` make up the `adviser`. `score`, `review` and `verdict` judge a `shift`. |
 | site/src/desk.stet | The saved shift. Everything else is worked out from it. |
 | site/src/views | The three screens, `briefing`, `duty` and `debrief`, and their parts. |
+| proofs/found | Proofs that took a long search, which `stet prove` saves. |
 
 It uses Stet's look, extra/sortable, extra/data_table, icons, and the dialog, shortcuts and tooltips widgets. It leaves out toasts, which would cover a column and vanish, where the duty log stays. It leaves out tabs and extra/zoomable, since a forecaster needs the whole river, the chart and the board at once, and extra/panes, since the layout has to fold into one column on a phone.
