@@ -43,7 +43,7 @@ These are proved for every input, for calls that return.
 
 **The adviser lowers a warning only after the chosen run of safe readings.** It lowers no level until it has had that many in a row, and the board and the debrief both use the run that the shift began with. A town is under warning in just the hours when its estimate reaches the line within 6 hours, and those that follow until the run is full. So a town that reads at or over its line always has a warning, and a warning never outlasts a full run.
 
-**The adviser raises no town without cause.** Only a warning, a silence or water that should rise to within 40 cm of the line takes a town off normal, and each of them does. After a full run, with an estimate that stays further off than that, a town on watch or receding goes back to normal.
+**The adviser takes no town off normal without cause.** The only causes are a flood that's 6 hours off or less, a silence there or directly upstream, and water that should rise to within 40 cm of the line, and any one is enough. After a full run, with an estimate that stays further off than that, a town on watch or receding goes back to normal.
 
 **The adviser never calls a rising town receding,** on the board or in the debrief. When a warning ends, the town goes to watch if it's rising, and otherwise to receding.
 
