@@ -88,6 +88,22 @@ test "leaving asks first, and the briefing remembers the last choices" {
   expect tab.is_checked("Storm train")
 }
 
+// The debrief's buttons come up where the buttons above the chart were.
+test "a click that was meant for the last hour doesn't throw the finished shift away" {
+  set_time_limit(2m)
+  tab = start_shift()
+  move(tab, "Selwyn", "Warning")
+  for _ in 0..29 { tab.press("n") }
+  tab.click("Play")
+  tab.point_at(each("Watch", "Receding"), 30.0, 24.0)
+  wait(2600ms)
+  tab.pointer_down()
+  tab.pointer_up()
+  tab.reload()
+  expect tab.texts(css(".summary"))
+    == ["You warned of 1 of 3 floods, gave 8 hours of notice in all, and raised 0 false alarms."]
+}
+
 test "two tabs that work one shift keep each other's moves" {
   tab = start_shift()
   other = open_tab("/")
