@@ -1,10 +1,15 @@
 // An exercise in which a trainee forecaster warns river towns of floods, beside an adviser.
+import widgets/dialog
 import ./desk
 import ./rules/shift { Shift }
 import ./rules/weather { invent_scenario }
 import ./views/briefing { Briefing }
 import ./views/debrief { Debrief }
 import ./views/duty { Duty }
+
+// A shift, finished or not, is only thrown away once the trainee has agreed to that.
+claim before desk.leave() { dialog.confirm returned true }
+claim before desk.start_again(_) { dialog.confirm returned true }
 
 view Page() {
   live stage = desk.current.map(shift => shift.is_over())

@@ -31,7 +31,7 @@ pub view Debrief(scenario: Scenario, shift: Shift) {
         <p class="summary">{summary(@review.trainee)}</p>
       </div>
       <div class="controls">
-        <button on.click={desk.start(@settings)}>
+        <button on.click={desk.start_again(@settings)}>
           <Icon name={icons.rotate_ccw}/>"Try it again"
         </button>
         <button class="primary" on.click={desk.leave()}>"New river"</button>
