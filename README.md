@@ -12,7 +12,7 @@ It's written in Stet, and has no server. Stet's pages are experimental, and this
 ## How to use it
 1. Choose a river, the weather, and how many safe readings the adviser needs before it stands down. You can hide the adviser until the debrief. A river's number and the weather always give the same exercise, so a class can share one.
 2. Press **Next hour** or **Play**. Pick any station on the map for its chart. Drag a town to another column, or use the buttons above its chart. Press `?` for the keys.
-3. Read the debrief, and try the same river again or a new one.
+3. Read the debrief, and try the same river again or a new one. The debrief isn't kept, so either choice asks first.
 
 Levels are issued when the hour ends, so you can change your mind until then. The shift is saved in the browser, and is the same in every tab.
 
@@ -53,8 +53,10 @@ These are proved for every input, for calls that return.
 
 **A move can't be backdated.** It changes no earlier hour and no other town. Nothing that's done to a shift changes its past or its settings.
 
+**Leaving a shift or starting it again needs a yes first,** even once it's over, and the briefing never replaces a shift that's saved.
+
 ### Where the proofs stop
-They cover site/src/rules, from an exercise and a shift to the values that the views are given. They take the adviser's estimate as it is, so they say what follows from it, and not that it's right. These are only tested:
+Apart from that last rule, they cover site/src/rules, from an exercise and a shift to the values that the views are given. They take the adviser's estimate as it is, so they say what follows from it, and not that it's right. These are only tested:
 - How good the estimates are. That includes learning travel times and shares, which leaves out silent hours, and taking a silent hill gauge to rise at least as fast as the hill gauges' average.
 - That the calls return on real exercises. An index, a sum or a `require` that isn't proved safe is checked at run time.
 - That all 999 rivers are trees, that in each weather they have fair floods and a town that's spared, and that no exercise's water or silences have changed, which a saved shift relies on.
@@ -65,7 +67,7 @@ They cover site/src/rules, from an exercise and a shift to the values that the v
 ## The code
 | Where | What |
 |-|-|
-| site/src/rules | Plain functions, with all the claims. `basin` and `weather` invent a `scenario`. `routing`, `forecast` and `stance` make up the `adviser`. `score`, `review` and `verdict` judge a `shift`. |
+| site/src/rules | Plain functions, with the claims about the exercise. `basin` and `weather` invent a `scenario`. `routing`, `forecast` and `stance` make up the `adviser`. `score`, `review` and `verdict` judge a `shift`. |
 | site/src/desk.stet | The saved shift. Everything else is worked out from it. |
 | site/src/views | The three screens, `briefing`, `duty` and `debrief`, and their parts. |
 | proofs/found | Proofs that took a long search, which `stet prove` saves. |

@@ -104,6 +104,30 @@ test "a click that was meant for the last hour doesn't throw the finished shift 
     == ["You warned of 1 of 3 floods, gave 8 hours of notice in all, and raised 0 false alarms."]
 }
 
+test "the debrief stays if the trainee thinks better of leaving it" {
+  set_time_limit(2m)
+  tab = start_shift()
+  for _ in 0..30 { tab.press("n") }
+  debrief = tab.screen()
+  for button in ["Try it again", "New river"] {
+    tab.click(button)
+    expect tab.is_focused("Stay")
+    tab.click("Stay")
+    expect tab.screen() == debrief and tab.is_focused(button)
+  }
+}
+
+test "a briefing joins a shift that it hasn't yet heard of, and doesn't replace it" {
+  tab = start_shift()
+  move(tab, "Penny", "Watch")
+  begun = tab.stored(:local, "shift")
+  tab.click("Leave the shift")
+  tab.click("Leave")
+  tab.store(:local, "shift", begun, is_heard: false)
+  tab.click("Start the shift")
+  expect towns_at(tab, "watch") == ["Penny"]
+}
+
 test "two tabs that work one shift keep each other's moves" {
   tab = start_shift()
   other = open_tab("/")

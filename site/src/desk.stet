@@ -11,7 +11,9 @@ fn Saved.start(edit self, settings: Settings) {
   // The briefing doesn't ask first, so it never replaces a shift that another tab has just begun.
   claim if old @shift is none { @shift == Shift(settings) } else { identical(self, old self) }
 
-  self = Saved { shift: Shift(settings), last_settings: settings }
+  if @shift is none {
+    self = Saved { shift: Shift(settings), last_settings: settings }
+  }
 }
 
 live saved = storage.slot("shift", Saved {})

@@ -63,9 +63,11 @@ test "the choices hold through the debrief, a second try and the next briefing" 
   // Selwyn isn't back at normal until hour 17, which makes its watch in hour 21 a reversal.
   expect tab.texts(css("#runs b")) == ["Your choice: 5", "16", "0", "1", "1", "20"]
   tab.click("Try it again")
+  tab.click("Start again")
   expect tab.stored(:local, "shift") == at_start
   for _ in 0..30 { tab.press("n") }
   tab.click("New river")
+  tab.click("Leave")
   expect tab.value(css("[type=range]")) == "5"
   expect not tab.is_checked("Show the adviser during the shift")
 }

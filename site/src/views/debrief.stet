@@ -1,5 +1,6 @@
 // The screen that follows a shift.
 import icons { Icon }
+import widgets/dialog
 import ../desk
 import ../rules/review { review_shift }
 import ../rules/scenario { Scenario }
@@ -17,6 +18,18 @@ fn summary(totals: Totals) -> Text {
   "You warned of {totals.warned_floods} of {floods}, gave {notice} of notice in all, and raised {alarms}."
 }
 
+// The debrief can come up by itself, under a click that was meant for the board, so its buttons
+// ask.
+fn confirm_leaving(accept: Str) -> Bool {
+  await dialog.confirm(
+    "Leave this debrief?",
+    detail: "Your calls and your scores won't be kept.",
+    accept: accept,
+    decline: "Stay",
+    is_destructive: true,
+  )
+}
+
 pub view Debrief(scenario: Scenario, shift: Shift) {
   live review = review_shift(scenario, shift)
   live settings = shift.settings
@@ -31,10 +44,12 @@ pub view Debrief(scenario: Scenario, shift: Shift) {
         <p class="summary">{summary(@review.trainee)}</p>
       </div>
       <div class="controls">
-        <button on.click={desk.start_again(@settings)}>
+        <button on.click={if await confirm_leaving("Start again") { desk.start_again(@settings) }}>
           <Icon name={icons.rotate_ccw}/>"Try it again"
         </button>
-        <button class="primary" on.click={desk.leave()}>"New river"</button>
+        <button class="primary" on.click={if await confirm_leaving("Leave") { desk.leave() }}>
+          "New river"
+        </button>
       </div>
     </header>
     <Scorecards trainee={@review.trainee} adviser={@review.adviser}/>
@@ -58,5 +73,6 @@ pub view Debrief(scenario: Scenario, shift: Shift) {
       </p>
       <RunLedger review={@review} chosen={@settings.safe_run}/>
     </section>
+    <dialog.ConfirmDialog/>
   </main>
 }
