@@ -139,6 +139,20 @@ test "two tabs that work one shift keep each other's moves" {
   }
 }
 
+// Both clocks start over at each new hour, so they fall due within milliseconds of each other.
+test "two windows that are both playing skip no hour" {
+  tab = start_shift()
+  tab.click("Play")
+
+  // The other window ends the hour, and the news is still on its way when this one's clock is due.
+  second_hour = tab.stored(:local, "shift")?.replace(`"hour":0`, `"hour":1`)
+  tab.store(:local, "shift", second_hour, is_heard: false)
+  wait(2600ms)
+  expect tab.texts(css(".clock span")) == ["Hour 2 of 30"]
+  wait(2500ms)
+  expect tab.texts(css(".clock span")) == ["Hour 3 of 30"]
+}
+
 test "a shift goes on when it can't be saved" {
   tab = start_shift()
   tab.set_storage_full(true)
