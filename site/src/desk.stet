@@ -33,6 +33,6 @@ pub fn move(town: Int, level: Level) {
   @saved.change(it => if edit it.shift is some(shift) { shift.move(town, level) })
 }
 
-pub fn advance() {
-  @saved.change(it => if edit it.shift is some(shift) { shift.advance() })
+pub fn advance(shown_hour: Int) {
+  @saved.change(it => if edit it.shift is some(shift) { shift.advance(shown_hour) })
 }

@@ -8,7 +8,7 @@ fn played(scenario: Scenario, settings: Settings, choose: fn(Int, Int) -> Level)
   var shift = Shift(settings)
   while not shift.is_over() {
     for id in scenario.river.towns() { shift.move(id, choose(id, shift.hour)) }
-    shift.advance()
+    shift.advance(shift.hour)
   }
 
   review_shift(scenario, shift)

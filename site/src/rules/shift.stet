@@ -58,9 +58,14 @@ pub fn Shift.move(edit self, town: Int, level: Level) {
   @orders.push(Order { hour: @hour, town, level })
 }
 
-// Issues this hour's levels, and goes on to the next.
-pub fn Shift.advance(edit self) {
-  claim @hour == min(old @hour + 1, @settings.weather.hours) and @orders == old @orders
+// Issues the levels of the hour that the caller is showing, and goes on to the next.
+pub fn Shift.advance(edit self, shown_hour: Int) {
+  // However many windows end an hour, it ends once, so no hour goes by unseen.
+  claim if shown_hour == old @hour {
+    @hour == min(shown_hour + 1, @settings.weather.hours) and @orders == old @orders
+  } else {
+    identical(self, old self)
+  }
 
   // What's issued is what the board showed, and each town begins the next hour there.
   claim every town: Int {

@@ -4,11 +4,11 @@ fn new_shift() -> Shift {
 
 test "a level holds until it's changed, and only an hour's last move is issued" {
   var shift = new_shift()
-  shift.advance()
+  shift.advance(shift.hour)
   shift.move(4, :warning)
   shift.move(4, :watch)
-  shift.advance()
-  shift.advance()
+  shift.advance(shift.hour)
+  shift.advance(shift.hour)
   shift.move(4, :warning)
   expect List.filled_by(4, hour => shift.level_at(4, hour)) == [:normal, :watch, :watch, :warning]
   expect shift.level(5) == :normal
@@ -16,9 +16,9 @@ test "a level holds until it's changed, and only an hour's last move is issued" 
 
 test "nothing changes once the shift is over" {
   var shift = new_shift()
-  for _ in 0..30 { shift.advance() }
+  for _ in 0..30 { shift.advance(shift.hour) }
   finished = shift
-  shift.advance()
+  shift.advance(shift.hour)
   shift.move(4, :warning)
   expect shift.is_over() and shift == finished
 }
@@ -26,7 +26,7 @@ test "nothing changes once the shift is over" {
 test "a saved shift reads back, unless it has been edited past its end" {
   var shift = new_shift()
   shift.move(4, :watch)
-  shift.advance()
+  shift.advance(shift.hour)
   saved = json.encode(shift)
   expect json.try_decode<Shift>(saved) == shift
   expect json.try_decode<Shift>(saved.replace(`"hour":1`, `"hour":31`)) is none

@@ -34,12 +34,12 @@ pub view Duty(scenario: Scenario, shift: Shift) {
     restart on @hour
 
     await sleep(played_hour)
-    if Window.is_visible() { desk.advance() } else { @is_playing = false }
+    if Window.is_visible() { desk.advance(@hour) } else { @is_playing = false }
   }
 
   fn run(action: Action) {
     match action {
-      :next_hour => desk.advance()
+      :next_hour => desk.advance(@hour)
       :play => @is_playing = not @is_playing
       :select(step) => @selected = match @towns.find(@selected) {
         some(at) => @towns[(at + step).floor_mod(@towns.size)]
