@@ -51,7 +51,7 @@ These are proved for every input, for calls that return.
 
 **The debrief scores what was said at the time.** Your levels are those that stood when each hour ended, and the adviser's are those that it gave in that hour. Notice, false alarms, reversals, and unwarned and idle hours are just as "How it's scored" defines them, and each forecaster's totals add up their own towns. A replay with another safe run gives the totals that the adviser would have had if you'd chosen it. The headline weighs the totals as described, and never says that you did as well if you missed more floods.
 
-**A move can't be backdated.** It changes no earlier hour and no other town. Nothing that's done to a shift changes its past or its settings.
+**A move can't be backdated.** It changes no earlier hour and no other town. Nothing that's done to a shift changes its past or its settings. An hour ends only once, however many windows ask to end it.
 
 **Leaving a shift or starting it again needs a yes first,** even once it's over, and the briefing never replaces a shift that's saved.
 

@@ -73,5 +73,5 @@ pub fn Shift.advance(edit self, shown_hour: Int) {
     @level_at(town, old @hour) == shown and @level(town) == shown
   }
 
-  if not @is_over() { @hour += 1 }
+  if shown_hour == @hour and not @is_over() { @hour += 1 }
 }
