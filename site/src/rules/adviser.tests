@@ -76,6 +76,12 @@ test "a town that's falling, and should go no higher, is receding" {
   expect advised(1, :single, 3, "Selwyn", 14) == (194, :receding)
 }
 
+// Both have just dipped below their lines, and are estimated to be back at them in 7 hours.
+test "a town that's expected to flood again is on watch, though it has only 2 cm to rise" {
+  expect advised(226, :wild, 1, "Holt", 15) == (248, :watch)
+  expect advised(991, :wild, 1, "Bramwell", 26) == (289, :watch)
+}
+
 fn adviser_scores(number: RiverNumber, weather: Weather) -> List<TownScore> {
   scenario = invent_scenario(number, weather)
   scenario.river.towns().map(id => {

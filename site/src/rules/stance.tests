@@ -1,6 +1,7 @@
 // A letter stands for each hour's evidence: ~ a flood, ! one that's 6 hours off, 7 one that's 7
 // off, ^ water that's close and rising, v close and falling, ? a silence here, and u one upstream.
-// Far below the line, + has risen and e is expected to rise. * is close, and has only risen.
+// Far below the line, + has risen and e is expected to rise. * is close, and has only risen. 8 is a
+// flood that's 8 hours off and only 2 cm away.
 fn evidence_of(letter: u8) -> Evidence {
   calm = Evidence {
     reading: 100,
@@ -16,6 +17,7 @@ fn evidence_of(letter: u8) -> Evidence {
     '~' => Evidence { ..calm, reading: 200, floods_in: 0, crest: 200 }
     '!' => Evidence { ..calm, floods_in: 6, crest: 220, is_expected_to_rise: true }
     '7' => Evidence { ..calm, floods_in: 7, crest: 220, is_expected_to_rise: true }
+    '8' => Evidence { ..calm, reading: 198, floods_in: 8, crest: 200 }
     '^' => Evidence { ..calm, crest: 160, is_expected_to_rise: true }
     'v' => Evidence { ..calm, reading: 190, crest: 190 }
     '+' => Evidence { ..calm, has_risen: true }
@@ -64,6 +66,12 @@ test "water that's still rising isn't called receding" {
   expect levels("!.+.", 2) == "WWw."
   expect levels("!.e.", 2) == "WWw."
   expect levels("~vv*v.", 2) == "WWrww."
+}
+
+test "a flood that's in sight is watched, however little the water has to rise" {
+  expect levels("v8", 2) == ".w"
+  expect levels("~v8", 2) == "WWw"
+  expect levels("~vv8", 2) == "WWrw"
 }
 
 test "a rise far below the line doesn't raise a town, or keep it from going back to normal" {
