@@ -38,9 +38,13 @@ spec fn should_rise(river: River, log: [Readings], town: Int) -> Bool {
   should_reach(river, log, town, forecast(river, log, town).levels[log.size - 1] + 4, 8)
 }
 
-// The next three are about one hour of the shift, and only look at the log as it stood then.
+// The next four are about one hour of the shift, and only look at the log as it stood then.
 spec fn is_flood_near(river: River, log: [Readings], town: Int, hour: Int) -> Bool {
   should_reach(river, log[..=lead_in + hour], town, river.stations[town].flood_line, 6)
+}
+
+spec fn is_flood_in_sight(river: River, log: [Readings], town: Int, hour: Int) -> Bool {
+  should_reach(river, log[..=lead_in + hour], town, river.stations[town].flood_line, 8)
 }
 
 spec fn is_line_close(river: River, log: [Readings], town: Int, hour: Int) -> Bool {
@@ -63,6 +67,7 @@ spec fn is_faithful(evidence: Evidence, river: River, log: [Readings], town: Int
   evidence.is_blind() != all_report(latest, station, town)
     and evidence.is_flooded() == reads_flood(latest, station, town)
     and evidence.calls_for_warning() == should_reach(river, log, town, station.flood_line, 6)
+    and (evidence.floods_in is not none) == should_reach(river, log, town, station.flood_line, 8)
     and (evidence.crest >= evidence.flood_line - 40)
       == should_reach(river, log, town, station.flood_line - 40, 8)
     and evidence.is_expected_to_rise == should_rise(river, log, town)
@@ -120,6 +125,12 @@ pub fn counsel(river: River, log: [Readings], town: Int, safe_run: SafeRun) -> L
 
   claim every hour, advice in result {
     if reads_flood(log[lead_in + hour], station, town) { advice.level == :warning }
+  }
+
+  // A town is never told that there's no flood in sight, or that the worst has passed, while its
+  // estimate reaches the line in any hour.
+  claim every hour, advice in result {
+    if is_flood_in_sight(river, log, town, hour) { advice.level is :watch | :warning }
   }
 
   // A town is only told that the worst has passed when its gauge reports and it isn't rising.

@@ -32,6 +32,12 @@ spec fn agrees_with_board(level: Level, now: Situation, town: Int) -> Bool {
     return level is :watch | :warning
   }
 
+  if any ahead in 1..=8 {
+    estimate.levels.get(last + ahead) is some(later) and later >= station.flood_line
+  } {
+    return level is :watch | :warning
+  }
+
   has_risen = heard(now, last - 1, town) is some(before) and reading > before + 3
   climbs = any ahead in 1..=8 {
     estimate.levels.get(last + ahead) is some(later) and later > reading + 3
