@@ -26,7 +26,7 @@ The owner has settled the 8-hour cap on notice, that a watch gives none, the 4-h
 - **Unwarned flood hours** are flooded hours without a warning, and **idle warning hours** are those that were neither notice nor flood.
 - The headline judges safety by missed floods, and then by notice less unwarned hours. It judges trouble by idle hours, plus 3 for each false alarm or reversal.
 
-The adviser fits each town's travel times, and the share of a rise that arrives, to the rises seen so far. It looks 8 hours ahead, watches water that should rise to within 40 cm of the line, and warns of a flood that's 6 hours off or less. A reading is **safe** if the town is below its line, no such warning is called for, and neither its gauge nor one directly upstream is silent.
+The adviser fits each town's travel times, and the share of a rise that arrives, to the rises seen so far. It looks 8 hours ahead, and warns of a flood that's 6 hours off or less. It watches one that's further off, and water that should rise by more than 3 cm to within 40 cm of the line. A reading is **safe** if the town is below its line, no such warning is called for, and neither its gauge nor one directly upstream is silent.
 
 A town is **rising** in an hour if either of these holds:
 - Its reading is more than 3 cm above the previous hour's, which is when its card shows ▲. If either hour was silent, only the estimate decides.
@@ -43,9 +43,9 @@ These are proved for every input, for calls that return.
 
 **The adviser lowers a warning only after the chosen run of safe readings.** It lowers no level until it has had that many in a row, and the board and the debrief both use the run that the shift began with. A town is under warning in just the hours when its estimate reaches the line within 6 hours, and those that follow until the run is full. So a town that reads at or over its line always has a warning, and a warning never outlasts a full run.
 
-**The adviser takes no town off normal without cause.** The only causes are a flood that's 6 hours off or less, a silence there or directly upstream, and water that should rise to within 40 cm of the line, and any one is enough. After a full run, with an estimate that stays further off than that, a town on watch or receding goes back to normal.
+**The adviser takes no town off normal without cause.** The only causes are an estimate that reaches the line within 8 hours, a silence there or directly upstream, and water that should rise by more than 3 cm to within 40 cm of the line, and any one is enough. After a full run, with an estimate that stays further off than that, a town on watch or receding goes back to normal.
 
-**The adviser never calls a rising town receding,** on the board or in the debrief. When a warning ends, the town goes to watch if it's rising, and otherwise to receding.
+**The adviser never calls a rising town receding,** on the board or in the debrief. Nor does it give receding or normal while a town's estimate reaches the line within 8 hours. When a warning ends, the town goes to watch in either case, and otherwise to receding.
 
 **Each flood at each town is scored exactly once.** For both forecasters, every flooded hour is in exactly one scored flood, and no flood is split or made up. The totals count it as warned if it had any notice, and otherwise as missed.
 

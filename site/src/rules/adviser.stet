@@ -153,18 +153,20 @@ pub fn counsel(river: River, log: [Readings], town: Int, safe_run: SafeRun) -> L
     if has_safe_run(river, log, town, hour, safe_run) { advice.level != :warning }
   }
 
-  // When a warning ends, the town is on watch if it's rising, and is otherwise receding.
+  // When a warning ends, the town is on watch if it's rising or another flood is in sight, and is
+  // otherwise receding.
   claim every hour in 1..result.size {
     if result[hour - 1].level == :warning and result[hour].level != :warning {
-      result[hour].level
-        == if is_rising(river, log[..=lead_in + hour], town) { Level.watch } else { Level.receding }
+      is_at_risk =
+        is_rising(river, log[..=lead_in + hour], town) or is_flood_in_sight(river, log, town, hour)
+      result[hour].level == if is_at_risk { Level.watch } else { Level.receding }
     }
   }
 
   // Water that should rise to within 40 cm of the line is at least watched. Only that, a silence or
-  // a flood that's near takes a town off normal.
+  // a flood that's in sight takes a town off normal.
   claim every hour, advice in result {
-    has_cause = is_flood_near(river, log, town, hour)
+    has_cause = is_flood_in_sight(river, log, town, hour)
       or not all_report(log[lead_in + hour], station, town)
       or (is_line_close(river, log, town, hour)
         and should_rise(river, log[..=lead_in + hour], town))

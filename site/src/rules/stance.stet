@@ -37,6 +37,8 @@ pub fn Evidence.calls_for_warning(self) -> Bool {
   @is_flooded() or (@floods_in is some(hours) and hours <= warning_lead)
 }
 
+pub fn Evidence.is_flood_in_sight(self) -> Bool { @floods_in is not none }
+
 pub fn Evidence.is_close(self) -> Bool { @crest >= @flood_line - watch_margin }
 
 pub fn Evidence.is_rising(self) -> Bool { @has_risen or @is_expected_to_rise }
@@ -52,7 +54,8 @@ pub fn Evidence.is_safe(self) -> Bool {
 // The level that this hour's evidence asks for by itself.
 fn wanted_level(current: Level, evidence: Evidence) -> Level {
   if evidence.calls_for_warning() { return :warning }
-  if evidence.is_blind() or (evidence.is_close() and evidence.is_expected_to_rise) { return :watch }
+  if evidence.is_blind() or evidence.is_flood_in_sight() { return :watch }
+  if evidence.is_close() and evidence.is_expected_to_rise { return :watch }
   match current {
     :warning => :receding
     :watch | :receding if evidence.is_close() => current
@@ -139,10 +142,12 @@ pub fn advise(hours: [Evidence], safe_run: SafeRun) -> List<Advice> {
     if advice.evidence.is_rising() { advice.level != :receding }
   }
 
-  // When a warning ends, the town is on watch if it's rising, and is otherwise receding.
+  // When a warning ends, the town is on watch if it's rising or another flood is in sight, and is
+  // otherwise receding.
   claim every hour in 1..result.size {
     if result[hour - 1].level == :warning and result[hour].level != :warning {
-      result[hour].level == if hours[hour].is_rising() { Level.watch } else { Level.receding }
+      is_at_risk = hours[hour].is_rising() or hours[hour].floods_in is not none
+      result[hour].level == if is_at_risk { Level.watch } else { Level.receding }
     }
   }
 
@@ -156,10 +161,11 @@ pub fn advise(hours: [Evidence], safe_run: SafeRun) -> List<Advice> {
     if advice.evidence.is_blind() { advice.level is :watch | :warning }
   }
 
-  // Water that's close and expected to rise is at least watched, and nothing is raised without
-  // cause.
+  // A flood in sight, or water that's close and expected to rise, is at least watched, and nothing
+  // is raised without cause.
   claim every hour, evidence in hours {
-    if evidence.crest >= evidence.flood_line - watch_margin and evidence.is_expected_to_rise {
+    if evidence.floods_in is not none
+        or (evidence.crest >= evidence.flood_line - watch_margin and evidence.is_expected_to_rise) {
       result[hour].level is :watch | :warning
     } else if evidence.is_safe() and (hour == 0 or result[hour - 1].level == :normal) {
       result[hour].level == :normal
@@ -169,6 +175,7 @@ pub fn advise(hours: [Evidence], safe_run: SafeRun) -> List<Advice> {
   // After a full run, with the line far off, only a warning that has just ended isn't at normal.
   claim every hour in max(safe_run - 1, 1)..result.size {
     if (every at in hour + 1 - safe_run..=hour { hours[at].is_safe() })
+        and hours[hour].floods_in is none
         and hours[hour].crest < hours[hour].flood_line - watch_margin {
       result[hour].level == :normal or result[hour - 1].level == :warning
     }

@@ -27,7 +27,7 @@ fn usual_reason(advice: Advice, safe_run: Int) -> Text {
     }
   }
 
-  if evidence.floods_in is not none { return flood_in_sight(evidence) }
+  if evidence.is_flood_in_sight() { return flood_in_sight(evidence) }
   if evidence.is_close() and evidence.is_expected_to_rise {
     return "The water should rise to within {room} cm of the flood line."
   }
