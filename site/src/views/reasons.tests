@@ -58,3 +58,10 @@ expect said_when_held(Evidence { ..calm, is_expected_to_rise: true })
 
 expect said_when_held(Evidence { ..calm, reading: 198, has_risen: true, floods_in: 7, crest: 201 })
   == "The water is still rising. I expect a flood in about 7 hours, reaching 2.01 m."
+
+// Such an estimate is only flat because a silent gauge is held where it was last heard.
+test "a flood isn't said to have crested because the gauge above it has gone silent" {
+  flooded = Evidence { ..calm, reading: 205, floods_in: 0, crest: 205, is_upstream_silent: true }
+  expect said(:warning, 0, flooded)
+    == "The town is flooded. A gauge just upstream is silent, so the water may go higher."
+}
