@@ -1,4 +1,9 @@
+import ../rules/adviser { advice_until }
+import ../rules/basin { RiverNumber }
 import ../rules/level { Level }
+import ../rules/scenario { lead_in }
+import ../rules/stance { SafeRun }
+import ../rules/weather { Weather, invent_scenario }
 
 const calm = Evidence {
   reading: 100,
@@ -64,4 +69,25 @@ test "a flood isn't said to have crested because the gauge above it has gone sil
   flooded = Evidence { ..calm, reading: 205, floods_in: 0, crest: 205, is_upstream_silent: true }
   expect said(:warning, 0, flooded)
     == "The town is flooded. A gauge just upstream is silent, so the water may go higher."
+}
+
+test "a reason owns up to each silence at the town or just above it, and then reassures nobody" (
+  river: RiverNumber,
+  weather: Weather,
+  safe_run: SafeRun,
+) {
+  set_time_limit(2m)
+  scenario = invent_scenario(river, weather)
+  for town in scenario.river.towns() {
+    for hour, advice in advice_until(scenario, weather.hours - 1, town, safe_run) {
+      samples = scenario.samples[lead_in + hour]
+      is_blind = samples[town].is_silent
+        or scenario.river.stations[town].inflows.any(inflow => samples[inflow].is_silent)
+      text = reason(advice, safe_run)
+      expect text.contains("is silent") == is_blind
+      if is_blind {
+        expect not text.contains("no further") and not text.contains("should stay")
+      }
+    }
+  }
 }
