@@ -26,7 +26,7 @@ The owner has settled the 8-hour cap on notice, that a watch gives none, the 4-h
 - **Unwarned flood hours** are flooded hours without a warning, and **idle warning hours** are those that were neither notice nor flood.
 - The headline judges safety by missed floods, and then by notice less unwarned hours. It judges trouble by idle hours, plus 3 for each false alarm or reversal.
 
-The adviser fits each town's travel times, and the share of a rise that arrives, to the rises seen so far. It looks 8 hours ahead, and warns of a flood that's 6 hours off or less. It watches one that's further off, and water that should rise by more than 3 cm to within 40 cm of the line. A reading is **safe** if the town is below its line, no such warning is called for, and neither its gauge nor one directly upstream is silent.
+The adviser fits each town's travel times, and the share of a rise that arrives, to the rises seen so far. It looks 8 hours ahead, and warns of a flood that's 6 hours off or less. It watches one that's further off, and water that should rise by more than 3 cm to within 40 cm of the line. A reading is **safe** if the town is below its line, no such warning is called for, and neither its gauge nor one directly upstream is silent. While one of those is silent, the adviser's reason says so, and never says that the water has stopped rising.
 
 A town is **rising** in an hour if either of these holds:
 - Its reading is more than 3 cm above the previous hour's, which is when its card shows ▲. If either hour was silent, only the estimate decides.

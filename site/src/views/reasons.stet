@@ -12,15 +12,8 @@ pub fn reason(advice: Advice, safe_run: Int) -> Text {
 fn usual_reason(advice: Advice, safe_run: Int) -> Text {
   evidence = advice.evidence
   room = evidence.flood_line - evidence.crest
+  if evidence.is_blind() { return blind_reason(evidence) }
   if evidence.calls_for_warning() { return flood_in_sight(evidence) }
-  if evidence.reading is none {
-    return "The gauge is silent, so I can't count this hour as safe."
-  }
-
-  if evidence.is_upstream_silent {
-    return "A gauge just upstream is silent, so I can't count this hour as safe."
-  }
-
   if advice.level != :normal and advice.safe_hours < safe_run {
     if advice.level == :warning or not evidence.is_close() {
       return "Safe readings in a row: {advice.safe_hours} of the {safe_run} that I need to stand down."
@@ -35,6 +28,22 @@ fn usual_reason(advice: Advice, safe_run: Int) -> Text {
   "On the readings so far, the water should stay {room} cm or more below the flood line."
 }
 
+// An estimate can go flat just because a gauge has gone silent, so here it reassures nobody.
+fn blind_reason(evidence: Evidence) -> Text {
+  gauge = if evidence.reading is none { "The gauge" } else { "A gauge just upstream" }
+  if not evidence.calls_for_warning() {
+    return "{gauge} is silent, so I can't count this hour as safe."
+  }
+
+  if evidence.reading is none and evidence.floods_in == 0 {
+    return "The gauge is silent, and I have to assume that the town is flooded."
+  }
+
+  seems_to_have_crested = evidence.is_flooded() and not evidence.is_expected_to_rise
+  outlook = if seems_to_have_crested { "The town is flooded." } else { flood_in_sight(evidence) }
+  "{outlook} {gauge} is silent, so the water may go higher."
+}
+
 fn flood_in_sight(evidence: Evidence) -> Text {
   crest = words.meters(evidence.crest)
   if evidence.is_flooded() {
@@ -47,10 +56,6 @@ fn flood_in_sight(evidence: Evidence) -> Text {
     return "The town is flooded, and the water {outlook}."
   }
 
-  match evidence.floods_in {
-    some(hours) if hours > 0 => {
-      "I expect a flood in about {hours.with_noun("hour", "hours")}, reaching {crest}."
-    }
-    else => "The gauge is silent, and I have to assume that the town is flooded."
-  }
+  hours = evidence.floods_in else panic("a flood is in sight")
+  "I expect a flood in about {hours.with_noun("hour", "hours")}, reaching {crest}."
 }

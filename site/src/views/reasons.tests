@@ -51,6 +51,9 @@ expect said(:watch, 0, Evidence { ..calm, is_upstream_silent: true })
 expect said(:warning, 2, Evidence { ..calm, crest: 190 })
   == "Safe readings in a row: 2 of the 3 that I need to stand down."
 
+expect said(:warning, 0, Evidence { ..calm, reading: none, floods_in: 2, crest: 230 })
+  == "I expect a flood in about 2 hours, reaching 2.30 m. The gauge is silent, so the water may go higher."
+
 fn said_when_held(evidence: Evidence) -> Text {
   reason(Advice { level: :watch, safe_hours: 3, is_held_by_rise: true, evidence }, 3)
 }
