@@ -62,19 +62,41 @@ test "a town on the map takes the color of its level" {
 
 fn number_in(text: Str?) -> F64 { text?.to_float() else panic("that isn't a number") }
 
-// Reads a line of the chart against its own axis, as hours from now and centimeters.
-fn charted(tab: BrowserTab, line: Str) -> List<(Int, Int)> {
+// Reads places on the chart against its own axis, as hours from now and centimeters.
+fn read_off(tab: BrowserTab, places: [(F64, F64)]) -> List<(Int, Int)> {
   lowest = tab.texts(css(".meters"))[0].cut(' ').0.to_int() else panic("the axis has no numbers")
   mark = number_in(tab.attribute(css("[data-meters='{lowest}']"), "y")) - 4.0
   meter = number_in(tab.attribute(css("[data-meters='{lowest + 1}']"), "y")) - 4.0 - mark
   now = number_in(tab.attribute(css("rect.future"), "x"))
   hour_width = number_in(tab.attribute(css("rect.future"), "width")) / 8.0
-  path = tab.attribute(css(line), "d") else panic("the line isn't drawn")
-  path.words().list().chunks(3).list().map(step => {
-    hours = (number_in(step[1]) - now) / hour_width
-    meters = F64(lowest) + (number_in(step[2]) - mark) / meter
+  places.map(((x, y)) => {
+    hours = (x - now) / hour_width
+    meters = F64(lowest) + (y - mark) / meter
     (hours.round().to_int_clamped(), (100.0 * meters).round().to_int_clamped())
   })
+}
+
+fn corners(tab: BrowserTab, line: Str) -> List<(F64, F64)> {
+  path = tab.attribute(css(line), "d") else panic("the line isn't drawn")
+  path.words().list().chunks(3).list().map(step => (number_in(step[1]), number_in(step[2])))
+}
+
+fn charted(tab: BrowserTab, line: Str) -> List<(Int, Int)> { read_off(tab, corners(tab, line)) }
+
+// All of one gauge's readings that can be seen on the chart. A line through one point can't be.
+fn inked(tab: BrowserTab, gauge: Str) -> List<(Int, Int)> {
+  var places = List<(F64, F64)>()
+  for nth in 1..=tab.count(css("figure svg {gauge}")) {
+    shape = "figure svg :nth-child({nth} of {gauge})"
+    if tab.attribute(css(shape), "cx") is some(x) {
+      places.push((number_in(x), number_in(tab.attribute(css(shape), "cy"))))
+    } else {
+      line = corners(tab, shape)
+      if line.size > 1 { places.extend(line) }
+    }
+  }
+
+  read_off(tab, places)
 }
 
 test "the chart has a town's readings up to now, the rises upstream and the estimate" {
@@ -100,6 +122,14 @@ test "the chart of a silent gauge stops at its last reading" {
   expect tab.is_visible("Nobody lives at this hill gauge. Its water reaches Selwyn next.")
   pass_hours(tab, 1)
   expect tab.count(css("path.heard")) == 2
+}
+
+test "a gauge upstream is on the chart in the hour that it comes back" {
+  tab = start_shift()
+  pass_hours(tab, 8)
+
+  // Hart Moss was last heard at 60 cm, and is back at 263. Selwyn is usually 60 cm higher.
+  expect inked(tab, "[data-inflow='1']").last_items(2) == [(-4, 120), (0, 323)]
 }
 
 test "the adviser counts safe readings, and stands down on the third" {
