@@ -14,6 +14,7 @@ import ./helpers {
   towns_at,
 }
 import ./rules/level { Level }
+import ./rules/scenario { Scenario, lead_in }
 import ./rules/shift { Settings }
 import ./rules/situation { Situation, situation_at }
 import ./rules/weather { invent_scenario }
@@ -268,6 +269,36 @@ test "in every hour, the cards, the chart and the map show what the adviser work
     expect charted(tab, "path.estimate").last_items(9) == List.filled_by(9, at => (at, ahead[at]))
     expect tab.texts(css(".marker .reading")).map(text => text.ends_with("▲"))
       == now.river.ids().map(id => now.rise(id) is some(rise) and rise > 3)
+    tab.press("n")
+  }
+}
+
+// What a gauge has reported in the hours on a town's chart, moved to the town's usual level.
+fn heard_lately(scenario: Scenario, hour: Int, gauge: Int, town: Int) -> List<(Int, Int)> {
+  offset = scenario.river.stations[town].usual_level - scenario.river.stations[gauge].usual_level
+  var heard = List<(Int, Int)>()
+  for ago in reverse 0..=16 {
+    sample = scenario.samples[lead_in + hour - ago][gauge]
+    if not sample.is_silent { heard.push((-ago, sample.level + offset)) }
+  }
+
+  heard
+}
+
+// Each of the three gauges has a silence, which comes in at the right of the chart and moves left.
+test "in every hour, the chart shows each reading that was heard, and no other" {
+  set_time_limit(2m)
+  scenario = invent_scenario(212, :wild)
+  town = scenario.river.stations.find_where(it => it.name == "Dunmere") else panic("it's on 212")
+  tab = start_storm_train()
+  tab.click("Show Dunmere")
+  for hour in 0..48 {
+    expect Set.of(inked(tab, ":is(.heard, .latest)"))
+      == Set.of(heard_lately(scenario, hour, town, town))
+    for at, inflow in scenario.river.stations[town].inflows {
+      expect inked(tab, "[data-inflow='{at}']") == heard_lately(scenario, hour, inflow, town)
+    }
+
     tab.press("n")
   }
 }
