@@ -15,6 +15,7 @@ path { fill: none; stroke-linejoin: round }
 .upstream { --line: light-dark(#b07a2a, #dcae68); stroke-width: 1.3 }
 .upstream[data-inflow="1"] { --line: light-dark(#b0508f, #e393c8) }
 .heard, .estimate, .upstream { stroke: var(--line) }
+circle:is(.heard, .upstream) { fill: var(--line) }
 
 .flood-line {
   & path { stroke: var(--destructive); stroke-width: 1.2 }

@@ -4,7 +4,7 @@ import ../rules/river { Reading }
 import ../rules/scenario { lead_in }
 import ../rules/situation { Situation }
 import ../rules/spans { numbers, runs }
-import ./plot { Plot, stretches }
+import ./plot { Plot, Stretch, stretches }
 import ./words
 
 const width = 460.0
@@ -57,11 +57,13 @@ pub view Hydrograph(now: Situation, id: Int) {
       for at, rises in upstream_rises(now, id) key at {
         for part in stretches(@plot.first_hour, rises) key part.start {
           <path class="upstream" data-inflow={at} d={@plot.line(part.start, part.levels)}/>
+          <LoneReading class="upstream" data-inflow={at} plot={@plot} part={part}/>
         }
       }
       for part in stretches(@plot.first_hour, @readings) key part.start {
         <path class="under" d={@plot.area(part.start, part.levels)}/>
         <path class="heard" d={@plot.line(part.start, part.levels)}/>
+        <LoneReading class="heard" plot={@plot} part={part}/>
       }
       <path class="estimate" d={@plot.line(@plot.last_hour + 1 - @expected.size, @expected)}/>
       <g class="flood-line">
@@ -82,6 +84,11 @@ pub view Hydrograph(now: Situation, id: Int) {
       }
     </figcaption>
   </figure>
+}
+
+// A line through one reading shows nothing, so a reading with no neighbor gets a dot.
+view LoneReading(plot: Plot, part: Stretch, ...circle) {
+  if part.levels is [level] { <circle cx={plot.x(part.start)} cy={plot.y(level)} r="2" .../> }
 }
 
 view Axes(plot: Plot) {
