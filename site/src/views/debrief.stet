@@ -18,21 +18,24 @@ fn summary(totals: Totals) -> Text {
   "You warned of {totals.warned_floods} of {floods}, gave {notice} of notice in all, and raised {alarms}."
 }
 
-// The debrief can come up by itself, under a click that was meant for the board, so its buttons
-// ask.
-fn confirm_leaving(accept: Str) -> Bool {
-  await dialog.confirm(
-    "Leave this debrief?",
-    detail: "Your calls and your scores won't be kept.",
-    accept: accept,
-    decline: "Stay",
-    is_destructive: true,
-  )
-}
-
 pub view Debrief(scenario: Scenario, shift: Shift) {
   live review = review_shift(scenario, shift)
   live settings = shift.settings
+
+  // The debrief can come up under a click that was meant for the board, so its buttons ask first.
+  action leave(tries_again: Bool) {
+    skip if running
+
+    if await dialog.confirm(
+      "Leave this debrief?",
+      detail: "Your calls and your scores won't be kept.",
+      accept: if tries_again { "Start again" } else { "Leave" },
+      decline: "Stay",
+      is_destructive: true,
+    ) {
+      if tries_again { desk.start_again(@settings) } else { desk.leave() }
+    }
+  }
 
   <main id="screen" class="debrief">
     <header>
@@ -44,12 +47,10 @@ pub view Debrief(scenario: Scenario, shift: Shift) {
         <p class="summary">{summary(@review.trainee)}</p>
       </div>
       <div class="controls">
-        <button on.click={if await confirm_leaving("Start again") { desk.start_again(@settings) }}>
+        <button on.click={leave(tries_again: true)}>
           <Icon name={icons.rotate_ccw}/>"Try it again"
         </button>
-        <button class="primary" on.click={if await confirm_leaving("Leave") { desk.leave() }}>
-          "New river"
-        </button>
+        <button class="primary" on.click={leave(tries_again: false)}>"New river"</button>
       </div>
     </header>
     <Scorecards trainee={@review.trainee} adviser={@review.adviser}/>

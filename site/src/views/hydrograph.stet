@@ -88,7 +88,9 @@ pub view Hydrograph(now: Situation, id: Int) {
 
 // A line through one reading shows nothing, so a reading with no neighbor gets a dot.
 view LoneReading(plot: Plot, part: Stretch, ...circle) {
-  if part.levels is [level] { <circle cx={plot.x(part.start)} cy={plot.y(level)} r="2" .../> }
+  if part.levels is [level] {
+    <circle cx={plot.x(part.start)} cy={plot.y(level)} r="2" .../>
+  }
 }
 
 view Axes(plot: Plot) {
