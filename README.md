@@ -9,12 +9,22 @@ It's written in Stet, and has no server. Stet's pages are experimental, and this
     stet prove      # proves the claims
     stet release    # writes the site to site/dist
 
+## Open questions
+The spec doesn't settle these, and the claims permit each of them. Figures are for all 2,997 exercises, with 3 safe readings unless they say otherwise.
+
+1. **Should a silent town be warned sooner?** It's estimated from upstream alone, and not from its own last rise. So it can be under water with only a watch, as Wexley is on river 53, Storm train, at Mon 17:00. That happens in 154 exercises. Carrying its last rise on would change the hours of warning.
+2. **Should a silence two gauges upstream keep a warning up?** Today only one directly upstream does. The adviser lowers 890 warnings during such a silence, and 11% of those towns flood within 6 hours, against 5% of the rest.
+3. **Should lifting a warning during a flood cost more?** Today it isn't a reversal, and unwarned hours only count in the headline if missed floods are tied. On river 2, One storm, a trainee who warns an hour before each flood, and gives normal all through it, is told "You outdid the adviser."
+4. **Should any town within 40 cm of its line be watched?** Today one at normal stays there unless its estimate rises, even if its card shows ▲. That's 442 hours in 262 exercises, and in 5 of those hours a flood was 6 hours off or less.
+5. **Should a watch wait for a fresh run?** Safe readings from before it count, so with 6 chosen, the adviser lifts a watch after one hour in 941 exercises. A warning always needs a fresh run.
+6. **Should estimates have limits?** In 11 exercises a crest is put more than 4 m over the line, and in 12 an estimate goes below zero.
+
 ## How to use it
 1. Choose a river, the weather, and how many safe readings the adviser needs before it stands down. You can hide the adviser until the debrief. A river's number and the weather always give the same exercise, so a class can share one.
 2. Press **Next hour** or **Play**. Pick any station on the map for its chart. Drag a town to another column, or use the buttons above its chart. Press `?` for the keys.
 3. Read the debrief, and try the same river again or a new one. The debrief isn't kept, so either choice asks first.
 
-Levels are issued when the hour ends, so you can change your mind until then. The shift is saved in the browser, and is the same in every tab.
+Levels are issued when the hour ends, so you can change your mind until then. The shift is saved in the browser, and is the same in every tab. A browser that crashes may lose the last minute of it.
 
 ## How it's scored
 The owner has settled the 8-hour cap on notice, that a watch gives none, the 4-hour window for a reversal, the two measures of unwarned and idle hours, and that the adviser waits for its safe run before it lowers any level.
@@ -62,6 +72,7 @@ Apart from that last rule, they cover site/src/rules, from an exercise and a shi
 - That all 999 rivers are trees, that in each weather they have fair floods and a town that's spared, and that no exercise's water or silences have changed, which a saved shift relies on.
 - The adviser's reasons, the duty log, the headline's wording, and who did better on each scorecard.
 - That the page starts the shift that you chose, and gives the rules the right exercise, hour and run.
+- That desk.stet, which alone can write the saved shift, has no other way to replace it. Nor is it proved which question the yes answered.
 - All that's drawn, including that the cards, the chart and the map show what they're given and nothing unrevealed, and the dragging, keys, clock and saving.
 
 ## The code
