@@ -2,6 +2,7 @@ import ./basin { RiverNumber }
 import ./helpers { brook, log_of, town }
 import ./level { Level }
 import ./score { Hour, TownScore, add_up, score_town }
+import ./spans { Span }
 import ./weather { Weather, invent_scenario }
 
 fn counsel_after_calm(at_hill: Str, at_town: Str) -> List<Advice> {
@@ -33,6 +34,10 @@ test "later readings never change earlier advice" {
   }
 }
 
+fn id_of(scenario: Scenario, name: Str) -> Int {
+  scenario.river.stations.find_where(it => it.name == name) else panic("there's no such town")
+}
+
 // A town's reading and advice in one hour of an exercise. Hour 0 is Monday at 06:00.
 fn advised(
   number: RiverNumber,
@@ -42,8 +47,7 @@ fn advised(
   hour: Int,
 ) -> (Int?, Level) {
   scenario = invent_scenario(number, weather)
-  id = scenario.river.stations.find_where(it => it.name == name) else panic("there's no such town")
-  advice = advice_until(scenario, hour, id, safe_run)[hour]
+  advice = advice_until(scenario, hour, id_of(scenario, name), safe_run)[hour]
   (advice.evidence.reading, advice.level)
 }
 
@@ -82,16 +86,45 @@ test "a town that's expected to flood again is on watch, though it has only 2 cm
   expect advised(991, :wild, 1, "Bramwell", 26) == (289, :watch)
 }
 
+// A town's levels from one hour through another, with 3 safe readings.
+fn levels_given(scenario: Scenario, name: Str, from: Int, to: Int) -> Text {
+  advice_until(scenario, to, id_of(scenario, name), 3)[from..].map(it => it.level.name).join(" ")
+}
+
+fn adviser_score(scenario: Scenario, id: Int) -> TownScore {
+  flooded = scenario.flooded(id)
+  advice = advice_until(scenario, flooded.size - 1, id, 3)
+  score_town(List.filled_by(advice.size, at => Hour {
+    is_flooded: flooded[at],
+    level: advice[at].level,
+  }))
+}
+
+// Wexley reads 127 and then 159 in hour 8, is silent in hours 9 to 12, and floods at 280.
+test "a town that goes silent on a steep rise is warned before it floods" {
+  scenario = invent_scenario(53, :wild)
+  expect levels_given(scenario, "Wexley", 8, 16) == "watch " + "warning ".repeat(7) + "receding"
+  flood = adviser_score(scenario, id_of(scenario, "Wexley")).floods[0]
+  expect flood.span.start == 10 and flood.notice == 1
+}
+
+// Yarnton reads 314 and then 318 in hour 24, and is silent in hours 25 to 28. That rise carries to
+// 346 from hour 25, and to just its line of 350 from hour 26.
+test "a slow rise is carried further in each silent hour, until it reaches the line" {
+  scenario = invent_scenario(54, :twin)
+  expect levels_given(scenario, "Yarnton", 25, 31) == "watch " + "warning ".repeat(5) + "receding"
+  alarms = adviser_score(scenario, id_of(scenario, "Yarnton")).false_alarms
+  expect alarms.has(Span { start: 26, end: 31 })
+}
+
+// Thorpe reads 322 and then 325 in hour 13, and floods at 330.
+test "a rise of 3 cm isn't carried into a silence" {
+  expect levels_given(invent_scenario(108, :wild), "Thorpe", 14, 15) == "watch watch"
+}
+
 fn adviser_scores(number: RiverNumber, weather: Weather) -> List<TownScore> {
   scenario = invent_scenario(number, weather)
-  scenario.river.towns().map(id => {
-    flooded = scenario.flooded(id)
-    advice = advice_until(scenario, weather.hours - 1, id, 3)
-    score_town(List.filled_by(advice.size, at => Hour {
-      is_flooded: flooded[at],
-      level: advice[at].level,
-    }))
-  })
+  scenario.river.towns().map(id => adviser_score(scenario, id))
 }
 
 test "it's a worthy rival, but not a perfect one" (weather: Weather) {
