@@ -38,6 +38,19 @@ spec fn should_rise(river: River, log: [Readings], town: Int) -> Bool {
   should_reach(river, log, town, forecast(river, log, town).levels[log.size - 1] + 4, 8)
 }
 
+// Whether a town has been silent since a reading that was more than 3 cm up, and the same rise in
+// every hour since would have it at its line 6 hours from now.
+spec fn could_flood_unseen(river: River, log: [Readings], town: Int) -> Bool {
+  now = log.size - 1
+  any heard in 1..now {
+    log[heard - 1].get(town) is some(some(before))
+      and log[heard].get(town) is some(some(level))
+      and level > before + 3
+      and (every at in heard + 1..=now { not reports(log[at], town) })
+      and level + (level - before) * (now + 6 - heard) >= river.stations[town].flood_line
+  }
+}
+
 // The next four are about one hour of the shift, and only look at the log as it stood then.
 spec fn is_flood_near(river: River, log: [Readings], town: Int, hour: Int) -> Bool {
   should_reach(river, log[..=lead_in + hour], town, river.stations[town].flood_line, 6)
@@ -125,6 +138,11 @@ pub fn counsel(river: River, log: [Readings], town: Int, safe_run: SafeRun) -> L
 
   claim every hour, advice in result {
     if reads_flood(log[lead_in + hour], station, town) { advice.level == :warning }
+  }
+
+  // A town isn't left without a warning because its gauge failed while the water was climbing.
+  claim every hour, advice in result {
+    if could_flood_unseen(river, log[..=lead_in + hour], town) { advice.level == :warning }
   }
 
   // A town is never told that there's no flood in sight, or that the worst has passed, while its
