@@ -242,6 +242,15 @@ test "a silent town is never shown as a low one" {
   expect charted(tab, "path.estimate")[0].0 == -3
 }
 
+test "a town that goes silent on a rise is warned, though its chart stays under the line" {
+  tab = start_on(53, "Storm train")
+  tab.click("Show Wexley")
+  pass_hours(tab, 9)
+  expect tab.texts(css(".advice"))[0]
+    .starts_with("Adviser: Warning The gauge went silent on a rising river.")
+  expect charted(tab, "path.estimate").all(point => point.1 < 280)
+}
+
 fn learned_travel_times(now: Situation) -> List<Text> {
   routings = now.river.towns().map(town => now.forecasts[town].routing)
   routings.filter(it => it.is_learned).flat_map(it => it.delays).map(hours => "≈{hours} h")

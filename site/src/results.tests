@@ -108,13 +108,15 @@ test "the debrief has a rising town on watch after its warning, and scores it so
   tab = start_on(37, "One storm")
   for _ in 0..30 { tab.press("n") }
 
-  // Monday at 20:00 is hour 14.
+  // Monday at 20:00 is hour 14. Bramwell then goes silent on its rise, and is warned again for
+  // 7 hours, which is a reversal and a false alarm. So is Garsby, for 5 hours from hour 10.
   row = "[data-town=Bramwell] [data-who=Adviser]"
-  expect tab.count(css("{row} [data-level=receding] rect")) == 0
-  expect band(tab, "{row} [data-level=warning]") == [8, 6]
-  expect band(tab, "{row} [data-level=watch]", which: "rect:last-of-type") == [14, 8]
-  expect tab.texts(css("[data-who=Adviser] b")) == ["12", "0", "1", "2", "0", "17"]
-  expect tab.texts(css("#runs td"))[12..18] == ["Your choice: 3", "12", "0", "1", "2", "17"]
+  expect band(tab, "{row} [data-level=receding]") == [22, 1]
+  expect band(tab, "{row} [data-level=warning]", which: "rect:first-of-type") == [8, 6]
+  expect band(tab, "{row} [data-level=warning]", which: "rect:last-of-type") == [15, 7]
+  expect band(tab, "{row} [data-level=watch]", which: "rect:last-of-type") == [14, 1]
+  expect tab.texts(css("[data-who=Adviser] b")) == ["12", "0", "3", "4", "0", "29"]
+  expect tab.texts(css("#runs td"))[12..18] == ["Your choice: 3", "12", "0", "3", "4", "29"]
 }
 
 test "a reload scores nothing twice, and trying again starts clean" {

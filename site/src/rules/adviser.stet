@@ -6,6 +6,7 @@ import ./routing { rises_of }
 import ./scenario { Scenario, lead_in }
 import ./stance {
   Advice, Evidence, SafeRun, advise, is_given_in_turn, same_evidence_gives_same_advice,
+  warning_lead,
 }
 
 spec fn reports(readings: Readings, id: Int) -> Bool { readings.get(id) is some(some(_)) }
@@ -79,12 +80,27 @@ spec fn is_faithful(evidence: Evidence, river: River, log: [Readings], town: Int
   (station, latest) = (river.stations[town], log[log.size - 1])
   evidence.is_blind() != all_report(latest, station, town)
     and evidence.is_flooded() == reads_flood(latest, station, town)
-    and evidence.calls_for_warning() == should_reach(river, log, town, station.flood_line, 6)
+    and evidence.is_flood_near() == should_reach(river, log, town, station.flood_line, 6)
+    and evidence.could_flood_unseen == could_flood_unseen(river, log, town)
     and (evidence.floods_in is not none) == should_reach(river, log, town, station.flood_line, 8)
     and (evidence.crest >= evidence.flood_line - 40)
       == should_reach(river, log, town, station.flood_line - 40, 8)
     and evidence.is_expected_to_rise == should_rise(river, log, town)
     and if reports(latest, town) { evidence.is_rising() == is_rising(river, log, town) }
+}
+
+// Whether a gauge went silent on a rise which, if it never slackened, would reach the flood line
+// soon enough to warn of.
+fn carries_to_line(river: River, log: [Readings], town: Int) -> Bool {
+  claim result == could_flood_unseen(river, log, town)
+
+  readings = readings_at(log, town)
+  now = log.size - 1
+  heard = readings.find_last_where(reading => reading is not none) else return false
+  (some(level), some(rise)) = (readings[heard], rises_of(readings)[heard]) else return false
+  heard < now
+    and rise > wobble
+    and level + rise * (now + warning_lead - heard) >= river.stations[town].flood_line
 }
 
 fn evidence_from(river: River, log: [Readings], town: Int) -> Evidence {
@@ -98,6 +114,7 @@ fn evidence_from(river: River, log: [Readings], town: Int) -> Evidence {
   Evidence {
     reading: latest[town],
     has_risen: rises_of(readings_at(log, town))[log.size - 1] is some(rise) and rise > wobble,
+    could_flood_unseen: carries_to_line(river, log, town),
     flood_line: station.flood_line,
     is_upstream_silent: station.inflows.any(inflow => latest[inflow] is none),
     floods_in: ahead.find_where(level => level >= station.flood_line),
@@ -158,12 +175,15 @@ pub fn counsel(river: River, log: [Readings], town: Int, safe_run: SafeRun) -> L
     }
   }
 
-  // A town is warned in just the hours when a flood is near, and then until the chosen run is full.
+  // A town is warned in just the hours when a flood is near or could come unseen, and then until
+  // the chosen run is full.
   claim every hour, advice in result {
+    is_called_for = is_flood_near(river, log, town, hour)
+      or could_flood_unseen(river, log[..=lead_in + hour], town)
     is_kept = hour > 0
       and result[hour - 1].level == :warning
       and not has_safe_run(river, log, town, hour, safe_run)
-    (advice.level == :warning) == (is_flood_near(river, log, town, hour) or is_kept)
+    (advice.level == :warning) == (is_called_for or is_kept)
   }
 
   // A warning never outlasts that run.

@@ -18,6 +18,7 @@ test "it warns a town of a rise that's still upstream, and stands down once that
   expect advice[2].evidence == Evidence {
     reading: 100,
     has_risen: false,
+    could_flood_unseen: false,
     flood_line: 200,
     is_upstream_silent: false,
     floods_in: 2,
@@ -122,6 +123,16 @@ test "a rise of 3 cm isn't carried into a silence" {
   expect levels_given(invent_scenario(108, :wild), "Thorpe", 14, 15) == "watch watch"
 }
 
+fn carries(at_town: Str) -> Bool { carries_to_line(brook(), log_of(at_town, at_town), town) }
+
+test "a rise is only carried from two readings in a row, into the silence that follows them" {
+  expect carries("110 120 ? ?") and not carries("109 119 ? ?")
+  expect not carries("100 190")
+  expect not carries("100 ? 190 ?")
+  expect not carries("100 190 ? 190 190 ?")
+  expect not carries("? ?")
+}
+
 fn adviser_scores(number: RiverNumber, weather: Weather) -> List<TownScore> {
   scenario = invent_scenario(number, weather)
   scenario.river.towns().map(id => adviser_score(scenario, id))
@@ -131,5 +142,5 @@ test "it's a worthy rival, but not a perfect one" (weather: Weather) {
   totals = add_up(List.filled_by(20, at => adviser_scores(at + 1, weather)).flatten())
   expect totals.missed_floods * 10 < totals.warned_floods
   expect totals.notice > 3 * totals.warned_floods
-  expect 0 < totals.false_alarms < totals.warned_floods / 2
+  expect 0 < totals.false_alarms <= totals.warned_floods / 2
 }

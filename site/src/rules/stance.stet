@@ -15,9 +15,11 @@ pub const watch_margin = 40
 
 // What's known of one town in one hour. `floods_in` and `crest` are estimates, up to the horizon.
 // `has_risen` says that the reading is up on the hour before by more than a wobble.
+// `could_flood_unseen` says that the gauge went silent on a rise that would soon reach the line.
 pub data Evidence {
   reading: Reading,
   has_risen: Bool,
+  could_flood_unseen: Bool,
   flood_line: Int,
   is_upstream_silent: Bool,
   floods_in: Int?,
@@ -33,9 +35,11 @@ pub fn Evidence.is_blind(self) -> Bool { @reading is none or @is_upstream_silent
 
 pub fn Evidence.is_flooded(self) -> Bool { @reading is some(level) and level >= @flood_line }
 
-pub fn Evidence.calls_for_warning(self) -> Bool {
+pub fn Evidence.is_flood_near(self) -> Bool {
   @is_flooded() or (@floods_in is some(hours) and hours <= warning_lead)
 }
+
+pub fn Evidence.calls_for_warning(self) -> Bool { @is_flood_near() or @could_flood_unseen }
 
 pub fn Evidence.is_flood_in_sight(self) -> Bool { @floods_in is not none }
 

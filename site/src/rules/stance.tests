@@ -6,6 +6,7 @@ fn evidence_of(letter: u8) -> Evidence {
   calm = Evidence {
     reading: 100,
     has_risen: false,
+    could_flood_unseen: false,
     flood_line: 200,
     is_upstream_silent: false,
     floods_in: none,

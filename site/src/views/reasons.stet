@@ -1,5 +1,5 @@
 // The adviser's reason for its advice, in a sentence or two.
-import ../rules/stance { Advice, Evidence }
+import ../rules/stance { Advice, Evidence, warning_lead }
 import ./words
 
 pub fn reason(advice: Advice, safe_run: Int) -> Text {
@@ -33,6 +33,10 @@ fn blind_reason(evidence: Evidence) -> Text {
   gauge = if evidence.reading is none { "The gauge" } else { "A gauge just upstream" }
   if not evidence.calls_for_warning() {
     return "{gauge} is silent, so I can't count this hour as safe."
+  }
+
+  if not evidence.is_flood_near() {
+    return "The gauge went silent on a rising river. At that rate, the water would be at the flood line within {warning_lead} hours."
   }
 
   if evidence.reading is none and evidence.floods_in == 0 {

@@ -8,6 +8,7 @@ import ../rules/weather { Weather, invent_scenario }
 const calm = Evidence {
   reading: 100,
   has_risen: false,
+  could_flood_unseen: false,
   flood_line: 200,
   is_upstream_silent: false,
   floods_in: none,
@@ -54,6 +55,14 @@ expect said(:warning, 2, Evidence { ..calm, crest: 190 })
 expect said(:warning, 0, Evidence { ..calm, reading: none, floods_in: 2, crest: 230 })
   == "I expect a flood in about 2 hours, reaching 2.30 m. The gauge is silent, so the water may go higher."
 
+test "a silence on a rise is the reason only if the estimate doesn't call for the warning too" {
+  unseen = Evidence { ..calm, reading: none, could_flood_unseen: true }
+  expect said(:warning, 0, Evidence { ..unseen, floods_in: each(none, some(7)) })
+    == "The gauge went silent on a rising river. At that rate, the water would be at the flood line within 6 hours."
+  expect said(:warning, 0, Evidence { ..unseen, floods_in: 6, crest: 230 })
+    == "I expect a flood in about 6 hours, reaching 2.30 m. The gauge is silent, so the water may go higher."
+}
+
 fn said_when_held(evidence: Evidence) -> Text {
   reason(Advice { level: :watch, safe_hours: 3, is_held_by_rise: true, evidence }, 3)
 }
@@ -87,7 +96,7 @@ test "a reason owns up to each silence at the town or just above it, and then re
       is_blind = samples[town].is_silent
         or scenario.river.stations[town].inflows.any(inflow => samples[inflow].is_silent)
       text = reason(advice, safe_run)
-      expect text.contains("is silent") == is_blind
+      expect text.contains("silent") == is_blind
       if is_blind {
         expect not text.contains("no further") and not text.contains("should stay")
       }
