@@ -133,6 +133,12 @@ test "a rise is only carried from two readings in a row, into the silence that f
   expect not carries("? ?")
 }
 
+// Fenwick's run is full in hour 19, but Grey Scar, three gauges up, is silent in hours 19 to 21.
+test "a warning stays up while a gauge far upstream is silent" {
+  expect levels_given(invent_scenario(2, :single), "Fenwick", 18, 23)
+    == "warning ".repeat(4) + "receding normal"
+}
+
 fn adviser_scores(number: RiverNumber, weather: Weather) -> List<TownScore> {
   scenario = invent_scenario(number, weather)
   scenario.river.towns().map(id => adviser_score(scenario, id))
