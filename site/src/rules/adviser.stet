@@ -15,6 +15,10 @@ spec fn all_report(readings: Readings, station: Station, id: Int) -> Bool {
   reports(readings, id) and every inflow in station.inflows { reports(readings, inflow) }
 }
 
+spec fn is_any_upstream_silent(river: River, readings: Readings, town: Int) -> Bool {
+  any above in river.upstream(town) { not reports(readings, above) }
+}
+
 spec fn reads_flood(readings: Readings, station: Station, id: Int) -> Bool {
   readings.get(id) is some(some(level)) and level >= station.flood_line
 }
@@ -160,6 +164,14 @@ pub fn counsel(river: River, log: [Readings], town: Int, safe_run: SafeRun) -> L
   // A town isn't left without a warning because its gauge failed while the water was climbing.
   claim every hour, advice in result {
     if could_flood_unseen(river, log[..=lead_in + hour], town) { advice.level == :warning }
+  }
+
+  // A town never loses its warning while water that's bound for it is out of sight.
+  claim every hour in 1..result.size {
+    if result[hour - 1].level == :warning
+        and is_any_upstream_silent(river, log[lead_in + hour], town) {
+      result[hour].level == :warning
+    }
   }
 
   // A town is never told that there's no flood in sight, or that the worst has passed, while its

@@ -36,6 +36,24 @@ pub fn River.towns(self) -> List<Int> {
 
 pub fn River.hill_gauges(self) -> List<Int> { @ids().filter(id => not @stations[id].is_town()) }
 
+// Every station whose water reaches this one, however far up it is.
+pub fn River.upstream(self, id: Int) -> List<Int> {
+  claim every above in result { 0 <= above < @stations.size }
+
+  // It has the inflows, and the inflows of whatever it has, and nothing else.
+  claim every inflow in @stations[id].inflows { result.has(inflow) }
+  claim every above in result {
+    every inflow in @stations[above].inflows { result.has(inflow) }
+  }
+
+  claim every above in result {
+    @stations[id].inflows.has(above) or any below in result { @stations[below].inflows.has(above) }
+  }
+
+  inflows = @stations[id].inflows
+  inflows + inflows.flat_map(inflow => @upstream(inflow))
+}
+
 // The town that a station's water reaches next. The last town has none.
 pub fn River.downstream(self, id: Int) -> Int? {
   @stations.find_where(station => station.inflows.has(id))
