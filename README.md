@@ -12,7 +12,6 @@ It's written in Stet, and has no server. Stet's pages are experimental, and this
 ## Open questions
 The spec doesn't settle these, and the claims permit each of them. Figures are for all 2,997 exercises, with 3 safe readings unless they say otherwise.
 
-2. **Should a silence two gauges upstream keep a warning up?** Today only one directly upstream does. The adviser lowers 890 warnings during such a silence, and 11% of those towns flood within 6 hours, against 5% of the rest.
 3. **Should lifting a warning during a flood cost more?** Today it isn't a reversal, and unwarned hours only count in the headline if missed floods are tied. On river 2, One storm, a trainee who warns an hour before each flood, and gives normal all through it, is told "You outdid the adviser."
 4. **Should any town within 40 cm of its line be watched?** Today one at normal stays there unless its estimate rises, even if its card shows ▲. That's 442 hours in 262 exercises, and in 5 of those hours a flood was 6 hours off or less.
 5. **Should a watch wait for a fresh run?** Safe readings from before it count, so with 6 chosen, the adviser lifts a watch after one hour in 941 exercises. A warning always needs a fresh run.
@@ -39,6 +38,8 @@ The adviser fits each town's travel times, and the share of a rise that arrives,
 
 While a town's own gauge is silent, and its last reading showed ▲, the adviser carries that rise on from that reading, undiminished each hour. If that reaches the line by 6 hours from the present hour, it warns, and stands down as from any warning. When only this calls for the warning, the reason says that the gauge went silent on a rising river. The carried rise is no part of any estimate or chart, and it costs some false alarms. A silence that begins before the rise may still hide a flood.
 
+The adviser lifts no warning in an hour when any gauge upstream of the town is silent, however far up. Safe readings still count, and the warning ends in the first hour with a full run and no such silence. When only this keeps it up, the reason says that a gauge further upstream is silent. A distant silence raises no level, and holds no watch or receding.
+
 A town is **rising** in an hour if either of these holds:
 - Its reading is more than 3 cm above the previous hour's, which is when its card shows ▲. If either hour was silent, only the estimate decides.
 - The adviser's estimate for any of the next 8 hours is more than 3 cm above the present reading.
@@ -52,7 +53,7 @@ These are proved for every input, for calls that return.
 
 **A silent gauge is never treated as a low one.** While a gauge is silent, the estimate of its level never falls, and it sends no fall downstream. A town's estimate for a coming hour only falls if, one travel time earlier, a gauge directly upstream was reporting and wasn't seen to hold or rise. A town is on watch or warning whenever its gauge or one directly upstream is silent, and such an hour never counts toward standing down.
 
-**The adviser lowers a warning only after the chosen run of safe readings.** It lowers no level until it has had that many in a row, and the board and the debrief both use the run that the shift began with. A town is under warning in just the hours when its estimate, or a rise that's carried into its own silence, reaches the line within 6 hours, and those that follow until the run is full. So a town that reads at or over its line always has a warning, and a warning never outlasts a full run.
+**The adviser lowers a warning only after the chosen run of safe readings.** It lowers no level until it has had that many in a row, and the board and the debrief both use the run that the shift began with. A town is under warning in just the hours when its estimate, or a rise that's carried into its own silence, reaches the line within 6 hours, and those that follow until the run is full and no gauge upstream is silent, however far up. So a town that reads at or over its line always has a warning, and only a silence upstream makes a warning outlast a full run.
 
 **The adviser takes no town off normal without cause.** The only causes are an estimate that reaches the line within 8 hours, a silence there or directly upstream, and water that should rise by more than 3 cm to within 40 cm of the line, and any one is enough. After a full run, with an estimate that stays further off than that, a town on watch or receding goes back to normal.
 

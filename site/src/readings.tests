@@ -251,6 +251,19 @@ test "a town that goes silent on a rise is warned, though its chart stays under 
   expect charted(tab, "path.estimate").all(point => point.1 < 280)
 }
 
+test "the adviser says when it's only waiting for a gauge further upstream" {
+  tab = start_on(2, "One storm")
+  tab.click("Show Fenwick")
+  pass_hours(tab, 18)
+  expect tab.texts(css(".advice"))
+    == ["Adviser: Warning Safe readings in a row: 2 of the 3 that I need to stand down."]
+  for _ in 0..3 {
+    pass_hours(tab, 1)
+    expect tab.texts(css(".advice"))
+      == ["Adviser: Warning A gauge further upstream is silent, so I can't lift the warning yet."]
+  }
+}
+
 fn learned_travel_times(now: Situation) -> List<Text> {
   routings = now.river.towns().map(town => now.forecasts[town].routing)
   routings.filter(it => it.is_learned).flat_map(it => it.delays).map(hours => "≈{hours} h")

@@ -58,10 +58,11 @@ test "the choices hold through the debrief, a second try and the next briefing" 
   for _ in 0..30 { tab.press("n") }
 
   // With 3 the adviser has 12 idle hours, and each of its four warnings now stands 2 hours longer.
-  expect tab.texts(css("[data-measure=idle] [data-who=Adviser] b")) == ["20"]
+  // Yarnton's then waits 4 more for Raven Gill, which is silent in hours 21 to 24.
+  expect tab.texts(css("[data-measure=idle] [data-who=Adviser] b")) == ["24"]
 
   // Selwyn isn't back at normal until hour 17, which makes its watch in hour 21 a reversal.
-  expect tab.texts(css("#runs b")) == ["Your choice: 5", "16", "0", "1", "1", "20"]
+  expect tab.texts(css("#runs b")) == ["Your choice: 5", "16", "0", "1", "1", "24"]
   tab.click("Try it again")
   tab.click("Start again")
   expect tab.stored(:local, "shift") == at_start

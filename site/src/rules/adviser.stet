@@ -83,6 +83,7 @@ spec fn has_safe_run(river: River, log: [Readings], town: Int, hour: Int, safe_r
 spec fn is_faithful(evidence: Evidence, river: River, log: [Readings], town: Int) -> Bool {
   (station, latest) = (river.stations[town], log[log.size - 1])
   evidence.is_blind() != all_report(latest, station, town)
+    and evidence.is_any_upstream_silent == is_any_upstream_silent(river, latest, town)
     and evidence.is_flooded() == reads_flood(latest, station, town)
     and evidence.is_flood_near() == should_reach(river, log, town, station.flood_line, 6)
     and evidence.could_flood_unseen == could_flood_unseen(river, log, town)
@@ -121,6 +122,7 @@ fn evidence_from(river: River, log: [Readings], town: Int) -> Evidence {
     could_flood_unseen: carries_to_line(river, log, town),
     flood_line: station.flood_line,
     is_upstream_silent: station.inflows.any(inflow => latest[inflow] is none),
+    is_any_upstream_silent: river.upstream(town).any(above => latest[above] is none),
     floods_in: ahead.find_where(level => level >= station.flood_line),
     crest,
     is_expected_to_rise: crest > ahead[0] + wobble,
@@ -188,19 +190,22 @@ pub fn counsel(river: River, log: [Readings], town: Int, safe_run: SafeRun) -> L
   }
 
   // A town is warned in just the hours when a flood is near or could come unseen, and then until
-  // the chosen run is full.
+  // the chosen run is full and no gauge upstream is silent.
   claim every hour, advice in result {
     is_called_for = is_flood_near(river, log, town, hour)
       or could_flood_unseen(river, log[..=lead_in + hour], town)
     is_kept = hour > 0
       and result[hour - 1].level == :warning
-      and not has_safe_run(river, log, town, hour, safe_run)
+      and (not has_safe_run(river, log, town, hour, safe_run)
+        or is_any_upstream_silent(river, log[lead_in + hour], town))
     (advice.level == :warning) == (is_called_for or is_kept)
   }
 
-  // A warning never outlasts that run.
+  // Nothing but such a silence makes a warning outlast that run.
   claim every hour, advice in result {
-    if has_safe_run(river, log, town, hour, safe_run) { advice.level != :warning }
+    if has_safe_run(river, log, town, hour, safe_run) and advice.level == :warning {
+      is_any_upstream_silent(river, log[lead_in + hour], town)
+    }
   }
 
   // When a warning ends, the town is on watch if it's rising or another flood is in sight, and is

@@ -21,6 +21,7 @@ test "it warns a town of a rise that's still upstream, and stands down once that
     could_flood_unseen: false,
     flood_line: 200,
     is_upstream_silent: false,
+    is_any_upstream_silent: false,
     floods_in: 2,
     crest: 220,
     is_expected_to_rise: true,
@@ -82,9 +83,11 @@ test "a town that's falling, and should go no higher, is receding" {
 }
 
 // Both have just dipped below their lines, and are estimated to be back at them in 7 hours.
-test "a town that's expected to flood again is on watch, though it has only 2 cm to rise" {
+test "a town that's expected to flood again isn't receding, though it has only 2 cm to rise" {
   expect advised(226, :wild, 1, "Holt", 15) == (248, :watch)
-  expect advised(991, :wild, 1, "Bramwell", 26) == (289, :watch)
+
+  // Black Fell, far upstream, is silent.
+  expect advised(991, :wild, 1, "Bramwell", 26) == (289, :warning)
 }
 
 // A town's levels from one hour through another, with 3 safe readings.

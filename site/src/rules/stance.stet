@@ -16,12 +16,15 @@ pub const watch_margin = 40
 // What's known of one town in one hour. `floods_in` and `crest` are estimates, up to the horizon.
 // `has_risen` says that the reading is up on the hour before by more than a wobble.
 // `could_flood_unseen` says that the gauge went silent on a rise that would soon reach the line.
+// `is_upstream_silent` is about the gauges directly upstream, and `is_any_upstream_silent` about
+// all.
 pub data Evidence {
   reading: Reading,
   has_risen: Bool,
   could_flood_unseen: Bool,
   flood_line: Int,
   is_upstream_silent: Bool,
+  is_any_upstream_silent: Bool,
   floods_in: Int?,
   crest: Int,
   is_expected_to_rise: Bool,
@@ -58,6 +61,7 @@ pub fn Evidence.is_safe(self) -> Bool {
 // The level that this hour's evidence asks for by itself.
 fn wanted_level(current: Level, evidence: Evidence) -> Level {
   if evidence.calls_for_warning() { return :warning }
+  if current == :warning and evidence.is_any_upstream_silent { return :warning }
   if evidence.is_blind() or evidence.is_flood_in_sight() { return :watch }
   if evidence.is_close() and evidence.is_expected_to_rise { return :watch }
   match current {
@@ -125,20 +129,22 @@ pub fn advise(hours: [Evidence], safe_run: SafeRun) -> List<Advice> {
   claim is_given_in_turn(result, safe_run)
   claim every hour in 0..result.size { waits_for_safe_run(result, hour, safe_run) }
 
-  // It doesn't wait any longer than that to lower a warning.
+  // It doesn't wait any longer than that to lower a warning, unless a gauge upstream is silent.
   claim every hour in safe_run - 1..result.size {
-    if every at in hour + 1 - safe_run..=hour { hours[at].is_safe() } {
+    if (every at in hour + 1 - safe_run..=hour { hours[at].is_safe() })
+        and not hours[hour].is_any_upstream_silent {
       result[hour].level != :warning
     }
   }
 
-  // A town is warned in just the hours that call for it, and then until its run of safe readings.
+  // A town is warned in just the hours that call for it, and then until it has its run of safe
+  // readings and no gauge upstream is silent.
   claim every hour, advice in result {
     was_warned = hour > 0 and result[hour - 1].level == :warning
     has_safe_run = hour + 1 >= safe_run
       and every at in hour + 1 - safe_run..=hour { hours[at].is_safe() }
-    (advice.level == :warning)
-      == (hours[hour].calls_for_warning() or (was_warned and not has_safe_run))
+    is_kept = was_warned and (not has_safe_run or hours[hour].is_any_upstream_silent)
+    (advice.level == :warning) == (hours[hour].calls_for_warning() or is_kept)
   }
 
   // A rising town is never told that the worst has passed.

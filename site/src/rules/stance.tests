@@ -1,7 +1,7 @@
 // A letter stands for each hour's evidence: ~ a flood, ! one that's 6 hours off, 7 one that's 7
 // off, ^ water that's close and rising, v close and falling, ? a silence here, and u one upstream.
 // Far below the line, + has risen and e is expected to rise. * is close, and has only risen. 8 is a
-// flood that's 8 hours off and only 2 cm away.
+// flood that's 8 hours off and only 2 cm away, and d a distant silence.
 fn evidence_of(letter: u8) -> Evidence {
   calm = Evidence {
     reading: 100,
@@ -9,6 +9,7 @@ fn evidence_of(letter: u8) -> Evidence {
     could_flood_unseen: false,
     flood_line: 200,
     is_upstream_silent: false,
+    is_any_upstream_silent: false,
     floods_in: none,
     crest: 159,
     is_expected_to_rise: false,
@@ -25,7 +26,8 @@ fn evidence_of(letter: u8) -> Evidence {
     'e' => Evidence { ..calm, is_expected_to_rise: true }
     '*' => Evidence { ..calm, reading: 190, has_risen: true, crest: 190 }
     '?' => Evidence { ..calm, reading: none }
-    'u' => Evidence { ..calm, is_upstream_silent: true }
+    'u' => Evidence { ..calm, is_upstream_silent: true, is_any_upstream_silent: true }
+    'd' => Evidence { ..calm, is_any_upstream_silent: true }
     else => calm
   }
 }
@@ -60,6 +62,17 @@ test "a silence, here or upstream, starts the run again" {
 }
 
 test "a silence puts a quiet town on watch" { expect levels(".?..u..", 2) == ".ww.ww." }
+
+test "a distant silence keeps a warning up, but its hours still count as safe" {
+  expect levels("~vdd..", 2) == "WWWWr."
+  expect levels("~dd.", 3) == "WWWr"
+}
+
+test "a distant silence raises no level, and holds no watch or receding" {
+  expect levels(".dd", 2) == "..."
+  expect levels("?dd", 2) == "ww."
+  expect levels("~vvd", 2) == "WWr."
+}
 
 test "water that's still rising isn't called receding" {
   expect levels("!^^", 2) == "WWw"

@@ -20,6 +20,10 @@ fn usual_reason(advice: Advice, safe_run: Int) -> Text {
     }
   }
 
+  if advice.level == :warning and evidence.is_any_upstream_silent {
+    return "A gauge further upstream is silent, so I can't lift the warning yet."
+  }
+
   if evidence.is_flood_in_sight() { return flood_in_sight(evidence) }
   if evidence.is_close() and evidence.is_expected_to_rise {
     return "The water should rise to within {room} cm of the flood line."

@@ -11,6 +11,7 @@ const calm = Evidence {
   could_flood_unseen: false,
   flood_line: 200,
   is_upstream_silent: false,
+  is_any_upstream_silent: false,
   floods_in: none,
   crest: 120,
   is_expected_to_rise: false,
@@ -63,6 +64,15 @@ test "a silence on a rise is the reason only if the estimate doesn't call for th
     == "I expect a flood in about 6 hours, reaching 2.30 m. The gauge is silent, so the water may go higher."
 }
 
+test "a distant silence is the reason only if nothing else keeps the warning up" {
+  distant = Evidence { ..calm, is_any_upstream_silent: true }
+  expect said(:warning, 3, Evidence { ..distant, floods_in: each(none, some(7)) })
+    == "A gauge further upstream is silent, so I can't lift the warning yet."
+  expect said(:warning, 2, distant)
+    == "Safe readings in a row: 2 of the 3 that I need to stand down."
+  expect said(:normal, 3, distant) == said(:normal, 3, calm)
+}
+
 fn said_when_held(evidence: Evidence) -> Text {
   reason(Advice { level: :watch, safe_hours: 3, is_held_by_rise: true, evidence }, 3)
 }
@@ -96,8 +106,10 @@ test "a reason owns up to each silence at the town or just above it, and then re
       is_blind = samples[town].is_silent
         or scenario.river.stations[town].inflows.any(inflow => samples[inflow].is_silent)
       text = reason(advice, safe_run)
-      expect text.contains("silent") == is_blind
-      if is_blind {
+      outlasts_run = advice.level == :warning and advice.safe_hours >= safe_run
+      expect text.contains("silent") == (is_blind or outlasts_run)
+      expect text.contains("further upstream") == outlasts_run
+      if is_blind or outlasts_run {
         expect not text.contains("no further") and not text.contains("should stay")
       }
     }
