@@ -142,6 +142,13 @@ test "a warning stays up while a gauge far upstream is silent" {
     == "warning ".repeat(4) + "receding normal"
 }
 
+// Rushden is up 16 cm in hour 7, and floods in hour 10.
+test "a town on watch isn't lowered to normal while it climbs" {
+  scenario = invent_scenario(2, :single)
+  expect levels_given(scenario, "Rushden", 2, 10) == "normal " + "watch ".repeat(7) + "warning"
+  expect adviser_score(scenario, id_of(scenario, "Rushden")).reversals == []
+}
+
 fn adviser_scores(number: RiverNumber, weather: Weather) -> List<TownScore> {
   scenario = invent_scenario(number, weather)
   scenario.river.towns().map(id => adviser_score(scenario, id))
