@@ -23,12 +23,19 @@ spec fn reads_flood(readings: Readings, station: Station, id: Int) -> Bool {
   readings.get(id) is some(some(level)) and level >= station.flood_line
 }
 
+// Whether a town's card shows ▲ in the log's last hour.
+spec fn shows_rise(log: [Readings], town: Int) -> Bool {
+  log.get(log.size - 1)?.get(town) is some(some(level))
+    and log.get(log.size - 2)?.get(town) is some(some(before))
+    and level > before + 3
+}
+
 // A town is rising if its latest reading is more than 3 cm above the one before, or if the estimate
 // for any of the next 8 hours is more than 3 cm above that reading.
 pub spec fn is_rising(river: River, log: [Readings], town: Int) -> Bool {
   now = log.size - 1
   some(some(level)) = log.get(now)?.get(town) else return false
-  (log.get(now - 1)?.get(town) is some(some(before)) and level > before + 3)
+  shows_rise(log, town)
     or any ahead in 1..=8 { forecast(river, log, town).levels[now + ahead] > level + 3 }
 }
 
@@ -90,6 +97,7 @@ spec fn is_faithful(evidence: Evidence, river: River, log: [Readings], town: Int
     and (evidence.floods_in is not none) == should_reach(river, log, town, station.flood_line, 8)
     and (evidence.crest >= evidence.flood_line - 40)
       == should_reach(river, log, town, station.flood_line - 40, 8)
+    and evidence.has_risen == shows_rise(log, town)
     and evidence.is_expected_to_rise == should_rise(river, log, town)
     and if reports(latest, town) { evidence.is_rising() == is_rising(river, log, town) }
 }
@@ -186,6 +194,13 @@ pub fn counsel(river: River, log: [Readings], town: Int, safe_run: SafeRun) -> L
   claim every hour, advice in result {
     if advice.level == :receding {
       reports(log[lead_in + hour], town) and not is_rising(river, log[..=lead_in + hour], town)
+    }
+  }
+
+  // Nobody is given the all clear while the water is seen to climb.
+  claim every hour in 1..result.size {
+    if result[hour - 1].level != :normal and shows_rise(log[..=lead_in + hour], town) {
+      result[hour].level is :watch | :warning
     }
   }
 
