@@ -44,7 +44,7 @@ A town is **rising** in an hour if either of these holds:
 - Its reading is more than 3 cm above the previous hour's, which is when its card shows ▲. If either hour was silent, only the estimate decides.
 - The adviser's estimate for any of the next 8 hours is more than 3 cm above the present reading.
 
-Wherever the adviser would give or keep receding for a rising town, it gives watch, and goes on as from any other watch. So a town that's well below its line can be back at normal an hour later, even if it's still rising. In the hour of the change, the reason says that the water is still rising or, if only the estimate rises, that it's expected to rise. You may still put any town at any level.
+Wherever the adviser would give or keep receding for a rising town, it gives watch, and goes on as from any other watch. It also gives watch wherever it would lower a town to normal in an hour when the card shows ▲, though a ▲ alone doesn't raise a town from normal. In each such hour, the reason says that the water is still rising or, if only the estimate rises, that it's expected to rise. You may still put any town at any level.
 
 ## The rules that it keeps
 These are proved for every input, for calls that return.
@@ -55,9 +55,11 @@ These are proved for every input, for calls that return.
 
 **The adviser lowers a warning only after the chosen run of safe readings.** It lowers no level until it has had that many in a row, and the board and the debrief both use the run that the shift began with. A town is under warning in just the hours when its estimate, or a rise that's carried into its own silence, reaches the line within 6 hours, and those that follow until the run is full and no gauge upstream is silent, however far up. So a town that reads at or over its line always has a warning, and only a silence upstream makes a warning outlast a full run.
 
-**The adviser takes no town off normal without cause.** The only causes are an estimate that reaches the line within 8 hours, a silence there or directly upstream, and water that should rise by more than 3 cm to within 40 cm of the line, and any one is enough. After a full run, with an estimate that stays further off than that, a town on watch or receding goes back to normal.
+**The adviser takes no town off normal without cause.** The only causes are an estimate that reaches the line within 8 hours, a silence there or directly upstream, and water that should rise by more than 3 cm to within 40 cm of the line, and any one is enough. After a full run, with an estimate that stays further off than that, a town on watch or receding goes back to normal, unless its card shows ▲.
 
 **The adviser never calls a rising town receding,** on the board or in the debrief. Nor does it give receding or normal while a town's estimate reaches the line within 8 hours. When a warning ends, the town goes to watch in either case, and otherwise to receding.
+
+**The adviser never lowers a town to normal beside a ▲.** A town that was at any other level gets watch or warning in such an hour.
 
 **Each flood at each town is scored exactly once.** For both forecasters, every flooded hour is in exactly one scored flood, and no flood is split or made up. The totals count it as warned if it had any notice, and otherwise as missed.
 

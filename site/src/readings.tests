@@ -164,6 +164,15 @@ test "a town whose card shows a rise is put on watch, and isn't called receding"
   expect tab.texts(css(".advice .level-tag")) == ["Adviser: Warning"]
 }
 
+test "a town on watch stays there while its card shows a rise, and the reason says why" {
+  tab = start_on(2, "One storm")
+  tab.click("Show Rushden")
+  pass_hours(tab, 7)
+  expect tab.texts(css("[data-town=Rushden] :is(.level-tag, .trend)"))
+    == ["Adviser: Watch", "▲ 16 cm"]
+  expect tab.texts(css(".advice"))[0].starts_with("Adviser: Watch The water is still rising.")
+}
+
 test "a town that's falling is put on watch if its estimate climbs" {
   tab = start_on(1, "Twin storms")
   pass_hours(tab, 16)

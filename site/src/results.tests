@@ -154,6 +154,6 @@ test "a flood that the adviser warned of too late is missed in every table" {
   tab = start_on(2, "One storm")
   for _ in 0..30 { tab.press("n") }
   expect tab.texts(css("#floods td")).chunks(6).list().count(row => row[5] == "Missed") == 1
-  expect tab.texts(css("[data-who=Adviser] b")) == ["8", "1", "5", "0", "0", "9"]
-  expect tab.texts(css("#runs b")) == ["Your choice: 3", "8", "1", "5", "0", "9"]
+  expect tab.texts(css("[data-who=Adviser] b")) == ["8", "1", "0", "0", "0", "9"]
+  expect tab.texts(css("#runs b")) == ["Your choice: 3", "8", "1", "0", "0", "9"]
 }

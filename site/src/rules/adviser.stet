@@ -248,11 +248,13 @@ pub fn counsel(river: River, log: [Readings], town: Int, safe_run: SafeRun) -> L
   }
 
   // A town isn't kept on alert for nothing. After a full run, with the line far off, it's back at
-  // normal, unless its warning has only just ended.
+  // normal, unless its warning has only just ended or its card shows ▲.
   claim every hour in 1..result.size {
     if has_safe_run(river, log, town, hour, safe_run)
-        and not is_line_close(river, log, town, hour) {
-      result[hour].level == :normal or result[hour - 1].level == :warning
+        and not is_line_close(river, log, town, hour)
+        and result[hour - 1].level != :warning {
+      is_held = result[hour - 1].level != :normal and shows_rise(log[..=lead_in + hour], town)
+      result[hour].level == if is_held { Level.watch } else { Level.normal }
     }
   }
 

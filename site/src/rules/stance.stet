@@ -31,7 +31,8 @@ pub data Evidence {
 }
 
 // `safe_hours` counts the safe readings in a row, up to and including this hour's.
-// `is_held_by_rise` marks a watch that would have been receding if the town weren't rising.
+// `is_held_by_rise` marks a watch that would have been receding, or lowered to normal, if the town
+// weren't rising.
 pub data Advice { level: Level, safe_hours: Int, is_held_by_rise: Bool, evidence: Evidence }
 
 pub fn Evidence.is_blind(self) -> Bool { @reading is none or @is_upstream_silent }
@@ -79,7 +80,12 @@ fn next_advice(current: Level, safe_before: Int, evidence: Evidence, safe_run: S
   level = if is_too_soon { current } else { wanted }
 
   // The worst hasn't passed while the water is rising, however far it is from the flood line.
-  is_held_by_rise = level == :receding and evidence.is_rising()
+  is_held_by_rise = match level {
+    :receding => evidence.is_rising()
+    :normal => current != :normal and evidence.has_risen
+    :watch | :warning => false
+  }
+
   Advice {
     level: if is_held_by_rise { :watch } else { level },
     safe_hours,
@@ -152,6 +158,13 @@ pub fn advise(hours: [Evidence], safe_run: SafeRun) -> List<Advice> {
     if advice.evidence.is_rising() { advice.level != :receding }
   }
 
+  // Nor is a town lowered to normal while it's seen to rise.
+  claim every hour in 1..result.size {
+    if result[hour - 1].level != :normal and hours[hour].has_risen {
+      result[hour].level is :watch | :warning
+    }
+  }
+
   // When a warning ends, the town is on watch if it's rising or another flood is in sight, and is
   // otherwise receding.
   claim every hour in 1..result.size {
@@ -182,12 +195,15 @@ pub fn advise(hours: [Evidence], safe_run: SafeRun) -> List<Advice> {
     }
   }
 
-  // After a full run, with the line far off, only a warning that has just ended isn't at normal.
+  // After a full run, with the line far off, a town that wasn't under warning is at normal, unless
+  // that would lower it while it's seen to rise.
   claim every hour in max(safe_run - 1, 1)..result.size {
     if (every at in hour + 1 - safe_run..=hour { hours[at].is_safe() })
         and hours[hour].floods_in is none
-        and hours[hour].crest < hours[hour].flood_line - watch_margin {
-      result[hour].level == :normal or result[hour - 1].level == :warning
+        and hours[hour].crest < hours[hour].flood_line - watch_margin
+        and result[hour - 1].level != :warning {
+      is_held = result[hour - 1].level != :normal and hours[hour].has_risen
+      result[hour].level == if is_held { Level.watch } else { Level.normal }
     }
   }
 

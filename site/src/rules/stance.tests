@@ -88,13 +88,20 @@ test "a flood that's in sight is watched, however little the water has to rise" 
   expect levels("~vv8", 2) == "WWrw"
 }
 
-test "a rise far below the line doesn't raise a town, or keep it from going back to normal" {
+test "a rise far below the line doesn't raise a town from normal" {
   expect levels(".+e", 2) == "..."
-  expect levels("~vv+", 2) == "WWr."
-  expect levels("!+++", 2) == "WWw."
 }
 
-test "only the hour in which a watch replaces receding is marked as held" {
+test "a town that has risen isn't lowered to normal, but one that's only expected to rise is" {
+  expect levels("~vv+.", 2) == "WWrw."
+  expect levels("!+++.", 2) == "WWww."
+  expect levels("^++e", 1) == "www."
+  expect levels("~vve", 2) == "WWr."
+}
+
+test "only an hour in which a watch replaces receding or normal is marked as held" {
+  expect advise("?+++.+".bytes.map(evidence_of), 2).map(it => it.is_held_by_rise)
+    == [false, false, true, true, false, false]
   advice = advise("~v**v".bytes.map(evidence_of), 2)
   expect advice.map(it => it.is_held_by_rise) == [false, false, true, false, false]
 
