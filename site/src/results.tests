@@ -157,3 +157,35 @@ test "a flood that the adviser warned of too late is missed in every table" {
   expect tab.texts(css("[data-who=Adviser] b")) == ["8", "1", "0", "0", "0", "9"]
   expect tab.texts(css("#runs b")) == ["Your choice: 3", "8", "1", "0", "0", "9"]
 }
+
+// Works river 2 in one storm, giving each town a warning from one hour up to another, and normal
+// otherwise. Quarley floods in hours 7 and 8, Rushden in 10 to 12, and Fenwick in 15 and 16.
+fn finish_with_warnings(warnings: [(Str, Int, Int)]) -> BrowserTab {
+  tab = start_on(2, "One storm")
+  for hour in 0..30 {
+    for (town, from, until) in warnings {
+      if hour == from { move(tab, town, "Warning") }
+      if hour == until { move(tab, town, "Normal") }
+    }
+
+    tab.press("n")
+  }
+
+  tab
+}
+
+test "walking away from every flood doesn't outdo the adviser" {
+  set_time_limit(2m)
+  tab = finish_with_warnings([("Quarley", 6, 7), ("Rushden", 9, 10), ("Fenwick", 14, 15)])
+  expect tab.texts(css("[data-who=You] b"))[..2] == ["3", "0"]
+  expect tab.texts(css("[data-who=Adviser] b"))[..2] == ["8", "1"]
+  expect tab.texts(css("h1")) == ["You troubled the towns less, but the adviser kept them safer."]
+}
+
+test "one abandoned flood ties with one that's missed, and then notice decides" {
+  set_time_limit(2m)
+  tab = finish_with_warnings([("Quarley", 3, 9), ("Rushden", 6, 13), ("Fenwick", 11, 16)])
+  expect tab.texts(css(":is([data-measure=notice], [data-measure=unwarned]) [data-who=You] b"))
+    == ["12", "1"]
+  expect tab.texts(css("h1")) == ["You outdid the adviser."]
+}
