@@ -62,6 +62,17 @@ spec fn keeps_the_evidence(
     and town.adviser.levels == advise(town.evidence, safe_run).map(advice => advice.level)
 }
 
+// Whether no warning is lifted in an hour when the town is really under water.
+spec fn holds_through_floods(levels: [Level], water: [Int], flood_line: Int) -> Bool {
+  every hour in 1..levels.size {
+    if levels[hour - 1] == :warning and water[hour] >= flood_line { levels[hour] == :warning }
+  }
+}
+
+spec fn abandons_none(calls: Calls) -> Bool {
+  every flood in calls.score.floods { flood.outcome() is not :abandoned(_) }
+}
+
 fn hours_of(levels: [Level], water: [Int], flood_line: Int) -> List<Hour> {
   require levels.size == water.size
   claim result.map(hour => hour.level) == levels
@@ -73,6 +84,7 @@ fn hours_of(levels: [Level], water: [Int], flood_line: Int) -> List<Hour> {
 fn judge(levels: [Level], water: [Int], flood_line: Int) -> Calls {
   claim result.levels == levels and scores_its_levels(result, water, flood_line)
   claim scores_each_flood_once(result, water, flood_line)
+  claim if holds_through_floods(levels, water, flood_line) { abandons_none(result) }
 
   Calls { levels, score: score_town(hours_of(levels, water, flood_line)) }
 }
@@ -92,6 +104,9 @@ fn review_town(scenario: Scenario, shift: Shift, id: Int) -> TownReview {
     if level == :receding { not is_rising(scenario.river, log[..=lead_in + hour], id) }
   }
 
+  // The adviser never abandons a flood, even one that a silent gauge hides.
+  claim abandons_none(result.adviser)
+
   station = scenario.river.stations[id]
   water = scenario.levels(id)
   issued = List.filled_by(water.size, hour => shift.level_at(id, hour))
@@ -103,6 +118,8 @@ fn review_town(scenario: Scenario, shift: Shift, id: Int) -> TownReview {
   } by {
     hindsight_changes_no_advice(scenario, hour, water.size - 1, id, shift.settings.safe_run)
   }
+
+  prove holds_through_floods(advice.map(it => it.level), water, station.flood_line)
 
   TownReview {
     is_silent: scenario.samples[lead_in..].map(row => row[id].is_silent),
@@ -144,13 +161,24 @@ pub fn review_shift(scenario: Scenario, shift: Shift) -> Review {
   claim result.trainee == add_up(result.towns.map(town => town.trainee.score))
   claim result.adviser == add_up(result.towns.map(town => town.adviser.score))
 
-  // The totals count each of those floods once, as warned or as missed.
-  claim result.trainee.warned_floods + result.trainee.missed_floods
+  // The totals count each of those floods once, as covered, abandoned or missed.
+  claim result.trainee.covered_floods
+      + result.trainee.abandoned_floods
+      + result.trainee.missed_floods
     == result.towns.map(town => town.trainee.score).flat_map(score => score.floods).size
-  claim result.adviser.warned_floods + result.adviser.missed_floods
+  claim result.adviser.covered_floods
+      + result.adviser.abandoned_floods
+      + result.adviser.missed_floods
     == result.towns.map(town => town.adviser.score).flat_map(score => score.floods).size
 
+  // The adviser abandons none of them.
+  claim result.adviser.abandoned_floods == 0
+
   towns = scenario.river.towns().map(id => review_town(scenario, shift, id))
+  prove every flood in towns.map(town => town.adviser.score).flat_map(score => score.floods) {
+    flood.notice < 1 or flood.first_unwarned is none
+  }
+
   Review {
     trainee: add_up(towns.map(town => town.trainee.score)),
     adviser: add_up(towns.map(town => town.adviser.score)),

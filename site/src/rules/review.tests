@@ -50,9 +50,9 @@ test "doing nothing misses every flood, and warning everyone raises false alarms
   scenario = invent_scenario(river, weather)
   asleep = played(scenario, settings, (_, _) => :normal)
   panicked = played(scenario, settings, (_, _) => :warning)
-  floods = asleep.adviser.warned_floods + asleep.adviser.missed_floods
+  floods = asleep.adviser.warned_floods() + asleep.adviser.missed_floods
   expect asleep.trainee.missed_floods == floods and asleep.trainee.notice == 0
-  expect panicked.trainee.warned_floods == floods and panicked.trainee.false_alarms >= 1
+  expect panicked.trainee.covered_floods == floods and panicked.trainee.false_alarms >= 1
   expect panicked.trainee.idle_hours > panicked.adviser.idle_hours
 }
 

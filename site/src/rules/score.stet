@@ -12,8 +12,12 @@ pub const reversal_window = 4
 // One hour at one town. `level` was issued after that hour's reading, and held until the next.
 pub data Hour { is_flooded: Bool, level: Level }
 
-// A flood with no notice was missed.
-pub data Flood { span: Span, notice: Int }
+// `first_unwarned` is the first of the flood's hours that had no warning, if there was one.
+pub data Flood { span: Span, notice: Int, first_unwarned: Int? }
+
+// A flood with no notice was missed. One that had notice was either abandoned, in the hour that its
+// warning was first lifted, or covered by a warning throughout.
+pub type Outcome = missed | abandoned(hour: Int) | covered
 
 pub data TownScore {
   floods: List<Flood>,
@@ -25,13 +29,22 @@ pub data TownScore {
 
 pub data Totals {
   notice: Int,
-  warned_floods: Int,
+  covered_floods: Int,
+  abandoned_floods: Int,
   missed_floods: Int,
   false_alarms: Int,
   reversals: Int,
   unwarned_hours: Int,
   idle_hours: Int,
 }
+
+pub fn Flood.outcome(self) -> Outcome {
+  if @notice <= 0 { return :missed }
+  if @first_unwarned is some(hour) { :abandoned(hour) } else { :covered }
+}
+
+// The floods that had notice, whatever came after.
+pub fn Totals.warned_floods(self) -> Int { @covered_floods + @abandoned_floods }
 
 fn is_dry_warning(hour: Hour) -> Bool { hour.level == :warning and not hour.is_flooded }
 
@@ -45,9 +58,16 @@ fn notice_before(hours: [Hour], start: Int) -> Int {
   min(final_run(hours[..start].map(is_dry_warning)), most_notice)
 }
 
+fn first_unwarned(hours: [Hour], flood: Span) -> Int? {
+  flood.start + try hours[flood.start..flood.end].find_where(hour => hour.level != :warning)
+}
+
 fn find_floods(hours: [Hour]) -> List<Flood> {
-  runs(hours.map(hour => hour.is_flooded))
-    .map(span => Flood { span, notice: notice_before(hours, span.start) })
+  runs(hours.map(hour => hour.is_flooded)).map(span => Flood {
+    span,
+    notice: notice_before(hours, span.start),
+    first_unwarned: first_unwarned(hours, span),
+  })
 }
 
 // A warning is still in force for the reading after its last hour, so a flood then bears it out.
@@ -162,6 +182,19 @@ pub fn score_town(hours: [Hour]) -> TownScore {
         or hours[first - 1].is_flooded)
   }
 
+  // A flood only counts as covered if the town had a warning from before it until its end.
+  claim every flood in result.floods {
+    (start, end) = (flood.span.start, flood.span.end)
+    match flood.outcome() {
+      :missed => flood.notice == 0
+      :covered => flood.notice > 0 and every at in start..end { hours[at].level == :warning }
+      :abandoned(lifted) => flood.notice > 0
+        and start <= lifted < end
+        and hours[lifted].level != :warning
+        and every at in start..lifted { hours[at].level == :warning }
+    }
+  }
+
   // A warning that stood during a flood is never called a false alarm.
   claim every alarm in result.false_alarms {
     every at in alarm.start..alarm.end { hours[at].level == :warning and not hours[at].is_flooded }
@@ -199,12 +232,14 @@ pub fn score_town(hours: [Hour]) -> TownScore {
 }
 
 pub fn add_up(towns: [TownScore]) -> Totals {
-  // Every flood counts as warned or as missed, and never as both.
-  claim result.warned_floods + result.missed_floods == towns.flat_map(town => town.floods).size
+  // Every flood counts exactly once, as covered, abandoned or missed.
+  spec all = towns.flat_map(town => town.floods)
+  claim result.covered_floods + result.abandoned_floods + result.missed_floods == all.size
 
-  // It's warned just if it had some notice.
-  claim result.warned_floods == towns.sum(town => town.floods.count(flood => flood.notice >= 1))
-  claim result.missed_floods == towns.sum(town => town.floods.count(flood => flood.notice < 1))
+  // It's missed just if it had no notice, and otherwise abandoned just if it had an unwarned hour.
+  claim result.missed_floods == all.count(flood => flood.notice < 1)
+  claim result.abandoned_floods
+    == all.count(flood => flood.notice >= 1 and flood.first_unwarned is not none)
 
   claim result.notice == towns.sum(town => town.floods.sum(flood => flood.notice))
   claim result.false_alarms == towns.flat_map(town => town.false_alarms).size
@@ -215,8 +250,9 @@ pub fn add_up(towns: [TownScore]) -> Totals {
   floods = towns.flat_map(town => town.floods)
   Totals {
     notice: floods.sum(flood => flood.notice),
-    warned_floods: floods.count(flood => flood.notice > 0),
-    missed_floods: floods.count(flood => flood.notice <= 0),
+    covered_floods: floods.count(flood => flood.outcome() is :covered),
+    abandoned_floods: floods.count(flood => flood.outcome() is :abandoned(_)),
+    missed_floods: floods.count(flood => flood.outcome() is :missed),
     false_alarms: towns.sum(town => town.false_alarms.size),
     reversals: towns.sum(town => town.reversals.size),
     unwarned_hours: towns.sum(town => town.unwarned_hours),

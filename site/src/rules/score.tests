@@ -33,6 +33,23 @@ test "two floods under one warning are each scored once, and share no notice" {
   expect notices("...~~..~", "WWWWWWWW") == [3, 2]
 }
 
+fn outcomes(water: Str, levels: Str) -> List<Outcome> {
+  scored(water, levels).floods.map(it => it.outcome())
+}
+
+test "a flood with notice is abandoned in its first hour without a warning" {
+  expect outcomes(".~~~.", "W....") == [:abandoned(1)]
+  expect outcomes(".~~~~", "WWwWr") == [:abandoned(2)]
+  expect outcomes(".~~~.", "WWWrr") == [:abandoned(3)]
+  expect notices("..~~~", "WWW..") == [2]
+}
+
+test "a warning may be lifted in the first dry hour, and a missed flood isn't also abandoned" {
+  expect outcomes(".~~.", "WWW.") == [:covered]
+  expect outcomes(".~~~", ".W..") == [:missed]
+  expect outcomes(".~~.~~.~", "WW.WWW.W") == [:abandoned(2), :covered, :missed]
+}
+
 test "a false alarm is a warning that no flood bore out" {
   expect scored("......~~", "WW..WWWW").false_alarms == [Span { start: 0, end: 2 }]
   expect scored("....", "..WW").false_alarms == [Span { start: 2, end: 4 }]
@@ -58,7 +75,8 @@ test "totals add up every town" {
   towns = [scored("..~~~....", "WWWrrrrr."), scored("....~~...", "WW...WWWW")]
   expect add_up(towns) == Totals {
     notice: 2,
-    warned_floods: 1,
+    covered_floods: 0,
+    abandoned_floods: 1,
     missed_floods: 1,
     false_alarms: 1,
     reversals: 2,

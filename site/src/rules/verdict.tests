@@ -1,6 +1,7 @@
 const rival = Totals {
   notice: 12,
-  warned_floods: 3,
+  covered_floods: 3,
+  abandoned_floods: 0,
   missed_floods: 0,
   false_alarms: 1,
   reversals: 2,

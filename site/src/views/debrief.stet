@@ -12,10 +12,10 @@ import ./scorecards { Scorecards }
 import ./timeline { Timelines }
 
 fn summary(totals: Totals) -> Text {
-  floods = (totals.warned_floods + totals.missed_floods).with_noun("flood", "floods")
+  floods = (totals.warned_floods() + totals.missed_floods).with_noun("flood", "floods")
   notice = totals.notice.with_noun("hour", "hours")
   alarms = totals.false_alarms.with_noun("false alarm", "false alarms")
-  "You warned of {totals.warned_floods} of {floods}, gave {notice} of notice in all, and raised {alarms}."
+  "You warned of {totals.warned_floods()} of {floods}, gave {notice} of notice in all, and raised {alarms}."
 }
 
 pub view Debrief(scenario: Scenario, shift: Shift) {
