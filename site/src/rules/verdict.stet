@@ -84,5 +84,12 @@ pub fn headline(trainee: Totals, adviser: Totals) -> Text {
       or result == "You troubled the towns less, but the adviser kept them safer."
   }
 
+  // Nor is anybody who left more floods without a warning, from the start or partway through.
+  claim if trainee.missed_floods + trainee.abandoned_floods
+      > adviser.missed_floods + adviser.abandoned_floods {
+    result == "The adviser had the better shift."
+      or result == "You troubled the towns less, but the adviser kept them safer."
+  }
+
   headline_for(protection(trainee, adviser), standing_by(trouble(adviser) - trouble(trainee)))
 }
