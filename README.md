@@ -12,7 +12,6 @@ It's written in Stet, and has no server. Stet's pages are experimental, and this
 ## Open questions
 The spec doesn't settle these, and the claims permit each of them. Figures are for all 2,997 exercises, with 3 safe readings unless they say otherwise.
 
-3. **Should lifting a warning during a flood cost more?** Today it isn't a reversal, and unwarned hours only count in the headline if missed floods are tied. On river 2, One storm, a trainee who warns an hour before each flood, and gives normal all through it, is told "You outdid the adviser."
 4. **Should any town within 40 cm of its line be watched?** Today one at normal stays there unless its estimate rises, even if its card shows ▲. That's 442 hours in 262 exercises, and in 5 of those hours a flood was 6 hours off or less.
 5. **Should a watch wait for a fresh run?** Safe readings from before it count, so with 6 chosen, the adviser lifts a watch after one hour in 941 exercises. A warning always needs a fresh run.
 6. **Should estimates have limits?** In 11 exercises a crest is put more than 4 m over the line, and in 12 an estimate goes below zero.
@@ -29,10 +28,11 @@ The owner has settled the 8-hour cap on notice, that a watch gives none, the 4-h
 
 - A **flood** is an unbroken run of hours with the real water at or over a town's flood line, whether or not its gauge reported.
 - **Notice** is the unbroken warning in the dry hours just before a flood, up to 8 hours. A flood with none was **missed**. A watch gives no notice.
+- A flood is **abandoned** if it had notice, but one of its hours had no warning. Its notice still counts.
 - A **false alarm** is a warning with no flood during it, or at the reading that ended it.
 - A **needless reversal** is a move against the direction of the town's last move, within 4 hours of it. Standing down isn't one if the town has been flooded since that move. From the lowest up, the levels are normal, receding, watch and warning, and a town may go from any to any other.
 - **Unwarned flood hours** are flooded hours without a warning, and **idle warning hours** are those that were neither notice nor flood.
-- The headline judges safety by missed floods, and then by notice less unwarned hours. It judges trouble by idle hours, plus 3 for each false alarm or reversal.
+- The headline judges safety by floods missed or abandoned, added together, and then by notice less unwarned hours. It judges trouble by idle hours, plus 3 for each false alarm or reversal.
 
 The adviser fits each town's travel times, and the share of a rise that arrives, to the rises seen so far. It looks 8 hours ahead, and warns of a flood that's 6 hours off or less. It watches one that's further off, and water that should rise by more than 3 cm to within 40 cm of the line. A reading is **safe** if the town is below its line, no such warning is called for, and neither its gauge nor one directly upstream is silent. While one of those is silent, the adviser's reason says so, and never says that the water has stopped rising.
 
@@ -61,9 +61,11 @@ These are proved for every input, for calls that return.
 
 **The adviser never lowers a town to normal beside a ▲.** A town that was at any other level gets watch or warning in such an hour.
 
-**Each flood at each town is scored exactly once.** For both forecasters, every flooded hour is in exactly one scored flood, and no flood is split or made up. The totals count it as warned if it had any notice, and otherwise as missed.
+**Each flood at each town is scored exactly once.** For both forecasters, every flooded hour is in exactly one scored flood, and no flood is split or made up. The totals count it as just one of missed, abandoned, or warned throughout.
 
-**The debrief scores what was said at the time.** Your levels are those that stood when each hour ended, and the adviser's are those that it gave in that hour. Notice, false alarms, reversals, and unwarned and idle hours are just as "How it's scored" defines them, and each forecaster's totals add up their own towns. A replay with another safe run gives the totals that the adviser would have had if you'd chosen it. The headline weighs the totals as described, and never says that you did as well if you missed more floods.
+**The adviser never abandons a flood,** even one that a silent gauge hides.
+
+**The debrief scores what was said at the time.** Your levels are those that stood when each hour ended, and the adviser's are those that it gave in that hour. Notice, false alarms, reversals, and unwarned and idle hours are just as "How it's scored" defines them, and each forecaster's totals add up their own towns. A replay with another safe run gives the totals that the adviser would have had if you'd chosen it. The headline weighs the totals as described, and never says that you did as well if you missed or abandoned more floods.
 
 **A move can't be backdated.** It changes no earlier hour and no other town. Nothing that's done to a shift changes its past or its settings. An hour ends only once, however many windows ask to end it.
 

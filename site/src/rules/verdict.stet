@@ -36,12 +36,13 @@ pub fn Measure.standing(self, trainee: Totals, adviser: Totals) -> Standing {
   standing_by(if self == :notice { more } else { -more })
 }
 
-// How well the towns were protected. No amount of notice makes up for a missed flood.
-fn protection(trainee: Totals, adviser: Totals) -> Standing {
-  if trainee.missed_floods != adviser.missed_floods {
-    return Measure.missed.standing(trainee, adviser)
-  }
+fn failures(totals: Totals) -> Int { totals.missed_floods + totals.abandoned_floods }
 
+// How well the towns were protected. No amount of notice makes up for a flood that was missed or
+// abandoned.
+fn protection(trainee: Totals, adviser: Totals) -> Standing {
+  fewer_failures = failures(adviser) - failures(trainee)
+  if fewer_failures != 0 { return standing_by(fewer_failures) }
   standing_by(trainee.notice - trainee.unwarned_hours - (adviser.notice - adviser.unwarned_hours))
 }
 
@@ -65,11 +66,14 @@ spec fn sign_of(lead: Int) -> Standing {
 }
 
 pub fn headline(trainee: Totals, adviser: Totals) -> Text {
-  // Safety goes by missed floods, and then by notice less unwarned hours.
-  spec fewer_missed = adviser.missed_floods - trainee.missed_floods
+  // Safety goes by floods missed or abandoned, and then by notice less unwarned hours.
+  spec fewer_failed = adviser.missed_floods
+    - trainee.missed_floods
+    + adviser.abandoned_floods
+    - trainee.abandoned_floods
   spec more_cover =
     trainee.notice - adviser.notice + adviser.unwarned_hours - trainee.unwarned_hours
-  spec safer_by = if fewer_missed != 0 { fewer_missed } else { more_cover }
+  spec safer_by = if fewer_failed != 0 { fewer_failed } else { more_cover }
 
   // Trouble goes by idle hours, plus 3 for each false alarm or reversal.
   spec calmer_by = adviser.idle_hours
@@ -78,13 +82,7 @@ pub fn headline(trainee: Totals, adviser: Totals) -> Text {
     + 3 * (adviser.reversals - trainee.reversals)
   claim result == headline_for(sign_of(safer_by), sign_of(calmer_by))
 
-  // Nobody who missed more floods than the adviser is told that they did as well.
-  claim if trainee.missed_floods > adviser.missed_floods {
-    result == "The adviser had the better shift."
-      or result == "You troubled the towns less, but the adviser kept them safer."
-  }
-
-  // Nor is anybody who left more floods without a warning, from the start or partway through.
+  // Nobody who missed or abandoned more floods than the adviser is told that they did as well.
   claim if trainee.missed_floods + trainee.abandoned_floods
       > adviser.missed_floods + adviser.abandoned_floods {
     result == "The adviser had the better shift."

@@ -24,3 +24,10 @@ test "no amount of notice or restraint makes up for a missed flood" {
   expect headline(Totals { ..rival, notice: 99, missed_floods: 1, reversals: 0 }, rival)
     == "You troubled the towns less, but the adviser kept them safer."
 }
+
+test "an abandoned flood weighs just as much as a missed one" {
+  abandoned = Totals { ..rival, covered_floods: 2, abandoned_floods: 1 }
+  missed = Totals { ..rival, covered_floods: 2, missed_floods: 1 }
+  expect headline(Totals { ..abandoned, notice: 99 }, rival) == "The adviser had the better shift."
+  expect headline(abandoned, missed) == "You matched the adviser."
+}
