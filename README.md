@@ -28,7 +28,7 @@ The owner has settled the 8-hour cap on notice, that a watch gives none, the 4-h
 
 - A **flood** is an unbroken run of hours with the real water at or over a town's flood line, whether or not its gauge reported.
 - **Notice** is the unbroken warning in the dry hours just before a flood, up to 8 hours. A flood with none was **missed**. A watch gives no notice.
-- A flood is **abandoned** if it had notice, but one of its hours had no warning. Its notice still counts.
+- A flood is **abandoned** if it had notice, but one of its hours had no warning. Its notice still counts. The summary counts yours, if there are any, and "Every flood" marks each with the hour its warning was first lifted.
 - A **false alarm** is a warning with no flood during it, or at the reading that ended it.
 - A **needless reversal** is a move against the direction of the town's last move, within 4 hours of it. Standing down isn't one if the town has been flooded since that move. From the lowest up, the levels are normal, receding, watch and warning, and a town may go from any to any other.
 - **Unwarned flood hours** are flooded hours without a warning, and **idle warning hours** are those that were neither notice nor flood.

@@ -27,6 +27,12 @@ test "the clock waits while a town is held, and while the help is open" {
   expect tab.is_visible("Hour 2 of 30")
 }
 
+test "the help says what an abandoned flood is" {
+  tab = start_shift()
+  tab.click("Help")
+  expect tab.has_text(css(".help p"), "Abandoned floods. Floods that had notice, but then an hour")
+}
+
 test "the clock stops when the tab is hidden" {
   tab = start_shift()
   tab.click("Play")

@@ -174,12 +174,25 @@ fn finish_with_warnings(warnings: [(Str, Int, Int)]) -> BrowserTab {
   tab
 }
 
+// The trainee's notice and the adviser's, from each row of "Every flood".
+fn notices(tab: BrowserTab) -> List<(Text, Text)> {
+  tab.texts(css("#floods td")).chunks(6).list().map(row => (row[4], row[5]))
+}
+
 test "walking away from every flood doesn't outdo the adviser" {
   set_time_limit(2m)
   tab = finish_with_warnings([("Quarley", 6, 7), ("Rushden", 9, 10), ("Fenwick", 14, 15)])
   expect tab.texts(css("[data-who=You] b"))[..2] == ["3", "0"]
   expect tab.texts(css("[data-who=Adviser] b"))[..2] == ["8", "1"]
   expect tab.texts(css("h1")) == ["You troubled the towns less, but the adviser kept them safer."]
+  expect tab.texts(css(".summary")) == [
+    "You warned of 3 of 3 floods, gave 3 hours of notice in all, and raised 0 false alarms. You abandoned 3 floods.",
+  ]
+  expect notices(tab) == [
+    ("1 h, abandoned Mon 13:00", "4 h"),
+    ("1 h, abandoned Mon 16:00", "Missed"),
+    ("1 h, abandoned Mon 21:00", "4 h"),
+  ]
 }
 
 test "one abandoned flood ties with one that's missed, and then notice decides" {
@@ -188,4 +201,10 @@ test "one abandoned flood ties with one that's missed, and then notice decides" 
   expect tab.texts(css(":is([data-measure=notice], [data-measure=unwarned]) [data-who=You] b"))
     == ["12", "1"]
   expect tab.texts(css("h1")) == ["You outdid the adviser."]
+  expect tab.has_text(css(".summary"), "You abandoned 1 flood.")
+  expect notices(tab).map(pair => pair.0) == ["4 h", "4 h", "4 h, abandoned Mon 22:00"]
+  for width in [1280, 800, 360] {
+    tab.resize(width, 800)
+    expect not tab.overflows_horizontally(css("#floods td", showing: "abandoned"))
+  }
 }

@@ -32,6 +32,11 @@ pub view Help(on.close) {
       <div>
         <h3>"What's scored"</h3>
         for measure in Measure.all { <p><b>"{measure.label}. "</b>{definition(measure)}</p> }
+        <p>
+          <b>"Abandoned floods. "</b>
+          "Floods that had notice, but then an hour under water without a warning. "
+          "The notice still counts, but the headline weighs each like a missed flood."
+        </p>
       </div>
       <div><h3>"Keys"</h3><shortcuts.Sheet commands={commands}/></div>
     </div>

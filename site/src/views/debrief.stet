@@ -15,7 +15,9 @@ fn summary(totals: Totals) -> Text {
   floods = (totals.warned_floods() + totals.missed_floods).with_noun("flood", "floods")
   notice = totals.notice.with_noun("hour", "hours")
   alarms = totals.false_alarms.with_noun("false alarm", "false alarms")
-  "You warned of {totals.warned_floods()} of {floods}, gave {notice} of notice in all, and raised {alarms}."
+  record = "You warned of {totals.warned_floods()} of {floods}, gave {notice} of notice in all, and raised {alarms}."
+  if totals.abandoned_floods == 0 { return record }
+  "{record} You abandoned {totals.abandoned_floods.with_noun("flood", "floods")}."
 }
 
 pub view Debrief(scenario: Scenario, shift: Shift) {

@@ -7,7 +7,7 @@ import ../rules/stance { longest_safe_run }
 import ../rules/verdict { Measure }
 import ./words
 
-data FloodRow { town: Text, began: Int, hours: Int, depth: Int, trainee: Int, adviser: Int }
+data FloodRow { town: Text, began: Int, hours: Int, depth: Int, trainee: Int, abandoned_at: Int?, adviser: Int }
 FloodRow is fields.Fields
 
 data AlarmRow { who: Text, town: Text, issued: Int, hours: Int, closest: Int }
@@ -23,6 +23,7 @@ fn depth(town: TownReview, start: Int, end: Int) -> Int {
 }
 
 // Both forecasters are scored on the same water, so their lists have the same floods in order.
+// Only the trainee can abandon one.
 fn flood_rows(town: TownReview) -> List<FloodRow> {
   List.filled_by(town.trainee.score.floods.size, at => {
     flood = town.trainee.score.floods[at]
@@ -32,6 +33,7 @@ fn flood_rows(town: TownReview) -> List<FloodRow> {
       hours: flood.span.hours(),
       depth: depth(town, flood.span.start, flood.span.end),
       trainee: flood.notice,
+      abandoned_at: if flood.outcome() is :abandoned(hour) { hour } else { none },
       adviser: town.adviser.score.floods[at].notice,
     }
   })
@@ -72,15 +74,22 @@ pub view FloodLedger(review: Review) {
         "began" => "{words.day_and_time(row.began)}"
         "hours" => "{row.hours} h"
         "depth" => "{row.depth} cm"
-        "trainee" => <Notice hours={row.trainee}/>
+        "trainee" => <Notice hours={row.trainee} abandoned_at={row.abandoned_at}/>
         else => <Notice hours={row.adviser}/>
       }
     }
   </data_table.Table>
 }
 
-view Notice(hours: Int) {
-  if hours == 0 { <b class="danger">"Missed"</b> } else { "{hours} h" }
+view Notice(hours: Int, abandoned_at: Int? = none) {
+  if hours == 0 {
+    <b class="danger">"Missed"</b>
+  } else if abandoned_at is some(hour) {
+    // A cell would otherwise cut the hour off.
+    <span style.white-space="normal">"{hours} h, " <b class="danger" style.display="inline-block">"abandoned {words.day_and_time(hour)}"</b></span>
+  } else {
+    "{hours} h"
+  }
 }
 
 pub view AlarmLedger(review: Review) {
