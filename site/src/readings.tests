@@ -182,6 +182,20 @@ test "a town that's falling is put on watch if its estimate climbs" {
   expect tab.texts(css(".advice"))[0].starts_with("Adviser: Watch The water is expected to rise.")
 }
 
+test "a flood that's seen to rise isn't said to rise no further" {
+  tab = start_on(287, "Twin storms")
+  tab.click("Show Lynmoor")
+  pass_hours(tab, 13)
+  expect tab.texts(css("[data-town=Lynmoor] .trend")) == ["▲ 12 cm"]
+  expect tab.texts(css(".advice")) == [
+    "Adviser: Warning The town is flooded, and the water is still rising, but should be near its crest.",
+  ]
+  pass_hours(tab, 1)
+  expect tab.texts(css("[data-town=Lynmoor] .trend"))[0].starts_with("▼")
+  expect tab.texts(css(".advice"))
+    == ["Adviser: Warning The town is flooded, and the water should rise no further."]
+}
+
 test "a card shows the advice only while the town is at another level" {
   tab = start_shift()
   pass_hours(tab, 9)
