@@ -111,6 +111,30 @@ test "a reason owns up to each silence at the town or just above it, and then re
       expect text.contains("further upstream") == outlasts_run
       if is_blind or outlasts_run {
         expect not text.contains("no further") and not text.contains("should stay")
+        expect not text.contains("near its crest")
+      }
+    }
+  }
+}
+
+test "a reason never contradicts the arrow on its town's card" (
+  river: RiverNumber,
+  weather: Weather,
+  safe_run: SafeRun,
+) {
+  set_time_limit(2m)
+  scenario = invent_scenario(river, weather)
+  for town in scenario.river.towns() {
+    for hour, advice in advice_until(scenario, weather.hours - 1, town, safe_run) {
+      before = scenario.samples[lead_in + hour - 1][town]
+      now = scenario.samples[lead_in + hour][town]
+      shows_rise = not before.is_silent and not now.is_silent and now.level > before.level + 3
+      text = reason(advice, safe_run)
+      expect not text.contains(if shows_rise { "no further" } else { "still rising" })
+
+      // A flood that's climbing is either said to be, or is given a higher level to come.
+      if shows_rise and now.level >= scenario.river.stations[town].flood_line {
+        expect ["still rising", "should reach", "may go higher"].any(it => text.contains(it))
       }
     }
   }
