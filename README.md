@@ -46,6 +46,8 @@ A town is **rising** in an hour if either of these holds:
 
 Wherever the adviser would give or keep receding for a rising town, it gives watch, and goes on as from any other watch. It also gives watch wherever it would lower a town to normal in an hour when the card shows ▲, though a ▲ alone doesn't raise a town from normal. In each such hour, the reason says that the water is still rising or, if only the estimate rises, that it's expected to rise. You may still put any town at any level.
 
+If a flooded town shows ▲ but its estimate doesn't rise, the reason says that the water is still rising, but should be near its crest. Behind a silence just upstream, it says instead that the water may go higher.
+
 ## The rules that it keeps
 These are proved for every input, for calls that return.
 

@@ -57,6 +57,8 @@ fn flood_in_sight(evidence: Evidence) -> Text {
   if evidence.is_flooded() {
     outlook = if evidence.is_expected_to_rise {
       "should reach {crest}"
+    } else if evidence.has_risen {
+      "is still rising, but should be near its crest"
     } else {
       "should rise no further"
     }
