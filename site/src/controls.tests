@@ -1,5 +1,5 @@
 import test_tabs { css, open_tab, wait }
-import ./helpers { card, marker, move, pass_hours, start_shift, towns_at }
+import ./helpers { card, marker, move, pass_hours, start_on, start_shift, towns_at }
 
 with test_tabs
 
@@ -63,6 +63,16 @@ test "a shift can be worked by its keys" {
   saved = tab.stored(:local, "shift")
   tab.press("3")
   expect tab.stored(:local, "shift") == saved
+}
+
+test "holding N ends one hour, and pressing it again ends another" {
+  tab = start_on(287, "Twin storms")
+  tab.key_down("n")
+  for _ in 0..5 { tab.key_repeat("n") }
+  tab.key_up("n")
+  expect tab.texts(css(".clock strong")) == ["Mon 07:00"]
+  tab.press("n")
+  expect tab.texts(css(".clock strong")) == ["Mon 08:00"]
 }
 
 test "each level has its key" {
