@@ -75,6 +75,24 @@ test "holding N ends one hour, and pressing it again ends another" {
   expect tab.texts(css(".clock strong")) == ["Mon 08:00"]
 }
 
+test "every key that ends an hour ends just one, however long it's held" {
+  keys: List<Text> = each(["n"], ["enter"], ["shift", "enter"], ["space"])
+  tab = start_shift()
+  tab.focus("Next hour")
+  for key in keys { tab.key_down(key) }
+  for _ in 0..5 { tab.key_repeat(keys[keys.size - 1]) }
+  for key in keys.reversed() { tab.key_up(key) }
+  expect tab.texts(css(".clock span")) == ["Hour 2 of 30"]
+}
+
+test "holding J still steps through the towns" {
+  tab = start_shift()
+  tab.key_down("j")
+  tab.key_repeat("j")
+  tab.key_up("j")
+  expect tab.texts(css(".town-card.selected button")) == ["Quarley"]
+}
+
 test "each level has its key" {
   tab = start_shift()
   for (key, level) in [("4", "receding"), ("3", "warning"), ("2", "watch"), ("1", "normal")] {
