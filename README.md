@@ -21,7 +21,7 @@ The spec doesn't settle these, and the claims permit each of them. Figures are f
 2. Press **Next hour** or **Play**. Pick any station on the map for its chart. Drag a town to another column, or use the buttons above its chart. Press `?` for the keys.
 3. Read the debrief, and try the same river again or a new one. The debrief isn't kept, so either choice asks first.
 
-Levels are issued when the hour ends, so you can change your mind until then. The shift is saved in the browser, and is the same in every tab. A browser that crashes may lose the last minute of it.
+Levels are issued when the hour ends, so you can change your mind until then. One press of N ends one hour, however long it's held. The shift is saved in the browser, and is the same in every tab. A browser that crashes may lose the last minute of it.
 
 ## How it's scored
 The owner has settled the 8-hour cap on notice, that a watch gives none, the 4-hour window for a reversal, the two measures of unwarned and idle hours, and that the adviser waits for its safe run before it lowers any level.

@@ -50,6 +50,12 @@ pub view Duty(scenario: Scenario, shift: Shift) {
     }
   }
 
+  // An hour can't be taken back, so a key that's held down ends only one.
+  fn press(key: KeyEvent) {
+    action = @listener.press(key, commands) else return
+    if not (key.repeat and action == :next_hour) { run(action) }
+  }
+
   action leave() {
     skip if running
 
@@ -69,7 +75,7 @@ pub view Duty(scenario: Scenario, shift: Shift) {
   <main
     id="screen"
     class="duty"
-    on.keydown={if @listener.press(event, commands) is some(action) { run(action) }}
+    on.keydown={press(event)}
   >
     <TopBar
       river_name={scenario.river.name}
