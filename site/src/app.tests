@@ -41,6 +41,16 @@ test "a shift outlasts a reload, and a second tab follows it" {
   expect towns_at(tab, "watch") == ["Penny"] and tab.is_visible("Hour 3 of 30")
 }
 
+test "a shift that an earlier version saved still opens" {
+  settings = `{"river":1,"weather":"single","safe_run":3,"shows_advice":true}`
+  orders = `[{"hour":1,"town":5,"level":"watch"}]`
+  shift = `{"settings":` + settings + `,"hour":1,"orders":` + orders + `}`
+  tab = open_tab("/")
+  tab.store(:local, "shift", `{"shift":` + shift + `,"last_settings":` + settings + `}`)
+  tab.reload()
+  expect towns_at(tab, "watch") == ["Penny"] and tab.is_visible("Hour 2 of 30")
+}
+
 test "a saved shift that can't be read gives way to a fresh start" {
   tab = start_shift()
   tab.store(:local, "shift", `{"shift":{"hour":-4}}`)
