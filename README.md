@@ -9,13 +9,6 @@ It's written in Stet, and has no server. Stet's pages are experimental, and this
     stet prove      # proves the claims
     stet release    # writes the site to site/dist
 
-## Open questions
-The spec doesn't settle these, and the claims permit each of them. Figures are for all 2,997 exercises, with 3 safe readings unless they say otherwise.
-
-4. **Should any town within 40 cm of its line be watched?** Today one at normal stays there unless its estimate rises, even if its card shows ▲. That's 442 hours in 262 exercises, and in 5 of those hours a flood was 6 hours off or less.
-5. **Should a watch wait for a fresh run?** Safe readings from before it count, so with 6 chosen, the adviser lifts a watch after one hour in 941 exercises. A warning always needs a fresh run.
-6. **Should estimates have limits?** In 11 exercises a crest is put more than 4 m over the line, and in 12 an estimate goes below zero.
-
 ## How to use it
 1. Choose a river, the weather, and how many safe readings the adviser needs before it stands down. You can hide the adviser until the debrief. A river's number and the weather always give the same exercise, so a class can share one.
 2. Press **Next hour** or **Play**. Pick any station on the map for its chart. Drag a town to another column, or use the buttons above its chart. Press `?` for the keys.
@@ -24,7 +17,7 @@ The spec doesn't settle these, and the claims permit each of them. Figures are f
 Levels are issued when the hour ends, so you can change your mind until then. One press of N ends one hour, however long it's held. The shift is saved in the browser, and is the same in every tab. A browser that crashes may lose the last minute of it.
 
 ## How it's scored
-The owner has settled the 8-hour cap on notice, that a watch gives none, the 4-hour window for a reversal, the two measures of unwarned and idle hours, and that the adviser waits for its safe run before it lowers any level.
+The owner has settled these rules, and the adviser's below.
 
 - A **flood** is an unbroken run of hours with the real water at or over a town's flood line, whether or not its gauge reported.
 - **Notice** is the unbroken warning in the dry hours just before a flood, up to 8 hours. A flood with none was **missed**. A watch gives no notice.
@@ -34,9 +27,12 @@ The owner has settled the 8-hour cap on notice, that a watch gives none, the 4-h
 - **Unwarned flood hours** are flooded hours without a warning, and **idle warning hours** are those that were neither notice nor flood.
 - The headline judges safety by floods missed or abandoned, added together, and then by notice less unwarned hours. It judges trouble by idle hours, plus 3 for each false alarm or reversal.
 
-The adviser fits each town's travel times, and the share of a rise that arrives, to the rises seen so far. It looks 8 hours ahead, and warns of a flood that's 6 hours off or less. It watches one that's further off, and water that should rise by more than 3 cm to within 40 cm of the line. A reading is **safe** if the town is below its line, no such warning is called for, and neither its gauge nor one directly upstream is silent. While one of those is silent, the adviser's reason says so, and never says that the water has stopped rising.
+## How the adviser works
+The adviser fits each town's travel times, and the share of a rise that arrives, to the rises seen so far. It looks 8 hours ahead, and warns of a flood that's 6 hours off or less. It watches one that's further off, and water that should rise by more than 3 cm to within 40 cm of the line. Water that's within 40 cm but shouldn't rise leaves a town at normal, even if its card shows ▲.
 
-While a town's own gauge is silent, and its last reading showed ▲, the adviser carries that rise on from that reading, undiminished each hour. If that reaches the line by 6 hours from the present hour, it warns, and stands down as from any warning. When only this calls for the warning, the reason says that the gauge went silent on a rising river. The carried rise is no part of any estimate or chart, and it costs some false alarms. A silence that begins before the rise may still hide a flood.
+The adviser waits for its run of safe readings before it lowers any level. A warning always needs a fresh run, but a watch doesn't, so one can be lifted after a single hour. A reading is **safe** if the town is below its line, no such warning is called for, and neither its gauge nor one directly upstream is silent. While one of those is silent, the adviser's reason says so, and never says that the water has stopped rising.
+
+While a town's own gauge is silent, and its last reading showed ▲, the adviser carries that rise on from that reading, undiminished each hour. If that reaches the line by 6 hours from the present hour, it warns, and stands down as from any warning. When only this calls for the warning, the reason says that the gauge went silent on a rising river. The carried rise is no part of any estimate or chart.
 
 The adviser lifts no warning in an hour when any gauge upstream of the town is silent, however far up. Safe readings still count, and the warning ends in the first hour with a full run and no such silence. When only this keeps it up, the reason says that a gauge further upstream is silent. A distant silence raises no level, and holds no watch or receding.
 
@@ -47,6 +43,11 @@ A town is **rising** in an hour if either of these holds:
 Wherever the adviser would give or keep receding for a rising town, it gives watch, and goes on as from any other watch. It also gives watch wherever it would lower a town to normal in an hour when the card shows ▲, though a ▲ alone doesn't raise a town from normal. In each such hour, the reason says that the water is still rising or, if only the estimate rises, that it's expected to rise. You may still put any town at any level.
 
 If a flooded town shows ▲ but its estimate doesn't rise, the reason says that the water is still rising, but should be near its crest. Behind a silence just upstream, it says instead that the water may go higher.
+
+### Its limits
+- A silence that begins before the rise may still hide a flood.
+- Carrying a rise into a silence costs some false alarms.
+- Estimates have no limits, so a few put a crest meters over the line, or go below zero.
 
 ## The rules that it keeps
 These are proved for every input, for calls that return.
@@ -67,7 +68,7 @@ These are proved for every input, for calls that return.
 
 **The adviser never abandons a flood,** even one that a silent gauge hides.
 
-**The debrief scores what was said at the time.** Your levels are those that stood when each hour ended, and the adviser's are those that it gave in that hour. Notice, false alarms, reversals, and unwarned and idle hours are just as "How it's scored" defines them, and each forecaster's totals add up their own towns. A replay with another safe run gives the totals that the adviser would have had if you'd chosen it. The headline weighs the totals as described, and never says that you did as well if you missed or abandoned more floods.
+**The debrief scores what was said at the time.** Your levels are those that stood when each hour ended, and the adviser's are those that it gave in that hour. Notice, abandoned floods, false alarms, reversals, and unwarned and idle hours are just as "How it's scored" defines them, and each forecaster's totals add up their own towns. A replay with another safe run gives the totals that the adviser would have had if you'd chosen it. The headline weighs the totals as described, and never says that you did as well if you missed or abandoned more floods.
 
 **A move can't be backdated.** It changes no earlier hour and no other town. Nothing that's done to a shift changes its past or its settings. An hour ends only once, however many windows ask to end it.
 
@@ -78,10 +79,10 @@ Apart from that last rule, they cover site/src/rules, from an exercise and a shi
 - How good the estimates are. That includes learning travel times and shares, which leaves out silent hours, and taking a silent hill gauge to rise at least as fast as the hill gauges' average.
 - That the calls return on real exercises. An index, a sum or a `require` that isn't proved safe is checked at run time.
 - That all 999 rivers are trees, that in each weather they have fair floods and a town that's spared, and that no exercise's water or silences have changed, which a saved shift relies on.
-- The adviser's reasons, the duty log, the headline's wording, and who did better on each scorecard.
+- The adviser's reasons, the duty log, the wording of the headline and the summary, and who did better on each scorecard.
 - That the page starts the shift that you chose, and gives the rules the right exercise, hour and run.
 - That desk.stet, which alone can write the saved shift, has no other way to replace it. Nor is it proved which question the yes answered.
-- All that's drawn, including that the cards, the chart and the map show what they're given and nothing unrevealed, and the dragging, keys, clock and saving.
+- All that's drawn, including that the cards, the chart and the map show what they're given and nothing unrevealed, and the dragging, keys, clock and saving. That includes a held N ending one hour.
 
 ## The code
 | Where | What |
