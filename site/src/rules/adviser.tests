@@ -158,5 +158,5 @@ test "it's a worthy rival, but not a perfect one" (weather: Weather) {
   totals = add_up(List.filled_by(20, at => adviser_scores(at + 1, weather)).flatten())
   expect totals.missed_floods * 10 < totals.warned_floods()
   expect totals.notice > 3 * totals.warned_floods()
-  expect 0 < totals.false_alarms <= totals.warned_floods() / 2
+  expect 0 < totals.false_alarms < totals.warned_floods() / 2
 }
