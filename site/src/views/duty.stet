@@ -72,11 +72,7 @@ pub view Duty(scenario: Scenario, shift: Shift) {
     }
   }
 
-  <main
-    id="screen"
-    class="duty"
-    on.keydown={press(event)}
-  >
+  <main id="screen" class="duty" on.keydown={press(event)}>
     <TopBar
       river_name={scenario.river.name}
       shift={shift}

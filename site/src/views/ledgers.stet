@@ -7,7 +7,16 @@ import ../rules/stance { longest_safe_run }
 import ../rules/verdict { Measure }
 import ./words
 
-data FloodRow { town: Text, began: Int, hours: Int, depth: Int, trainee: Int, abandoned_at: Int?, adviser: Int }
+data FloodRow {
+  town: Text,
+  began: Int,
+  hours: Int,
+  depth: Int,
+  trainee: Int,
+  abandoned_at: Int?,
+  adviser: Int,
+}
+
 FloodRow is fields.Fields
 
 data AlarmRow { who: Text, town: Text, issued: Int, hours: Int, closest: Int }
@@ -86,7 +95,10 @@ view Notice(hours: Int, abandoned_at: Int? = none) {
     <b class="danger">"Missed"</b>
   } else if abandoned_at is some(hour) {
     // A cell would otherwise cut the hour off.
-    <span style.white-space="normal">"{hours} h, " <b class="danger" style.display="inline-block">"abandoned {words.day_and_time(hour)}"</b></span>
+    <span style.white-space="normal">
+      "{hours} h, "
+      <b class="danger" style.display="inline-block">"abandoned {words.day_and_time(hour)}"</b>
+    </span>
   } else {
     "{hours} h"
   }
