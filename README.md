@@ -12,9 +12,24 @@ It's written in Stet, and has no server. Stet's pages are experimental, and this
 ## How to use it
 1. Choose a river, the weather, and how many safe readings the adviser needs before it stands down. You can hide the adviser until the debrief. A river's number and the weather always give the same exercise, so a class can share one.
 2. Press **Next hour** or **Play**. Pick any station on the map for its chart. Drag a town to another column, or use the buttons above its chart. Press `?` for the keys.
-3. Read the debrief, and try the same river again or a new one. The debrief isn't kept, so either choice asks first.
+3. Read the debrief. Replay any hour to see what could have been seen, and work the shift again from there or from the start.
 
-Levels are issued when the hour ends, so you can change your mind until then. One press of N ends one hour, however long it's held. The shift is saved in the browser, and is the same in every tab. A browser that crashes may lose the last minute of it.
+Levels are issued when the hour ends, so you can change your mind until then. One press of N ends one hour, however long it's held. Your attempts are saved in the browser, and are the same in every tab. A browser that crashes may lose the last minute of them.
+
+### The replay
+**Replay the shift** opens the first hour. An hour on a town's timeline opens that hour with the town selected, and so does a row of "Every false alarm" or "Every reversal". A row of "Every flood" opens the hour before the flood began.
+
+The replay shows the map, chart, cards and duty log as they stood in that hour, with the levels that you issued in it. The adviser shows even if you worked alone. Any station can be selected, but nothing can be moved. The buttons, the slider and the left and right arrow keys step through the hours, and stop at the first and last. **Back to the debrief** or Escape closes it, and the debrief is as you left it.
+
+**Show the real water** adds the selected station's real level to its chart, through silences and the next 8 hours, up to the shift's end. The chart's scale grows if it has to, and nothing else changes. The switch is off whenever the replay opens.
+
+### Attempts
+- **Work again from here** begins a new attempt in the replay's hour, with the same settings. Earlier hours keep the levels that you issued, that hour begins with the replay's levels, and later moves aren't carried over. **Try it again** begins one in the first hour, all at normal. Neither asks first, unless six are kept.
+- While an attempt is unfinished, no tab shows a debrief or a replay, and no other attempt can begin. Leaving it asks first, and drops only that attempt, whose number goes to the next one. **New river** asks first, and drops them all.
+- Once two are finished, the debrief lists them, numbered as they finished, and choosing one shows its debrief. The latest shows after a reload, and when an attempt ends or is left. All but attempt 1 are marked "With hindsight".
+- Six are kept. Beginning another then asks to drop the earliest after attempt 1. A yes drops it at once, even if the new attempt is then left, and the others keep their numbers.
+- Which attempt is chosen, and any replay, belong to one tab and aren't saved. If another tab has changed the attempts before this one hears of it, a button or a yes that was meant for the old ones does nothing, and the tab catches up.
+- A shift that was saved before there were attempts opens as attempt 1.
 
 ## How it's scored
 The owner has settled these rules, and the adviser's below.
