@@ -207,11 +207,19 @@ test "a card shows the advice only while the town is at another level" {
   expect tab.texts(css("[data-town=Quarley] .level-tag")) == []
 }
 
+test "the duty log tells Tuesday's times from Monday's" {
+  set_time_limit(2m)
+  tab = start_shift()
+  for _ in 0..21 { tab.press("n") }
+  times = tab.texts(css("[role=log] time"))
+  expect times.first() == "Tue 03:00" and times.last() == "Mon 06:00"
+}
+
 test "the duty log has what has happened so far, latest first" {
   tab = start_shift()
   pass_hours(tab, 8)
   expect tab.texts(css("[data-event] time"))
-    == ["14:00", "14:00", "11:00", "10:00", "10:00", "10:00", "08:00"]
+    == ["Mon 14:00", "Mon 14:00", "Mon 11:00", "Mon 10:00", "Mon 10:00", "Mon 10:00", "Mon 08:00"]
   expect tab.texts(css("[data-event] span")) == [
     "Hart Moss is reporting again.",
     "Selwyn has flooded.",

@@ -11,7 +11,7 @@ pub view Logbook(now: Situation, on.select: Int) {
     <div role="log" aria-label="Duty log" tabindex="0">
       for entry in @entries key (entry.hour, entry.station) {
         <p class.fresh={entry.hour == now.hour} data-event={entry.event.name}>
-          <time>{words.time(entry.hour)}</time>
+          <time>{words.day_and_time(entry.hour)}</time>
           <span>
             <button class="link" on.click={on.select(entry.station)}>
               {now.river.stations[entry.station].name}
@@ -21,7 +21,7 @@ pub view Logbook(now: Situation, on.select: Int) {
         </p>
       }
       <p class.fresh={@entries.is_empty()}>
-        <time>{words.time(0)}</time>
+        <time>{words.day_and_time(0)}</time>
         <span>
           "Your shift begins. Press Next hour for new readings, and watch the hills. "
           "When you expect a town to flood, drag it to Warning."
