@@ -1,5 +1,5 @@
 import test_tabs { css, open_tab, wait }
-import ./helpers { pass_hours, start_shift }
+import ./helpers { pass_hours, start_shift, start_storm_train }
 
 with test_tabs
 
@@ -24,4 +24,15 @@ test "the map, the chart and all six towns fit a laptop's window" {
   tab.resize(1280, 800)
   pass_hours(tab, 8)
   expect tab.bounding_box(css("main")).height <= 800.0
+}
+
+test "a reversal's mark covers no level on a timeline" {
+  set_time_limit(2m)
+  tab = start_storm_train()
+  for key in ["2", "n", "1", "n", "3", "n", "1"] { tab.press(key) }
+  for _ in 3..48 { tab.press("n") }
+  marks = tab.bounding_boxes(css(".reversal circle"))
+  levels = tab.bounding_boxes(css(".ribbon rect"))
+  expect marks.size >= 3
+  expect marks.all(mark => not levels.any(level => level.overlaps(mark)))
 }

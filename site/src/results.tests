@@ -73,7 +73,7 @@ test "the timelines show each flood, each warning and how it turned out" {
   expect tab.texts(css("[data-who=You] .outcome")) == ["3 h ▸", "missed ▸", "missed ▸"]
   expect tab.texts(css("[data-who=Adviser] .outcome")) == ["4 h ▸", "5 h ▸", "7 h ▸"]
   expect tab.count(css("[data-town=Lynmoor] [data-who=You] :is(.false-alarm, .reversal)")) == 2
-  expect tab.attribute(css(".reversal"), "transform") == "translate(300 8.5)"
+  expect tab.attribute(css(".reversal"), "transform") == "translate(300 23.5)"
   expect tab.texts(css(".timeline small"))[..2] == ["Crest 18 cm over", "Crest 106 cm under"]
 }
 

@@ -13,7 +13,7 @@
   margin-bottom: 0.65rem;
 }
 
-.deciding { display: grid; grid-template-columns: minmax(0, 1fr) 16.5rem; gap: 0.65rem }
+.deciding { display: grid; grid-template-columns: minmax(0, 1fr) clamp(14.5rem, 100vw - 63.5rem, 16.5rem); gap: 0.65rem }
 .map-frame { overflow: hidden }
 
 @media (width < 75rem) {

@@ -42,8 +42,9 @@
   &.town .face { stroke: var(--level); stroke-width: 5; transition: stroke 0.3s }
   & .depth { fill: var(--water) }
   & .halo { fill: transparent; stroke-width: 2 }
-  &:hover .halo, &[aria-pressed=true] .halo { fill: color-mix(in srgb, var(--primary-text) 22%, transparent) }
-  &:focus-visible .halo { stroke: var(--ring) }
+  &:hover .halo { stroke: var(--muted-foreground) }
+  &[aria-pressed=true] .halo { stroke: var(--foreground) }
+  &:focus-visible .halo { stroke: var(--ring); stroke-width: 3.5 }
 }
 
 .ripple { fill: var(--flood); opacity: 0.3 }

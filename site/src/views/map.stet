@@ -104,8 +104,8 @@ view Marker(now: Situation, id: Int, level: Level?, is_selected: Bool, on.select
     on.keydown.enter={on.select()}
     on.keydown.space.prevent={on.select()}
   >
-    <circle class="halo" r={@radius + 9.0}/>
     if level is not none and now.reads_flood(id) { <circle class="ripple" r="30"/> }
+    <Halo half_side={@radius + 5.0}/>
     if level is none and now.rise(id) is some(rise) and rise >= fast_rise { <RainCloud/> }
     <circle class="face" r={@radius}/>
     if now.percent_full(id) is some(percent) {
@@ -116,6 +116,11 @@ view Marker(now: Situation, id: Int, level: Level?, is_selected: Bool, on.select
     <text class="name" y={-@radius - 7.0}>{@station.name}</text>
     <text class="reading" y={@radius + 16.0}>{words.reading(now, id)}</text>
   </g>
+}
+
+// A flood is a round wash of color, so the selected station gets a square outline.
+view Halo(half_side: F64) {
+  <rect class="halo" x={-half_side} y={-half_side} width={2.0 * half_side} height={2.0 * half_side} rx="5"/>
 }
 
 view RainCloud() {

@@ -44,8 +44,9 @@ path { fill: none }
 }
 
 .reversal {
+  & path { stroke: var(--foreground) }
   & circle { fill: var(--foreground) }
-  & text { fill: var(--panel); text-anchor: middle }
+  & text { fill: var(--panel); font-size: 10px; text-anchor: middle }
 }
 
 @media (width < 56rem) {

@@ -42,7 +42,7 @@ view Timeline(town: TownReview) {
 
   <div class="timeline" data-town={@name}>
     <h3>{@name} <small>{words.crest(town.water.max() else 0, town.station.flood_line)}</small></h3>
-    <svg viewBox="-52 -14 1056 116" role="img" aria-label="The shift at {@name}">
+    <svg viewBox="-52 -14 1056 139" role="img" aria-label="The shift at {@name}">
       for hour in numbers(0, town.water.size).filter(it => words.hour_of_day(it) % 6 == 0) {
         <path class="grid" d="M {@plot.x(hour)} -12 V {water_height}"/>
         <text class="time" x={@plot.x(hour) + 4.0} y="-3">{words.day_and_time(hour)}</text>
@@ -52,12 +52,12 @@ view Timeline(town: TownReview) {
       }
       <path class="under" d={@plot.area(0, town.water)}/>
       for flood in town.trainee.score.floods key flood.span.start {
-        <g class="flood"><Band plot={@plot} span={flood.span} height={water_height + 41.0}/></g>
+        <g class="flood"><Band plot={@plot} span={flood.span} height={water_height + 54.0}/></g>
       }
       <path class="water" d={@plot.line(0, town.water)}/>
       <path class="flood-line" d={@plot.across(town.station.flood_line)}/>
       <Ribbon plot={@plot} who="You" calls={town.trainee} top={water_height + 4.0}/>
-      <Ribbon plot={@plot} who="Adviser" calls={town.adviser} top={water_height + 24.0}/>
+      <Ribbon plot={@plot} who="Adviser" calls={town.adviser} top={water_height + 37.0}/>
     </svg>
   </div>
 }
@@ -91,10 +91,12 @@ view Ribbon(plot: Plot, who: Str, calls: Calls, top: F64) {
         if alarm.hours() >= 4 { "false alarm" } else { "✕" }
       </text>
     }
+    // The mark hangs under the ribbon, where it can't hide a level that only stood for an hour.
     for hour in calls.score.reversals {
-      <g class="reversal" transform="translate({plot.x(hour)} 8.5)">
-        <circle r="7"/>
-        <text y="4">"↺"</text>
+      <g class="reversal" transform="translate({plot.x(hour)} {ribbon_height + 6.5})">
+        <path d="M 0 0 v {-ribbon_height - 6.5}"/>
+        <circle r="6"/>
+        <text y="3.5">"↺"</text>
       </g>
     }
   </g>
