@@ -75,3 +75,16 @@ pub fn Shift.advance(edit self, shown_hour: Int) {
 
   if shown_hour == @hour and not @is_over() { @hour += 1 }
 }
+
+// The shift as it stood when this hour's levels were about to be issued.
+pub fn Shift.rewound_to(self, hour: Int) -> Shift {
+  require 0 <= hour < @hour
+  claim result.settings == @settings and result.hour == hour
+
+  // It has the same levels up to and including that hour, and none of the later moves.
+  claim every town: Int {
+    every at: Int { result.level_at(town, at) == @level_at(town, min(at, hour)) }
+  }
+
+  Shift { settings: @settings, hour, orders: @orders.filter(order => order.hour <= hour) }
+}

@@ -31,3 +31,17 @@ test "a saved shift reads back, unless it has been edited past its end" {
   expect json.try_decode<Shift>(saved) == shift
   expect json.try_decode<Shift>(saved.replace(`"hour":1`, `"hour":31`)) is none
 }
+
+test "a shift that's rewound keeps that hour's levels, and no later move" {
+  var shift = new_shift()
+  for level in [Level.watch, :warning, :receding, :normal] {
+    shift.move(4, level)
+    shift.advance(shift.hour)
+  }
+
+  var again = shift.rewound_to(1)
+  expect again.hour == 1 and again.level(4) == :warning
+  for _ in 0..3 { again.advance(again.hour) }
+  expect List.filled_by(4, hour => again.level_at(4, hour))
+    == [:watch, :warning, :warning, :warning]
+}
