@@ -41,3 +41,5 @@ html, body { background: var(--paper); font-variant-numeric: tabular-nums }
 }
 
 .controls { display: flex; flex-wrap: wrap; gap: 0.5rem; align-items: center }
+
+:root:has(.replay) { overflow: hidden }

@@ -51,3 +51,39 @@ pub fn move(tab: BrowserTab, town: Str, level: Str) {
   tab.click("Show {town}")
   tab.click(level)
 }
+
+// A move in an hour of the shift, which counts from 0 at Mon 06:00.
+pub type Call = (Int, Text, Text)
+
+// Works from hour `from` to the end of a 30-hour shift, making these moves on the way.
+pub fn work(tab: BrowserTab, from: Int, calls: List<Call>) {
+  for hour in from..30 {
+    for (at, town, level) in calls {
+      if at == hour { move(tab, town, level) }
+    }
+
+    tab.press("n")
+  }
+}
+
+// Works river 2 in one storm, alone. Quarley floods in hours 7 and 8, Rushden in 10 to 12, and
+// Fenwick in 15 and 16. Rushden is missed, and Lynmoor's warning is a false alarm and a reversal.
+pub fn finish_first_attempt() -> BrowserTab {
+  tab = start_with(Settings { river: 2, weather: :single, safe_run: 3, shows_advice: false })
+  work(tab, 0, [
+    (4, "Quarley", "Warning"),
+    (6, "Lynmoor", "Warning"),
+    (8, "Lynmoor", "Normal"),
+    (9, "Quarley", "Normal"),
+    (12, "Fenwick", "Warning"),
+    (17, "Fenwick", "Normal"),
+  ])
+  tab
+}
+
+pub fn clock(tab: BrowserTab) -> Text { tab.texts(css(".clock strong")).join(", ") }
+
+pub fn replay_hour(tab: BrowserTab, hour: Int) {
+  tab.click("Replay the shift")
+  tab.type("Hour", "{hour}")
+}

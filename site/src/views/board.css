@@ -15,6 +15,14 @@
   & :global(.sortable-row:has(.selected)) { border-color: var(--primary-text); box-shadow: 0 0 0 1px var(--primary-text) }
 }
 
+.fixed {
+  display: grid;
+  list-style: none;
+
+  & li { margin: 0; padding: 3px 0.6rem; border: 1px solid var(--rule); border-radius: var(--radius); background: var(--panel); cursor: pointer }
+  & li:has(.selected) { border-color: var(--primary-text); box-shadow: 0 0 0 1px var(--primary-text) }
+}
+
 .town-card {
   position: relative;
   display: grid;

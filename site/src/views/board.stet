@@ -29,8 +29,7 @@ pub view Board(now: Situation, shift: Shift, edit selected: Int, on.hold: Bool) 
 
   <div class="board">
     for at, level in Level.all key level {
-      <section class="lane" data-level={level.name}>
-        <header><h2>{level.label}</h2><small>{level.meaning}</small></header>
+      <Lane level={level}>
         <sortable.Column board={@board} index={at} label={level.label}>
           view row(card) {
             <TownCard
@@ -42,9 +41,39 @@ pub view Board(now: Situation, shift: Shift, edit selected: Int, on.hold: Bool) 
             />
           }
         </sortable.Column>
-      </section>
+      </Lane>
     }
   </div>
+}
+
+// The same columns for a replay, where a town can be selected but not moved.
+pub view FixedBoard(now: Situation, shift: Shift, edit selected: Int) {
+  <div class="board">
+    for level in Level.all {
+      <Lane level={level}>
+        <ul class="fixed" aria-label={level.label}>
+          for town in now.river.towns().filter(town => shift.level(town) == level) {
+            <li>
+              <TownCard
+                now={now}
+                town={town}
+                level={level}
+                is_selected={town == @selected}
+                on.select={@selected = town}
+              />
+            </li>
+          }
+        </ul>
+      </Lane>
+    }
+  </div>
+}
+
+view Lane(level: Level, children: view()) {
+  <section class="lane" data-level={level.name}>
+    <header><h2>{level.label}</h2><small>{level.meaning}</small></header>
+    children()
+  </section>
 }
 
 view TownCard(now: Situation, town: Int, level: Level, is_selected: Bool, on.select) {

@@ -8,6 +8,7 @@ import ../rules/score { Totals }
 import ../rules/shift { Shift }
 import ../rules/verdict { headline }
 import ./ledgers { AlarmLedger, FloodLedger, RunLedger }
+import ./replay { Cue, Replay }
 import ./scorecards { Scorecards }
 import ./timeline { Timelines }
 
@@ -21,6 +22,8 @@ fn summary(totals: Totals) -> Text {
 }
 
 pub view Debrief(scenario: Scenario, shift: Shift) {
+  var cue: Cue? = none
+
   live review = review_shift(scenario, shift)
   live settings = shift.settings
 
@@ -49,6 +52,9 @@ pub view Debrief(scenario: Scenario, shift: Shift) {
         <p class="summary">{summary(@review.trainee)}</p>
       </div>
       <div class="controls">
+        <button on.click={@cue = Cue { hour: 0, town: scenario.river.towns()[0] }}>
+          <Icon name={icons.history}/>"Replay the shift"
+        </button>
         <button on.click={leave(tries_again: true)}>
           <Icon name={icons.rotate_ccw}/>"Try it again"
         </button>
@@ -76,6 +82,9 @@ pub view Debrief(scenario: Scenario, shift: Shift) {
       </p>
       <RunLedger review={@review} chosen={@settings.safe_run}/>
     </section>
-    <dialog.ConfirmDialog/>
   </main>
+  if @cue is some(cue) {
+    <Replay scenario={scenario} shift={shift} cue={cue} on.close={@cue = none}/>
+  }
+  <dialog.ConfirmDialog/>
 }

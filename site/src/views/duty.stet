@@ -8,10 +8,9 @@ import ../rules/shift { Shift }
 import ../rules/situation { situation_at }
 import ./board { Board }
 import ./commands { Action, Help, commands }
-import ./logbook { Logbook }
-import ./map { RiverMap }
-import ./station { StationPanel }
+import ./station { LevelButtons, StationPanel }
 import ./top_bar { TopBar }
+import ./workspace { Workspace, town_after }
 
 const played_hour = 2500ms
 
@@ -41,10 +40,7 @@ pub view Duty(scenario: Scenario, shift: Shift) {
     match action {
       :next_hour => desk.advance(@hour)
       :play => @is_playing = not @is_playing
-      :select(step) => @selected = match @towns.find(@selected) {
-        some(at) => @towns[(at + step).floor_mod(@towns.size)]
-        none => @towns[0]
-      }
+      :select(step) => @selected = town_after(@towns, @selected, step)
       :move(level) => if @towns.has(@selected) { desk.move(@selected, level) }
       :help => @shows_help = true
     }
@@ -80,16 +76,21 @@ pub view Duty(scenario: Scenario, shift: Shift) {
       on.run={run(value)}
       on.leave={leave()}
     />
-    <div class="watching">
-      <div class="panel map-frame">
-        <RiverMap now={@now} shift={shift} selected={@selected} on.select={@selected = value}/>
-      </div>
-      <StationPanel now={@now} id={@selected} level={shift.level(@selected)}/>
-    </div>
-    <div class="deciding">
-      <Board now={@now} shift={shift} selected={edit @selected} on.hold={@is_holding_town = value}/>
-      <Logbook now={@now} on.select={@selected = value}/>
-    </div>
+    <Workspace now={@now} shift={shift} selected={edit @selected}>
+      view chart() {
+        <StationPanel now={@now} id={@selected}>
+          <LevelButtons now={@now} id={@selected} level={shift.level(@selected)}/>
+        </StationPanel>
+      }
+      view board() {
+        <Board
+          now={@now}
+          shift={shift}
+          selected={edit @selected}
+          on.hold={@is_holding_town = value}
+        />
+      }
+    </Workspace>
     if @shows_help { <Help on.close={@shows_help = false}/> }
     <dialog.ConfirmDialog/>
     <tooltips.Tooltips/>

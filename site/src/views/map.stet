@@ -120,7 +120,14 @@ view Marker(now: Situation, id: Int, level: Level?, is_selected: Bool, on.select
 
 // A flood is a round wash of color, so the selected station gets a square outline.
 view Halo(half_side: F64) {
-  <rect class="halo" x={-half_side} y={-half_side} width={2.0 * half_side} height={2.0 * half_side} rx="5"/>
+  <rect
+    class="halo"
+    x={-half_side}
+    y={-half_side}
+    width={2.0 * half_side}
+    height={2.0 * half_side}
+    rx="5"
+  />
 }
 
 view RainCloud() {

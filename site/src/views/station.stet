@@ -6,25 +6,14 @@ import ./hydrograph { Hydrograph }
 import ./reasons { reason }
 import ./words
 
-pub view StationPanel(now: Situation, id: Int, level: Level) {
+// `children` are the controls above the chart.
+pub view StationPanel(now: Situation, id: Int, children: view()) {
   live station = now.river.stations[id]
 
   <section class="panel station">
     <header>
       <h2>"{@station.name} " <small>{words.reading(now, id)}</small></h2>
-      if @station.is_town() {
-        <div class="segmented" role="group" aria-label="Level for {@station.name}">
-          for choice in Level.all {
-            <button
-              data-level={choice.name}
-              aria-pressed={choice == level}
-              on.click={desk.move(id, choice)}
-            >
-              {choice.label}
-            </button>
-          }
-        </div>
-      }
+      children()
     </header>
     <Hydrograph now={now} id={id}/>
     <p class="advice">
@@ -40,4 +29,22 @@ pub view StationPanel(now: Situation, id: Int, level: Level) {
       }
     </p>
   </section>
+}
+
+pub view LevelButtons(now: Situation, id: Int, level: Level) {
+  live station = now.river.stations[id]
+
+  if @station.is_town() {
+    <div class="segmented" role="group" aria-label="Level for {@station.name}">
+      for choice in Level.all {
+        <button
+          data-level={choice.name}
+          aria-pressed={choice == level}
+          on.click={desk.move(id, choice)}
+        >
+          {choice.label}
+        </button>
+      }
+    </div>
+  }
 }

@@ -1,0 +1,65 @@
+.replay {
+  --tape: light-dark(#d5e7ec, #17333c);
+  inset: 0;
+  width: 100%;
+  max-width: none;
+  height: 100%;
+  max-height: none;
+  margin: 0;
+  padding: 0;
+  border: 0;
+  border-radius: 0;
+  background: var(--paper);
+}
+
+.sheet {
+  display: grid;
+  grid-template-columns: minmax(0, 1fr);
+  align-content: start;
+  min-height: 100%;
+  padding: 0 max(1rem, 50% - 49rem) 0.6rem;
+}
+
+header {
+  position: sticky;
+  top: 0;
+  z-index: 3;
+  display: grid;
+  grid-template-columns: 1fr auto 1fr;
+  gap: 0.4rem 1rem;
+  align-items: center;
+  margin-bottom: 0.4rem;
+  padding: 0.3rem 0.8rem;
+  border-radius: 0 0 var(--radius) var(--radius);
+  background: var(--tape);
+
+  & h1 { display: flex; gap: 0.4rem; align-items: center; color: var(--primary-text); font-size: 1.4rem; line-height: 1.1 }
+  & p { margin: 0; color: var(--foreground); font-size: 0.8rem }
+  & .controls { justify-content: end }
+  & button:not(.primary) { background: var(--panel) }
+}
+
+.stepper { display: grid; grid-template-columns: auto 1fr auto; gap: 0.6rem; align-items: center }
+
+.clock {
+  display: grid;
+  grid-template-columns: 1fr auto;
+  gap: 0 1rem;
+  align-items: baseline;
+  min-width: 14rem;
+
+  & strong { font-size: 1.3rem; line-height: 1.2 }
+  & span { font-size: 0.85rem }
+  & input { grid-column: 1 / -1; width: 100%; height: 1.2rem; min-height: 0; margin: 0 }
+}
+
+@media (width < 68rem) {
+  header { grid-template-columns: auto 1fr }
+  .stepper { grid-area: 2 / 1 / 3 / -1 }
+}
+
+@media (width < 56rem) {
+  .sheet { padding-inline: 0.6rem }
+  .clock { min-width: 0 }
+  .clock strong { font-size: 1.1rem }
+}
