@@ -1,6 +1,7 @@
 import test_tabs { BrowserTab, css }
 import ./helpers {
-  card, clock, finish_first_attempt, lane, marker, move, replay_hour, start_shift, towns_at,
+  card, clock, finish_first_attempt, lane, marker, move, replay_hour, start_on, start_shift,
+  towns_at,
 }
 import ./rules/level { Level }
 
@@ -86,4 +87,77 @@ test "every hour of a replay looks as it did in the shift" {
     expect workspace(tab) == then
     tab.press("right")
   }
+}
+
+test "a missed flood's row opens the hour before it, with the advice that was hidden then" {
+  set_time_limit(2m)
+  tab = finish_first_attempt()
+  tab.click(css("#floods button", text: "Rushden"))
+  expect clock(tab) == "Mon 15:00" and tab.texts(css(".station h2")) == ["Rushden 2.46 m ▲"]
+  expect tab.texts(css(".town-card.selected :is(.standing, .trend)"))
+    == ["44 cm below the line", "▲ 45 cm"]
+  expect tab.texts(css(".advice"))
+    == ["Adviser: Watch The water should rise to within 1 cm of the flood line."]
+  expect tab.is_visible("Estimate")
+  expect latest_entry(tab) == "Mon 15:00 Quarley is back below its flood line."
+}
+
+test "a reversal, a false alarm and an hour on a timeline each open their own hour and town" {
+  set_time_limit(2m)
+  tab = finish_first_attempt()
+  debrief = tab.screen()
+  expect tab.texts(css("#reversals td")) == ["Lynmoor", "You", "Mon 14:00", "Warning to Normal"]
+  for (way_in, hour, town) in [
+    (css("#reversals button", text: "Lynmoor"), "Mon 14:00", "Lynmoor"),
+    (css("#alarms button", text: "Lynmoor"), "Mon 12:00", "Lynmoor"),
+    ("Replay Cotter at Tue 11:00", "Tue 11:00", "Cotter"),
+    ("Replay Fenwick at Tue 01:00", "Tue 01:00", "Fenwick"),
+  ] {
+    tab.click(way_in)
+    expect clock(tab) == hour and tab.texts(css(".town-card.selected button")) == [town]
+    if town == "Fenwick" {
+      expect tab.texts(css(".advice"))
+        == ["Adviser: Warning A gauge further upstream is silent, so I can't lift the warning yet."]
+    }
+
+    tab.click("Back to the debrief")
+    expect tab.screen() == debrief
+  }
+}
+
+test "the adviser's reversals are listed too, and open their hours" {
+  set_time_limit(2m)
+  tab = start_on(37, "One storm")
+  for _ in 0..30 { tab.press("n") }
+  rows = tab.texts(css("#reversals td")).chunks(4).list().map(row => row.join(", "))
+  expect rows.size == 3 and rows.has("Bramwell, Adviser, Mon 21:00, Watch to Warning")
+  tab.click(css("#reversals [aria-label='Replay Bramwell at Mon 21:00']"))
+  expect tab.texts(css(".advice .level-tag")) == ["Adviser: Warning"]
+}
+
+test "a timeline's hours can be reached and opened by the keys" {
+  set_time_limit(2m)
+  tab = finish_first_attempt()
+  tab.focus("Replay Quarley at Mon 06:00")
+  for key in ["left", "right", "right", "enter"] { tab.press(key) }
+  expect clock(tab) == "Mon 08:00"
+  tab.press("escape")
+  expect tab.is_focused("Replay Quarley at Mon 08:00")
+  tab.press("tab")
+  expect tab.is_focused("Replay Rushden at Mon 06:00")
+}
+
+test "a click anywhere in a row opens the replay, and the debrief keeps its place and order" {
+  set_time_limit(2m)
+  tab = finish_first_attempt()
+  tab.resize(1280, 800)
+  tab.click("Over the line")
+  tab.point_at(css("#floods tr", showing: "Mon 21:00"), 900.0, 10.0)
+  (order, place) = (tab.texts(css("#floods td")), tab.bounding_box(css("#floods")))
+  tab.pointer_down()
+  tab.pointer_up()
+  expect clock(tab) == "Mon 20:00"
+  tab.click("Back to the debrief")
+  expect tab.texts(css("#floods td")) == order and order[0] == "Fenwick"
+  expect tab.bounding_box(css("#floods")) == place
 }

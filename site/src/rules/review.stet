@@ -12,6 +12,7 @@ import ./stance { Evidence, SafeRun, advise }
 pub data Calls { levels: List<Level>, score: TownScore }
 
 pub data TownReview {
+  id: Int,
   station: Station,
   water: List<Int>,
   is_silent: List<Bool>,
@@ -90,6 +91,7 @@ fn judge(levels: [Level], water: [Int], flood_line: Int) -> Calls {
 }
 
 fn review_town(scenario: Scenario, shift: Shift, id: Int) -> TownReview {
+  claim result.id == id
   claim result.station == scenario.river.stations[id] and result.water == scenario.levels(id)
   claim scores_each_flood_once(result.trainee, result.water, result.station.flood_line)
   claim scores_each_flood_once(result.adviser, result.water, result.station.flood_line)
@@ -126,6 +128,7 @@ fn review_town(scenario: Scenario, shift: Shift, id: Int) -> TownReview {
     evidence: advice.map(it => it.evidence),
     trainee: judge(issued, water, station.flood_line),
     adviser: judge(advice.map(it => it.level), water, station.flood_line),
+    id,
     station,
     water,
   }
@@ -150,7 +153,8 @@ pub fn review_shift(scenario: Scenario, shift: Shift) -> Review {
   // What's scored is what each of them said at the time.
   claim every at, id in scenario.river.towns() {
     town = result.towns[at]
-    town.station == scenario.river.stations[id]
+    town.id == id
+      and town.station == scenario.river.stations[id]
       and replays(town, scenario, shift, id)
       and keeps_the_evidence(town, scenario, shift.settings.safe_run, id)
       and scores_its_levels(town.trainee, town.water, town.station.flood_line)

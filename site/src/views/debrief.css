@@ -16,6 +16,7 @@ section { display: grid; grid-template-columns: minmax(0, 1fr); gap: 0.6rem; ali
 .summary { color: var(--foreground); font-size: 1.1rem }
 .ledger { gap: 0.4rem; padding: 1rem 1.2rem }
 .ledger :global(:is(div, table, tr, th, td)) { background: none }
+.ledger :global(tr:has(.row-link):hover) { background: var(--paper) }
 
 /* Behind a replay, the debrief keeps its place, but can't be scrolled, searched or glimpsed. */
 .debrief:has(~ :global(.replay[open])) { visibility: hidden }

@@ -7,7 +7,7 @@ import ../rules/scenario { Scenario }
 import ../rules/score { Totals }
 import ../rules/shift { Shift }
 import ../rules/verdict { headline }
-import ./ledgers { AlarmLedger, FloodLedger, RunLedger }
+import ./ledgers { AlarmLedger, FloodLedger, ReversalLedger, RunLedger }
 import ./replay { Cue, Replay }
 import ./scorecards { Scorecards }
 import ./timeline { Timelines }
@@ -64,15 +64,22 @@ pub view Debrief(scenario: Scenario, shift: Shift) {
     <Scorecards trainee={@review.trainee} adviser={@review.adviser}/>
     <section>
       <h2>"What the river did, and what you each said"</h2>
-      <Timelines towns={@review.towns}/>
+      <p>
+        "Pick an hour on a timeline, or a flood, a false alarm or a reversal below, to replay it."
+      </p>
+      <Timelines towns={@review.towns} on.replay={@cue = value}/>
     </section>
     <section class="panel ledger">
       <h2>"Every flood"</h2>
-      <FloodLedger review={@review}/>
+      <FloodLedger review={@review} on.replay={@cue = value}/>
     </section>
     <section class="panel ledger">
       <h2>"Every false alarm"</h2>
-      <AlarmLedger review={@review}/>
+      <AlarmLedger review={@review} on.replay={@cue = value}/>
+    </section>
+    <section class="panel ledger">
+      <h2>"Every reversal"</h2>
+      <ReversalLedger review={@review} on.replay={@cue = value}/>
     </section>
     <section class="panel ledger">
       <h2>"What patience costs"</h2>

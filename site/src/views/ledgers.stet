@@ -5,9 +5,11 @@ import extra/data_table { column }
 import ../rules/review { Calls, Review, TownReview }
 import ../rules/stance { longest_safe_run }
 import ../rules/verdict { Measure }
+import ./replay { Cue }
 import ./words
 
 data FloodRow {
+  id: Int,
   town: Text,
   began: Int,
   hours: Int,
@@ -19,8 +21,11 @@ data FloodRow {
 
 FloodRow is fields.Fields
 
-data AlarmRow { who: Text, town: Text, issued: Int, hours: Int, closest: Int }
+data AlarmRow { id: Int, who: Text, town: Text, issued: Int, hours: Int, closest: Int }
 AlarmRow is fields.Fields
+
+data ReversalRow { id: Int, who: Text, town: Text, hour: Int, move: Text }
+ReversalRow is fields.Fields
 
 data RunRow { run: Int, notice: Int, missed: Int, reversals: Int, false_alarms: Int, idle: Int }
 RunRow is fields.Fields
@@ -37,6 +42,7 @@ fn flood_rows(town: TownReview) -> List<FloodRow> {
   List.filled_by(town.trainee.score.floods.size, at => {
     flood = town.trainee.score.floods[at]
     FloodRow {
+      id: town.id,
       town: town.station.name,
       began: flood.span.start,
       hours: flood.span.hours(),
@@ -50,6 +56,7 @@ fn flood_rows(town: TownReview) -> List<FloodRow> {
 
 fn alarm_rows(town: TownReview, who: Str, calls: Calls) -> List<AlarmRow> {
   calls.score.false_alarms.map(alarm => AlarmRow {
+    id: town.id,
     who,
     town: town.station.name,
     issued: alarm.start,
@@ -58,7 +65,25 @@ fn alarm_rows(town: TownReview, who: Str, calls: Calls) -> List<AlarmRow> {
   })
 }
 
-pub view FloodLedger(review: Review) {
+// A reversal turns back an earlier move, so it's never in the first hour.
+fn reversal_rows(town: TownReview, who: Str, calls: Calls) -> List<ReversalRow> {
+  calls.score.reversals.map(hour => ReversalRow {
+    id: town.id,
+    who,
+    town: town.station.name,
+    hour,
+    move: "{calls.levels[hour - 1].label} to {calls.levels[hour].label}",
+  })
+}
+
+// A town's name, which makes its whole row open the replay.
+view ReplayLink(name: Str, cue: Cue, on.replay: Cue) {
+  <button class="link row-link" aria-label={words.replay(name, cue.hour)} on.click={on.replay(cue)}>
+    {name}
+  </button>
+}
+
+pub view FloodLedger(review: Review, on.replay: Cue) {
   live rows = review.towns.flat_map(flood_rows)
   live columns = [
     column("town", "Town"),
@@ -79,7 +104,12 @@ pub view FloodLedger(review: Review) {
   <data_table.Table table={@table} label="Floods" id="floods">
     view cell(row, field) {
       match field {
-        "town" => "{row.town}"
+        // No exercise has a flood in its first hours, so there's always one before.
+        "town" => <ReplayLink
+          name={row.town}
+          cue={Cue { hour: row.began - 1, town: row.id }}
+          on.replay={on.replay(value)}
+        />
         "began" => "{words.day_and_time(row.began)}"
         "hours" => "{row.hours} h"
         "depth" => "{row.depth} cm"
@@ -104,7 +134,7 @@ view Notice(hours: Int, abandoned_at: Int? = none) {
   }
 }
 
-pub view AlarmLedger(review: Review) {
+pub view AlarmLedger(review: Review, on.replay: Cue) {
   live rows = review.towns.flat_map(town => alarm_rows(town, "You", town.trainee))
     + review.towns.flat_map(town => alarm_rows(town, "Adviser", town.adviser))
   live columns = [
@@ -130,11 +160,53 @@ pub view AlarmLedger(review: Review) {
   >
     view cell(row, field) {
       match field {
-        "town" => "{row.town}"
+        "town" => <ReplayLink
+          name={row.town}
+          cue={Cue { hour: row.issued, town: row.id }}
+          on.replay={on.replay(value)}
+        />
         "who" => "{row.who}"
         "issued" => "{words.day_and_time(row.issued)}"
         "hours" => "{row.hours} h"
         else => "{row.closest} cm under"
+      }
+    }
+  </data_table.Table>
+}
+
+pub view ReversalLedger(review: Review, on.replay: Cue) {
+  live rows = review.towns.flat_map(town => reversal_rows(town, "You", town.trainee))
+    + review.towns.flat_map(town => reversal_rows(town, "Adviser", town.adviser))
+  live columns = [
+    column("town", "Town"),
+    column("who", "Made by"),
+    column("hour", "Hour"),
+    column("move", "Move"),
+  ]
+  live table = data_table.table(
+    @rows,
+    row => "{row.who} {row.town} {row.hour}",
+    @columns,
+    default_sort: "hour",
+    is_paged: false,
+  )
+
+  <data_table.Table
+    table={@table}
+    label="Reversals"
+    id="reversals"
+    empty="Neither of you made a needless reversal."
+  >
+    view cell(row, field) {
+      match field {
+        "town" => <ReplayLink
+          name={row.town}
+          cue={Cue { hour: row.hour, town: row.id }}
+          on.replay={on.replay(value)}
+        />
+        "who" => "{row.who}"
+        "hour" => "{words.day_and_time(row.hour)}"
+        else => "{row.move}"
       }
     }
   </data_table.Table>

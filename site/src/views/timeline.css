@@ -43,6 +43,15 @@ path { fill: none }
   & .false-alarm { text-anchor: middle }
 }
 
+.hour {
+  fill: transparent;
+  outline: none;
+  cursor: pointer;
+
+  &:hover, &:focus-visible { fill: color-mix(in srgb, var(--foreground) 14%, transparent) }
+  &:focus-visible { stroke: var(--ring); stroke-width: 2 }
+}
+
 .reversal {
   & path { stroke: var(--foreground) }
   & circle { fill: var(--foreground) }

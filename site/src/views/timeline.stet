@@ -1,15 +1,19 @@
 // One town's real water levels through the shift, above the levels that each forecaster gave it.
+import widgets/list_keys
 import ../rules/level { Level }
 import ../rules/review { Calls, TownReview }
 import ../rules/spans { Span, numbers, runs }
 import ./plot { Plot }
+import ./replay { Cue }
 import ./words
 
 const width = 1000.0
+const full_height = 139.0
+const top_margin = 14.0
 const water_height = 58.0
 const ribbon_height = 17.0
 
-pub view Timelines(towns: [TownReview]) {
+pub view Timelines(towns: [TownReview], on.replay: Cue) {
   <div class="legend">
     for level in Level.all {
       <span class="level-tag" data-level={level.name}>{level.label}</span>
@@ -21,7 +25,9 @@ pub view Timelines(towns: [TownReview]) {
     <span><b>"↺"</b>" Needless reversal"</span>
   </div>
   <div class="panel timelines" tabindex="0" role="region" aria-label="Timelines">
-    for town in towns key town.station.name { <Timeline town={town}/> }
+    for town in towns key town.station.name {
+      <Timeline town={town} on.replay={on.replay(Cue { hour: value, town: town.id })}/>
+    }
   </div>
 }
 
@@ -36,13 +42,17 @@ fn plot_for(town: TownReview) -> Plot {
   }
 }
 
-view Timeline(town: TownReview) {
+view Timeline(town: TownReview, on.replay: Int) {
   live plot = plot_for(town)
   live name = town.station.name
 
   <div class="timeline" data-town={@name}>
     <h3>{@name} <small>{words.crest(town.water.max() else 0, town.station.flood_line)}</small></h3>
-    <svg viewBox="-52 -14 1056 139" role="img" aria-label="The shift at {@name}">
+    <svg
+      viewBox="-52 {-top_margin} 1056 {full_height}"
+      role="group"
+      aria-label="The shift at {@name}"
+    >
       for hour in numbers(0, town.water.size).filter(it => words.hour_of_day(it) % 6 == 0) {
         <path class="grid" d="M {@plot.x(hour)} -12 V {water_height}"/>
         <text class="time" x={@plot.x(hour) + 4.0} y="-3">{words.day_and_time(hour)}</text>
@@ -58,8 +68,42 @@ view Timeline(town: TownReview) {
       <path class="flood-line" d={@plot.across(town.station.flood_line)}/>
       <Ribbon plot={@plot} who="You" calls={town.trainee} top={water_height + 4.0}/>
       <Ribbon plot={@plot} who="Adviser" calls={town.adviser} top={water_height + 37.0}/>
+      <Hours plot={@plot} town={town} on.replay={on.replay(value)}/>
     </svg>
   </div>
+}
+
+// A button over each hour. Tab stops at just one of them, and the arrow keys reach the rest.
+view Hours(plot: Plot, town: TownReview, on.replay: Int) {
+  var current = 0
+
+  fn press(key: KeyEvent) {
+    move = list_keys.move_for(key.key, :row) else return
+    next = list_keys.item_after(move, @current, town.water.size, :stop, _ => true) else return
+    key.prevent_default()
+    Window.focus("hour-{town.id}-{next}")
+  }
+
+  for hour in 0..town.water.size {
+    <rect
+      id="hour-{town.id}-{hour}"
+      class="hour"
+      x={plot.x(hour)}
+      y={-top_margin}
+      width={plot.hour_width()}
+      height={full_height}
+      role="button"
+      tabindex={if hour == @current { 0 } else { -1 }}
+      on.focus={@current = hour}
+      on.click={on.replay(hour)}
+      on.keydown.enter.prevent={on.replay(hour)}
+      on.keydown.space.prevent={on.replay(hour)}
+      on.keydown={press(event)}
+      aria-label={words.replay(town.station.name, hour)}
+    >
+      <title>{words.replay(town.station.name, hour)}</title>
+    </rect>
+  }
 }
 
 view Band(plot: Plot, span: Span, height: F64) {

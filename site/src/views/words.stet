@@ -12,6 +12,9 @@ pub fn time(hour: Int) -> Text { "{hour_of_day(hour).zero_pad(2)}:00" }
 
 pub fn day_and_time(hour: Int) -> Text { "{days[(first_hour + hour) / 24]} {time(hour)}" }
 
+// The label of whatever opens a replay.
+pub fn replay(town: Str, hour: Int) -> Text { "Replay {town} at {day_and_time(hour)}" }
+
 pub fn meters(centimeters: Int) -> Text { "{(F64(centimeters) / 100.0).to_fixed(2)} m" }
 
 pub fn trend(rise: Int) -> Text {
