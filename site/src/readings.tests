@@ -141,6 +141,50 @@ test "a gauge upstream is on the chart in the hour that it comes back" {
   expect inked(tab, "[data-inflow='1']").last_items(2) == [(-4, 120), (0, 323)]
 }
 
+const wexley_at_three = ".hour[aria-label='Replay Wexley at Mon 15:00']"
+
+// Replays river 53's storm train in the hour that Wexley's gauge goes silent.
+fn replay_wexley() -> BrowserTab {
+  tab = start_on(53, "Storm train")
+  for _ in 0..48 { tab.press("n") }
+  tab.click(css(wexley_at_three))
+  tab
+}
+
+test "the real water goes through a silence and 8 hours on, and changes nothing else" {
+  set_time_limit(2m)
+  tab = replay_wexley()
+  others = css(".map text, .town-card, .advice, .station h2, [role=log] p")
+  (words, readings) = (tab.texts(others), inked(tab, ".heard"))
+  estimate = charted(tab, "path.estimate")
+  expect readings.last() == (-1, 159) and tab.count(css(".real")) == 0
+
+  tab.click("Show the real water")
+  water = charted(tab, "path.real")
+  expect water[15..17] == [(-1, 159), (0, 240)] and water.last() == (8, 140)
+  expect water.max_by(point => point.1) == (2, 360)
+  expect corners(tab, "path.real").all(((x, y)) => 0.0 <= x <= 460.0 and 0.0 <= y <= 180.0)
+  expect tab.texts(css(".town-card.selected .standing")) == ["Gauge silent"]
+  expect tab.texts(others) == words and inked(tab, ".heard") == readings
+  expect charted(tab, "path.estimate") == estimate
+
+  // The shift's last hour is 47.
+  tab.type("Hour", "44")
+  expect charted(tab, "path.real").last()?.0 == 3
+}
+
+test "the real water leaves no trace once it's off, as it is whenever the replay opens" {
+  set_time_limit(2m)
+  tab = replay_wexley()
+  line = corners(tab, ".station .flood-line path")
+  tab.click("Show the real water")
+  expect corners(tab, ".station .flood-line path") != line
+  tab.click("Back to the debrief")
+  tab.click(css(wexley_at_three))
+  expect not tab.is_checked("Show the real water") and tab.count(css(".real")) == 0
+  expect corners(tab, ".station .flood-line path") == line
+}
+
 test "the adviser counts safe readings, and stands down on the third" {
   tab = start_shift()
 

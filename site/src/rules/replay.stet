@@ -1,5 +1,6 @@
 // Goes back to one hour of a finished shift.
 import ./adviser { look_alike }
+import ./forecast { horizon }
 import ./review { review_shift }
 import ./scenario { Scenario, lead_in }
 import ./shift { Settings, Shift }
@@ -50,4 +51,18 @@ pub proof fn replay_shows_what_was_scored(scenario: Scenario, shift: Shift, hour
     replay.shift.level(id) == town.trainee.levels[hour]
       and replay.now.advice.get(id)?.level == town.adviser.levels[hour]
   }
+}
+
+// A station's real level in each hour that a chart covers, from `lead_in` hours before this one.
+// It's kept out of the Replay, so that only what asks for it can show it.
+pub fn real_water(scenario: Scenario, id: Int, hour: Int) -> List<Int> {
+  require 0 <= hour < scenario.samples.size - lead_in
+
+  // It runs through any silence, and on for 8 hours or to the end of the shift.
+  spec hours_left = scenario.samples.size - lead_in - 1 - hour
+  claim result.size == lead_in + 1 + min(8, hours_left)
+  claim every at, level in result { level == scenario.samples[hour + at][id].level }
+
+  end = min(lead_in + hour + horizon + 1, scenario.samples.size)
+  scenario.samples[hour..end].map(row => row[id].level)
 }

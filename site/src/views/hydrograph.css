@@ -14,7 +14,8 @@ path { fill: none; stroke-linejoin: round }
 .estimate { --line: var(--foreground); stroke-width: 1.8; stroke-dasharray: 5 4 }
 .upstream { --line: light-dark(#b07a2a, #dcae68); stroke-width: 1.3 }
 .upstream[data-inflow="1"] { --line: light-dark(#b0508f, #e393c8) }
-.heard, .estimate, .upstream { stroke: var(--line) }
+.real { --line: light-dark(#1f9d8080, #5fe0c080); stroke-width: 6; stroke-linecap: round }
+.heard, .estimate, .upstream, .real { stroke: var(--line) }
 circle:is(.heard, .upstream) { fill: var(--line) }
 
 .flood-line {
@@ -32,6 +33,7 @@ figcaption {
   font-size: 0.75rem;
 
   & span::before { content: ""; display: inline-block; width: 1rem; margin-right: 0.3rem; border-top: 2px solid var(--line); vertical-align: middle }
+  & .real::before { border-top-width: 6px }
   & .estimate::before { border-top-style: dashed }
 }
 

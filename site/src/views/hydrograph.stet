@@ -28,10 +28,10 @@ fn estimate(now: Situation, id: Int) -> List<Int> {
   forecast.levels[max(last_heard, now.hour)..].list()
 }
 
-fn plot_for(now: Situation, id: Int) -> Plot {
+fn plot_for(now: Situation, id: Int, real_water: [Int]) -> Plot {
   station = now.river.stations[id]
   readings = recent(now, id) + upstream_rises(now, id).flatten()
-  levels = readings.filter_map(reading => reading) + estimate(now, id)
+  levels = readings.filter_map(reading => reading) + estimate(now, id) + real_water
   Plot {
     first_hour: now.hour - lead_in,
     last_hour: now.hour + horizon,
@@ -42,9 +42,10 @@ fn plot_for(now: Situation, id: Int) -> Plot {
   }
 }
 
-pub view Hydrograph(now: Situation, id: Int) {
+// `real_water` begins at the left edge, and is empty unless a replay has been asked to show it.
+pub view Hydrograph(now: Situation, id: Int, real_water: [Int]) {
   live station = now.river.stations[id]
-  live plot = plot_for(now, id)
+  live plot = plot_for(now, id, real_water)
   live readings = recent(now, id)
   live expected = estimate(now, id)
 
@@ -59,6 +60,9 @@ pub view Hydrograph(now: Situation, id: Int) {
           <path class="upstream" data-inflow={at} d={@plot.line(part.start, part.levels)}/>
           <LoneReading class="upstream" data-inflow={at} plot={@plot} part={part}/>
         }
+      }
+      if not real_water.is_empty() {
+        <path class="real" d={@plot.line(@plot.first_hour, real_water)}/>
       }
       for part in stretches(@plot.first_hour, @readings) key part.start {
         <path class="under" d={@plot.area(part.start, part.levels)}/>
@@ -79,6 +83,7 @@ pub view Hydrograph(now: Situation, id: Int) {
     <figcaption>
       <span class="heard">"Readings"</span>
       if not @expected.is_empty() { <span class="estimate">"Estimate"</span> }
+      if not real_water.is_empty() { <span class="real">"Real water"</span> }
       for at, inflow in @station.inflows key inflow {
         <span class="upstream" data-inflow={at}>"Rise at {now.river.stations[inflow].name}"</span>
       }

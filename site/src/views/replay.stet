@@ -3,7 +3,7 @@
 import icons { Icon }
 import widgets/dialog
 import widgets/shortcuts { Command }
-import ../rules/replay { replay_at }
+import ../rules/replay { real_water, replay_at }
 import ../rules/scenario { Scenario }
 import ../rules/shift { Shift }
 import ./board { FixedBoard }
@@ -26,10 +26,12 @@ const commands: List<Command<Action>> = [
 pub view Replay(scenario: Scenario, shift: Shift, cue: Cue, on.close) {
   var hour = cue.hour
   var selected = cue.town
+  var shows_real_water = false
   var listener = shortcuts.Listener()
 
   live hours = shift.settings.weather.hours
   live then = replay_at(scenario, shift, @hour)
+  live water = if @shows_real_water { real_water(scenario, @selected, @hour) } else { [] }
 
   fn run(action: Action) {
     match action {
@@ -57,7 +59,12 @@ pub view Replay(scenario: Scenario, shift: Shift, cue: Cue, on.close) {
       </header>
       <Workspace now={@then.now} shift={@then.shift} selected={edit @selected}>
         view chart() {
-          <StationPanel now={@then.now} id={@selected}></StationPanel>
+          <StationPanel now={@then.now} id={@selected} real_water={@water}>
+            <label>
+              <input type="checkbox" role="switch" checked={edit @shows_real_water}/>
+              "Show the real water"
+            </label>
+          </StationPanel>
         }
         view board() {
           <FixedBoard now={@then.now} shift={@then.shift} selected={edit @selected}/>

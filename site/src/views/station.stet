@@ -7,7 +7,7 @@ import ./reasons { reason }
 import ./words
 
 // `children` are the controls above the chart.
-pub view StationPanel(now: Situation, id: Int, children: view()) {
+pub view StationPanel(now: Situation, id: Int, children: view(), real_water: List<Int> = []) {
   live station = now.river.stations[id]
 
   <section class="panel station">
@@ -15,7 +15,7 @@ pub view StationPanel(now: Situation, id: Int, children: view()) {
       <h2>"{@station.name} " <small>{words.reading(now, id)}</small></h2>
       children()
     </header>
-    <Hydrograph now={now} id={id}/>
+    <Hydrograph now={now} id={id} real_water={real_water}/>
     <p class="advice">
       if now.advice.get(id) is some(advice) {
         <span class="level-tag" data-level={advice.level.name}>
