@@ -1,18 +1,21 @@
 // An exercise in which a trainee forecaster warns river towns of floods, beside an adviser.
 import widgets/dialog
 import ./desk
-import ./rules/shift { Shift }
+import ./rules/attempts { Attempts }
+import ./rules/shift { Settings }
 import ./rules/weather { invent_scenario }
 import ./views/briefing { Briefing }
 import ./views/debrief { Debrief }
 import ./views/duty { Duty }
 
-// A shift, finished or not, is only thrown away once the trainee has agreed to that.
-claim before desk.leave() { dialog.confirm returned true }
-claim before desk.start_again(_) { dialog.confirm returned true }
+// An attempt, finished or not, is only thrown away once the trainee has agreed to that.
+claim before desk.leave(_) { dialog.confirm returned true }
+claim before desk.make_room_and_begin(_, _) { dialog.confirm returned true }
+claim before desk.drop_all(_) { dialog.confirm returned true }
 
 view Page() {
-  live stage = desk.current.map(shift => shift.is_over())
+  live latest = desk.attempts.latest()
+  live stage = @latest.map(attempt => attempt.shift.is_over())
 
   // The briefing, the shift and the debrief each begin at the top.
   task scroll_up {
@@ -22,20 +25,21 @@ view Page() {
     Window.scroll_to("screen")
   }
 
-  if desk.current is some(shift) {
-    <Exercise key={shift.settings} shift={shift}/>
+  if @latest?.shift.settings is some(settings) {
+    <Exercise key={settings} settings={settings} attempts={desk.attempts}/>
   } else {
     <Briefing/>
   }
 }
 
-view Exercise(shift: Shift) {
-  live settings = shift.settings
-  live scenario = invent_scenario(@settings.river, @settings.weather)
+view Exercise(settings: Settings, attempts: Attempts) {
+  live scenario = invent_scenario(settings.river, settings.weather)
+  live number = attempts.latest()?.number
 
-  if shift.is_over() {
-    <Debrief scenario={@scenario} shift={shift}/>
+  // The keys start each screen afresh, even in a tab that never saw the screens in between.
+  if attempts.unfinished is some(attempt) {
+    <Duty key={(@number, attempt.origin)} scenario={@scenario} attempt={attempt}/>
   } else {
-    <Duty scenario={@scenario} shift={shift}/>
+    <Debrief key={@number} scenario={@scenario} finished={attempts.finished}/>
   }
 }

@@ -122,7 +122,7 @@ test "leaving asks first, and the briefing remembers the last choices" {
   expect tab.is_checked("Storm train")
 }
 
-// The debrief's buttons come up where the buttons above the chart were.
+// The debrief comes up where the buttons above the chart were.
 test "a click that was meant for the last hour doesn't throw the finished shift away" {
   set_time_limit(2m)
   tab = start_shift()
@@ -143,12 +143,10 @@ test "the debrief stays if the trainee thinks better of leaving it" {
   tab = start_shift()
   for _ in 0..30 { tab.press("n") }
   debrief = tab.screen()
-  for button in ["Try it again", "New river"] {
-    tab.click(button)
-    expect tab.is_focused("Stay")
-    tab.click("Stay")
-    expect tab.screen() == debrief and tab.is_focused(button)
-  }
+  tab.click("New river")
+  expect tab.is_focused("Stay")
+  tab.click("Stay")
+  expect tab.screen() == debrief and tab.is_focused("New river")
 }
 
 test "a briefing joins a shift that it hasn't yet heard of, and doesn't replace it" {

@@ -126,7 +126,6 @@ test "a reload scores nothing twice, and trying again starts clean" {
   tab.reload()
   expect tab.screen() == before
   tab.click("Try it again")
-  tab.click("Start again")
   expect tab.is_visible("Hour 1 of 30") and towns_at(tab, "normal").size == 6
 }
 

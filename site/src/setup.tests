@@ -54,7 +54,7 @@ test "working alone hides the advice, the estimate and the travel times" {
 test "the choices hold through the debrief, a second try and the next briefing" {
   set_time_limit(2m)
   tab = start_with(Settings { river: 1, weather: :single, safe_run: 5, shows_advice: false })
-  at_start = tab.stored(:local, "shift")
+  at_start = tab.screen()
   for _ in 0..30 { tab.press("n") }
 
   // With 3 the adviser has 12 idle hours, and each of its four warnings now stands 2 hours longer.
@@ -64,9 +64,9 @@ test "the choices hold through the debrief, a second try and the next briefing" 
   // Selwyn isn't back at normal until hour 17, which makes its watch in hour 21 a reversal.
   expect tab.texts(css("#runs b")) == ["Your choice: 5", "16", "0", "1", "1", "24"]
   tab.click("Try it again")
-  tab.click("Start again")
-  expect tab.stored(:local, "shift") == at_start
+  expect tab.screen() == at_start
   for _ in 0..30 { tab.press("n") }
+  expect tab.texts(css("#runs b")) == ["Your choice: 5", "16", "0", "1", "1", "24"]
   tab.click("New river")
   tab.click("Leave")
   expect tab.value(css("[type=range]")) == "5"

@@ -2,10 +2,10 @@
 import icons { Icon }
 import widgets/dialog
 import ../desk
+import ../rules/attempts { Attempt, Origin, most_kept, next_to_go }
 import ../rules/review { review_shift }
 import ../rules/scenario { Scenario }
 import ../rules/score { Totals }
-import ../rules/shift { Shift }
 import ../rules/verdict { headline }
 import ./ledgers { AlarmLedger, FloodLedger, ReversalLedger, RunLedger }
 import ./replay { Cue, Replay }
@@ -21,26 +21,38 @@ fn summary(totals: Totals) -> Text {
   "{record} You abandoned {totals.abandoned_floods.with_noun("flood", "floods")}."
 }
 
-pub view Debrief(scenario: Scenario, shift: Shift) {
+// Begins another attempt, and only asks first if one has to be dropped for it.
+fn begin(take seen: List<Attempt>, origin: Origin?) {
+  number = next_to_go(seen) else return desk.begin(seen, origin)
+  if await dialog.confirm(
+    "Drop attempt {number}?",
+    detail: "Only {most_kept} attempts are kept. It will be dropped at once, to make room for the new one.",
+    accept: "Drop it and begin",
+    decline: "Keep it",
+    is_destructive: true,
+  ) {
+    desk.make_room_and_begin(seen, origin)
+  }
+}
+
+fn leave_river(take seen: List<Attempt>) {
+  if await dialog.confirm(
+    "Leave this debrief?",
+    detail: "None of your attempts at this river will be kept.",
+    accept: "Leave",
+    decline: "Stay",
+    is_destructive: true,
+  ) {
+    desk.drop_all(seen)
+  }
+}
+
+pub view Debrief(scenario: Scenario, finished: List<Attempt>) {
   var cue: Cue? = none
 
-  live review = review_shift(scenario, shift)
-  live settings = shift.settings
-
-  // The debrief can come up under a click that was meant for the board, so its buttons ask first.
-  action leave(tries_again: Bool) {
-    skip if running
-
-    if await dialog.confirm(
-      "Leave this debrief?",
-      detail: "Your calls and your scores won't be kept.",
-      accept: if tries_again { "Start again" } else { "Leave" },
-      decline: "Stay",
-      is_destructive: true,
-    ) {
-      if tries_again { desk.start_again(@settings) } else { desk.leave() }
-    }
-  }
+  live attempt = finished[finished.size - 1]
+  live review = review_shift(scenario, @attempt.shift)
+  live settings = @attempt.shift.settings
 
   <main id="screen" class="debrief">
     <header>
@@ -55,10 +67,10 @@ pub view Debrief(scenario: Scenario, shift: Shift) {
         <button on.click={@cue = Cue { hour: 0, town: scenario.river.towns()[0] }}>
           <Icon name={icons.history}/>"Replay the shift"
         </button>
-        <button on.click={leave(tries_again: true)}>
+        <button on.click={await begin(finished, none)}>
           <Icon name={icons.rotate_ccw}/>"Try it again"
         </button>
-        <button class="primary" on.click={leave(tries_again: false)}>"New river"</button>
+        <button class="primary" on.click={await leave_river(finished)}>"New river"</button>
       </div>
     </header>
     <Scorecards trainee={@review.trainee} adviser={@review.adviser}/>
@@ -91,7 +103,7 @@ pub view Debrief(scenario: Scenario, shift: Shift) {
     </section>
   </main>
   if @cue is some(cue) {
-    <Replay scenario={scenario} shift={shift} cue={cue} on.close={@cue = none}/>
+    <Replay scenario={scenario} shift={@attempt.shift} cue={cue} on.close={@cue = none}/>
   }
   <dialog.ConfirmDialog/>
 }

@@ -3,8 +3,8 @@ import widgets/dialog
 import widgets/shortcuts
 import widgets/tooltips
 import ../desk
+import ../rules/attempts { Attempt }
 import ../rules/scenario { Scenario }
-import ../rules/shift { Shift }
 import ../rules/situation { situation_at }
 import ./board { Board }
 import ./commands { Action, Help, commands }
@@ -14,16 +14,18 @@ import ./workspace { Workspace, town_after }
 
 const played_hour = 2500ms
 
-pub view Duty(scenario: Scenario, shift: Shift) {
+pub view Duty(scenario: Scenario, attempt: Attempt) {
   var selected = scenario.river.towns()[0]
   var is_playing = false
   var is_holding_town = false
   var shows_help = false
   var listener = shortcuts.Listener()
 
+  live shift = attempt.shift
+
   // These two are kept apart from the shift, so that moving a town doesn't run the adviser again.
-  live settings = shift.settings
-  live hour = shift.hour
+  live settings = @shift.settings
+  live hour = @shift.hour
   live now = situation_at(scenario, @settings, @hour)
   live towns = scenario.river.towns()
 
@@ -56,7 +58,9 @@ pub view Duty(scenario: Scenario, shift: Shift) {
     skip if running
 
     @is_playing = false
-    detail = "It won't be scored, and your calls so far will be lost."
+    asked = copy attempt
+    kept = if asked.has_hindsight() { " Your finished attempts will be kept." } else { "" }
+    detail = "It won't be scored, and your calls so far will be lost.{kept}"
     if await dialog.confirm(
       "Leave this shift?",
       detail: detail,
@@ -64,28 +68,28 @@ pub view Duty(scenario: Scenario, shift: Shift) {
       decline: "Stay",
       is_destructive: true,
     ) {
-      desk.leave()
+      desk.leave(asked)
     }
   }
 
   <main id="screen" class="duty" on.keydown={press(event)}>
     <TopBar
       river_name={scenario.river.name}
-      shift={shift}
+      shift={@shift}
       is_playing={@is_playing}
       on.run={run(value)}
       on.leave={leave()}
     />
-    <Workspace now={@now} shift={shift} selected={edit @selected}>
+    <Workspace now={@now} shift={@shift} selected={edit @selected}>
       view chart() {
         <StationPanel now={@now} id={@selected}>
-          <LevelButtons now={@now} id={@selected} level={shift.level(@selected)}/>
+          <LevelButtons now={@now} id={@selected} level={@shift.level(@selected)}/>
         </StationPanel>
       }
       view board() {
         <Board
           now={@now}
-          shift={shift}
+          shift={@shift}
           selected={edit @selected}
           on.hold={@is_holding_town = value}
         />

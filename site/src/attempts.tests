@@ -1,0 +1,89 @@
+import test_tabs { BrowserTab, css, open_tab, wait }
+import ./helpers { clock, finish_first_attempt, pass_hours, replay_hour, towns_at, work }
+
+with test_tabs
+
+fn totals(tab: BrowserTab) -> Text { tab.texts(css("[data-who=You] b")).join(" ") }
+
+fn leave(tab: BrowserTab) {
+  tab.click("Leave the shift")
+  tab.click("Leave")
+}
+
+test "trying again asks nothing, ends a replay in another tab, and can be left at no cost" {
+  set_time_limit(2m)
+  tab = finish_first_attempt()
+  debrief = tab.screen()
+  other = open_tab("/")
+  replay_hour(other, 9)
+  tab.click("Try it again")
+  wait(1s)
+  for each_tab in [tab, other] {
+    expect clock(each_tab) == "Mon 06:00" and towns_at(each_tab, "normal").size == 6
+    expect each_tab.count(css("dialog, .debrief")) == 0
+  }
+
+  pass_hours(tab, 3)
+  tab.reload()
+  expect clock(tab) == "Mon 09:00"
+  tab.click("Leave the shift")
+  expect tab.has_text(css("dialog"), "Your finished attempts will be kept.")
+  tab.click("Leave")
+  wait(1s)
+  expect tab.screen() == debrief and other.screen() == debrief
+}
+
+test "a yes to leaving keeps an attempt that another tab has just finished" {
+  set_time_limit(2m)
+  tab = finish_first_attempt()
+  tab.click("Try it again")
+  begun = tab.stored(:local, "shift")
+  work(tab, 0, [])
+  ended = tab.stored(:local, "shift")
+  tab.store(:local, "shift", begun)
+  tab.click("Leave the shift")
+  tab.store(:local, "shift", ended, is_heard: false)
+  tab.click("Leave")
+  expect tab.stored(:local, "shift") == ended and totals(tab) == "0 3 0 0 7 0"
+}
+
+test "a debrief that hasn't heard of an unfinished attempt neither replaces nor drops it" {
+  set_time_limit(2m)
+  tab = finish_first_attempt()
+  tab.click("Try it again")
+  pass_hours(tab, 2)
+  begun = tab.stored(:local, "shift")
+  leave(tab)
+  tab.store(:local, "shift", begun, is_heard: false)
+  clicks: List<Text> = each(["Try it again"], ["New river", "Leave"])
+  for button in clicks { tab.click(button) }
+  expect clock(tab) == "Mon 08:00" and tab.stored(:local, "shift") == begun
+}
+
+// Opens the first attempt of `finish_first_attempt` at this hour, as it was saved before there were
+// attempts.
+fn open_old_shift(hour: Int) -> BrowserTab {
+  settings = `{"river":2,"weather":"single","safe_run":3,"shows_advice":false}`
+  orders = [
+    (4, 5, "warning"), (6, 7, "warning"), (8, 7, "normal"), (9, 5, "normal"), (12, 9, "warning"),
+    (17, 9, "normal"),
+  ]
+    .filter(order => order.0 <= hour)
+    .map(((at, town, level)) => "\{\"hour\":{at},\"town\":{town},\"level\":\"{level}\"}")
+  shift =
+    `{"settings":` + settings + `,"hour":` + "{hour}" + `,"orders":[` + orders.join(",") + `]}`
+  tab = open_tab("/")
+  tab.store(:local, "shift", `{"shift":` + shift + `,"last_settings":` + settings + `}`)
+  tab.reload()
+  tab
+}
+
+test "an unfinished shift from before there were attempts goes on, and is left for the briefing" {
+  tab = open_old_shift(7)
+  pass_hours(tab, 1)
+  tab.reload()
+  expect clock(tab) == "Mon 14:00" and towns_at(tab, "warning") == ["Quarley", "Lynmoor"]
+  leave(tab)
+  expect tab.is_visible("Start the shift")
+  expect not tab.is_checked("Show the adviser during the shift")
+}
