@@ -5,9 +5,63 @@ with test_tabs
 
 fn totals(tab: BrowserTab) -> Text { tab.texts(css("[data-who=You] b")).join(" ") }
 
+fn work_again(tab: BrowserTab, hour: Int) {
+  replay_hour(tab, hour)
+  tab.click("Work again from here")
+}
+
 fn leave(tab: BrowserTab) {
   tab.click("Leave the shift")
   tab.click("Leave")
+}
+
+// Works again from Mon 13:00, and catches Rushden's flood but not Fenwick's.
+fn finish_second_attempt(tab: BrowserTab) {
+  work_again(tab, 7)
+  work(tab, 7, [
+    (7, "Lynmoor", "Normal"),
+    (7, "Rushden", "Warning"),
+    (9, "Quarley", "Normal"),
+    (13, "Rushden", "Normal"),
+  ])
+}
+
+test "working again begins with the replay's levels, and hides the adviser as before" {
+  set_time_limit(2m)
+  tab = finish_first_attempt()
+  work_again(tab, 7)
+  expect clock(tab) == "Mon 13:00" and towns_at(tab, "warning") == ["Quarley", "Lynmoor"]
+  expect tab.count(css("dialog, .level-tag, .travel, .real")) == 0
+
+  // Attempt 1 had both back at normal by 15:00.
+  pass_hours(tab, 2)
+  expect towns_at(tab, "warning") == ["Quarley", "Lynmoor"]
+}
+
+test "an attempt is scored on the hours before the join as well as those after it" {
+  set_time_limit(2m)
+  tab = finish_first_attempt()
+  expect totals(tab) == "6 1 1 1 3 2"
+  finish_second_attempt(tab)
+  expect totals(tab) == "6 1 1 1 2 1"
+  expect tab.texts(css("#floods td")).chunks(6).list().map(row => "{row[0]} {row[4]}")
+    == ["Quarley 3 h", "Rushden 3 h", "Fenwick Missed"]
+  expect tab.texts(css("#reversals td")) == ["Lynmoor", "You", "Mon 13:00", "Warning to Normal"]
+  expect tab.texts(css("#alarms td"))[..4] == ["Lynmoor", "You", "Mon 12:00", "1 h"]
+}
+
+test "a double click on Work again doesn't end the hour that it goes back to" {
+  tab = open_old_shift(30)
+  (width, x) = each((1280, 140.0), (900, 140.0), (360, 100.0))
+  tab.resize(width, 800)
+  replay_hour(tab, 7)
+  tab.point_at("Work again from here", x, 16.0)
+  for _ in 0..2 {
+    tab.pointer_down()
+    tab.pointer_up()
+  }
+
+  expect clock(tab) == "Mon 13:00" and tab.is_visible("Leave the shift")
 }
 
 test "trying again asks nothing, ends a replay in another tab, and can be left at no cost" {

@@ -103,7 +103,13 @@ pub view Debrief(scenario: Scenario, finished: List<Attempt>) {
     </section>
   </main>
   if @cue is some(cue) {
-    <Replay scenario={scenario} shift={@attempt.shift} cue={cue} on.close={@cue = none}/>
+    <Replay
+      scenario={scenario}
+      attempt={@attempt}
+      cue={cue}
+      on.work_again={await begin(finished, value)}
+      on.close={@cue = none}
+    />
   }
   <dialog.ConfirmDialog/>
 }

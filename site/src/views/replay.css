@@ -63,3 +63,11 @@ header {
   .clock { min-width: 0 }
   .clock strong { font-size: 1.1rem }
 }
+
+@media (width < 36rem) {
+  header { grid-template-columns: minmax(0, 1fr); padding-inline: 0.5rem }
+  header hgroup { display: flex; gap: 0.6rem; align-items: center; justify-content: space-between }
+  header .controls { gap: 0.3rem }
+  .controls button { flex: 1; padding-inline: 0.4rem }
+  .stepper { grid-row: 3 }
+}

@@ -3,9 +3,9 @@
 import icons { Icon }
 import widgets/dialog
 import widgets/shortcuts { Command }
+import ../rules/attempts { Attempt, Origin }
 import ../rules/replay { real_water, replay_at }
 import ../rules/scenario { Scenario }
-import ../rules/shift { Shift }
 import ./board { FixedBoard }
 import ./station { StationPanel }
 import ./words
@@ -23,14 +23,14 @@ const commands: List<Command<Action>> = [
   Command { id: :select(-1), label: "Select the town before", keys: "k" },
 ]
 
-pub view Replay(scenario: Scenario, shift: Shift, cue: Cue, on.close) {
+pub view Replay(scenario: Scenario, attempt: Attempt, cue: Cue, on.close, on.work_again: Origin) {
   var hour = cue.hour
   var selected = cue.town
   var shows_real_water = false
   var listener = shortcuts.Listener()
 
-  live hours = shift.settings.weather.hours
-  live then = replay_at(scenario, shift, @hour)
+  live hours = attempt.shift.settings.weather.hours
+  live then = replay_at(scenario, attempt.shift, @hour)
   live water = if @shows_real_water { real_water(scenario, @selected, @hour) } else { [] }
 
   fn run(action: Action) {
@@ -50,10 +50,17 @@ pub view Replay(scenario: Scenario, shift: Shift, cue: Cue, on.close) {
       <header>
         <hgroup>
           <h1><Icon name={icons.history}/>"Replay"</h1>
-          <p>"{scenario.river.name} · Nothing can be moved"</p>
+          <p>"{scenario.river.name} · Attempt {attempt.number}"</p>
         </hgroup>
         <Stepper hour={edit @hour} hours={@hours} on.step={run(:step(value))}/>
+        // "Work again" isn't where a shift has Next hour, or a double click would end that hour.
         <div class="controls">
+          <button
+            class="primary"
+            on.click={on.work_again(Origin { attempt: attempt.number, hour: @hour })}
+          >
+            "Work again from here"
+          </button>
           <button on.click={on.close()}>"Back to the debrief"</button>
         </div>
       </header>
