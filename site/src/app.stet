@@ -7,6 +7,7 @@ import ./rules/weather { invent_scenario }
 import ./views/briefing { Briefing }
 import ./views/debrief { Debrief }
 import ./views/duty { Duty }
+import ./views/questions
 
 // An attempt, finished or not, is only thrown away once the trainee has agreed to that.
 claim before desk.leave(_) { dialog.confirm returned true }
@@ -15,12 +16,13 @@ claim before desk.drop_all(_) { dialog.confirm returned true }
 
 view Page() {
   live latest = desk.attempts.latest()
-  live stage = @latest.map(attempt => attempt.shift.is_over())
+  live stage = @latest.map(attempt => (attempt.number, attempt.origin, attempt.shift.is_over()))
 
-  // The briefing, the shift and the debrief each begin at the top.
-  task scroll_up {
+  // The briefing, the shift and the debrief each begin at the top, with no question left open.
+  task begin_screen {
     restart on @stage
 
+    questions.withdraw()
     await next_draw()
     Window.scroll_to("screen")
   }

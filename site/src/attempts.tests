@@ -101,6 +101,19 @@ test "a yes to leaving keeps an attempt that another tab has just finished" {
   expect tab.stored(:local, "shift") == ended and totals(tab) == "0 3 0 0 7 0"
 }
 
+test "a question about leaving goes when another tab changes the screen behind it" {
+  set_time_limit(2m)
+  tab = open_old_shift(29)
+  other = open_tab("/")
+  for (ask, change) in [("Leave the shift", "End the shift"), ("New river", "Try it again")] {
+    other.click(ask)
+    expect other.is_visible("Stay")
+    tab.click(change)
+    wait(1s)
+    expect other.screen() == tab.screen() and not other.is_visible("Stay")
+  }
+}
+
 test "a debrief that hasn't heard of an unfinished attempt neither replaces nor drops it" {
   set_time_limit(2m)
   tab = finish_first_attempt()
@@ -140,4 +153,133 @@ test "an unfinished shift from before there were attempts goes on, and is left f
   leave(tab)
   expect tab.is_visible("Start the shift")
   expect not tab.is_checked("Show the adviser during the shift")
+}
+
+fn listed(tab: BrowserTab) -> List<Text> { tab.texts(css("#attempts .row-link")) }
+
+fn rows(tab: BrowserTab) -> List<Text> {
+  tab.texts(css("#attempts td")).chunks(10).list().map(row => row.join(" | "))
+}
+
+fn shown(tab: BrowserTab) -> List<Text> { tab.texts(css("#attempts [aria-current]")) }
+
+test "a finished shift from before there were attempts is attempt 1, and can be worked again" {
+  set_time_limit(2m)
+  tab = open_old_shift(30)
+  expect totals(tab) == "6 1 1 1 3 2"
+  expect not tab.is_visible("Your attempts") and not tab.is_visible("With hindsight")
+  work_again(tab, 29)
+  tab.click("End the shift")
+  expect tab.is_visible("Your attempts") and tab.is_visible("With hindsight")
+  expect listed(tab) == ["Attempt 1", "Attempt 2"] and totals(tab) == "6 1 1 1 3 2"
+}
+
+test "the debrief lists the attempts, and any of them can be chosen and worked again" {
+  set_time_limit(2m)
+  tab = finish_first_attempt()
+  finish_second_attempt(tab)
+  expect shown(tab) == ["Attempt 2"] and tab.texts(css(".headline .badge")) == ["With hindsight"]
+  tab.click("Attempt 1")
+  expect totals(tab) == "6 1 1 1 3 2" and tab.count(css(".headline .badge")) == 0
+  work_again(tab, 6)
+  work(tab, 6, [
+    (6, "Lynmoor", "Normal"),
+    (6, "Rushden", "Warning"),
+    (9, "Quarley", "Normal"),
+    (12, "Fenwick", "Warning"),
+    (13, "Rushden", "Normal"),
+    (17, "Fenwick", "Normal"),
+  ])
+  expect tab.texts(css(".headline > *")) == ["You outdid the adviser.", "With hindsight"]
+  safer = "You troubled the towns less, but the adviser kept them safer."
+  three = [
+    "Attempt 1 | From the start | {safer} | 6 | 1 | 1 | 1 | 3 | 2 | 0",
+    "Attempt 2 With hindsight | From attempt 1, Mon 13:00 | {safer} | 6 | 1 | 1 | 1 | 2 | 1 | 0",
+    "Attempt 3 With hindsight | From attempt 1, Mon 12:00 | You outdid the adviser. | 10 | 0 | 0 | 0 | 0 | 0 | 0",
+  ]
+  expect rows(tab) == three
+
+  // The latest shows after a reload, and when an attempt is left.
+  tab.click("Attempt 2")
+  tab.reload()
+  expect shown(tab) == ["Attempt 3"]
+  tab.click("Attempt 1")
+  tab.click("Try it again")
+  pass_hours(tab, 3)
+  leave(tab)
+  expect shown(tab) == ["Attempt 3"] and rows(tab) == three
+
+  // This one has a different figure in each column.
+  tab.click("Try it again")
+  work(tab, 0, [
+    (0, "Cotter", "Warning"),
+    (1, "Cotter", "Normal"),
+    (2, "Cotter", "Warning"),
+    (2, "Quarley", "Warning"),
+    (3, "Cotter", "Normal"),
+    (4, "Cotter", "Warning"),
+    (8, "Quarley", "Normal"),
+  ])
+  expect rows(tab)[3]
+    == "Attempt 4 With hindsight | From the start | The adviser had the better shift. | 5 | 2 | 4 | 3 | 6 | 28 | 1"
+}
+
+// The attempts after the second are only worked for their last hour.
+fn finish_six() -> BrowserTab {
+  tab = open_old_shift(30)
+  finish_second_attempt(tab)
+  for _ in 3..=6 {
+    work_again(tab, 29)
+    tab.click("End the shift")
+  }
+
+  tab
+}
+
+test "a seventh attempt asks to drop the second, even when that's the one it's worked from" {
+  set_time_limit(2m)
+  tab = finish_six()
+  six = rows(tab)
+  tab.click("Attempt 2")
+  work_again(tab, 10)
+  expect tab.is_visible("Drop attempt 2?") and tab.is_focused("Keep it")
+  tab.click("Keep it")
+  expect clock(tab) == "Mon 16:00"
+  tab.click("Back to the debrief")
+  expect rows(tab) == six and six.size == 6
+
+  work_again(tab, 10)
+  tab.click("Drop it and begin")
+  expect clock(tab) == "Mon 16:00" and towns_at(tab, "warning") == ["Rushden"]
+  work(tab, 10, [])
+  expect listed(tab) == [1, 3, 4, 5, 6, 7].map(number => "Attempt {number}")
+  expect rows(tab)[..5] == six[..1] + six[2..]
+  expect rows(tab)[5].contains("| From attempt 2, Mon 16:00 |")
+
+  tab.click("New river")
+  tab.click("Leave")
+  tab.click("One storm")
+  tab.click("Start the shift")
+  work(tab, 0, [])
+  expect listed(tab) == [] and not tab.is_visible("With hindsight")
+  tab.click("Replay the shift")
+  expect tab.has_text(css("dialog hgroup"), "Attempt 1")
+}
+
+test "when two tabs both ask to make room, one yes takes the other's question away" {
+  set_time_limit(2m)
+  tab = finish_six()
+  other = open_tab("/")
+  for each_tab in [tab, other] { each_tab.click("Try it again") }
+  expect other.is_visible("Drop attempt 2?")
+  tab.click("Drop it and begin")
+  wait(1s)
+  expect clock(other) == "Mon 06:00" and other.count(css("dialog")) == 0
+
+  // It was dropped at once, so leaving doesn't bring it back, and there's now room.
+  leave(other)
+  wait(1s)
+  expect listed(tab) == [1, 3, 4, 5, 6].map(number => "Attempt {number}")
+  tab.click("Try it again")
+  expect clock(tab) == "Mon 06:00"
 }

@@ -1,13 +1,14 @@
 // The screen that follows a shift.
 import icons { Icon }
 import widgets/dialog
-import ../desk
-import ../rules/attempts { Attempt, Origin, most_kept, next_to_go }
+import ../rules/attempts { Attempt }
 import ../rules/review { review_shift }
 import ../rules/scenario { Scenario }
 import ../rules/score { Totals }
 import ../rules/verdict { headline }
+import ./attempt_list { AttemptList, Hindsight }
 import ./ledgers { AlarmLedger, FloodLedger, ReversalLedger, RunLedger }
+import ./questions
 import ./replay { Cue, Replay }
 import ./scorecards { Scorecards }
 import ./timeline { Timelines }
@@ -21,36 +22,13 @@ fn summary(totals: Totals) -> Text {
   "{record} You abandoned {totals.abandoned_floods.with_noun("flood", "floods")}."
 }
 
-// Begins another attempt, and only asks first if one has to be dropped for it.
-fn begin(take seen: List<Attempt>, origin: Origin?) {
-  number = next_to_go(seen) else return desk.begin(seen, origin)
-  if await dialog.confirm(
-    "Drop attempt {number}?",
-    detail: "Only {most_kept} attempts are kept. It will be dropped at once, to make room for the new one.",
-    accept: "Drop it and begin",
-    decline: "Keep it",
-    is_destructive: true,
-  ) {
-    desk.make_room_and_begin(seen, origin)
-  }
-}
-
-fn leave_river(take seen: List<Attempt>) {
-  if await dialog.confirm(
-    "Leave this debrief?",
-    detail: "None of your attempts at this river will be kept.",
-    accept: "Leave",
-    decline: "Stay",
-    is_destructive: true,
-  ) {
-    desk.drop_all(seen)
-  }
-}
-
 pub view Debrief(scenario: Scenario, finished: List<Attempt>) {
+  var chosen = finished[finished.size - 1].number
   var cue: Cue? = none
 
-  live attempt = finished[finished.size - 1]
+  // Another tab may have dropped the one that was chosen.
+  live attempt = finished.first_where(it => it.number == @chosen) else finished[finished.size - 1]
+  live has_several = finished.size > 1
   live review = review_shift(scenario, @attempt.shift)
   live settings = @attempt.shift.settings
 
@@ -59,20 +37,35 @@ pub view Debrief(scenario: Scenario, finished: List<Attempt>) {
       <div>
         <p>
           "Debrief · {scenario.river.name} · River {@settings.river} · {@settings.weather.label}"
+          if @has_several { " · Attempt {@attempt.number}" }
         </p>
-        <h1 tabindex="-1" autofocus>{headline(@review.trainee, @review.adviser)}</h1>
+        <div class="headline">
+          <h1 tabindex="-1" autofocus>{headline(@review.trainee, @review.adviser)}</h1>
+          if @attempt.has_hindsight() { <Hindsight/> }
+        </div>
         <p class="summary">{summary(@review.trainee)}</p>
       </div>
       <div class="controls">
         <button on.click={@cue = Cue { hour: 0, town: scenario.river.towns()[0] }}>
           <Icon name={icons.history}/>"Replay the shift"
         </button>
-        <button on.click={await begin(finished, none)}>
+        <button on.click={questions.begin(finished, none)}>
           <Icon name={icons.rotate_ccw}/>"Try it again"
         </button>
-        <button class="primary" on.click={await leave_river(finished)}>"New river"</button>
+        <button class="primary" on.click={questions.leave_river(finished)}>"New river"</button>
       </div>
     </header>
+    if @has_several {
+      <section class="panel ledger">
+        <h2>"Your attempts"</h2>
+        <AttemptList
+          scenario={scenario}
+          finished={finished}
+          chosen={@attempt.number}
+          on.choose={@chosen = value}
+        />
+      </section>
+    }
     <Scorecards trainee={@review.trainee} adviser={@review.adviser}/>
     <section>
       <h2>"What the river did, and what you each said"</h2>
@@ -107,7 +100,7 @@ pub view Debrief(scenario: Scenario, finished: List<Attempt>) {
       scenario={scenario}
       attempt={@attempt}
       cue={cue}
-      on.work_again={await begin(finished, value)}
+      on.work_again={questions.begin(finished, value)}
       on.close={@cue = none}
     />
   }

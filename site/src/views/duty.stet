@@ -8,6 +8,7 @@ import ../rules/scenario { Scenario }
 import ../rules/situation { situation_at }
 import ./board { Board }
 import ./commands { Action, Help, commands }
+import ./questions
 import ./station { LevelButtons, StationPanel }
 import ./top_bar { TopBar }
 import ./workspace { Workspace, town_after }
@@ -54,22 +55,9 @@ pub view Duty(scenario: Scenario, attempt: Attempt) {
     if not (key.repeat and action == :next_hour) { run(action) }
   }
 
-  action leave() {
-    skip if running
-
+  fn leave() {
     @is_playing = false
-    asked = copy attempt
-    kept = if asked.has_hindsight() { " Your finished attempts will be kept." } else { "" }
-    detail = "It won't be scored, and your calls so far will be lost.{kept}"
-    if await dialog.confirm(
-      "Leave this shift?",
-      detail: detail,
-      accept: "Leave",
-      decline: "Stay",
-      is_destructive: true,
-    ) {
-      desk.leave(asked)
-    }
+    questions.leave_shift(attempt)
   }
 
   <main id="screen" class="duty" on.keydown={press(event)}>
