@@ -1,7 +1,7 @@
 // The trainee's attempts at one exercise: those that are finished, and the one that's being worked.
 import json { Json }
 import ./level { Level }
-import ./shift { Shift }
+import ./shift { Shift, keeps_the_past }
 
 pub const most_kept = 6
 
@@ -36,6 +36,17 @@ pub type Attempts { pub readonly finished: List<Attempt>, pub readonly unfinishe
       and every at, attempt in old @finished { @finished[at] == attempt }
   }
 
+  // Until it's finished or left, an attempt isn't replaced, and its earlier hours keep their
+  // levels.
+  claim every method except [leave] {
+    if old @unfinished is some(was) {
+      @latest() is some(now)
+        and now.number == was.number
+        and now.origin == was.origin
+        and keeps_the_past(was.shift, now.shift)
+    }
+  }
+
 pub Attempts is Json
 
 pub fn Attempts.new() -> Attempts { Attempts { finished: [], unfinished: none } }
@@ -59,13 +70,18 @@ pub fn Attempts.latest(self) -> Attempt? {
 
 pub fn Attempts.move(edit self, town: Int, level: Level) {
   claim @finished == old @finished
+  claim if @unfinished is some(attempt) { attempt.shift.level(town) == level }
 
   if edit @unfinished is some(attempt) { attempt.shift.move(town, level) }
 }
 
 pub fn Attempts.advance(edit self, shown_hour: Int) {
-  // The attempt is never lost on its way to the list, and only joins it once.
-  claim @latest()?.number == (old self).latest()?.number
+  // Only the hour that's shown is ended, and the attempt joins the list once, after its last.
+  claim if old @unfinished is some(was) {
+    @latest() is some(now)
+      and now.shift.hour == was.shift.hour + if shown_hour == was.shift.hour { 1 } else { 0 }
+  }
+
   claim @finished.size
     == old @finished.size + if old @unfinished is not none and @unfinished is none { 1 } else { 0 }
 

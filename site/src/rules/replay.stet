@@ -1,5 +1,5 @@
 // Goes back to one hour of a finished shift.
-import ./adviser { look_alike }
+import ./adviser { advice_until, look_alike }
 import ./forecast { horizon }
 import ./review { review_shift }
 import ./scenario { Scenario, lead_in }
@@ -16,6 +16,11 @@ pub fn replay_at(scenario: Scenario, shift: Shift, hour: Int) -> Replay {
   claim result.now.hour == hour and result.now.log == scenario.revealed(hour)
   claim every town in scenario.river.towns() {
     result.now.advice.has(town) and result.now.forecasts.has(town)
+  }
+
+  claim every town, advice in result.now.advice {
+    advice_until(scenario, hour, town, shift.settings.safe_run) returns _
+      and advice_until(scenario, hour, town, shift.settings.safe_run).last() == advice
   }
 
   // Each town is at the level that was issued in that hour, and no later move can be read from it.

@@ -220,3 +220,40 @@ pub proof fn another_run_is_scored_as_if_chosen(scenario: Scenario, shift: Shift
   prove review.towns.map(town => town.score_with(safe_run))
     == wanted.towns.map(town => town.adviser.score)
 }
+
+// A score depends on the levels alone, so an attempt that was worked again from another scores just
+// as the same levels would if they'd been worked straight through.
+pub proof fn same_levels_score_the_same(scenario: Scenario, shift: Shift, other: Shift) {
+  require review_shift(scenario, shift) returns _ and review_shift(scenario, other) returns _
+  require shift.settings == other.settings
+  require every id in scenario.river.towns() {
+    every hour in 0..scenario.samples.size - lead_in {
+      shift.level_at(id, hour) == other.level_at(id, hour)
+    }
+  }
+
+  claim every at, town in review_shift(scenario, shift).towns {
+    twin = review_shift(scenario, other).towns[at]
+    town.trainee == twin.trainee and town.adviser == twin.adviser
+  }
+
+  claim review_shift(scenario, shift).trainee == review_shift(scenario, other).trainee
+  claim review_shift(scenario, shift).adviser == review_shift(scenario, other).adviser
+
+  (review, wanted) = (review_shift(scenario, shift), review_shift(scenario, other))
+  prove every at, _ in scenario.river.towns() {
+    review.towns[at].trainee.levels == wanted.towns[at].trainee.levels
+  }
+
+  prove every at, _ in scenario.river.towns() {
+    review.towns[at].evidence == wanted.towns[at].evidence
+  }
+
+  prove every at, _ in scenario.river.towns() {
+    review.towns[at].trainee == wanted.towns[at].trainee
+      and review.towns[at].adviser == wanted.towns[at].adviser
+  }
+
+  prove review.towns.map(town => town.trainee.score) == wanted.towns.map(town => town.trainee.score)
+  prove review.towns.map(town => town.adviser.score) == wanted.towns.map(town => town.adviser.score)
+}

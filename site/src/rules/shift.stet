@@ -18,7 +18,7 @@ pub type Shift { pub readonly settings: Settings, pub readonly hour: Int, orders
 
 pub Shift is Json
 
-spec fn keeps_the_past(was: Shift, now: Shift) -> Bool {
+pub spec fn keeps_the_past(was: Shift, now: Shift) -> Bool {
   now.settings == was.settings and now.hour >= was.hour and every town: Int {
     every hour in 0..was.hour { now.level_at(town, hour) == was.level_at(town, hour) }
   }
