@@ -249,11 +249,6 @@ pub proof fn same_levels_score_the_same(scenario: Scenario, shift: Shift, other:
     review.towns[at].evidence == wanted.towns[at].evidence
   }
 
-  prove every at, _ in scenario.river.towns() {
-    review.towns[at].trainee == wanted.towns[at].trainee
-      and review.towns[at].adviser == wanted.towns[at].adviser
-  }
-
   prove review.towns.map(town => town.trainee.score) == wanted.towns.map(town => town.trainee.score)
   prove review.towns.map(town => town.adviser.score) == wanted.towns.map(town => town.adviser.score)
 }
