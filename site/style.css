@@ -42,4 +42,5 @@ html, body { background: var(--paper); font-variant-numeric: tabular-nums }
 
 .controls { display: flex; flex-wrap: wrap; gap: 0.5rem; align-items: center }
 
-:root:has(.replay) { overflow: hidden }
+/* The debrief behind a replay doesn't scroll, and keeps its width so that it keeps its place. */
+:root:has(.replay) { overflow: hidden; scrollbar-gutter: stable }

@@ -283,3 +283,31 @@ test "when two tabs both ask to make room, one yes takes the other's question aw
   tab.click("Try it again")
   expect clock(tab) == "Mon 06:00"
 }
+
+test "the replay and six attempts fit a phone and a laptop" {
+  set_time_limit(2m)
+  tab = finish_six()
+  for (width, height) in [(1280, 800), (360, 640)] {
+    tab.resize(width, height)
+    expect not tab.overflows_horizontally(css("html")) and listed(tab).size == 6
+    expect not tab.overflows_horizontally(css("#attempts"))
+    tab.click("Replay the shift")
+    expect not tab.overflows_horizontally(css(".replay"))
+    if width == 1280 { expect tab.bounding_box(css(".sheet")).height <= 800.0 }
+
+    // A click on something that takes no focus leaves the replay open, and its keys working.
+    tab.click(css(".replay h1"))
+    tab.press("right")
+    expect clock(tab) == "Mon 07:00"
+    tab.press("escape")
+  }
+}
+
+test "random use of a debrief and its replay breaks nothing" {
+  set_time_limit(2m)
+  tab = open_old_shift(30)
+  work_again(tab, 29)
+  tab.click("End the shift")
+  if each(true, false) { replay_hour(tab, 28) }
+  tab.run_random_steps(40)
+}
