@@ -19,7 +19,7 @@ Levels are issued when the hour ends, so you can change your mind until then. On
 ### The replay
 **Replay the shift** opens the first hour. An hour on a town's timeline opens that hour with the town selected, and so does a row of "Every false alarm" or "Every reversal". A row of "Every flood" opens the hour before the flood began.
 
-The replay shows the map, chart, cards and duty log as they stood in that hour, with the levels that you issued in it. The adviser shows even if you worked alone. Any station can be selected, but nothing can be moved. The buttons, the slider and the left and right arrow keys step through the hours, and stop at the first and last. **Back to the debrief** or Escape closes it, and the debrief is as you left it.
+The replay shows the map, chart, cards and duty log as they stood in that hour, with the levels that you issued in it. The adviser shows even if you worked alone. Any station can be selected, but nothing can be moved. The buttons, the slider and the left and right arrow keys step through the hours, and stop at the first and last. J and K select towns, as in a shift. **Back to the debrief** or Escape closes it, and the debrief is as you left it.
 
 **Show the real water** adds the selected station's real level to its chart, through silences and the next 8 hours, up to the shift's end. The chart's scale grows if it has to, and nothing else changes. The switch is off whenever the replay opens.
 
@@ -28,8 +28,8 @@ The replay shows the map, chart, cards and duty log as they stood in that hour, 
 - While an attempt is unfinished, no tab shows a debrief or a replay, and no other attempt can begin. Leaving it asks first, and drops only that attempt, whose number goes to the next one. **New river** asks first, and drops them all.
 - Once two are finished, the debrief lists them, numbered as they finished, and choosing one shows its debrief. The latest shows after a reload, and when an attempt ends or is left. All but attempt 1 are marked "With hindsight".
 - Six are kept. Beginning another then asks to drop the earliest after attempt 1. A yes drops it at once, even if the new attempt is then left, and the others keep their numbers.
-- Which attempt is chosen, and any replay, belong to one tab and aren't saved. If another tab has changed the attempts before this one hears of it, a button or a yes that was meant for the old ones does nothing, and the tab catches up.
-- A shift that was saved before there were attempts opens as attempt 1.
+- Which attempt is chosen, and any replay, belong to one tab and aren't saved. If another tab has changed the attempts before this one hears of it, beginning, leaving or dropping one does nothing, and the tab catches up. A question goes if another tab changes the screen behind it.
+- A shift that was saved before there were attempts opens as attempt 1. The page of that time can't read attempts, so reload any tab that still has it.
 
 ## How it's scored
 The owner has settled these rules, and the adviser's below.
@@ -83,28 +83,35 @@ These are proved for every input, for calls that return.
 
 **The adviser never abandons a flood,** even one that a silent gauge hides.
 
-**The debrief scores what was said at the time.** Your levels are those that stood when each hour ended, and the adviser's are those that it gave in that hour. Notice, abandoned floods, false alarms, reversals, and unwarned and idle hours are just as "How it's scored" defines them, and each forecaster's totals add up their own towns. A replay with another safe run gives the totals that the adviser would have had if you'd chosen it. The headline weighs the totals as described, and never says that you did as well if you missed or abandoned more floods.
+**The debrief scores what was said at the time.** Your levels are those that stood when each hour ended, and the adviser's are those that it gave in that hour. Notice, abandoned floods, false alarms, reversals, and unwarned and idle hours are just as "How it's scored" defines them, and each forecaster's totals add up their own towns. Each row of "What patience costs" has the totals that the adviser would have had if you'd chosen that run. The headline weighs the totals as described, and never says that you did as well if you missed or abandoned more floods.
 
 **A move can't be backdated.** It changes no earlier hour and no other town. Nothing that's done to a shift changes its past or its settings. An hour ends only once, however many windows ask to end it.
 
-**Leaving a shift or starting it again needs a yes first,** even once it's over, and the briefing never replaces a shift that's saved.
+**A replay has only what was known in its hour, with the advice given then.** It's the board of that hour with the adviser in view, whatever came later and whatever a silent gauge hid. It has your levels of that hour and no later move, and both forecasters' levels are those that the debrief scores. The real water is worked out apart from it, and is the station's true level up to 8 hours on, or the shift's end.
+
+**A new attempt keeps its source's levels in every earlier hour,** however it's then worked. It begins with the source's levels of that hour and its settings, and has none of its later moves. One from the start begins all at normal. Two shifts with the same settings and the same levels in every hour get the same scores, so it scores just as if it had been worked straight through.
+
+**A finished attempt never changes, and is never dropped without a yes.** Only two things drop one: making room when six are kept, which drops the earliest after attempt 1 and no other, and leaving the river. Each needs a yes first, and does nothing unless the attempts are still those that it was given. No more than six are kept, and their numbers only go up.
+
+**An unfinished attempt is never replaced,** by the briefing or by another attempt. Leaving it needs a yes first, and drops nothing else.
 
 ### Where the proofs stop
-Apart from that last rule, they cover site/src/rules, from an exercise and a shift to the values that the views are given. They take the adviser's estimate as it is, so they say what follows from it, and not that it's right. These are only tested:
+Apart from the need for a yes, and the briefing replacing nothing, they cover site/src/rules, from an exercise and the attempts to the values that the views are given. They take the adviser's estimate as it is, so they say what follows from it, and not that it's right. These are only tested:
 - How good the estimates are. That includes learning travel times and shares, which leaves out silent hours, and taking a silent hill gauge to rise at least as fast as the hill gauges' average.
 - That the calls return on real exercises. An index, a sum or a `require` that isn't proved safe is checked at run time.
 - That all 999 rivers are trees, that in each weather they have fair floods and a town that's spared, and that no exercise's water or silences have changed, which a saved shift relies on.
 - The adviser's reasons, the duty log, the wording of the headline and the summary, and who did better on each scorecard.
-- That the page starts the shift that you chose, and gives the rules the right exercise, hour and run.
-- That desk.stet, which alone can write the saved shift, has no other way to replace it. Nor is it proved which question the yes answered.
+- That the page starts the shift that you chose, and gives the rules the right exercise, attempt, hour and run. That includes which hour and town a row or a timeline opens.
+- That desk.stet, which alone can write the saved attempts, has no other way to replace them, and that an older shift opens as attempt 1. Nor is it proved which question the yes answered.
+- That no tab shows a debrief or a replay while an attempt is unfinished, that the real water is only drawn when it's switched on, and the figures in the list of attempts.
 - All that's drawn, including that the cards, the chart and the map show what they're given and nothing unrevealed, and the dragging, keys, clock and saving. That includes a held N ending one hour.
 
 ## The code
 | Where | What |
 |-|-|
-| site/src/rules | Plain functions, with the claims about the exercise. `basin` and `weather` invent a `scenario`. `routing`, `forecast` and `stance` make up the `adviser`. `score`, `review` and `verdict` judge a `shift`. |
-| site/src/desk.stet | The saved shift. Everything else is worked out from it. |
-| site/src/views | The three screens, `briefing`, `duty` and `debrief`, and their parts. |
+| site/src/rules | Plain functions, with the claims about the exercise. `basin` and `weather` invent a `scenario`. `routing`, `forecast` and `stance` make up the `adviser`. `score`, `review` and `verdict` judge a `shift`. `replay` goes back to one of its hours, and `attempts` keeps several. |
+| site/src/desk.stet | The saved attempts. Everything else is worked out from them. |
+| site/src/views | The three screens, `briefing`, `duty` and `debrief`, the `replay` that covers the debrief, and their parts. `questions` asks before anything is dropped. |
 | proofs/found | Proofs that took a long search, which `stet prove` saves. |
 
-It uses Stet's look, extra/sortable, extra/data_table, icons, and the dialog, shortcuts and tooltips widgets. It leaves out toasts, which would cover a column and vanish, where the duty log stays. It leaves out tabs and extra/zoomable, since a forecaster needs the whole river, the chart and the board at once, and extra/panes, since the layout has to fold into one column on a phone.
+It uses Stet's look, extra/sortable, extra/data_table, icons, and the dialog, list_keys, shortcuts and tooltips widgets. It leaves out toasts, which would cover a column and vanish, where the duty log stays. It leaves out tabs and extra/zoomable, since a forecaster needs the whole river, the chart and the board at once, and attempts are compared side by side. It leaves out extra/panes, since the layout has to fold into one column on a phone.
