@@ -4,7 +4,7 @@ h2 { padding: 0.5rem 0.7rem 0; font-size: 1.05rem }
 
 p {
   display: grid;
-  grid-template-columns: auto 1fr;
+  grid-template-columns: minmax(4.9em, auto) 1fr;
   gap: 0.5rem;
   margin: 0 0 2px;
   padding: 0.2rem 0.35rem;

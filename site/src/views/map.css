@@ -42,8 +42,8 @@
   &.town .face { stroke: var(--level); stroke-width: 5; transition: stroke 0.3s }
   & .depth { fill: var(--water) }
   & .halo { fill: transparent; stroke-width: 2 }
-  &:hover .halo { stroke: var(--muted-foreground) }
-  &[aria-pressed=true] .halo { stroke: var(--foreground) }
+  &:hover .halo { stroke: var(--muted-foreground); stroke-dasharray: 2 3 }
+  &[aria-pressed=true] .halo { stroke: var(--foreground); stroke-dasharray: none }
   &:focus-visible .halo { stroke: var(--ring); stroke-width: 3.5 }
 }
 

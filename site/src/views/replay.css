@@ -50,7 +50,7 @@ header {
 
   & strong { font-size: 1.3rem; line-height: 1.2 }
   & span { font-size: 0.85rem }
-  & input { grid-column: 1 / -1; width: 100%; height: 1.2rem; min-height: 0; margin: 0 }
+  & input { grid-column: 1 / -1; width: 100%; height: 1.7rem; min-height: 0; margin: -0.25rem 0 }
 }
 
 @media (width < 68rem) {
