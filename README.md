@@ -16,6 +16,18 @@ It's written in Stet, and has no server. Stet's pages are experimental, and this
 
 Levels are issued when the hour ends, so you can change your mind until then. One press of N ends one hour, however long it's held. Your attempts are saved in the browser, and are the same in every tab. A browser that crashes may lose the last minute of them.
 
+### The order of the cards
+Each column is ordered by how near the water is to the town's flood line in the hour shown, in a shift and in a replay. From the top down, it has:
+1. Flooded towns, the deepest first, and then any at the line.
+2. Towns whose own gauge is silent.
+3. The rest, from the least room to the most.
+
+It goes by the centimeters on the card, and not by its bar, its ▲ or the adviser. Ties keep the river's order, from the hills down, and so do silent towns.
+
+The order is worked out afresh each hour. A town that's moved takes its place at once, wherever it was dropped, so cards can't be arranged by hand. The selection and the keyboard's focus stay with their town. J and K go through the towns from the hills down, whatever the order of the cards.
+
+**Open question for the owner:** is that the right place for a silent town? The ticket didn't give one. It may be under water, so it goes above every town that's known to be dry, whatever it last read. It goes under the towns that are known to be flooded, since those come first.
+
 ### The replay
 **Replay the shift** opens the first hour. An hour on a town's timeline opens that hour with the town selected, and so does a row of "Every false alarm" or "Every reversal". A row of "Every flood" opens the hour before the flood began.
 
