@@ -120,6 +120,9 @@ pub fn Situation.reads_flood(self, id: Int) -> Bool {
   @reading(id) is some(level) and level >= @river.stations[id].flood_line
 }
 
+// The centimeters left below the flood line, which are negative over it. A silence doesn't say.
+pub fn Situation.room(self, id: Int) -> Int? { @river.stations[id].flood_line - (try @reading(id)) }
+
 // How far the water has come from its usual level to the flood line, which is 100.
 pub fn Situation.percent_full(self, id: Int) -> Int? {
   // A silent gauge is never shown as an empty one.

@@ -23,8 +23,7 @@ pub fn trend(rise: Int) -> Text {
 
 // A station's reading, measured from its flood line.
 pub fn standing(now: Situation, id: Int) -> Text {
-  level = now.reading(id) else return "Gauge silent"
-  room = now.river.stations[id].flood_line - level
+  room = now.room(id) else return "Gauge silent"
   if room > 0 {
     "{room} cm below the line"
   } else if room == 0 {
