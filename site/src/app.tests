@@ -5,7 +5,7 @@ with test_tabs
 
 test "a shift begins with every town at normal" {
   tab = start_shift()
-  expect towns_at(tab, "normal") == ["Selwyn", "Penny", "Quarley", "Lynmoor", "Yarnton", "Bramwell"]
+  expect towns_at(tab, "normal") == ["Yarnton", "Selwyn", "Quarley", "Lynmoor", "Penny", "Bramwell"]
   expect tab.is_visible("Mon 06:00") and tab.is_visible("Hour 1 of 30")
 }
 

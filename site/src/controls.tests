@@ -97,7 +97,7 @@ test "each level has its key" {
   tab = start_shift()
   for (key, level) in [("4", "receding"), ("3", "warning"), ("2", "watch"), ("1", "normal")] {
     tab.press(key)
-    expect towns_at(tab, level).first() == "Selwyn"
+    expect towns_at(tab, level).find("Selwyn") == if level == "normal" { 1 } else { 0 }
   }
 }
 

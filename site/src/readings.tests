@@ -13,9 +13,10 @@ import ./helpers {
   card, lane, marker, move, pass_hours, start_on, start_shift, start_storm_train, start_with,
   towns_at,
 }
+import ./rules/columns { column }
 import ./rules/level { Level }
 import ./rules/scenario { Scenario, lead_in }
-import ./rules/shift { Settings }
+import ./rules/shift { Settings, Shift }
 import ./rules/situation { Situation, situation_at }
 import ./rules/weather { invent_scenario }
 
@@ -41,16 +42,17 @@ test "the map gives each reading, and never the level behind a silent gauge" {
 test "a card says how far its town is from the flood line" {
   tab = start_shift()
   pass_hours(tab, 8)
+  expect towns_at(tab, "normal") == ["Selwyn", "Quarley", "Yarnton", "Lynmoor", "Penny", "Bramwell"]
   expect tab.texts(css(".town-card .standing")) == [
     "Flooded by 11 cm",
-    "146 cm below the line",
     "37 cm below the line",
-    "134 cm below the line",
     "112 cm below the line",
+    "134 cm below the line",
+    "146 cm below the line",
     "155 cm below the line",
   ]
   expect tab.texts(css(".town-card .trend"))
-    == ["▲ 14 cm", "▲ 11 cm", "▲ 49 cm", "▲ 33 cm", "▲ 20 cm", "▲ 20 cm"]
+    == ["▲ 14 cm", "▲ 49 cm", "▲ 20 cm", "▲ 33 cm", "▲ 11 cm", "▲ 20 cm"]
   expect tab.count(css(".ripple")) == 1 and tab.count(css("[data-station=Selwyn] .ripple")) == 1
 }
 
@@ -307,7 +309,7 @@ test "a card's bar fills from the usual level to the flood line" {
   expect tab.texts(css("[data-town=Selwyn] .standing")) == ["At the flood line"]
 
   // That counts as a flood, and Quarley is over its line too.
-  expect tab.texts(css(".town-card.flooded button")) == ["Selwyn", "Quarley"]
+  expect tab.texts(css(".town-card.flooded button")) == ["Quarley", "Selwyn"]
 }
 
 test "a silent town is never shown as a low one" {
@@ -365,7 +367,10 @@ test "in every hour, the cards, the chart and the map show what the adviser work
   for town in towns { move(tab, scenario.river.stations[town].name, held.label) }
   for hour in 0..settings.weather.hours {
     now = situation_at(scenario, settings, hour)
-    advised = towns.map(town => now.advice[town].level).filter(level => level != held)
+    in_order = column(now, Shift(settings), :normal)
+    expect towns_at(tab, held.name) == in_order.map(town => scenario.river.stations[town].name)
+
+    advised = in_order.map(town => now.advice[town].level).filter(level => level != held)
     expect tab.texts(css(".town-card .level-tag")) == advised.map(it => "Adviser: {it.label}")
     expect tab.count(css(".town-card.silent")) == towns.count(town => now.reading(town) is none)
     expect tab.texts(css(".travel")) == learned_travel_times(now)

@@ -1,6 +1,7 @@
 // The four columns that towns are dragged between.
 import extra/sortable
 import ../desk
+import ../rules/columns { column }
 import ../rules/level { Level }
 import ../rules/shift { Shift }
 import ../rules/situation { Situation }
@@ -9,10 +10,12 @@ import ./words
 data Card { town: Int, name: Text }
 
 pub view Board(now: Situation, shift: Shift, edit selected: Int, on.hold: Bool) {
-  // A column keeps its towns in the river's order, so only the column that one is dropped in
-  // matters.
-  live cards = now.river.towns().map(town => Card { town, name: now.river.stations[town].name })
-  live columns = Level.all.map(level => @cards.filter(card => shift.level(card.town) == level))
+  // The readings set a column's order, so only the column that a town is dropped in matters.
+  live columns = Level.all.map(level => column(now, shift, level).map(town => Card {
+    town,
+    name: now.river.stations[town].name,
+  }))
+
   live board = sortable.board(@columns, card => card.town, card => card.name, on.move: drop(value))
   live is_held = @board.is_pressed or @board.holding is not none
 
@@ -52,7 +55,7 @@ pub view FixedBoard(now: Situation, shift: Shift, edit selected: Int) {
     for level in Level.all {
       <Lane level={level}>
         <ul class="fixed" aria-label={level.label}>
-          for town in now.river.towns().filter(town => shift.level(town) == level) {
+          for town in column(now, shift, level) {
             <li>
               <TownCard
                 now={now}

@@ -28,6 +28,12 @@ pub view Help(on.close) {
       "Only a warning counts as notice. Any times on the map are the adviser's estimates of how "
       "long the water takes."
     </p>
+    <p>
+      "Each column has the town nearest to flooding at the top, in a shift and in its replay. "
+      "Flooded towns come first, from the deepest, then any at the line, then any whose gauge is "
+      "silent, and then the rest, from the fewest centimeters of room to the most. "
+      "Ties go from the hills down, as J and K always do. Cards can't be arranged by hand."
+    </p>
     <div class="parts">
       <div>
         <h3>"What's scored"</h3>
