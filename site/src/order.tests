@@ -132,15 +132,28 @@ test "the selection and the focus stay with a town as it's passed, and a reload 
   expect_order_at_four(tab)
 }
 
+test "the focus follows a town into another column, and no other move takes it" {
+  control = each("Show Cotter", "Move Cotter")
+  tab = start_on(2, "One storm")
+  tab.focus(control)
+  tab.press("3")
+  expect towns_at(tab, "warning") == ["Cotter"] and tab.is_focused(control)
+  for key in ["j", "3"] { tab.press(key) }
+  expect towns_at(tab, "warning") == ["Cotter", "Quarley"] and tab.is_focused(control)
+  tab.click("Watch")
+  expect towns_at(tab, "watch") == ["Quarley"] and tab.is_focused("Watch")
+}
+
 test "a replay has each hour's order, and so does working again from it" {
   set_time_limit(2m)
   tab = warn_three()
   work(tab, 9, [])
   replay_hour(tab, 8)
   expect cards_at(tab, "normal") == river_2_at_two
+  tab.click("Show Quarley")
   tab.press("right")
   expect_order_at_three(tab)
-  tab.click("Show Quarley")
+  expect tab.is_focused("Show Quarley")
   tab.press("right")
   expect_order_at_four(tab)
   expect selected(tab) == "Quarley" and tab.is_focused("Show Quarley")

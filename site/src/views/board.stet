@@ -11,10 +11,8 @@ data Card { town: Int, name: Text }
 
 pub view Board(now: Situation, shift: Shift, edit selected: Int, on.hold: Bool) {
   // The readings set a column's order, so only the column that a town is dropped in matters.
-  live columns = Level.all.map(level => column(now, shift, level).map(town => Card {
-    town,
-    name: now.river.stations[town].name,
-  }))
+  live columns = Level.all.map(level => column(now, shift, level)
+    .map(town => Card { town, name: now.river.stations[town].name }))
 
   live board = sortable.board(@columns, card => card.town, card => card.name, on.move: drop(value))
   live is_held = @board.is_pressed or @board.holding is not none
@@ -30,7 +28,7 @@ pub view Board(now: Situation, shift: Shift, edit selected: Int, on.hold: Bool) 
     @selected = move.id
   }
 
-  <div class="board">
+  <Lanes now={now} shift={shift}>
     for at, level in Level.all key level {
       <Lane level={level}>
         <sortable.Column board={@board} index={at} label={level.label}>
@@ -46,12 +44,12 @@ pub view Board(now: Situation, shift: Shift, edit selected: Int, on.hold: Bool) 
         </sortable.Column>
       </Lane>
     }
-  </div>
+  </Lanes>
 }
 
 // The same columns for a replay, where a town can be selected but not moved.
 pub view FixedBoard(now: Situation, shift: Shift, edit selected: Int) {
-  <div class="board">
+  <Lanes now={now} shift={shift}>
     for level in Level.all {
       <Lane level={level}>
         <ul class="fixed" aria-label={level.label}>
@@ -69,7 +67,25 @@ pub view FixedBoard(now: Situation, shift: Shift, edit selected: Int) {
         </ul>
       </Lane>
     }
-  </div>
+  </Lanes>
+}
+
+view Lanes(now: Situation, shift: Shift, children: view()) {
+  live levels = now.river.towns().map(town => shift.level(town))
+
+  // A card keeps the focus within its column, but one that changes column is drawn anew. This
+  // starts before that draw, while the old card still has the focus.
+  task keep_focus {
+    restart on @levels
+
+    (label, _) = Window.find(".board :focus", "aria-label").first() else return
+    await next_draw()
+    if Window.find(".board :focus", "").is_empty() {
+      Window.focus_match(".board [aria-label='{label}']", 0)
+    }
+  }
+
+  <div class="board">children()</div>
 }
 
 view Lane(level: Level, children: view()) {
