@@ -1,5 +1,5 @@
 import test_tabs { css, open_tab, wait }
-import ./helpers { pass_hours, start_shift, start_storm_train }
+import ./helpers { card, pass_hours, start_on, start_shift, start_storm_train, towns_at }
 
 with test_tabs
 
@@ -35,4 +35,19 @@ test "a reversal's mark covers no level on a timeline" {
   levels = tab.bounding_boxes(css(".ribbon rect"))
   expect marks.size >= 3
   expect marks.all(mark => not levels.any(level => level.overlaps(mark)))
+}
+
+test "a phone's page doesn't scroll after a card that changes place" {
+  tab = start_on(2, "One storm")
+  tab.resize(390, 500)
+  pass_hours(tab, 9)
+
+  // Quarley's card is at the top of the window, and is about to be passed by two others.
+  tab.scroll_by(css("html"), 0.0, tab.bounding_box(card("Quarley")).y)
+  wait(1s)
+  top = tab.bounding_box(css(".board")).y
+  tab.press("n")
+  wait(1s)
+  expect top < 0.0 and towns_at(tab, "normal")[2] == "Quarley"
+  expect (tab.bounding_box(css(".board")).y - top).abs() < 1.0
 }

@@ -11,6 +11,8 @@
   & h2 { margin: 0 0 0.1rem; color: var(--level-ink); font-size: 1.05rem }
   & small { color: var(--muted-foreground); font-size: 0.72rem }
   & :global(ul) { flex: 1; align-content: start; gap: 4px; margin: 0; padding: 0.3rem 0.4rem 0.4rem }
+  /* Or the browser would scroll the page after a card that changes place. */
+  & :global(li) { overflow-anchor: none }
   & :global(.sortable-row) { gap: 0; padding: 3px 0.5rem 3px 0.1rem; background: var(--panel) }
   & :global(.sortable-row:has(.selected)) { border-color: var(--primary-text); box-shadow: 0 0 0 1px var(--primary-text) }
 }
