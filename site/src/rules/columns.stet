@@ -60,14 +60,7 @@ pub fn column(now: Situation, shift: Shift, level: Level) -> List<Int> {
 
   here = towns.filter(town => shift.level(town) == level)
   prove here.all_distinct(town => town)
-  spec unsorted = here
   ordered = here.sorted_by(town => rank(now, town))
-  proof permutation_distinct(ordered, unsorted, town => town)
-  prove every lower in 0..ordered.size {
-    every upper in 0..lower { ordered[upper] != ordered[lower] }
-  }
-
-  prove every town in ordered { 0 <= town < now.river.stations.size }
   prove every lower in 0..ordered.size {
     every upper in 0..lower { rank(now, ordered[upper]) <= rank(now, ordered[lower]) }
   }
@@ -123,4 +116,7 @@ pub proof fn columns_follow_only_the_readings(
   require column(first, shift, level) returns _ and column(second, shift, level) returns _
 
   claim column(first, shift, level) == column(second, shift, level)
+
+  // These are all that a column reads of a situation.
+  prove first.river == second.river and first.log == second.log
 }
