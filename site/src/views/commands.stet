@@ -28,6 +28,7 @@ pub view Help(on.close) {
       "Only a warning counts as notice. Any times on the map are the adviser's estimates of how "
       "long the water takes."
     </p>
+    <h3>"The order of the cards"</h3>
     <p>
       "Each column has the town nearest to flooding at the top, in a shift and in its replay. "
       "Flooded towns come first, from the deepest, then any at the line, then any whose gauge is "
