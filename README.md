@@ -107,6 +107,10 @@ These are proved for every input, for calls that return.
 
 **An unfinished attempt is never replaced,** by the briefing or by another attempt. Leaving it needs a yes first, and drops nothing else.
 
+**Every town is on the board just once, in the column of its level,** and each column is in the order that "The order of the cards" gives. So a town that's flooded or silent is never under one that reads below its line.
+
+**A column's order gives nothing away.** It's the same whether or not the adviser is shown, whatever comes later and whatever a silent gauge hides. A replay has the same columns as a shift that had the same levels in that hour.
+
 ### Where the proofs stop
 Apart from the need for a yes, and the briefing replacing nothing, they cover site/src/rules, from an exercise and the attempts to the values that the views are given. They take the adviser's estimate as it is, so they say what follows from it, and not that it's right. These are only tested:
 - How good the estimates are. That includes learning travel times and shares, which leaves out silent hours, and taking a silent hill gauge to rise at least as fast as the hill gauges' average.
@@ -116,12 +120,13 @@ Apart from the need for a yes, and the briefing replacing nothing, they cover si
 - That the page starts the shift that you chose, and gives the rules the right exercise, attempt, hour and run. That includes which hour and town a row or a timeline opens.
 - That desk.stet, which alone can write the saved attempts, has no other way to replace them, and that an older shift opens as attempt 1. Nor is it proved which question the yes answered.
 - That no tab shows a debrief or a replay while an attempt is unfinished, that the real water is only drawn when it's switched on, and the figures in the list of attempts.
+- That the selection and the focus stay with a town, and that dragging a card within its column changes nothing that's saved. The order is never saved, and neither the adviser nor the scoring reads it.
 - All that's drawn, including that the cards, the chart and the map show what they're given and nothing unrevealed, and the dragging, keys, clock and saving. That includes a held N ending one hour.
 
 ## The code
 | Where | What |
 |-|-|
-| site/src/rules | Plain functions, with the claims about the exercise. `basin` and `weather` invent a `scenario`. `routing`, `forecast` and `stance` make up the `adviser`. `score`, `review` and `verdict` judge a `shift`. `replay` goes back to one of its hours, and `attempts` keeps several. |
+| site/src/rules | Plain functions, with the claims about the exercise. `basin` and `weather` invent a `scenario`. `routing`, `forecast` and `stance` make up the `adviser`. `score`, `review` and `verdict` judge a `shift`. `columns` orders the board's cards. `replay` goes back to one of its hours, and `attempts` keeps several. |
 | site/src/desk.stet | The saved attempts. Everything else is worked out from them. |
 | site/src/views | The three screens, `briefing`, `duty` and `debrief`, the `replay` that covers the debrief, and their parts. `questions` asks before anything is dropped. |
 | proofs/found | Proofs that took a long search, which `stet prove` saves. |
