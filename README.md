@@ -77,15 +77,17 @@ If a flooded town shows ▲ but its estimate doesn't rise, the reason says that 
 - Estimates have no limits, so a few put a crest meters over the line, or go below zero.
 
 ## The rules that it keeps
-These are proved for every input, for calls that return.
+These are proved for every input, apart from the parts that "Where the proofs stop" lists. That the page never stops with an error is only tested.
 
 **Advice uses only readings already revealed.** If two exercises on the same river have shown the same readings, the board is given the same advice, estimates and travel times, whatever comes later and whatever a silent gauge hides. Later readings never change an earlier hour's advice. The board gets the present hour's advice for every town, or for none if you work alone.
 
-**A silent gauge is never treated as a low one.** While a gauge is silent, the estimate of its level never falls, and it sends no fall downstream. A town's estimate for a coming hour only falls if, one travel time earlier, a gauge directly upstream was reporting and wasn't seen to hold or rise. A town is on watch or warning whenever its gauge or one directly upstream is silent, and such an hour never counts toward standing down.
+**A silent gauge is never treated as a low one.** While a gauge is silent, the estimate of its level never falls, and the next town's estimate never falls on its account. A town is on watch or warning whenever its gauge or one directly upstream is silent, and such an hour never counts toward standing down. The real water may still be well above the estimate.
 
-**The adviser lowers a warning only after the chosen run of safe readings.** It lowers no level until it has had that many in a row, and the board and the debrief both use the run that the shift began with. A town is under warning in just the hours when its estimate, or a rise that's carried into its own silence, reaches the line within 6 hours, and those that follow until the run is full and no gauge upstream is silent, however far up. So a town that reads at or over its line always has a warning, and only a silence upstream makes a warning outlast a full run.
+**The adviser lowers a warning only after the chosen run of safe readings.** It lowers no level until it has had that many in a row, and the board and the debrief both use the run that the shift began with.
 
-**The adviser takes no town off normal without cause.** The only causes are an estimate that reaches the line within 8 hours, a silence there or directly upstream, and water that should rise by more than 3 cm to within 40 cm of the line, and any one is enough. After a full run, with an estimate that stays further off than that, a town on watch or receding goes back to normal, unless its card shows ▲.
+**The adviser warns just when a flood looks 6 hours off or less.** It goes by the town's estimate, or by the rise that the town's gauge showed as it went silent. So a town that reads at or over its line always has a warning. The warning ends as soon as the run of safe readings is full and no gauge upstream is silent, however far up.
+
+**The adviser takes no town off normal without cause.** There are three causes, and any one is enough: an estimate that reaches the line within 8 hours, a silence there or directly upstream, or water that should rise by more than 3 cm to within 40 cm of the line. A town on watch or receding goes back to normal after a full run of safe readings, if its estimate stays more than 40 cm below the line and its card shows no ▲.
 
 **The adviser never calls a rising town receding,** on the board or in the debrief. Nor does it give receding or normal while a town's estimate reaches the line within 8 hours. When a warning ends, the town goes to watch in either case, and otherwise to receding.
 
@@ -93,9 +95,9 @@ These are proved for every input, for calls that return.
 
 **Each flood at each town is scored exactly once.** For both forecasters, every flooded hour is in exactly one scored flood, and no flood is split or made up. The totals count it as just one of missed, abandoned, or warned throughout.
 
-**The adviser never abandons a flood,** even one that a silent gauge hides.
+**The adviser never abandons a flood.** Once it has given notice of one, the warning stays up until the flood is over, even if the gauge goes silent. It can still miss a flood, and leave a silent town at watch while it's under water.
 
-**The debrief scores what was said at the time.** Your levels are those that stood when each hour ended, and the adviser's are those that it gave in that hour. Notice, abandoned floods, false alarms, reversals, and unwarned and idle hours are just as "How it's scored" defines them, and each forecaster's totals add up their own towns. Each row of "What patience costs" has the totals that the adviser would have had if you'd chosen that run. The headline weighs the totals as described, and never says that you did as well if you missed or abandoned more floods.
+**The debrief scores what was said at the time.** Your levels are those that stood when each hour ended, and the adviser's are those that it gave in that hour. Notice, abandoned floods, false alarms, reversals, and unwarned and idle hours are just as "How it's scored" defines them, and each forecaster's totals add up their own towns. Each row of "What patience costs" has the totals that the adviser would have had if you'd chosen that run. Safety and trouble are weighed as "How it's scored" says, and the headline never says that you did as well if you missed or abandoned more floods.
 
 **A move can't be backdated.** It changes no earlier hour and no other town. Nothing that's done to a shift changes its past or its settings. An hour ends only once, however many windows ask to end it.
 
@@ -103,25 +105,28 @@ These are proved for every input, for calls that return.
 
 **A new attempt keeps its source's levels in every earlier hour,** however it's then worked. It begins with the source's levels of that hour and its settings, and has none of its later moves. One from the start begins all at normal. Two shifts with the same settings and the same levels in every hour get the same scores, so it scores just as if it had been worked straight through.
 
-**A finished attempt never changes, and is never dropped without a yes.** Only two things drop one: making room when six are kept, which drops the earliest after attempt 1 and no other, and leaving the river. Each needs a yes first, and does nothing unless the attempts are still those that it was given. No more than six are kept, and their numbers only go up.
+**A finished attempt never changes, and is never dropped without a yes.** Only two things drop one: making room when six are kept, which drops the earliest after attempt 1 and no other, and leaving the river. Each needs a yes first, and does nothing if the attempts have changed since the question was asked. No more than six are kept, and their numbers only go up.
 
-**An unfinished attempt is never replaced,** by the briefing or by another attempt. Leaving it needs a yes first, and drops nothing else.
+**An unfinished attempt is never replaced,** by the briefing or by another attempt. Leaving it needs a yes first, and drops no finished attempt. It isn't proved that the attempt is still the one that you were asked about, and with two tabs it may not be (see REVIEWS.md).
 
-**Every town is on the board just once, in the column of its level,** and each column is in the order that "The order of the cards" gives. So a town that's flooded or silent is never under one that reads below its line.
+**Every town is on the board just once, in the column of its level,** and each column is in the order that "The order of the cards" gives. So in any column, a town that's flooded or silent is never under one that reads below its line.
 
 **A column's order gives nothing away.** It's the same whether or not the adviser is shown, whatever comes later and whatever a silent gauge hides. A replay has the same columns as a shift that had the same levels in that hour.
 
 ### Where the proofs stop
-Apart from the need for a yes, and the briefing replacing nothing, they cover site/src/rules, from an exercise and the attempts to the values that the views are given. They take the adviser's estimate as it is, so they say what follows from it, and not that it's right. These are only tested:
+The proofs cover what's worked out in site/src/rules, and not how it's shown or saved. Outside that folder, they cover just two things: that a yes comes before an attempt is dropped, and that the briefing replaces nothing. They say what follows from the adviser's estimate, and not that it's right. These are only tested:
 - How good the estimates are. That includes learning travel times and shares, which leaves out silent hours, and taking a silent hill gauge to rise at least as fast as the hill gauges' average.
-- That the calls return on real exercises. An index, a sum or a `require` that isn't proved safe is checked at run time.
 - That all 999 rivers are trees, that in each weather they have fair floods and a town that's spared, and that no exercise's water or silences have changed, which a saved shift relies on.
-- The adviser's reasons, the duty log, the wording of the headline and the summary, and who did better on each scorecard.
+- Which headline you get, unless you missed or abandoned more floods than the adviser. So "You outdid the adviser" isn't proved to be deserved.
+- The adviser's reasons, the duty log, the summary, who did better on each scorecard, and how the debrief's tables and the list of attempts are filled in.
+- That no other town changes level when you make a move or end an hour. That's proved of a shift, but not of the attempt that holds it.
 - That the page starts the shift that you chose, and gives the rules the right exercise, attempt, hour and run. That includes which hour and town a row or a timeline opens.
-- That desk.stet, which alone can write the saved attempts, has no other way to replace them, and that an older shift opens as attempt 1. Nor is it proved which question the yes answered.
-- That no tab shows a debrief or a replay while an attempt is unfinished, that the real water is only drawn when it's switched on, and the figures in the list of attempts.
+- That a yes was the answer to the right question, that the page has no other way to replace the saved attempts, and that an older shift opens as attempt 1.
+- That no tab shows a debrief or a replay while an attempt is unfinished, and that the real water is only drawn when it's switched on.
 - That the selection and the focus stay with a town, and that dragging a card within its column changes nothing that's saved. The order is never saved, and neither the adviser nor the scoring reads it.
 - All that's drawn, including that the cards, the chart and the map show what they're given and nothing unrevealed, and the dragging, keys, clock and saving. That includes a held N ending one hour.
+
+No rule protects the browser's storage. Work can be lost without a yes if the browser crashes, if the save is damaged, if two tabs save at the same instant, or if a tab that still has the page from before attempts starts a shift.
 
 ## The code
 | Where | What |
