@@ -1,0 +1,115 @@
+// Where a dragged card lands.
+import test_tabs { BrowserTab, css, open_blank_tab, wait }
+import ./helpers { card, move, pass_hours, towns_at, work }
+
+with test_tabs
+
+type Hand = mouse | finger
+
+// Opens river 2 in one storm, in a window of this size.
+fn start(hand: Hand, width: Int, height: Int) -> BrowserTab {
+  tab = open_blank_tab()
+  if hand == :finger { tab.add_touch_screen() }
+  tab.resize(width, height)
+  tab.visit("/")
+  tab.type("River number", "2")
+  tab.click("One storm")
+  tab.click("Start the shift")
+  tab
+}
+
+// A column's whole colored box.
+fn box(level: Str) -> Text { css(".lane[data-level={level}]") }
+
+fn heading(level: Str) -> Text { css(".lane[data-level={level}] h2") }
+
+fn scroll_to_board(tab: BrowserTab) {
+  tab.scroll_by(css(".top-bar"), 0.0, tab.bounding_box(css(".board")).y - 150.0)
+  wait(300ms)
+}
+
+fn lift(tab: BrowserTab, hand: Hand, town: Str) {
+  if hand == :finger {
+    tab.finger_down(card(town), 40.0, 28.0)
+    wait(600ms)
+  } else {
+    tab.point_at(card(town), 40.0, 28.0)
+    tab.pointer_down()
+    tab.point_at(card(town), 50.0, 28.0)
+  }
+}
+
+fn carry(tab: BrowserTab, hand: Hand, target: Str, x: F64, y: F64) {
+  if hand == :finger { tab.finger_move(target, x, y) } else { tab.point_at(target, x, y) }
+  wait(50ms)
+}
+
+fn carry_to_middle(tab: BrowserTab, hand: Hand, target: Str) {
+  size = tab.bounding_box(target)
+  carry(tab, hand, target, size.width / 2.0, size.height / 2.0)
+}
+
+fn let_go(tab: BrowserTab, hand: Hand) {
+  if hand == :finger { tab.finger_up() } else { tab.pointer_up() }
+  wait(300ms)
+}
+
+fn lift_quarley_from(tab: BrowserTab, hand: Hand, level: Str) {
+  move(tab, "Quarley", level)
+  scroll_to_board(tab)
+  lift(tab, hand, "Quarley")
+}
+
+test "on a phone, a town that's dropped on the word Warning is warned" {
+  set_time_limit(2m)
+  tab = start(:finger, 390, 844)
+  pass_hours(tab, 6)
+  lift_quarley_from(tab, :finger, "Watch")
+  carry_to_middle(tab, :finger, heading("warning"))
+  let_go(tab, :finger)
+  expect towns_at(tab, "warning") == ["Quarley"]
+  work(tab, 6, [])
+  tab.resize(1280, 800)
+  expect tab.texts(css("#floods td")).chunks(6).list().map(row => "{row[0]} {row[4]}")
+    == ["Quarley 1 h", "Rushden Missed", "Fenwick Missed"]
+}
+
+test "a column's heading, its top and its foot all belong to it" {
+  set_time_limit(2m)
+  (hand, width) =
+    each((Hand.finger, 360), (Hand.finger, 430), (Hand.mouse, 500), (Hand.mouse, 1366))
+  tab = start(hand, width, 844)
+  pass_hours(tab, 6)
+  lift_quarley_from(tab, hand, "Watch")
+  carry_to_middle(tab, hand, heading("receding"))
+  let_go(tab, hand)
+  expect towns_at(tab, "receding") == ["Quarley"]
+
+  lift_quarley_from(tab, hand, "Normal")
+  carry(tab, hand, box("warning"), 60.0, 3.0)
+  let_go(tab, hand)
+  expect towns_at(tab, "warning") == ["Quarley"]
+
+  lift_quarley_from(tab, hand, "Watch")
+  carry(tab, hand, box("normal"), 60.0, tab.bounding_box(box("normal")).height - 3.0)
+  let_go(tab, hand)
+  expect towns_at(tab, "normal").size == 6
+}
+
+test "a card that's let go away from the board goes back, though it can still be brought in" {
+  set_time_limit(2m)
+  tab = start(:mouse, 1366, 768)
+  move(tab, "Cotter", "Warning")
+  for away in [".map-frame", ".clock", ".station", ".logbook"] {
+    lift(tab, :mouse, "Cotter")
+    carry_to_middle(tab, :mouse, css(away))
+    let_go(tab, :mouse)
+    expect towns_at(tab, "warning") == ["Cotter"]
+  }
+
+  lift(tab, :mouse, "Cotter")
+  carry_to_middle(tab, :mouse, css(".map-frame"))
+  carry_to_middle(tab, :mouse, box("watch"))
+  let_go(tab, :mouse)
+  expect towns_at(tab, "watch") == ["Cotter"]
+}
