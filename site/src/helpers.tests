@@ -46,6 +46,9 @@ pub fn card(town: Str) -> Text { css(".town-card[data-town={town}]") }
 
 pub fn marker(station: Str) -> Text { css(".marker[data-station='{station}']") }
 
+// What a screen reader was last told of a card.
+pub fn told(tab: BrowserTab) -> Text { tab.texts(css("[aria-live]")).join("") }
+
 // Moves a town with the buttons above its chart.
 pub fn move(tab: BrowserTab, town: Str, level: Str) {
   tab.click("Show {town}")
