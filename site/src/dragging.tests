@@ -1,6 +1,8 @@
 // Where a dragged card lands.
-import test_tabs { BrowserTab, css, open_blank_tab, wait }
-import ./helpers { card, move, pass_hours, towns_at, work }
+import random
+import test_tabs { BoundingBox, BrowserTab, css, open_blank_tab, wait }
+import ./helpers { card, level_of, move, pass_hours, river_2_towns, towns_at, work }
+import ./rules/level { Level }
 
 with test_tabs
 
@@ -112,4 +114,61 @@ test "a card that's let go away from the board goes back, though it can still be
   carry_to_middle(tab, :mouse, box("watch"))
   let_go(tab, :mouse)
   expect towns_at(tab, "watch") == ["Cotter"]
+}
+
+fn covers(area: BoundingBox, x: F64, y: F64) -> Bool {
+  area.x <= x < area.x + area.width and area.y <= y < area.y + area.height
+}
+
+// The column that's seen at this point of the window. The top bar hides what scrolls under it.
+fn column_seen_at(tab: BrowserTab, x: F64, y: F64) -> Level? {
+  if covers(tab.bounding_box(css(".top-bar")), x, y) { return none }
+  Level.all[try tab.bounding_boxes(css(".lane")).find_where(area => covers(area, x, y))]
+}
+
+// A point that's just inside or just outside one of this box's edges.
+fn near_an_edge(edit rng: random.Rng, area: BoundingBox) -> (F64, F64) {
+  inset = if rng.chance(0.7) { 2.0 } else { -3.0 }
+  x = area.x + 12.0 + rng.float() * (area.width - 24.0)
+  y = area.y + 12.0 + rng.float() * (area.height - 24.0)
+  match rng.below(4) {
+    0 => (x, area.y + inset)
+    1 => (x, area.y + area.height - inset)
+    2 => (area.x + inset, y)
+    else => (area.x + area.width - inset, y)
+  }
+}
+
+test "wherever a card is let go, it goes to the column that's there, or keeps its level" {
+  set_time_limit(3m)
+  (hand, width, height) = each(
+    (Hand.finger, 320, 640),
+    (Hand.finger, 390, 844),
+    (Hand.finger, 844, 390),
+    (Hand.mouse, 500, 700),
+    (Hand.mouse, 900, 900),
+    (Hand.mouse, 1366, 768),
+  )
+  tab = start(hand, width, height)
+  pass_hours(tab, 6)
+  bar = tab.bounding_box(css(".top-bar"))
+  var rng = random.new(width)
+  for _ in 0..16 {
+    town = river_2_towns[rng.below(6)]
+    before = level_of(tab, town)
+    tab.scroll_by(css(".top-bar"), 0.0, tab.bounding_box(card(town)).y - F64(height) / 2.0)
+    wait(300ms)
+    lift(tab, hand, town)
+    (near_x, near_y) = near_an_edge(edit rng, tab.bounding_boxes(css(".lane"))[rng.below(4)])
+    (x, y) = if 0.0 < near_y < F64(height) and rng.chance(0.75) {
+      (near_x, near_y)
+    } else {
+      (rng.float() * F64(width), rng.float() * F64(height))
+    }
+
+    carry(tab, hand, css(".top-bar"), x - bar.x, y - bar.y)
+    aim = column_seen_at(tab, x, y) else before
+    let_go(tab, hand)
+    expect level_of(tab, town) == aim
+  }
 }

@@ -1,5 +1,6 @@
 // Steps that the page tests share.
 import test_tabs { BrowserTab, css, open_tab }
+import ./rules/level { Level }
 import ./rules/shift { Settings }
 
 // Opens river 1 in one storm. From the hills down, its towns are Selwyn, Penny, Quarley, Lynmoor,
@@ -18,6 +19,8 @@ pub fn start_on(river: Int, weather: Str) -> BrowserTab {
   tab.click("Start the shift")
   tab
 }
+
+pub const river_2_towns: List<Text> = ["Cotter", "Quarley", "Rushden", "Lynmoor", "Marlby", "Fenwick"]
 
 // Opens river 212, where Dunmere's gauge fails just before it floods.
 pub fn start_storm_train() -> BrowserTab { start_on(212, "Storm train") }
@@ -38,6 +41,11 @@ pub fn pass_hours(tab: BrowserTab, hours: Int) {
 
 pub fn towns_at(tab: BrowserTab, level: Str) -> List<Text> {
   tab.texts(css(".lane[data-level={level}] .town-card button"))
+}
+
+pub fn level_of(tab: BrowserTab, town: Str) -> Level {
+  name = tab.attribute(css(".lane:has([data-town={town}])"), "data-level") else ""
+  Level.from_name(name) else panic("every column has a level")
 }
 
 pub fn lane(level: Str) -> Text { css(".lane[data-level={level}] ul") }
