@@ -16,6 +16,14 @@ It's written in Stet, and has no server. Stet's pages are experimental, and this
 
 Levels are issued when the hour ends, so you can change your mind until then. One press of N ends one hour, however long it's held. Your attempts are saved in the browser, and are the same in every tab. A browser that crashes may lose the last minute of them.
 
+### Moving a card
+- **A dragged town goes to the column that the pointer or finger is over when it's let go.** That's the whole colored box, with its heading and edges. A finger rests on a card to lift it, or takes it by its handle, and the page scrolls when it's carried near the window's edge.
+- **To call off a drag,** let go outside the four columns, or press Escape. The town keeps its level. The strips between the columns count as outside, and so does the top bar when a column has scrolled under it.
+- **By the keys,** Space or Enter on a card's handle picks it up and drops it, Left and Right choose a column, and Escape or Tab puts it back.
+- **By two taps,** tap the handle, and then a column below its heading. A tap anywhere else puts it back.
+
+While a card is held, the column that it would land in is outlined, and marks the place that it would take. A screen reader is told the town and that column as the card is picked up, carried, dropped or put back, and is given no place in the column.
+
 ### The order of the cards
 Each column is ordered by how near the water is to the town's flood line in the hour shown, in a shift and in a replay. From the top down, it has:
 1. Flooded towns, the deepest first, and then any at the line.
@@ -123,6 +131,7 @@ The proofs cover what's worked out in site/src/rules, and not how it's shown or 
 - That the page starts the shift that you chose, and gives the rules the right exercise, attempt, hour and run. That includes which hour and town a row or a timeline opens.
 - That a yes was the answer to the right question, that the page has no other way to replace the saved attempts, and that an older shift opens as attempt 1.
 - That no tab shows a debrief or a replay while an attempt is unfinished, and that the real water is only drawn when it's switched on.
+- That a dragged town goes to the column that it's let go over or else keeps its level, and that what a screen reader is told of a card agrees with the board. No real phone or screen reader has been tried.
 - That the selection and the focus stay with a town, and that dragging a card within its column changes nothing that's saved. The order is never saved, and neither the adviser nor the scoring reads it.
 - All that's drawn, including that the cards, the chart and the map show what they're given and nothing unrevealed, and the dragging, keys, clock and saving. That includes a held N ending one hour.
 
@@ -133,7 +142,7 @@ No rule protects the browser's storage. Work can be lost without a yes if the br
 |-|-|
 | site/src/rules | Plain functions, with the claims about the exercise. `basin` and `weather` invent a `scenario`. `routing`, `forecast` and `stance` make up the `adviser`. `score`, `review` and `verdict` judge a `shift`. `columns` orders the board's cards. `replay` goes back to one of its hours, and `attempts` keeps several. |
 | site/src/desk.stet | The saved attempts. Everything else is worked out from them. |
-| site/src/views | The three screens, `briefing`, `duty` and `debrief`, the `replay` that covers the debrief, and their parts. `questions` asks before anything is dropped. |
+| site/src/views | The three screens, `briefing`, `duty` and `debrief`, the `replay` that covers the debrief, and their parts. `carrying` follows a card that's in hand, and `questions` asks before anything is dropped. |
 | proofs/found | Proofs that took a long search, which `stet prove` saves. |
 
-It uses Stet's look, extra/sortable, extra/data_table, icons, and the dialog, list_keys, shortcuts and tooltips widgets. It leaves out toasts, which would cover a column and vanish, where the duty log stays. It leaves out tabs and extra/zoomable, since a forecaster needs the whole river, the chart and the board at once, and attempts are compared side by side. It leaves out extra/panes, since the layout has to fold into one column on a phone.
+It uses Stet's look, extra/sortable/dragging, extra/data_table, icons, and the dialog, list_keys, shortcuts and tooltips widgets. It leaves out extra/sortable's board, which is for lists that are ordered by hand: that drops a card in the nearest list, however far off, and announces places that a card wouldn't take here. It leaves out toasts, which would cover a column and vanish, where the duty log stays. It leaves out tabs and extra/zoomable, since a forecaster needs the whole river, the chart and the board at once, and attempts are compared side by side. It leaves out extra/panes, since the layout has to fold into one column on a phone.

@@ -1,6 +1,6 @@
 // What a screen reader is told of a card that's being moved.
 import random
-import test_tabs { BrowserTab, css }
+import test_tabs { BrowserTab, open_tab, wait }
 import ./helpers { level_of, move, pass_hours, river_2_towns, start_on, told, towns_at }
 import ./rules/columns { column }
 import ./rules/level { Level }
@@ -46,6 +46,22 @@ test "no move within a column is announced, and a town that's put back is" {
   for key in ["space", "right", "escape"] { tab.press(key) }
   expect_told(tab, "Fenwick", "Normal", 1)
   expect towns_at(tab, "normal")[0] == "Fenwick"
+}
+
+test "nothing untrue is left to be read when another tab moves the town" {
+  tab = start_on(2, "One storm")
+  other = open_tab("/")
+  tab.press_in("Move Cotter", "space")
+  other.press("3")
+  wait(1s)
+  expect told(tab).starts_with("Picked up Cotter in Warning.")
+  tab.press("space")
+  expect told(tab) == "Dropped Cotter in Warning." and towns_at(tab, "warning") == ["Cotter"]
+  for key in ["2", "3"] {
+    other.press(key)
+    wait(1s)
+    expect told(tab) == ""
+  }
 }
 
 // The place that a town has in this column, or would take there.

@@ -1,7 +1,7 @@
 // Where a dragged card lands.
 import random
-import test_tabs { BoundingBox, BrowserTab, css, open_blank_tab, wait }
-import ./helpers { card, level_of, move, pass_hours, river_2_towns, towns_at, work }
+import test_tabs { BoundingBox, BrowserTab, becomes_true, css, open_blank_tab, wait }
+import ./helpers { card, lane, level_of, move, pass_hours, river_2_towns, told, towns_at, work }
 import ./rules/level { Level }
 
 with test_tabs
@@ -13,6 +13,7 @@ fn start(hand: Hand, width: Int, height: Int) -> BrowserTab {
   tab = open_blank_tab()
   if hand == :finger { tab.add_touch_screen() }
   tab.resize(width, height)
+  tab.set_frame_rate(20)
   tab.visit("/")
   tab.type("River number", "2")
   tab.click("One storm")
@@ -53,8 +54,10 @@ fn carry_to_middle(tab: BrowserTab, hand: Hand, target: Str) {
 
 fn let_go(tab: BrowserTab, hand: Hand) {
   if hand == :finger { tab.finger_up() } else { tab.pointer_up() }
-  wait(300ms)
 }
+
+// The columns that are showing a place for the held card.
+fn offered(tab: BrowserTab) -> List<Text> { tab.texts(css(".lane:has(#landing) h2")) }
 
 fn lift_quarley_from(tab: BrowserTab, hand: Hand, level: Str) {
   move(tab, "Quarley", level)
@@ -104,16 +107,97 @@ test "a card that's let go away from the board goes back, though it can still be
   move(tab, "Cotter", "Warning")
   for away in [".map-frame", ".clock", ".station", ".logbook"] {
     lift(tab, :mouse, "Cotter")
+    carry_to_middle(tab, :mouse, box("receding"))
+    expect offered(tab) == ["Receding"] and told(tab) == "Cotter is over Receding."
     carry_to_middle(tab, :mouse, css(away))
+    expect offered(tab) == ["Warning"]
+    expect told(tab) == "Cotter is off the board, and would go back to Warning."
     let_go(tab, :mouse)
-    expect towns_at(tab, "warning") == ["Cotter"]
+    expect towns_at(tab, "warning") == ["Cotter"] and offered(tab) == []
+    expect told(tab) == "Canceled. Cotter is back in Warning."
   }
 
   lift(tab, :mouse, "Cotter")
   carry_to_middle(tab, :mouse, css(".map-frame"))
   carry_to_middle(tab, :mouse, box("watch"))
   let_go(tab, :mouse)
-  expect towns_at(tab, "watch") == ["Cotter"]
+  expect towns_at(tab, "watch") == ["Cotter"] and told(tab) == "Dropped Cotter in Watch."
+}
+
+test "a phone's page scrolls under a held card, down to the last column and back" {
+  set_time_limit(2m)
+  tab = start(:finger, 390, 500)
+  scroll_to_board(tab)
+  lift(tab, :finger, "Fenwick")
+  expect tab.bounding_box(box("receding")).y > 490.0
+  carry(tab, :finger, css(".top-bar"), 280.0, 495.0)
+  expect becomes_true(5s, () => tab.bounding_box(box("receding")).y < 300.0)
+  carry_to_middle(tab, :finger, box("receding"))
+  let_go(tab, :finger)
+  expect towns_at(tab, "receding") == ["Fenwick"] and tab.bounding_box(box("watch")).y < 0.0
+  lift(tab, :finger, "Fenwick")
+  carry(tab, :finger, css(".top-bar"), 280.0, 5.0)
+  expect becomes_true(5s, () => tab.bounding_box(box("watch")).y > 100.0)
+}
+
+test "a finger that doesn't rest on a card scrolls the page, unless it's on the handle" {
+  tab = start(:finger, 390, 844)
+  top = tab.bounding_box(css(".board")).y
+  tab.finger_down(card("Fenwick"), 40.0, 28.0)
+  carry(tab, :finger, card("Fenwick"), 40.0, -200.0)
+  let_go(tab, :finger)
+  expect tab.bounding_box(css(".board")).y < top and told(tab) == ""
+  tab.finger_down("Move Fenwick", 16.0, 16.0)
+  carry_to_middle(tab, :finger, heading("watch"))
+  let_go(tab, :finger)
+  expect towns_at(tab, "watch") == ["Fenwick"]
+}
+
+test "a drag that's interrupted, or called off by Escape, leaves no card in hand" {
+  tab = start(:finger, 1366, 768)
+  lift(tab, :finger, "Fenwick")
+  carry_to_middle(tab, :finger, box("watch"))
+  tab.cancel_touch()
+  expect told(tab) == "Canceled. Fenwick is back in Normal."
+
+  // The button comes up over the handle that it went down on, which mustn't count as a click.
+  tab.point_at("Move Cotter", 16.0, 16.0)
+  tab.pointer_down()
+  carry_to_middle(tab, :mouse, box("watch"))
+  tab.press("escape")
+  carry_to_middle(tab, :mouse, "Move Cotter")
+  let_go(tab, :mouse)
+  expect told(tab) == "Canceled. Cotter is back in Normal."
+  expect towns_at(tab, "normal").size == 6 and offered(tab) == []
+}
+
+test "the help says how to call off a drag" {
+  tab = start(:mouse, 1366, 768)
+  tab.click("Help")
+  expect tab.has_text(css(".help p"), "To call off a drag, let go outside the four columns")
+}
+
+fn tap(tab: BrowserTab, hand: Hand, target: Str) {
+  if hand == :finger { tab.tap(target) } else { tab.click(target) }
+}
+
+test "a town is moved by tapping its handle and then a column, and a tap elsewhere puts it back" {
+  (hand, width) = each((Hand.finger, 390), (Hand.mouse, 1366))
+  tab = start(hand, width, 844)
+  for target in ["Move Cotter", lane("warning")] { tap(tab, hand, target) }
+  expect towns_at(tab, "warning") == ["Cotter"] and tab.is_focused("Move Cotter")
+  for (town, target) in [("Quarley", card("Cotter")), ("Marlby", "Move Cotter")] {
+    tap(tab, hand, "Move {town}")
+    tap(tab, hand, target)
+    expect told(tab) == "Dropped {town} in Warning." and level_of(tab, town) == :warning
+    expect tab.texts(css(".selected button")) == [town]
+  }
+
+  for target in [heading("watch"), css(".clock")] {
+    tap(tab, hand, "Move Cotter")
+    tap(tab, hand, target)
+    expect told(tab) == "Canceled. Cotter is back in Warning." and towns_at(tab, "watch") == []
+  }
 }
 
 fn covers(area: BoundingBox, x: F64, y: F64) -> Bool {
@@ -158,6 +242,7 @@ test "wherever a card is let go, it goes to the column that's there, or keeps it
     before = level_of(tab, town)
     tab.scroll_by(css(".top-bar"), 0.0, tab.bounding_box(card(town)).y - F64(height) / 2.0)
     wait(300ms)
+    columns = tab.bounding_boxes(css(".lane")).map(area => area.height)
     lift(tab, hand, town)
     (near_x, near_y) = near_an_edge(edit rng, tab.bounding_boxes(css(".lane"))[rng.below(4)])
     (x, y) = if 0.0 < near_y < F64(height) and rng.chance(0.75) {
@@ -168,7 +253,9 @@ test "wherever a card is let go, it goes to the column that's there, or keeps it
 
     carry(tab, hand, css(".top-bar"), x - bar.x, y - bar.y)
     aim = column_seen_at(tab, x, y) else before
+    expect offered(tab) == [aim.label] and told(tab).contains(aim.label)
+    expect tab.bounding_boxes(css(".lane")).map(area => area.height) == columns
     let_go(tab, hand)
-    expect level_of(tab, town) == aim
+    expect level_of(tab, town) == aim and told(tab).ends_with("in {aim.label}.")
   }
 }

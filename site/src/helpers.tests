@@ -20,7 +20,9 @@ pub fn start_on(river: Int, weather: Str) -> BrowserTab {
   tab
 }
 
-pub const river_2_towns: List<Text> = ["Cotter", "Quarley", "Rushden", "Lynmoor", "Marlby", "Fenwick"]
+pub const river_2_towns: List<Text> = [
+  "Cotter", "Quarley", "Rushden", "Lynmoor", "Marlby", "Fenwick",
+]
 
 // Opens river 212, where Dunmere's gauge fails just before it floods.
 pub fn start_storm_train() -> BrowserTab { start_on(212, "Storm train") }

@@ -10,20 +10,59 @@
   & header { display: flex; flex-wrap: wrap; gap: 0 0.5rem; align-items: baseline; padding: 0.4rem 0.6rem 0.15rem }
   & h2 { margin: 0 0 0.1rem; color: var(--level-ink); font-size: 1.05rem }
   & small { color: var(--muted-foreground); font-size: 0.72rem }
-  & :global(ul) { flex: 1; align-content: start; gap: 4px; margin: 0; padding: 0.3rem 0.4rem 0.4rem }
+  & ul { display: flex; flex: 1; flex-direction: column; gap: 4px; margin: 0; padding: 0.3rem 0.4rem 0.4rem; list-style: none }
   /* Or the browser would scroll the page after a card that changes place. */
-  & :global(li) { overflow-anchor: none }
-  & :global(.sortable-row) { gap: 0; padding: 3px 0.5rem 3px 0.1rem; background: var(--panel) }
-  & :global(.sortable-row:has(.selected)) { border-color: var(--primary-text); box-shadow: 0 0 0 1px var(--primary-text) }
+  & li { margin: 0; border-radius: var(--radius); overflow-anchor: none }
+  &:has(#landing) { outline: 2px solid var(--level) }
 }
 
-.fixed {
+.movable, .fixed li {
+  border: 1px solid var(--rule);
+  border-radius: var(--radius);
+  background: var(--panel);
+
+  &:has(.selected) { border-color: var(--primary-text); box-shadow: 0 0 0 1px var(--primary-text) }
+}
+
+.cards { display: flex; flex: 1; flex-direction: column }
+.fixed li { padding: 3px 0.6rem; cursor: pointer }
+
+.movable {
+  display: flex;
+  align-items: center;
+  padding: 3px 0.5rem 3px 0.1rem;
+  cursor: grab;
+  user-select: none;
+  -webkit-user-select: none;
+  -webkit-touch-callout: none;
+
+  &.held { box-shadow: 0 6px 20px #0005 }
+}
+
+.vacant { height: var(--height) }
+/* The pointer has to find the column through the card. */
+.vacant .movable { position: fixed; top: var(--y); left: var(--x); z-index: 4; width: var(--width); pointer-events: none }
+.board:has(.vacant) { cursor: grabbing }
+
+.handle {
   display: grid;
-  list-style: none;
+  flex: none;
+  place-items: center;
+  width: 2rem;
+  height: 2rem;
+  border-radius: 6px;
+  outline-offset: -2px;
+  background: none;
+  color: var(--muted-foreground);
+  font-size: 1.2rem;
+  cursor: grab;
+  touch-action: none;
 
-  & li { margin: 0; padding: 3px 0.6rem; border: 1px solid var(--rule); border-radius: var(--radius); background: var(--panel); cursor: pointer }
-  & li:has(.selected) { border-color: var(--primary-text); box-shadow: 0 0 0 1px var(--primary-text) }
+  &:hover, &[aria-pressed=true] { color: var(--foreground) }
 }
+
+#landing { outline: 2px dashed var(--level); outline-offset: -2px; scroll-margin-block: 9rem 2rem }
+.gap { display: grid; place-items: center; height: 2.9rem; color: var(--level-ink); font-size: 0.9rem; font-weight: 700 }
 
 .town-card {
   position: relative;
@@ -59,6 +98,8 @@
 @media (width < 56rem) {
   .board { grid-template-columns: repeat(2, minmax(0, 1fr)); gap: 0.4rem }
   .lane { min-height: 8rem }
+  /* With two rows of columns, a gap that took any room would push the lower row about. */
+  .lane .gap { height: 4px; margin-block: -4px; background: var(--level); font-size: 0 }
 }
 
 @media (width < 32rem) {

@@ -1,50 +1,93 @@
 // The four columns that towns are dragged between.
-import extra/sortable
+import icons { Icon }
 import ../desk
 import ../rules/columns { column }
 import ../rules/level { Level }
 import ../rules/shift { Shift }
 import ../rules/situation { Situation }
+import ./carrying { Landing, carrying }
 import ./words
 
-data Card { town: Int, name: Text }
-
 pub view Board(now: Situation, shift: Shift, edit selected: Int, on.hold: Bool) {
-  // The readings set a column's order, so only the column that a town is dropped in matters.
-  live columns = Level.all.map(level => column(now, shift, level)
-    .map(town => Card { town, name: now.river.stations[town].name }))
-
-  live board = sortable.board(@columns, card => card.town, card => card.name, on.move: drop(value))
-  live is_held = @board.is_pressed or @board.holding is not none
+  live hand = carrying(now.river, shift, on.drop: drop(value))
 
   task report_hold {
-    restart on @is_held
+    restart on @hand.is_busy
 
-    on.hold(@is_held)
+    on.hold(@hand.is_busy)
   }
 
-  fn drop(move: sortable.Move<Int>) {
-    desk.move(move.id, Level.all[move.to.list])
-    @selected = move.id
+  fn drop(landing: Landing) {
+    desk.move(landing.town, landing.level)
+    @selected = landing.town
   }
 
   <Lanes now={now} shift={shift}>
-    for at, level in Level.all key level {
+    for level in Level.all {
       <Lane level={level}>
-        <sortable.Column board={@board} index={at} label={level.label}>
-          view row(card) {
-            <TownCard
-              now={now}
-              town={card.town}
-              level={level}
-              is_selected={card.town == @selected}
-              on.select={@selected = card.town}
-            />
-          }
-        </sortable.Column>
+        <div
+          class="cards"
+          role="presentation"
+          on.click={@hand.click_column(level)}
+          on.touchmove={if @hand.is_dragging { event.prevent_default() }}
+        >
+          <ul aria-label={level.label}>
+            for town in column_with(now, shift, level, @hand.landing) {
+              if shift.level(town) == level {
+                <Slot hand={@hand} town={town} name={now.river.stations[town].name} level={level}>
+                  <TownCard
+                    now={now}
+                    town={town}
+                    level={level}
+                    is_selected={town == @selected}
+                    on.select={@selected = town}
+                  />
+                </Slot>
+              } else {
+                <li id="landing" class="gap" aria-hidden="true">{now.river.stations[town].name}</li>
+              }
+            }
+          </ul>
+        </div>
       </Lane>
     }
+    <p class="sr-only" aria-live="assertive" aria-atomic="true">{@hand.announcement}</p>
   </Lanes>
+}
+
+// A column's towns, with a held one in the place that it would take, if it would land here.
+fn column_with(now: Situation, shift: Shift, level: Level, landing: Landing?) -> List<Int> {
+  var after = copy shift
+  if landing is some(it) and it.level == level { after.move(it.town, level) }
+  column(now, after, level)
+}
+
+// A card's slot keeps its size while the card is away, so that no column shifts under a drag.
+view Slot(hand: carrying, town: Int, name: Str, level: Level, children: view()) {
+  live is_held = hand.landing?.town == town
+
+  <li
+    id={if hand.landing == Landing { town, level } { "landing" } else { none }}
+    class.vacant={@is_held and hand.is_dragging}
+    style.--x="{hand.card_box.x}px"
+    style.--y="{hand.card_box.y}px"
+    style.--width="{hand.card_box.width}px"
+    style.--height="{hand.card_box.height}px"
+  >
+    <div class="movable" class.held={@is_held} on.pointerdown={hand.press_card(town, event)}>
+      <button
+        id="handle-{town}"
+        class="plain handle"
+        aria-label="Move {name}"
+        aria-pressed={@is_held}
+        on.click={hand.click_handle(town, event)}
+        on.keydown={hand.press_key(event)}
+      >
+        <Icon name={icons.grip_vertical}/>
+      </button>
+      children()
+    </div>
+  </li>
 }
 
 // The same columns for a replay, where a town can be selected but not moved.

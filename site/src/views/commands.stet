@@ -24,6 +24,7 @@ pub view Help(on.close) {
     <h2 tabindex="-1" autofocus>"How a shift works"</h2>
     <p>
       "Drag towns between the columns, or select one and use the buttons above its chart. "
+      "To call off a drag, let go outside the four columns, or press Escape. "
       "Levels are issued when the hour ends, so you can change your mind until then. "
       "Only a warning counts as notice. Any times on the map are the adviser's estimates of how "
       "long the water takes."
