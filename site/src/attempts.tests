@@ -1,5 +1,7 @@
 import test_tabs { BrowserTab, css, open_tab, wait }
-import ./helpers { clock, finish_first_attempt, pass_hours, replay_hour, towns_at, work }
+import ./helpers {
+  clock, finish_first_attempt, move, pass_hours, replay_hour, start_on, towns_at, work,
+}
 
 with test_tabs
 
@@ -112,6 +114,60 @@ test "a question about leaving goes when another tab changes the screen behind i
     wait(1s)
     expect other.screen() == tab.screen() and not other.is_visible("Stay")
   }
+}
+
+test "a tab that comes back with its question open doesn't drop the attempt that it missed" {
+  set_time_limit(2m)
+  tab = open_old_shift(30)
+  tab.click("Try it again")
+  empty = tab.stored(:local, "shift")
+  leave(tab)
+  tab.click("Try it again")
+  move(tab, "Cotter", "Warning")
+  pass_hours(tab, 20)
+  worked = tab.stored(:local, "shift")
+
+  // That's now another tab's work, which is done while this one is away.
+  tab.store(:local, "shift", empty)
+  tab.click("Leave the shift")
+  is_heard = each(true, false)
+  tab.store(:local, "shift", worked, is_heard: is_heard)
+  if not is_heard { tab.click("Leave") }
+  expect not tab.is_visible("Leave this shift?")
+  other = open_tab("/")
+  for each_tab in [tab, other] {
+    expect clock(each_tab) == "Tue 02:00" and towns_at(each_tab, "warning") == ["Cotter"]
+  }
+
+  other.reload()
+  expect clock(other) == "Tue 02:00" and towns_at(other, "warning") == ["Cotter"]
+  leave(tab)
+  expect totals(tab) == "6 1 1 1 3 2" and not tab.is_visible("With hindsight")
+}
+
+test "a question about leaving goes when another tab makes a move or ends an hour" {
+  tab = start_on(2, "One storm")
+  other = open_tab("/")
+  tab.click("Leave the shift")
+  expect tab.is_visible("Leave this shift?")
+  other.press(each("3", "n"))
+  wait(1s)
+  expect not tab.is_visible("Leave this shift?") and tab.screen() == other.screen()
+}
+
+test "a yes to leaving drops nothing if the tab hasn't heard of a move or an hour" {
+  tab = start_on(2, "One storm")
+  empty = tab.stored(:local, "shift")
+  tab.press(each("3", "n"))
+  worked = tab.stored(:local, "shift")
+  board = tab.screen()
+  tab.store(:local, "shift", empty)
+  tab.click("Leave the shift")
+  tab.store(:local, "shift", worked, is_heard: false)
+  tab.click("Leave")
+  expect tab.stored(:local, "shift") == worked and tab.screen() == board
+  leave(tab)
+  expect tab.is_visible("Start the shift")
 }
 
 test "a debrief that hasn't heard of an unfinished attempt neither replaces nor drops it" {
