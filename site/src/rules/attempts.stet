@@ -93,8 +93,14 @@ pub fn Attempts.advance(edit self, shown_hour: Int) {
 // Drops the unfinished attempt, unless it's another than the one that the trainee was asked about.
 pub fn Attempts.leave(edit self, asked: Attempt) {
   claim @finished == old @finished
-  claim @unfinished is none or @unfinished == old @unfinished
-  claim if old @unfinished == asked { @unfinished is none }
+  claim if old @unfinished == asked { @unfinished is none } else { identical(self, old self) }
+
+  // No hour is lost that was ended since the question, and no level that was set since.
+  claim if old @unfinished is some(lost) and @unfinished != lost {
+    lost.shift.hour == asked.shift.hour and every town: Int {
+      every hour: Int { lost.shift.level_at(town, hour) == asked.shift.level_at(town, hour) }
+    }
+  }
 
   if @unfinished is some(attempt)
       and attempt.number == asked.number
