@@ -48,7 +48,7 @@ The replay shows the map, chart, cards and duty log as they stood in that hour, 
 - While an attempt is unfinished, no tab shows a debrief or a replay, and no other attempt can begin. Leaving it asks first, and drops only that attempt, whose number goes to the next one. **New river** asks first, and drops them all.
 - Once two are finished, the debrief lists them, numbered as they finished, and choosing one shows its debrief. The latest shows after a reload, and when an attempt ends or is left. All but attempt 1 are marked "With hindsight".
 - Six are kept. Beginning another then asks to drop the earliest after attempt 1. A yes drops it at once, even if the new attempt is then left, and the others keep their numbers.
-- Which attempt is chosen, and any replay, belong to one tab and aren't saved. If another tab has changed the attempts before this one hears of it, beginning, leaving or dropping one does nothing, and the tab catches up. A question goes if another tab changes the screen behind it.
+- Which attempt is chosen, and any replay, belong to one tab and aren't saved. If another tab has changed the attempts before this one hears of it, beginning, leaving or dropping one does nothing, and the tab catches up. A question goes if another tab changes the attempts behind it, even by one move or one hour, and can then be asked again.
 - A shift that was saved before there were attempts opens as attempt 1. The page of that time can't read attempts, so reload any tab that still has it.
 
 ## How it's scored
@@ -115,7 +115,9 @@ These are proved for every input, apart from the parts that "Where the proofs st
 
 **A finished attempt never changes, and is never dropped without a yes.** Only two things drop one: making room when six are kept, which drops the earliest after attempt 1 and no other, and leaving the river. Each needs a yes first, and does nothing if the attempts have changed since the question was asked. No more than six are kept, and their numbers only go up.
 
-**An unfinished attempt is never replaced,** by the briefing or by another attempt. Leaving it needs a yes first, and drops no finished attempt. It isn't proved that the attempt is still the one that you were asked about, and with two tabs it may not be (see REVIEWS.md).
+**An unfinished attempt is never replaced,** by the briefing or by another attempt. Leaving it needs a yes first, and drops no finished attempt.
+
+**A yes never drops work that was done after its question was asked.** Leave drops an attempt if it's just as it was when you were asked, in the same hour and with the same moves, and otherwise changes nothing.
 
 **Every town is on the board just once, in the column of its level,** and each column is in the order that "The order of the cards" gives. So in any column, a town that's flooded or silent is never under one that reads below its line.
 
@@ -129,7 +131,7 @@ The proofs cover what's worked out in site/src/rules, and not how it's shown or 
 - The adviser's reasons, the duty log, the summary, who did better on each scorecard, and how the debrief's tables and the list of attempts are filled in.
 - That no other town changes level when you make a move or end an hour. That's proved of a shift, but not of the attempt that holds it.
 - That the page starts the shift that you chose, and gives the rules the right exercise, attempt, hour and run. That includes which hour and town a row or a timeline opens.
-- That a yes was the answer to the right question, that the page has no other way to replace the saved attempts, and that an older shift opens as attempt 1.
+- That a yes was the answer to the right question, and is checked against the attempt as it was when that was asked. Also that a question goes when another tab changes the attempts, that the tab catches up, that the page has no other way to replace the saved attempts, and that an older shift opens as attempt 1.
 - That no tab shows a debrief or a replay while an attempt is unfinished, and that the real water is only drawn when it's switched on.
 - That a dragged town goes to the column that it's let go over or else keeps its level, and that what a screen reader is told of a card agrees with the board. No real phone or screen reader has been tried.
 - That the selection and the focus stay with a town, and that dragging a card within its column changes nothing that's saved. The order is never saved, and neither the adviser nor the scoring reads it.

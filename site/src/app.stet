@@ -18,13 +18,18 @@ view Page() {
   live latest = desk.attempts.latest()
   live stage = @latest.map(attempt => (attempt.number, attempt.origin, attempt.shift.is_over()))
 
-  // The briefing, the shift and the debrief each begin at the top, with no question left open.
+  // The briefing, the shift and the debrief each begin at the top.
   task begin_screen {
     restart on @stage
 
-    questions.withdraw()
     await next_draw()
     Window.scroll_to("screen")
+  }
+
+  task withdraw_questions {
+    restart on desk.attempts
+
+    questions.withdraw()
   }
 
   if @latest?.shift.settings is some(settings) {

@@ -150,9 +150,13 @@ test "a question about leaving goes when another tab makes a move or ends an hou
   other = open_tab("/")
   tab.click("Leave the shift")
   expect tab.is_visible("Leave this shift?")
-  other.press(each("3", "n"))
+  (key, time, warned) = each(("3", "Mon 06:00", "Cotter"), ("n", "Mon 07:00", ""))
+  other.press(key)
   wait(1s)
-  expect not tab.is_visible("Leave this shift?") and tab.screen() == other.screen()
+  expect not tab.is_visible("Leave this shift?")
+  for each_tab in [tab, other] {
+    expect clock(each_tab) == time and towns_at(each_tab, "warning").join("") == warned
+  }
 }
 
 test "a yes to leaving drops nothing if the tab hasn't heard of a move or an hour" {

@@ -185,12 +185,15 @@ test "two windows that are both playing skip no hour" {
   expect tab.texts(css(".clock span")) == ["Hour 3 of 30"]
 }
 
-test "a shift goes on when it can't be saved" {
+test "a shift goes on when it can't be saved, and can still be left" {
   tab = start_shift()
   tab.set_storage_full(true)
   move(tab, "Penny", "Watch")
   pass_hours(tab, 2)
   expect towns_at(tab, "watch") == ["Penny"] and tab.is_visible("Hour 3 of 30")
+  tab.click("Leave the shift")
+  tab.click("Leave")
+  expect tab.is_visible("Start the shift")
 }
 
 test "random use breaks nothing" {

@@ -90,7 +90,7 @@ pub fn Attempts.advance(edit self, shown_hour: Int) {
   if attempt.shift.is_over() { @finished.push(attempt) } else { @unfinished = attempt }
 }
 
-// Drops the unfinished attempt, unless it's another than the one that the trainee was asked about.
+// Drops the unfinished attempt, if it's just as it was when the trainee was asked about it.
 pub fn Attempts.leave(edit self, asked: Attempt) {
   claim @finished == old @finished
   claim if old @unfinished == asked { @unfinished is none } else { identical(self, old self) }
@@ -98,16 +98,13 @@ pub fn Attempts.leave(edit self, asked: Attempt) {
   // No hour is lost that was ended since the question, and no level that was set since.
   claim if old @unfinished is some(lost) and @unfinished != lost {
     lost.shift.hour == asked.shift.hour and every town: Int {
-      every hour: Int { lost.shift.level_at(town, hour) == asked.shift.level_at(town, hour) }
+      every hour: Int {
+        lost.shift.level_at(town, hour) == asked.shift.level_at(town, hour)
+      }
     }
   }
 
-  if @unfinished is some(attempt)
-      and attempt.number == asked.number
-      and attempt.origin == asked.origin
-      and attempt.shift.settings == asked.shift.settings {
-    @unfinished = none
-  }
+  if @unfinished == asked { @unfinished = none }
 }
 
 // Whether a debrief of these attempts is up to date. Another tab may have moved on since.

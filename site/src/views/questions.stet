@@ -48,7 +48,7 @@ pub action leave_river(seen: List<Attempt>) {
   }
 }
 
-// A question would otherwise stay up after another tab had changed the screen that it's about.
+// A question would otherwise stay up after another tab had changed the attempts that it's about.
 pub fn withdraw() {
   begin.stop()
   leave_shift.stop()
