@@ -85,22 +85,20 @@ async function photograph() {
   }, data)
 }
 
-// The texts in these elements whose middle is too plain to have letters in it.
-function unreadable(selector) {
-  return [...document.querySelectorAll(selector)].flatMap(element => {
-    const texts = [], walker = document.createTreeWalker(element, NodeFilter.SHOW_TEXT)
-    while (walker.nextNode()) texts.push(walker.currentNode)
-    return texts.filter(text => {
-      const range = new Range()
-      range.selectNode(text)
-      const [box] = range.getClientRects()
-      if (!box || !/\w/.test(text.data)) return false
-      const middle = { x: box.x + 1, y: box.y + box.height / 4, width: box.width - 2, height: box.height / 2 }
-      if (!text.parentElement.contains(document.elementFromPoint(box.x + box.width / 2, box.y + box.height / 2))) return false
-      const pixels = pixelsOf(middle)
-      return (Math.max(...pixels) + 0.05) / (Math.min(...pixels) + 0.05) < 3
-    }).map(text => text.data)
-  })
+// The texts in view whose middle is too plain to have letters in it.
+function unreadable() {
+  const texts = [], walker = document.createTreeWalker(document.body, NodeFilter.SHOW_TEXT)
+  while (walker.nextNode()) texts.push(walker.currentNode)
+  return texts.filter(text => {
+    const range = new Range()
+    range.selectNode(text)
+    const [box] = range.getClientRects()
+    if (!box || !/\w/.test(text.data) || text.parentElement.closest(".sr-only")) return false
+    const { x, y, width, height } = box
+    if (!text.parentElement.contains(document.elementFromPoint(x + width / 2, y + height / 2))) return false
+    const pixels = pixelsOf({ x: x + 1, y: y + height / 4, width: width - 2, height: height / 2 })
+    return (Math.max(...pixels) + 0.05) / (Math.min(...pixels) + 0.05) < 3
+  }).map(text => text.data)
 }
 
 // The towns whose cards have a much heavier top edge than the plainest card's.
@@ -117,9 +115,13 @@ function standingOut() {
 
 const faults = []
 
-async function expectSelected(where, town) {
+async function expectReadable(where) {
   await photograph()
-  for (const name of await inPage(unreadable, ".town-card")) faults.push(`${where}: "${name}" can't be read`)
+  for (const text of await inPage(unreadable)) faults.push(`${where}: "${text}" can't be read`)
+}
+
+async function expectSelected(where, town) {
+  await expectReadable(where)
   const marked = await inPage(standingOut)
   if (marked.join() !== town) faults.push(`${where}: [${marked}] stand out, and not ${town}`)
 }
@@ -130,19 +132,41 @@ async function workAShift(theme) {
   const { targetId } = await send("Target.createTarget", { url: "about:blank", browserContextId })
   ;({ sessionId } = await send("Target.attachToTarget", { targetId, flatten: true }))
   await send("Emulation.setEmulatedMedia", { features })
-  await send("Emulation.setDeviceMetricsOverride", { width: 1366, height: 768, deviceScaleFactor: 1, mobile: false })
+  await send("Emulation.setDeviceMetricsOverride", { width: 1366, height: 2400, deviceScaleFactor: 1, mobile: false })
   await send("Page.navigate", { url: `http://127.0.0.1:${server.address().port}/` })
   await waitFor("[inputmode=numeric]")
   await inPage(() => document.querySelector("[inputmode=numeric]").select())
   await send("Input.insertText", { text: "2" })
+  await expectReadable(`${theme} briefing`)
   await click("Start the shift")
   await waitFor(".board")
   await expectSelected(`${theme} shift`, "Cotter")
   await press("j")
   await expectSelected(`${theme} shift, after J`, "Quarley")
+  await click("Move Fenwick")
+  await press("ArrowRight")
+  await waitFor(".gap")
+  await expectReadable(`${theme} shift, with a card held`)
+  await press("Escape")
+  for (const [open, close] of [["Help", "Back to the river"], ["Leave the shift", "Stay"]]) {
+    await click(open)
+    await waitFor("dialog[open]")
+    await expectReadable(`${theme} dialog for ${open}`)
+    await click(close)
+  }
 
+  // The debrief lists the attempts once there are two.
   for (let hour = 0; hour < 30; hour++) await press("n")
   await waitFor(".debrief")
+  await click("Try it again")
+  await waitFor(".duty")
+  for (let hour = 0; hour < 30; hour++) {
+    if (hour === 8) await expectReadable(`${theme} shift, in a flood`)
+    await press("n")
+  }
+
+  await waitFor("#attempts")
+  await expectReadable(`${theme} debrief`)
   await click("Replay the shift")
   await waitFor(".replay")
   await expectSelected(`${theme} replay`, "Cotter")
