@@ -5,7 +5,7 @@ An exercise for trainee flood forecasters. The page invents a branching river an
 It's written in Stet, and has no server. Stet's pages are experimental, and this one has only been tried in Chromium.
 
     stet run        # serves it at http://127.0.0.1:8080, and needs Node 22.15 or later
-    stet test       # runs the tests, of which the page's need Chromium
+    stet test       # runs the tests, of which the page's need Chromium (--scripts adds test/)
     stet prove      # proves the claims
     stet release    # writes the site to site/dist
 
@@ -135,6 +135,7 @@ The proofs cover what's worked out in site/src/rules, and not how it's shown or 
 - That no tab shows a debrief or a replay while an attempt is unfinished, and that the real water is only drawn when it's switched on.
 - That a dragged town goes to the column that it's let go over or else keeps its level, and that what a screen reader is told of a card agrees with the board. No real phone or screen reader has been tried.
 - That the selection and the focus stay with a town, and that dragging a card within its column changes nothing that's saved. The order is never saved, and neither the adviser nor the scoring reads it.
+- That in high-contrast colors the words on each screen can be read, and the selected town's card stands out. That's in Chromium's emulation of them.
 - All that's drawn, including that the cards, the chart and the map show what they're given and nothing unrevealed, and the dragging, keys, clock and saving. That includes a held N ending one hour.
 
 No rule protects the browser's storage. Work can be lost without a yes if the browser crashes, if the save is damaged, if two tabs save at the same instant, or if a tab that still has the page from before attempts starts a shift.
@@ -145,6 +146,7 @@ No rule protects the browser's storage. Work can be lost without a yes if the br
 | site/src/rules | Plain functions, with the claims about the exercise. `basin` and `weather` invent a `scenario`. `routing`, `forecast` and `stance` make up the `adviser`. `score`, `review` and `verdict` judge a `shift`. `columns` orders the board's cards. `replay` goes back to one of its hours, and `attempts` keeps several. |
 | site/src/desk.stet | The saved attempts. Everything else is worked out from them. |
 | site/src/views | The three screens, `briefing`, `duty` and `debrief`, the `replay` that covers the debrief, and their parts. `carrying` follows a card that's in hand, and `questions` asks before anything is dropped. |
+| test | A script that looks at the built page in high-contrast colors, which a page test can't turn on. |
 | proofs/found | Proofs that took a long search, which `stet prove` saves. |
 
 It uses Stet's look, extra/sortable/dragging, extra/data_table, icons, and the dialog, list_keys, shortcuts and tooltips widgets. It leaves out extra/sortable's board, which is for lists that are ordered by hand: that drops a card in the nearest list, however far off, and announces places that a card wouldn't take here. It leaves out toasts, which would cover a column and vanish, where the duty log stays. It leaves out tabs and extra/zoomable, since a forecaster needs the whole river, the chart and the board at once, and attempts are compared side by side. It leaves out extra/panes, since the layout has to fold into one column on a phone.

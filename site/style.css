@@ -42,5 +42,11 @@ html, body { background: var(--paper); font-variant-numeric: tabular-nums }
 
 .controls { display: flex; flex-wrap: wrap; gap: 0.5rem; align-items: center }
 
+/* In high contrast, the look gives a chosen button this pair of colors, and the browser leaves it
+   alone. A view's sheet that replaced only one of them would hide the button's words. */
+@media (forced-colors: active) {
+  button:is([aria-pressed=true], [aria-current]) { background: Highlight !important; color: HighlightText !important }
+}
+
 /* The debrief behind a replay doesn't scroll, and keeps its width so that it keeps its place. */
 :root:has(.replay) { overflow: hidden; scrollbar-gutter: stable }

@@ -95,6 +95,13 @@
   transition: width 0.4s;
 }
 
+/* High contrast has no washes or shadows, so outlines stand in for them. */
+@media (forced-colors: active) {
+  .lane { outline: 1px solid }
+  .lane:has(#landing) { outline-width: 4px }
+  :is(.movable, .fixed li):has(.selected) { outline: 3px solid Highlight; outline-offset: -1px }
+}
+
 @media (width < 56rem) {
   .board { grid-template-columns: repeat(2, minmax(0, 1fr)); gap: 0.4rem }
   .lane { min-height: 8rem }
