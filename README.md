@@ -34,8 +34,6 @@ It goes by the centimeters on the card, and not by its bar, its ▲ or the advis
 
 The order is worked out afresh each hour. A town that's moved takes its place at once, wherever it was dropped, so cards can't be arranged by hand. The selection and the keyboard's focus stay with their town. J and K go through the towns from the hills down, whatever the order of the cards.
 
-**Open question for the owner:** is that the right place for a silent town? The ticket didn't give one. It may be under water, so it goes above every town that's known to be dry, whatever it last read. It goes under the towns that are known to be flooded, since those come first.
-
 ### The replay
 **Replay the shift** opens the first hour. An hour on a town's timeline opens that hour with the town selected, and so does a row of "Every false alarm" or "Every reversal". A row of "Every flood" opens the hour before the flood began.
 

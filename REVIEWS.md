@@ -1,4 +1,5 @@
 # Reviews
+The four bugs below have since been fixed, and a card that's let go away from the board now goes back. The owner has settled the other cases as built.
 
 ## 2027-01-09, of dd5e36f
 One bug was found. It loses work, but takes two tabs and is rare.
