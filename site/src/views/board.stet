@@ -141,7 +141,7 @@ view Lane(level: Level, children: view()) {
 view TownCard(now: Situation, town: Int, level: Level, is_selected: Bool, on.select) {
   live name = now.river.stations[town].name
 
-  // A drag can't begin on a button, so the button is only the name, and its click bubbles up.
+  // A click anywhere on the card selects it, including one that bubbles up from the name's button.
   <div
     class="town-card"
     role="presentation"
