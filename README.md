@@ -17,8 +17,8 @@ It's written in Stet, and has no server. Stet's pages are experimental, and this
 Levels are issued when the hour ends, so you can change your mind until then. One press of N ends one hour, however long it's held. Your attempts are saved in the browser, and are the same in every tab. A browser that crashes may lose the last minute of them.
 
 ### Moving a card
-- **A dragged town goes to the column that the pointer or finger is over when it's let go.** That's the whole colored box, with its heading and edges. A finger rests on a card to lift it, or takes it by its handle, and the page scrolls when it's carried near the window's edge.
-- **To call off a drag,** let go outside the four columns, or press Escape. The town keeps its level. The strips between the columns count as outside, and so does the top bar when a column has scrolled under it.
+- **A dragged town goes to the column that the pointer or finger is over when it's let go.** That's the whole colored box, with its heading and edges. The strip between two columns counts as the one to its left or above it. A finger rests on a card to lift it, or takes it by its handle, and the page scrolls when it's carried near the window's edge.
+- **To call off a drag,** let go outside the four columns, or press Escape. The town keeps its level. The top bar counts as outside, even when a column has scrolled under it.
 - **By the keys,** Space or Enter on a card's handle picks it up and drops it, Left and Right choose a column, and Escape or Tab puts it back.
 - **By two taps,** tap the handle, and then a column below its heading. A tap anywhere else puts it back.
 

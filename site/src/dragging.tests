@@ -204,10 +204,14 @@ fn covers(area: BoundingBox, x: F64, y: F64) -> Bool {
   area.x <= x < area.x + area.width and area.y <= y < area.y + area.height
 }
 
-// The column that's seen at this point of the window. The top bar hides what scrolls under it.
+// The column that's seen at this point of the window. The top bar hides what scrolls under it, and
+// a strip between columns, which is under 11 pixels wide, belongs to the one before it.
 fn column_seen_at(tab: BrowserTab, x: F64, y: F64) -> Level? {
   if covers(tab.bounding_box(css(".top-bar")), x, y) { return none }
-  Level.all[try tab.bounding_boxes(css(".lane")).find_where(area => covers(area, x, y))]
+  if not covers(tab.bounding_box(css(".board")), x, y) { return none }
+  areas = tab.bounding_boxes(css(".lane"))
+    .map(area => BoundingBox { ..area, width: area.width + 11.0, height: area.height + 11.0 })
+  Level.all[try areas.find_last_where(area => covers(area, x, y))]
 }
 
 // A point that's just inside or just outside one of this box's edges.

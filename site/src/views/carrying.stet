@@ -19,10 +19,13 @@ fn is_inside(event: Event?, selector: Str) -> Bool {
   event?.target?.as<Element>()?.closest(selector) is not none
 }
 
-// This asks what's seen there, so a column that has scrolled under the top bar doesn't count.
+// A column has the strip to its right and the one below it, but not what the top bar covers.
 fn column_at(point: dragging.Point) -> Level? {
-  lane = try document.element_from_point(point.x, point.y)?.closest(".lane")
-  Level.from_name(try lane.get_attribute("data-level"))
+  if document.element_from_point(point.x, point.y)?.closest(".board") is none { return none }
+  Level.all.last_where(level => {
+    box = page.rect(".lane[data-level={level.name}]") else panic("every level has a column")
+    box.x <= point.x and box.y <= point.y
+  })
 }
 
 pub helper carrying(river: River, shift: Shift, on.drop: Landing) {
