@@ -1,7 +1,7 @@
 // What a screen reader is told of a card that's being moved.
 import random
 import test_tabs { BrowserTab, open_tab, wait }
-import ./helpers { level_of, move, pass_hours, river_2_towns, start_on, told, towns_at }
+import ./helpers { level_of, move, pass_hours, river_2_towns, start_shift, told, towns_at }
 import ./rules/columns { column }
 import ./rules/level { Level }
 import ./rules/shift { Settings, Shift }
@@ -21,7 +21,7 @@ fn expect_told(tab: BrowserTab, town: Str, label: Str, place: Int) {
 }
 
 test "a town that's moved by the keys isn't announced at a place that it doesn't take" {
-  tab = start_on(2, "One storm")
+  tab = start_shift(2, :single)
   pass_hours(tab, 9)
   move(tab, "Rushden", "Warning")
   tab.focus("Move Quarley")
@@ -35,7 +35,7 @@ test "a town that's moved by the keys isn't announced at a place that it doesn't
 }
 
 test "no move within a column is announced, and a town that's put back is" {
-  tab = start_on(2, "One storm")
+  tab = start_shift(2, :single)
   tab.focus("Move Fenwick")
   for key in ["space", "down", "down", "space"] {
     tab.press(key)
@@ -49,7 +49,7 @@ test "no move within a column is announced, and a town that's put back is" {
 }
 
 test "nothing untrue is left to be read when another tab moves the town" {
-  tab = start_on(2, "One storm")
+  tab = start_shift(2, :single)
   other = open_tab("/")
   tab.press_in("Move Cotter", "space")
   other.press("3")
@@ -78,7 +78,7 @@ fn place_in(tab: BrowserTab, town: Str, hour: Int, level: Level) -> Int {
 
 test "whichever keys carry a card, all that's announced is where it would land, and then does" {
   set_time_limit(3m)
-  tab = start_on(2, "One storm")
+  tab = start_shift(2, :single)
   var rng = random.new(each(1, 2))
   for hour in 1..=12 {
     tab.press("n")

@@ -1,16 +1,16 @@
-import test_tabs { css, open_tab, wait }
+import test_tabs { open_tab, wait }
 import ./helpers { card, lane, pass_hours, start_shift, towns_at }
 
 with test_tabs
 
 test "a shift begins with every town at normal" {
-  tab = start_shift()
+  tab = start_shift(1, :single)
   expect towns_at(tab, "normal") == ["Yarnton", "Selwyn", "Quarley", "Lynmoor", "Penny", "Bramwell"]
   expect tab.is_visible("Mon 06:00") and tab.is_visible("Hour 1 of 30")
 }
 
 test "a town is dragged to another level, and stays there as the hours pass" {
-  tab = start_shift()
+  tab = start_shift(1, :single)
   tab.drag(card("Penny"), lane("warning"))
   pass_hours(tab, 2)
   expect towns_at(tab, "warning") == ["Penny"]
@@ -19,7 +19,7 @@ test "a town is dragged to another level, and stays there as the hours pass" {
 }
 
 test "a town is moved by the keys, and Escape puts it back" {
-  tab = start_shift()
+  tab = start_shift(1, :single)
   tab.press_in("Move Penny", "space")
   tab.press("right")
   tab.press("space")
@@ -31,7 +31,7 @@ test "a town is moved by the keys, and Escape puts it back" {
 }
 
 test "a shift outlasts a reload, and a second tab follows it" {
-  tab = start_shift()
+  tab = start_shift(1, :single)
   tab.drag(card("Penny"), lane("watch"))
   pass_hours(tab, 1)
   tab.reload()
@@ -52,7 +52,7 @@ test "a shift that an earlier version saved still opens" {
 }
 
 test "a saved shift that can't be read gives way to a fresh start" {
-  tab = start_shift()
+  tab = start_shift(1, :single)
   tab.store(:local, "shift", `{"shift":{"hour":-4}}`)
   tab.reload()
   expect tab.is_visible("Start the shift")

@@ -1,6 +1,6 @@
 import test_tabs { BrowserTab, css, open_tab, wait }
 import ./helpers {
-  clock, finish_first_attempt, move, pass_hours, replay_hour, start_on, towns_at, work,
+  clock, finish_first_attempt, move, pass_hours, replay_hour, start_shift, towns_at, work,
 }
 
 with test_tabs
@@ -146,7 +146,7 @@ test "a tab that comes back with its question open doesn't drop the attempt that
 }
 
 test "a question about leaving goes when another tab makes a move or ends an hour" {
-  tab = start_on(2, "One storm")
+  tab = start_shift(2, :single)
   other = open_tab("/")
   tab.click("Leave the shift")
   expect tab.is_visible("Leave this shift?")
@@ -160,7 +160,7 @@ test "a question about leaving goes when another tab makes a move or ends an hou
 }
 
 test "a yes to leaving drops nothing if the tab hasn't heard of a move or an hour" {
-  tab = start_on(2, "One storm")
+  tab = start_shift(2, :single)
   empty = tab.stored(:local, "shift")
   tab.press(each("3", "n"))
   worked = tab.stored(:local, "shift")

@@ -1,10 +1,10 @@
 import test_tabs { css, open_tab, wait }
-import ./helpers { card, marker, move, pass_hours, start_on, start_shift, towns_at }
+import ./helpers { card, marker, move, pass_hours, start_shift, towns_at }
 
 with test_tabs
 
 test "Play moves the clock on until it's paused" {
-  tab = start_shift()
+  tab = start_shift(1, :single)
   tab.click("Play")
   wait(5100ms)
   expect tab.is_visible("Hour 3 of 30")
@@ -14,7 +14,7 @@ test "Play moves the clock on until it's paused" {
 }
 
 test "the clock waits while a town is held, and while the help is open" {
-  tab = start_shift()
+  tab = start_shift(1, :single)
   tab.click("Play")
   tab.press_in("Move Penny", "space")
   wait(6s)
@@ -28,13 +28,13 @@ test "the clock waits while a town is held, and while the help is open" {
 }
 
 test "the help says what an abandoned flood is" {
-  tab = start_shift()
+  tab = start_shift(1, :single)
   tab.click("Help")
   expect tab.has_text(css(".help p"), "Abandoned floods. Floods that had notice, but then an hour")
 }
 
 test "the clock stops when the tab is hidden" {
-  tab = start_shift()
+  tab = start_shift(1, :single)
   tab.click("Play")
   tab.hide()
   wait(1m)
@@ -43,7 +43,7 @@ test "the clock stops when the tab is hidden" {
 }
 
 test "a drag that's called off moves nothing" {
-  tab = start_shift()
+  tab = start_shift(1, :single)
   tab.point_at(card("Penny"), 120.0, 10.0)
   tab.pointer_down()
   tab.point_at(css(".lane[data-level=warning]"), 50.0, 80.0)
@@ -53,7 +53,7 @@ test "a drag that's called off moves nothing" {
 }
 
 test "a shift can be worked by its keys" {
-  tab = start_shift()
+  tab = start_shift(1, :single)
   for key in ["j", "3", "k", "k", "2", "n"] { tab.press(key) }
   expect towns_at(tab, "warning") == ["Penny"] and towns_at(tab, "watch") == ["Bramwell"]
   expect tab.is_visible("Hour 2 of 30")
@@ -66,7 +66,7 @@ test "a shift can be worked by its keys" {
 }
 
 test "holding N ends one hour, and pressing it again ends another" {
-  tab = start_on(287, "Twin storms")
+  tab = start_shift(287, :twin)
   tab.key_down("n")
   for _ in 0..5 { tab.key_repeat("n") }
   tab.key_up("n")
@@ -77,7 +77,7 @@ test "holding N ends one hour, and pressing it again ends another" {
 
 test "every key that ends an hour ends just one, however long it's held" {
   keys: List<Text> = each(["n"], ["enter"], ["shift", "enter"], ["space"])
-  tab = start_shift()
+  tab = start_shift(1, :single)
   tab.focus("Next hour")
   for key in keys { tab.key_down(key) }
   for _ in 0..5 { tab.key_repeat(keys[keys.size - 1]) }
@@ -86,7 +86,7 @@ test "every key that ends an hour ends just one, however long it's held" {
 }
 
 test "holding J still steps through the towns" {
-  tab = start_shift()
+  tab = start_shift(1, :single)
   tab.key_down("j")
   tab.key_repeat("j")
   tab.key_up("j")
@@ -94,7 +94,7 @@ test "holding J still steps through the towns" {
 }
 
 test "each level has its key" {
-  tab = start_shift()
+  tab = start_shift(1, :single)
   for (key, level) in [("4", "receding"), ("3", "warning"), ("2", "watch"), ("1", "normal")] {
     tab.press(key)
     expect towns_at(tab, level).find("Selwyn") == if level == "normal" { 1 } else { 0 }
@@ -102,7 +102,7 @@ test "each level has its key" {
 }
 
 test "the keys go on working after the focused town has moved" {
-  tab = start_shift()
+  tab = start_shift(1, :single)
   tab.click("Show Quarley")
   for key in ["2", "3", "n"] { tab.press(key) }
   expect towns_at(tab, "warning") == ["Quarley"] and tab.is_visible("Hour 2 of 30")
@@ -125,7 +125,7 @@ test "leaving asks first, and the briefing remembers the last choices" {
 // The debrief comes up where the buttons above the chart were.
 test "a click that was meant for the last hour doesn't throw the finished shift away" {
   set_time_limit(2m)
-  tab = start_shift()
+  tab = start_shift(1, :single)
   move(tab, "Selwyn", "Warning")
   for _ in 0..29 { tab.press("n") }
   tab.click("Play")
@@ -140,7 +140,7 @@ test "a click that was meant for the last hour doesn't throw the finished shift 
 
 test "the debrief stays if the trainee thinks better of leaving it" {
   set_time_limit(2m)
-  tab = start_shift()
+  tab = start_shift(1, :single)
   for _ in 0..30 { tab.press("n") }
   debrief = tab.screen()
   tab.click("New river")
@@ -150,7 +150,7 @@ test "the debrief stays if the trainee thinks better of leaving it" {
 }
 
 test "a briefing joins a shift that it hasn't yet heard of, and doesn't replace it" {
-  tab = start_shift()
+  tab = start_shift(1, :single)
   move(tab, "Penny", "Watch")
   begun = tab.stored(:local, "shift")
   tab.click("Leave the shift")
@@ -161,7 +161,7 @@ test "a briefing joins a shift that it hasn't yet heard of, and doesn't replace 
 }
 
 test "two tabs that work one shift keep each other's moves" {
-  tab = start_shift()
+  tab = start_shift(1, :single)
   other = open_tab("/")
   move(tab, "Penny", "Watch")
   move(other, "Yarnton", "Warning")
@@ -173,7 +173,7 @@ test "two tabs that work one shift keep each other's moves" {
 
 // Both clocks start over at each new hour, so they fall due within milliseconds of each other.
 test "two windows that are both playing skip no hour" {
-  tab = start_shift()
+  tab = start_shift(1, :single)
   tab.click("Play")
 
   // The other window ends the hour, and the news is still on its way when this one's clock is due.
@@ -186,7 +186,7 @@ test "two windows that are both playing skip no hour" {
 }
 
 test "a shift goes on when it can't be saved, and can still be left" {
-  tab = start_shift()
+  tab = start_shift(1, :single)
   tab.set_storage_full(true)
   move(tab, "Penny", "Watch")
   pass_hours(tab, 2)
@@ -198,5 +198,5 @@ test "a shift goes on when it can't be saved, and can still be left" {
 
 test "random use breaks nothing" {
   set_time_limit(2m)
-  start_shift().run_random_steps(120)
+  start_shift(1, :single).run_random_steps(120)
 }

@@ -1,24 +1,23 @@
 // Where a dragged card lands.
 import random
 import test_tabs { BoundingBox, BrowserTab, becomes_true, css, open_blank_tab, wait }
-import ./helpers { card, lane, level_of, move, pass_hours, river_2_towns, told, towns_at, work }
+import ./helpers {
+  card, lane, level_of, move, pass_hours, river_2_towns, start_shift, told, towns_at, work,
+}
 import ./rules/level { Level }
 
 with test_tabs
 
 type Hand = mouse | finger
 
-// Opens river 2 in one storm, in a window of this size.
-fn start(hand: Hand, width: Int, height: Int) -> BrowserTab {
+// Starts river 2 in one storm, in a window of this size.
+fn start_in_window(hand: Hand, width: Int, height: Int) -> BrowserTab {
   tab = open_blank_tab()
   if hand == :finger { tab.add_touch_screen() }
   tab.resize(width, height)
   tab.set_frame_rate(20)
   tab.visit("/")
-  tab.type("River number", "2")
-  tab.click("One storm")
-  tab.click("Start the shift")
-  tab
+  start_shift(2, :single, in_tab: tab)
 }
 
 // A column's whole colored box.
@@ -67,7 +66,7 @@ fn lift_quarley_from(tab: BrowserTab, hand: Hand, level: Str) {
 
 test "on a phone, a town that's dropped on the word Warning is warned" {
   set_time_limit(2m)
-  tab = start(:finger, 390, 844)
+  tab = start_in_window(:finger, 390, 844)
   pass_hours(tab, 6)
   lift_quarley_from(tab, :finger, "Watch")
   carry_to_middle(tab, :finger, heading("warning"))
@@ -83,7 +82,7 @@ test "a column's heading, its top and its foot all belong to it" {
   set_time_limit(2m)
   (hand, width) =
     each((Hand.finger, 360), (Hand.finger, 430), (Hand.mouse, 500), (Hand.mouse, 1366))
-  tab = start(hand, width, 844)
+  tab = start_in_window(hand, width, 844)
   pass_hours(tab, 6)
   lift_quarley_from(tab, hand, "Watch")
   carry_to_middle(tab, hand, heading("receding"))
@@ -103,7 +102,7 @@ test "a column's heading, its top and its foot all belong to it" {
 
 test "a card that's let go away from the board goes back, though it can still be brought in" {
   set_time_limit(2m)
-  tab = start(:mouse, 1366, 768)
+  tab = start_in_window(:mouse, 1366, 768)
   move(tab, "Cotter", "Warning")
   for away in [".map-frame", ".clock", ".station", ".logbook"] {
     lift(tab, :mouse, "Cotter")
@@ -126,7 +125,7 @@ test "a card that's let go away from the board goes back, though it can still be
 
 test "a phone's page scrolls under a held card, down to the last column and back" {
   set_time_limit(2m)
-  tab = start(:finger, 390, 500)
+  tab = start_in_window(:finger, 390, 500)
   scroll_to_board(tab)
   lift(tab, :finger, "Fenwick")
   expect tab.bounding_box(box("receding")).y > 490.0
@@ -141,7 +140,7 @@ test "a phone's page scrolls under a held card, down to the last column and back
 }
 
 test "a finger that doesn't rest on a card scrolls the page, unless it's on the handle" {
-  tab = start(:finger, 390, 844)
+  tab = start_in_window(:finger, 390, 844)
   top = tab.bounding_box(css(".board")).y
   tab.finger_down(card("Fenwick"), 40.0, 28.0)
   carry(tab, :finger, card("Fenwick"), 40.0, -200.0)
@@ -154,7 +153,7 @@ test "a finger that doesn't rest on a card scrolls the page, unless it's on the 
 }
 
 test "a drag that's interrupted, or called off by Escape, leaves no card in hand" {
-  tab = start(:finger, 1366, 768)
+  tab = start_in_window(:finger, 1366, 768)
   lift(tab, :finger, "Fenwick")
   carry_to_middle(tab, :finger, box("watch"))
   tab.cancel_touch()
@@ -172,7 +171,7 @@ test "a drag that's interrupted, or called off by Escape, leaves no card in hand
 }
 
 test "the help says how to call off a drag" {
-  tab = start(:mouse, 1366, 768)
+  tab = start_in_window(:mouse, 1366, 768)
   tab.click("Help")
   expect tab.has_text(css(".help p"), "To call off a drag, let go outside the four columns")
 }
@@ -183,7 +182,7 @@ fn tap(tab: BrowserTab, hand: Hand, target: Str) {
 
 test "a town is moved by tapping its handle and then a column, and a tap elsewhere puts it back" {
   (hand, width) = each((Hand.finger, 390), (Hand.mouse, 1366))
-  tab = start(hand, width, 844)
+  tab = start_in_window(hand, width, 844)
   for target in ["Move Cotter", lane("warning")] { tap(tab, hand, target) }
   expect towns_at(tab, "warning") == ["Cotter"] and tab.is_focused("Move Cotter")
   for (town, target) in [("Quarley", card("Cotter")), ("Marlby", "Move Cotter")] {
@@ -237,7 +236,7 @@ test "wherever a card is let go, it goes to the column that's there, or keeps it
     (Hand.mouse, 900, 900),
     (Hand.mouse, 1366, 768),
   )
-  tab = start(hand, width, height)
+  tab = start_in_window(hand, width, height)
   pass_hours(tab, 6)
   bar = tab.bounding_box(css(".top-bar"))
   var rng = random.new(width)

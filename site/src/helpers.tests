@@ -1,38 +1,29 @@
 // Steps that the page tests share.
+//
+// Most tests use one of three rivers. From the hills down, river 1's towns are Selwyn, Penny,
+// Quarley, Lynmoor, Yarnton and Bramwell, and river 2's are below. In river 212's storm train,
+// Dunmere's gauge fails just before it floods.
 import test_tabs { BrowserTab, css, open_tab }
 import ./rules/level { Level }
-import ./rules/shift { Settings }
-
-// Opens river 1 in one storm. From the hills down, its towns are Selwyn, Penny, Quarley, Lynmoor,
-// Yarnton and Bramwell.
-pub fn start_shift() -> BrowserTab {
-  tab = open_tab("/")
-  tab.type("River number", "1")
-  tab.click("Start the shift")
-  tab
-}
-
-pub fn start_on(river: Int, weather: Str) -> BrowserTab {
-  tab = open_tab("/")
-  tab.type("River number", "{river}")
-  tab.click(weather)
-  tab.click("Start the shift")
-  tab
-}
+import ./rules/weather { Weather }
 
 pub const river_2_towns: List<Text> = [
   "Cotter", "Quarley", "Rushden", "Lynmoor", "Marlby", "Fenwick",
 ]
 
-// Opens river 212, where Dunmere's gauge fails just before it floods.
-pub fn start_storm_train() -> BrowserTab { start_on(212, "Storm train") }
-
-pub fn start_with(settings: Settings) -> BrowserTab {
-  tab = open_tab("/")
-  tab.type("River number", "{settings.river}")
-  tab.click(settings.weather.label)
-  tab.type(css("[type=range]"), "{settings.safe_run}")
-  if not settings.shows_advice { tab.click("Show the adviser during the shift") }
+// Fills in the briefing and starts the shift, in a new tab unless one is given.
+pub fn start_shift(
+  river: Int,
+  weather: Weather,
+  safe_run: Int = 3,
+  shows_advice: Bool = true,
+  in_tab: BrowserTab? = none,
+) -> BrowserTab {
+  tab = in_tab else open_tab("/")
+  tab.type("River number", "{river}")
+  tab.click(weather.label)
+  tab.type(css("[type=range]"), "{safe_run}")
+  if not shows_advice { tab.click("Show the adviser during the shift") }
   tab.click("Start the shift")
   tab
 }
@@ -82,7 +73,7 @@ pub fn work(tab: BrowserTab, from: Int, calls: List<Call>) {
 // Works river 2 in one storm, alone. Quarley floods in hours 7 and 8, Rushden in 10 to 12, and
 // Fenwick in 15 and 16. Rushden is missed, and Lynmoor's warning is a false alarm and a reversal.
 pub fn finish_first_attempt() -> BrowserTab {
-  tab = start_with(Settings { river: 2, weather: :single, safe_run: 3, shows_advice: false })
+  tab = start_shift(2, :single, shows_advice: false)
   work(tab, 0, [
     (4, "Quarley", "Warning"),
     (6, "Lynmoor", "Warning"),

@@ -1,5 +1,5 @@
 import test_tabs { css, open_tab, wait }
-import ./helpers { card, pass_hours, start_on, start_shift, start_storm_train, towns_at }
+import ./helpers { card, pass_hours, start_shift, towns_at }
 
 with test_tabs
 
@@ -20,7 +20,7 @@ test "every screen fits a phone, and begins at its top" {
 }
 
 test "the map, the chart and all six towns fit a laptop's window" {
-  tab = start_shift()
+  tab = start_shift(1, :single)
   tab.resize(1280, 800)
   pass_hours(tab, 8)
   expect tab.bounding_box(css("main")).height <= 800.0
@@ -28,7 +28,7 @@ test "the map, the chart and all six towns fit a laptop's window" {
 
 test "a reversal's mark covers no level on a timeline" {
   set_time_limit(2m)
-  tab = start_storm_train()
+  tab = start_shift(212, :wild)
   for key in ["2", "n", "1", "n", "3", "n", "1"] { tab.press(key) }
   for _ in 3..48 { tab.press("n") }
   marks = tab.bounding_boxes(css(".reversal circle"))
@@ -38,7 +38,7 @@ test "a reversal's mark covers no level on a timeline" {
 }
 
 test "a phone's page doesn't scroll after a card that changes place" {
-  tab = start_on(2, "One storm")
+  tab = start_shift(2, :single)
   tab.resize(390, 500)
   pass_hours(tab, 9)
 

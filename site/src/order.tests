@@ -1,10 +1,6 @@
 // The order of the cards in a column.
 import test_tabs { BrowserTab, css, wait }
-import ./helpers {
-  card, clock, lane, move, pass_hours, replay_hour, start_on, start_storm_train, start_with,
-  towns_at, work,
-}
-import ./rules/shift { Settings }
+import ./helpers { card, clock, lane, move, pass_hours, replay_hour, start_shift, towns_at, work }
 
 with test_tabs
 
@@ -22,7 +18,7 @@ fn cards_at(tab: BrowserTab, level: Str) -> Text {
 fn selected(tab: BrowserTab) -> Text { tab.texts(css(".town-card.selected button")).join(", ") }
 
 test "a shift opens with the least room at the top, but J and K go from the hills down" {
-  tab = start_on(2, "One storm")
+  tab = start_shift(2, :single)
   expect cards_at(tab, "normal")
     == "Fenwick 130, Lynmoor 148, Rushden 150, Marlby 165, Cotter 199, Quarley 199"
   expect selected(tab) == "Cotter"
@@ -36,7 +32,7 @@ const river_2_at_two =
   "Quarley Flooded by 25 cm, Lynmoor 25, Cotter 52, Rushden 89, Fenwick 110, Marlby 154"
 
 test "the order is worked out afresh each hour, by centimeters and not by the bars" {
-  tab = start_on(2, "One storm")
+  tab = start_shift(2, :single)
   pass_hours(tab, 8)
   expect cards_at(tab, "normal") == river_2_at_two
   pass_hours(tab, 2)
@@ -47,7 +43,7 @@ test "the order is worked out afresh each hour, by centimeters and not by the ba
 }
 
 test "the deepest flood is at the top, and equal floods keep the river's order" {
-  tab = start_on(18, "One storm")
+  tab = start_shift(18, :single)
   pass_hours(tab, 12)
   expect cards_at(tab, "normal")
     == "Otterby Flooded by 8 cm, Thorpe Flooded by 1 cm, Marlby Flooded by 1 cm, "
@@ -56,7 +52,7 @@ test "the deepest flood is at the top, and equal floods keep the river's order" 
 
 test "a town at its line follows the flooded ones, whether or not the adviser is shown" {
   shows_advice = each(false, true)
-  tab = start_with(Settings { river: 1, weather: :single, safe_run: 3, shows_advice })
+  tab = start_shift(1, :single, shows_advice: shows_advice)
   pass_hours(tab, 11)
   expect cards_at(tab, "normal")
     == "Quarley Flooded by 2 cm, Selwyn At the flood line, "
@@ -64,7 +60,7 @@ test "a town at its line follows the flooded ones, whether or not the adviser is
 }
 
 test "a silent town stays above every dry one, though it last read further from its line" {
-  tab = start_storm_train()
+  tab = start_shift(212, :wild)
   pass_hours(tab, 8)
   expect cards_at(tab, "normal").starts_with("Dunmere 64, ")
   pass_hours(tab, 4)
@@ -84,7 +80,7 @@ fn drag_to(tab: BrowserTab, town: Str, target: Str, y: F64) {
 
 // Works river 2 with no moves until Mon 15:00, and then warns three towns, each in its own way.
 fn warn_three() -> BrowserTab {
-  tab = start_on(2, "One storm")
+  tab = start_shift(2, :single)
   tab.resize(1280, 800)
   pass_hours(tab, 9)
   move(tab, "Rushden", "Warning")
@@ -134,7 +130,7 @@ test "the selection and the focus stay with a town as it's passed, and a reload 
 
 test "the focus follows a town into another column, and no other move takes it" {
   control = each("Show Cotter", "Move Cotter")
-  tab = start_on(2, "One storm")
+  tab = start_shift(2, :single)
   tab.focus(control)
   tab.press("3")
   expect towns_at(tab, "warning") == ["Cotter"] and tab.is_focused(control)
@@ -163,7 +159,7 @@ test "a replay has each hour's order, and so does working again from it" {
 }
 
 test "the help says how the cards are ordered" {
-  tab = start_on(2, "One storm")
+  tab = start_shift(2, :single)
   tab.click("Help")
   expect tab.has_text(css(".help p"), "Each column has the town nearest to flooding at the top")
 }

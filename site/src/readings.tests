@@ -9,10 +9,7 @@
 //   13:00     153        205         244?       255      277     143     224      133      188      195
 //   14:00     159        165         263        244      291     154     273      166      208      215
 import test_tabs { BrowserTab, css }
-import ./helpers {
-  card, lane, marker, move, pass_hours, start_on, start_shift, start_storm_train, start_with,
-  towns_at,
-}
+import ./helpers { card, lane, marker, move, pass_hours, start_shift, towns_at }
 import ./rules/columns { column }
 import ./rules/level { Level }
 import ./rules/scenario { Scenario, lead_in }
@@ -23,7 +20,7 @@ import ./rules/weather { invent_scenario }
 with test_tabs
 
 test "the map gives each reading, and never the level behind a silent gauge" {
-  tab = start_shift()
+  tab = start_shift(1, :single)
   pass_hours(tab, 6)
   expect tab.texts(css(".marker .reading")) == [
     "1.38 m ▲", "2.45 m ▼", "silent", "2.40 m ▲", "2.45 m ▲", "1.38 m ▲", "1.73 m ▲", "1.20 m",
@@ -40,7 +37,7 @@ test "the map gives each reading, and never the level behind a silent gauge" {
 }
 
 test "a card says how far its town is from the flood line" {
-  tab = start_shift()
+  tab = start_shift(1, :single)
   pass_hours(tab, 8)
   expect towns_at(tab, "normal") == ["Selwyn", "Quarley", "Yarnton", "Lynmoor", "Penny", "Bramwell"]
   expect tab.texts(css(".town-card .standing")) == [
@@ -57,7 +54,7 @@ test "a card says how far its town is from the flood line" {
 }
 
 test "the map marks the selected town with a square, and a flooded one with a disc" {
-  tab = start_shift()
+  tab = start_shift(1, :single)
   pass_hours(tab, 8)
   tab.click("Show Penny")
   expect tab.attribute(css(".marker[aria-pressed=true]:has(rect.halo)"), "data-station") == "Penny"
@@ -65,7 +62,7 @@ test "the map marks the selected town with a square, and a flooded one with a di
 }
 
 test "a town on the map takes the color of its level" {
-  tab = start_shift()
+  tab = start_shift(1, :single)
   tab.drag(card("Quarley"), lane("watch"))
   expect tab.attribute(marker("Quarley"), "data-level") == "watch"
   expect tab.attribute(marker("Penny"), "data-level") == "normal"
@@ -111,7 +108,7 @@ fn inked(tab: BrowserTab, gauge: Str) -> List<(Int, Int)> {
 }
 
 test "the chart has a town's readings up to now, the rises upstream and the estimate" {
-  tab = start_shift()
+  tab = start_shift(1, :single)
   pass_hours(tab, 6)
   expect charted(tab, "path.heard").last_items(3) == [(-2, 132), (-1, 187), (0, 245)]
 
@@ -125,7 +122,7 @@ test "the chart has a town's readings up to now, the rises upstream and the esti
 }
 
 test "the chart of a silent gauge stops at its last reading" {
-  tab = start_shift()
+  tab = start_shift(1, :single)
   pass_hours(tab, 7)
   tab.click(marker("Hart Moss"))
   expect charted(tab, "path.heard").last() == (-3, 60)
@@ -136,7 +133,7 @@ test "the chart of a silent gauge stops at its last reading" {
 }
 
 test "a gauge upstream is on the chart in the hour that it comes back" {
-  tab = start_shift()
+  tab = start_shift(1, :single)
   pass_hours(tab, 8)
 
   // Hart Moss was last heard at 60 cm, and is back at 263. Selwyn is usually 60 cm higher.
@@ -147,7 +144,7 @@ const wexley_at_three = ".hour[aria-label='Replay Wexley at Mon 15:00']"
 
 // Replays river 53's storm train in the hour that Wexley's gauge goes silent.
 fn replay_wexley() -> BrowserTab {
-  tab = start_on(53, "Storm train")
+  tab = start_shift(53, :wild)
   for _ in 0..48 { tab.press("n") }
   tab.click(css(wexley_at_three))
   tab
@@ -188,7 +185,7 @@ test "the real water leaves no trace once it's off, as it is whenever the replay
 }
 
 test "the adviser counts safe readings, and stands down on the third" {
-  tab = start_shift()
+  tab = start_shift(1, :single)
 
   // Selwyn is at its line at 17:00, and below it from 18:00.
   pass_hours(tab, 11)
@@ -202,7 +199,7 @@ test "the adviser counts safe readings, and stands down on the third" {
 }
 
 test "a town whose card shows a rise is put on watch, and isn't called receding" {
-  tab = start_on(193, "One storm")
+  tab = start_shift(193, :single)
   tab.click("Show Holt")
   pass_hours(tab, 7)
   expect tab.texts(css(".advice .level-tag")) == ["Adviser: Warning"]
@@ -219,7 +216,7 @@ test "a town whose card shows a rise is put on watch, and isn't called receding"
 }
 
 test "a town on watch stays there while its card shows a rise, and the reason says why" {
-  tab = start_on(2, "One storm")
+  tab = start_shift(2, :single)
   tab.click("Show Rushden")
   pass_hours(tab, 7)
   expect tab.texts(css("[data-town=Rushden] :is(.level-tag, .trend)"))
@@ -228,7 +225,7 @@ test "a town on watch stays there while its card shows a rise, and the reason sa
 }
 
 test "a town that's falling is put on watch if its estimate climbs" {
-  tab = start_on(1, "Twin storms")
+  tab = start_shift(1, :twin)
   pass_hours(tab, 16)
   expect tab.texts(css(".station h2")) == ["Selwyn 1.82 m ▼"]
   expect tab.texts(css("[data-town=Selwyn] .trend")) == ["▼ 30 cm"]
@@ -237,7 +234,7 @@ test "a town that's falling is put on watch if its estimate climbs" {
 }
 
 test "a flood that's seen to rise isn't said to rise no further" {
-  tab = start_on(287, "Twin storms")
+  tab = start_shift(287, :twin)
   tab.click("Show Lynmoor")
   pass_hours(tab, 13)
   expect tab.texts(css("[data-town=Lynmoor] .trend")) == ["▲ 12 cm"]
@@ -251,7 +248,7 @@ test "a flood that's seen to rise isn't said to rise no further" {
 }
 
 test "a card shows the advice only while the town is at another level" {
-  tab = start_shift()
+  tab = start_shift(1, :single)
   pass_hours(tab, 9)
   tab.click("Show Quarley")
   expect tab.texts(css("[data-town=Quarley] .level-tag")) == ["Adviser: Warning"]
@@ -263,14 +260,14 @@ test "a card shows the advice only while the town is at another level" {
 
 test "the duty log tells Tuesday's times from Monday's" {
   set_time_limit(2m)
-  tab = start_shift()
+  tab = start_shift(1, :single)
   for _ in 0..21 { tab.press("n") }
   times = tab.texts(css("[role=log] time"))
   expect times.first() == "Tue 03:00" and times.last() == "Mon 06:00"
 }
 
 test "the duty log has what has happened so far, latest first" {
-  tab = start_shift()
+  tab = start_shift(1, :single)
   pass_hours(tab, 8)
   expect tab.texts(css("[data-event] time"))
     == ["Mon 14:00", "Mon 14:00", "Mon 11:00", "Mon 10:00", "Mon 10:00", "Mon 10:00", "Mon 08:00"]
@@ -288,7 +285,7 @@ test "the duty log has what has happened so far, latest first" {
 }
 
 test "the map has the travel times that the adviser has learned" {
-  tab = start_shift()
+  tab = start_shift(1, :single)
   pass_hours(tab, 16)
 
   // Grey Scar crests at 14:00 and Penny at 18:00, Lark Moor at 13:00 and Lynmoor at 17:00.
@@ -301,7 +298,7 @@ test "the map has the travel times that the adviser has learned" {
 }
 
 test "a card's bar fills from the usual level to the flood line" {
-  tab = start_shift()
+  tab = start_shift(1, :single)
   pass_hours(tab, 11)
 
   // Penny is at 191, on the way from 110 to 300.
@@ -313,7 +310,7 @@ test "a card's bar fills from the usual level to the flood line" {
 }
 
 test "a silent town is never shown as a low one" {
-  tab = start_storm_train()
+  tab = start_shift(212, :wild)
   pass_hours(tab, 11)
   tab.click("Show Dunmere")
   expect tab.texts(css("[data-town=Dunmere] :is(.standing, .trend)")) == ["Gauge silent"]
@@ -328,7 +325,7 @@ test "a silent town is never shown as a low one" {
 }
 
 test "a town that goes silent on a rise is warned, though its chart stays under the line" {
-  tab = start_on(53, "Storm train")
+  tab = start_shift(53, :wild)
   tab.click("Show Wexley")
   pass_hours(tab, 9)
   expect tab.texts(css(".advice"))[0]
@@ -337,7 +334,7 @@ test "a town that goes silent on a rise is warned, though its chart stays under 
 }
 
 test "the adviser says when it's only waiting for a gauge further upstream" {
-  tab = start_on(2, "One storm")
+  tab = start_shift(2, :single)
   tab.click("Show Fenwick")
   pass_hours(tab, 18)
   expect tab.texts(css(".advice"))
@@ -360,7 +357,7 @@ test "in every hour, the cards, the chart and the map show what the adviser work
   settings = Settings { river: 212, weather: :wild, safe_run: 2, shows_advice: true }
   scenario = invent_scenario(settings.river, settings.weather)
   towns = scenario.river.towns()
-  tab = start_with(settings)
+  tab = start_shift(settings.river, settings.weather, safe_run: settings.safe_run)
 
   // Every town is held at one level. The last to be moved is the one on the chart.
   held = each(Level.normal, Level.warning)
@@ -400,7 +397,7 @@ test "in every hour, the chart shows each reading that was heard, and no other" 
   set_time_limit(2m)
   scenario = invent_scenario(212, :wild)
   town = scenario.river.stations.find_where(it => it.name == "Dunmere") else panic("it's on 212")
-  tab = start_storm_train()
+  tab = start_shift(212, :wild)
   tab.click("Show Dunmere")
   for hour in 0..48 {
     expect Set.of(inked(tab, ":is(.heard, .latest)"))

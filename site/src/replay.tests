@@ -1,7 +1,6 @@
 import test_tabs { BrowserTab, css }
 import ./helpers {
-  card, clock, finish_first_attempt, lane, marker, move, replay_hour, start_on, start_shift,
-  towns_at,
+  card, clock, finish_first_attempt, lane, marker, move, replay_hour, start_shift, towns_at,
 }
 import ./rules/level { Level }
 
@@ -74,7 +73,7 @@ fn workspace(tab: BrowserTab) -> List<Text> {
 
 test "every hour of a replay looks as it did in the shift" {
   set_time_limit(2m)
-  tab = start_shift()
+  tab = start_shift(1, :single)
   var seen = List<List<Text>>()
   for hour in 0..30 {
     if hour % 4 == 0 { move(tab, "Selwyn", Level.all[(1 + hour / 4) % 4].label) }
@@ -127,7 +126,7 @@ test "a reversal, a false alarm and an hour on a timeline each open their own ho
 
 test "the adviser's reversals are listed too, and open their hours" {
   set_time_limit(2m)
-  tab = start_on(37, "One storm")
+  tab = start_shift(37, :single)
   for _ in 0..30 { tab.press("n") }
   rows = tab.texts(css("#reversals td")).chunks(4).list().map(row => row.join(", "))
   expect rows.size == 3 and rows.has("Bramwell, Adviser, Mon 21:00, Watch to Warning")

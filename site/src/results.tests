@@ -2,14 +2,14 @@
 // 8 to 11, Quarley in 10 and 11, and Yarnton in 13 to 16. The adviser warns Selwyn in hours 4 to
 // 13, Quarley in 5 to 13, Yarnton in 6 to 18, and Bramwell, which stays dry, in 8 to 13.
 import test_tabs { BrowserTab, css }
-import ./helpers { move, pass_hours, start_on, start_shift, start_storm_train, towns_at }
+import ./helpers { move, pass_hours, start_shift, towns_at }
 import ./rules/spans { numbers }
 
 with test_tabs
 
 // Warns Selwyn in time, Lynmoor for nothing, Quarley too late and Yarnton not at all.
 fn finish_mixed_shift() -> BrowserTab {
-  tab = start_shift()
+  tab = start_shift(1, :single)
   pass_hours(tab, 5)
   move(tab, "Selwyn", "Warning")
   move(tab, "Lynmoor", "Warning")
@@ -93,7 +93,7 @@ test "a timeline's water is over its flood line in just the hours of the flood" 
 
 test "a flood that begins behind a silent gauge is scored once, and so is the next one there" {
   set_time_limit(2m)
-  tab = start_storm_train()
+  tab = start_shift(212, :wild)
   for _ in 0..48 { tab.press("n") }
 
   // Dunmere is silent in hours 9 to 12, and floods in hours 10 to 13 and 22 to 24.
@@ -105,7 +105,7 @@ test "a flood that begins behind a silent gauge is scored once, and so is the ne
 
 test "the debrief has a rising town on watch after its warning, and scores it so" {
   set_time_limit(2m)
-  tab = start_on(37, "One storm")
+  tab = start_shift(37, :single)
   for _ in 0..30 { tab.press("n") }
 
   // Monday at 20:00 is hour 14. Bramwell then goes silent on its rise, and is warned again for
@@ -150,7 +150,7 @@ test "the tables list each flood and each false alarm once" {
 
 test "a flood that the adviser warned of too late is missed in every table" {
   set_time_limit(2m)
-  tab = start_on(2, "One storm")
+  tab = start_shift(2, :single)
   for _ in 0..30 { tab.press("n") }
   expect tab.texts(css("#floods td")).chunks(6).list().count(row => row[5] == "Missed") == 1
   expect tab.texts(css("[data-who=Adviser] b")) == ["8", "1", "0", "0", "0", "9"]
@@ -160,7 +160,7 @@ test "a flood that the adviser warned of too late is missed in every table" {
 // Works river 2 in one storm, giving each town a warning from one hour up to another, and normal
 // otherwise. Quarley floods in hours 7 and 8, Rushden in 10 to 12, and Fenwick in 15 and 16.
 fn finish_with_warnings(warnings: [(Str, Int, Int)]) -> BrowserTab {
-  tab = start_on(2, "One storm")
+  tab = start_shift(2, :single)
   for hour in 0..30 {
     for (town, from, until) in warnings {
       if hour == from { move(tab, town, "Warning") }

@@ -1,8 +1,17 @@
 import test_tabs { css, open_tab }
-import ./helpers { pass_hours, start_with }
-import ./rules/shift { Settings }
+import ./helpers { pass_hours, start_shift }
 
 with test_tabs
+
+test "a briefing that's left as it is starts one storm, with 3 safe readings and the adviser" {
+  tab = open_tab("/")
+  tab.type("River number", "1")
+  expect tab.is_checked("One storm") and tab.value(css("[type=range]")) == "3"
+  tab.click("Start the shift")
+  chosen = start_shift(1, :single, in_tab: open_tab("/", browser: "other"))
+  expect tab.stored(:local, "shift") == chosen.stored(:local, "shift")
+  expect tab.is_visible("Adviser: Normal")
+}
 
 test "the briefing shows the river that the shift will be on" {
   tab = open_tab("/")
@@ -26,10 +35,7 @@ test "a river that doesn't exist can't be started" {
 }
 
 test "the adviser waits for the run of safe readings that was chosen" {
-  tab = open_tab("/")
-  tab.type("River number", "1")
-  tab.type(css("[type=range]"), "5")
-  tab.click("Start the shift")
+  tab = start_shift(1, :single, safe_run: 5)
 
   // Selwyn's first reading below the line is 12 hours in.
   pass_hours(tab, 15)
@@ -41,10 +47,7 @@ test "the adviser waits for the run of safe readings that was chosen" {
 
 test "working alone hides the advice, the estimate and the travel times" {
   is_alone = each(true, false)
-  tab = open_tab("/")
-  tab.type("River number", "1")
-  if is_alone { tab.click("Show the adviser during the shift") }
-  tab.click("Start the shift")
+  tab = start_shift(1, :single, shows_advice: not is_alone)
   pass_hours(tab, 9)
   for hint in [".level-tag", ".travel", "figcaption .estimate", "path.estimate[d^=M]"] {
     expect (tab.count(css(hint)) == 0) == is_alone
@@ -53,7 +56,7 @@ test "working alone hides the advice, the estimate and the travel times" {
 
 test "the choices hold through the debrief, a second try and the next briefing" {
   set_time_limit(2m)
-  tab = start_with(Settings { river: 1, weather: :single, safe_run: 5, shows_advice: false })
+  tab = start_shift(1, :single, safe_run: 5, shows_advice: false)
   at_start = tab.screen()
   for _ in 0..30 { tab.press("n") }
 
