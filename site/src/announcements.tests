@@ -1,7 +1,7 @@
 // What a screen reader is told of a card that's being moved.
 import random
 import test_tabs { BrowserTab, open_tab, wait }
-import ./helpers { level_of, move, pass_hours, river_2_towns, start_shift, told, towns_at }
+import ./helpers { level_of, move, river_2_towns, start_shift, told, towns_at, work }
 import ./rules/columns { column }
 import ./rules/level { Level }
 import ./rules/shift { Settings, Shift }
@@ -22,7 +22,7 @@ fn expect_told(tab: BrowserTab, town: Str, label: Str, place: Int) {
 
 test "a town that's moved by the keys isn't announced at a place that it doesn't take" {
   tab = start_shift(2, :single)
-  pass_hours(tab, 9)
+  work(tab, until: 9)
   move(tab, "Rushden", "Warning")
   tab.focus("Move Quarley")
   for key in ["space", "right"] { tab.press(key) }

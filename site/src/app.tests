@@ -1,5 +1,5 @@
 import test_tabs { open_tab, wait }
-import ./helpers { card, lane, pass_hours, start_shift, towns_at }
+import ./helpers { card, lane, start_shift, towns_at, work }
 
 with test_tabs
 
@@ -12,7 +12,7 @@ test "a shift begins with every town at normal" {
 test "a town is dragged to another level, and stays there as the hours pass" {
   tab = start_shift(1, :single)
   tab.drag(card("Penny"), lane("warning"))
-  pass_hours(tab, 2)
+  work(tab, until: 2)
   expect towns_at(tab, "warning") == ["Penny"]
   expect towns_at(tab, "normal").size == 5
   expect tab.is_visible("Mon 08:00")
@@ -33,10 +33,10 @@ test "a town is moved by the keys, and Escape puts it back" {
 test "a shift outlasts a reload, and a second tab follows it" {
   tab = start_shift(1, :single)
   tab.drag(card("Penny"), lane("watch"))
-  pass_hours(tab, 1)
+  tab.click("Next hour")
   tab.reload()
   other = open_tab("/")
-  pass_hours(other, 1)
+  other.click("Next hour")
   wait(1s)
   expect towns_at(tab, "watch") == ["Penny"] and tab.is_visible("Hour 3 of 30")
 }

@@ -1,7 +1,5 @@
 import test_tabs { BrowserTab, css, open_tab, wait }
-import ./helpers {
-  clock, finish_first_attempt, move, pass_hours, replay_hour, start_shift, towns_at, work,
-}
+import ./helpers { clock, finish_first_attempt, move, replay_hour, start_shift, towns_at, work }
 
 with test_tabs
 
@@ -20,7 +18,7 @@ fn leave(tab: BrowserTab) {
 // Works again from Mon 13:00, and catches Rushden's flood but not Fenwick's.
 fn finish_second_attempt(tab: BrowserTab) {
   work_again(tab, 7)
-  work(tab, 7, [
+  work(tab, from: 7, calls: [
     (7, "Lynmoor", "Normal"),
     (7, "Rushden", "Warning"),
     (9, "Quarley", "Normal"),
@@ -36,7 +34,7 @@ test "working again begins with the replay's levels, and hides the adviser as be
   expect tab.count(css("dialog, .level-tag, .travel, .real")) == 0
 
   // Attempt 1 had both back at normal by 15:00.
-  pass_hours(tab, 2)
+  work(tab, from: 7, until: 9)
   expect towns_at(tab, "warning") == ["Quarley", "Lynmoor"]
 }
 
@@ -79,7 +77,7 @@ test "trying again asks nothing, ends a replay in another tab, and can be left a
     expect each_tab.count(css("dialog, .debrief")) == 0
   }
 
-  pass_hours(tab, 3)
+  work(tab, until: 3)
   tab.reload()
   expect clock(tab) == "Mon 09:00"
   tab.click("Leave the shift")
@@ -94,7 +92,7 @@ test "a yes to leaving keeps an attempt that another tab has just finished" {
   tab = finish_first_attempt()
   tab.click("Try it again")
   begun = tab.stored(:local, "shift")
-  work(tab, 0, [])
+  work(tab)
   ended = tab.stored(:local, "shift")
   tab.store(:local, "shift", begun)
   tab.click("Leave the shift")
@@ -124,7 +122,7 @@ test "a tab that comes back with its question open doesn't drop the attempt that
   leave(tab)
   tab.click("Try it again")
   move(tab, "Cotter", "Warning")
-  pass_hours(tab, 20)
+  work(tab, until: 20)
   worked = tab.stored(:local, "shift")
 
   // That's now another tab's work, which is done while this one is away.
@@ -178,7 +176,7 @@ test "a debrief that hasn't heard of an unfinished attempt neither replaces nor 
   set_time_limit(2m)
   tab = finish_first_attempt()
   tab.click("Try it again")
-  pass_hours(tab, 2)
+  work(tab, until: 2)
   begun = tab.stored(:local, "shift")
   leave(tab)
   tab.store(:local, "shift", begun, is_heard: false)
@@ -207,7 +205,7 @@ fn open_old_shift(hour: Int) -> BrowserTab {
 
 test "an unfinished shift from before there were attempts goes on, and is left for the briefing" {
   tab = open_old_shift(7)
-  pass_hours(tab, 1)
+  tab.click("Next hour")
   tab.reload()
   expect clock(tab) == "Mon 14:00" and towns_at(tab, "warning") == ["Quarley", "Lynmoor"]
   leave(tab)
@@ -242,7 +240,7 @@ test "the debrief lists the attempts, and any of them can be chosen and worked a
   tab.click("Attempt 1")
   expect totals(tab) == "6 1 1 1 3 2" and tab.count(css(".headline .badge")) == 0
   work_again(tab, 6)
-  work(tab, 6, [
+  work(tab, from: 6, calls: [
     (6, "Lynmoor", "Normal"),
     (6, "Rushden", "Warning"),
     (9, "Quarley", "Normal"),
@@ -265,13 +263,13 @@ test "the debrief lists the attempts, and any of them can be chosen and worked a
   expect shown(tab) == ["Attempt 3"]
   tab.click("Attempt 1")
   tab.click("Try it again")
-  pass_hours(tab, 3)
+  work(tab, until: 3)
   leave(tab)
   expect shown(tab) == ["Attempt 3"] and rows(tab) == three
 
   // This one has a different figure in each column.
   tab.click("Try it again")
-  work(tab, 0, [
+  work(tab, calls: [
     (0, "Cotter", "Warning"),
     (1, "Cotter", "Normal"),
     (2, "Cotter", "Warning"),
@@ -311,7 +309,7 @@ test "a seventh attempt asks to drop the second, even when that's the one it's w
   work_again(tab, 10)
   tab.click("Drop it and begin")
   expect clock(tab) == "Mon 16:00" and towns_at(tab, "warning") == ["Rushden"]
-  work(tab, 10, [])
+  work(tab, from: 10)
   expect listed(tab) == [1, 3, 4, 5, 6, 7].map(number => "Attempt {number}")
   expect rows(tab)[..5] == six[..1] + six[2..]
   expect rows(tab)[5].contains("| From attempt 2, Mon 16:00 |")
@@ -320,7 +318,7 @@ test "a seventh attempt asks to drop the second, even when that's the one it's w
   tab.click("Leave")
   tab.click("One storm")
   tab.click("Start the shift")
-  work(tab, 0, [])
+  work(tab)
   expect listed(tab) == [] and not tab.is_visible("With hindsight")
   tab.click("Replay the shift")
   expect tab.has_text(css("dialog hgroup"), "Attempt 1")

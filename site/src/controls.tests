@@ -1,5 +1,5 @@
 import test_tabs { css, open_tab, wait }
-import ./helpers { card, marker, move, pass_hours, start_shift, towns_at }
+import ./helpers { card, marker, move, start_shift, towns_at, work }
 
 with test_tabs
 
@@ -112,7 +112,7 @@ test "leaving asks first, and the briefing remembers the last choices" {
   tab = open_tab("/")
   tab.click("Storm train")
   tab.click("Start the shift")
-  pass_hours(tab, 1)
+  tab.click("Next hour")
   tab.click("Leave the shift")
   tab.press("n")
   tab.click("Stay")
@@ -127,7 +127,7 @@ test "a click that was meant for the last hour doesn't throw the finished shift 
   set_time_limit(2m)
   tab = start_shift(1, :single)
   move(tab, "Selwyn", "Warning")
-  for _ in 0..29 { tab.press("n") }
+  work(tab, until: 29)
   tab.click("Play")
   tab.point_at(each("Watch", "Receding"), 30.0, 24.0)
   wait(2600ms)
@@ -141,7 +141,7 @@ test "a click that was meant for the last hour doesn't throw the finished shift 
 test "the debrief stays if the trainee thinks better of leaving it" {
   set_time_limit(2m)
   tab = start_shift(1, :single)
-  for _ in 0..30 { tab.press("n") }
+  work(tab)
   debrief = tab.screen()
   tab.click("New river")
   expect tab.is_focused("Stay")
@@ -189,7 +189,7 @@ test "a shift goes on when it can't be saved, and can still be left" {
   tab = start_shift(1, :single)
   tab.set_storage_full(true)
   move(tab, "Penny", "Watch")
-  pass_hours(tab, 2)
+  work(tab, until: 2)
   expect towns_at(tab, "watch") == ["Penny"] and tab.is_visible("Hour 3 of 30")
   tab.click("Leave the shift")
   tab.click("Leave")

@@ -1,9 +1,7 @@
 // Where a dragged card lands.
 import random
 import test_tabs { BoundingBox, BrowserTab, becomes_true, css, open_blank_tab, wait }
-import ./helpers {
-  card, lane, level_of, move, pass_hours, river_2_towns, start_shift, told, towns_at, work,
-}
+import ./helpers { card, lane, level_of, move, river_2_towns, start_shift, told, towns_at, work }
 import ./rules/level { Level }
 
 with test_tabs
@@ -67,12 +65,12 @@ fn lift_quarley_from(tab: BrowserTab, hand: Hand, level: Str) {
 test "on a phone, a town that's dropped on the word Warning is warned" {
   set_time_limit(2m)
   tab = start_in_window(:finger, 390, 844)
-  pass_hours(tab, 6)
+  work(tab, until: 6)
   lift_quarley_from(tab, :finger, "Watch")
   carry_to_middle(tab, :finger, heading("warning"))
   let_go(tab, :finger)
   expect towns_at(tab, "warning") == ["Quarley"]
-  work(tab, 6, [])
+  work(tab, from: 6)
   tab.resize(1280, 800)
   expect tab.texts(css("#floods td")).chunks(6).list().map(row => "{row[0]} {row[4]}")
     == ["Quarley 1 h", "Rushden Missed", "Fenwick Missed"]
@@ -83,7 +81,7 @@ test "a column's heading, its top and its foot all belong to it" {
   (hand, width) =
     each((Hand.finger, 360), (Hand.finger, 430), (Hand.mouse, 500), (Hand.mouse, 1366))
   tab = start_in_window(hand, width, 844)
-  pass_hours(tab, 6)
+  work(tab, until: 6)
   lift_quarley_from(tab, hand, "Watch")
   carry_to_middle(tab, hand, heading("receding"))
   let_go(tab, hand)
@@ -237,7 +235,7 @@ test "wherever a card is let go, it goes to the column that's there, or keeps it
     (Hand.mouse, 1366, 768),
   )
   tab = start_in_window(hand, width, height)
-  pass_hours(tab, 6)
+  work(tab, until: 6)
   bar = tab.bounding_box(css(".top-bar"))
   var rng = random.new(width)
   for _ in 0..16 {

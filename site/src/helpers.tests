@@ -1,12 +1,16 @@
 // Steps that the page tests share.
 //
-// Most tests use one of three rivers. From the hills down, river 1's towns are Selwyn, Penny,
-// Quarley, Lynmoor, Yarnton and Bramwell, and river 2's are below. In river 212's storm train,
-// Dunmere's gauge fails just before it floods.
+// Most tests use one of three exercises, whose hours count from 0 at Mon 06:00.
+// - River 1 has Selwyn, Penny, Quarley, Lynmoor, Yarnton and Bramwell, from the hills down. In one
+//   storm, Selwyn floods in hours 8 to 11, Quarley in 10 and 11, and Yarnton in 13 to 16.
+// - On river 2, one storm floods Quarley in hours 7 and 8, Rushden in 10 to 12, and Fenwick in 15
+//   and 16.
+// - In river 212's storm train, Dunmere's gauge fails just before it floods.
 import test_tabs { BrowserTab, css, open_tab }
 import ./rules/level { Level }
 import ./rules/weather { Weather }
 
+// From the hills down.
 pub const river_2_towns: List<Text> = [
   "Cotter", "Quarley", "Rushden", "Lynmoor", "Marlby", "Fenwick",
 ]
@@ -26,10 +30,6 @@ pub fn start_shift(
   if not shows_advice { tab.click("Show the adviser during the shift") }
   tab.click("Start the shift")
   tab
-}
-
-pub fn pass_hours(tab: BrowserTab, hours: Int) {
-  for _ in 0..hours { tab.click("Next hour") }
 }
 
 pub fn towns_at(tab: BrowserTab, level: Str) -> List<Text> {
@@ -56,12 +56,13 @@ pub fn move(tab: BrowserTab, town: Str, level: Str) {
   tab.click(level)
 }
 
-// A move in an hour of the shift, which counts from 0 at Mon 06:00.
+// An hour, and a town to move to a level in it.
 pub type Call = (Int, Text, Text)
 
-// Works from hour `from` to the end of a 30-hour shift, making these moves on the way.
-pub fn work(tab: BrowserTab, from: Int, calls: List<Call>) {
-  for hour in from..30 {
+// Presses N from one hour until another, making these moves on the way. One storm ends at 30.
+pub fn work(tab: BrowserTab, from: Int = 0, until: Int = 30, calls: List<Call> = []) {
+  expect tab.has_text(css(".clock span"), "Hour {from + 1} of")
+  for hour in from..until {
     for (at, town, level) in calls {
       if at == hour { move(tab, town, level) }
     }
@@ -70,11 +71,11 @@ pub fn work(tab: BrowserTab, from: Int, calls: List<Call>) {
   }
 }
 
-// Works river 2 in one storm, alone. Quarley floods in hours 7 and 8, Rushden in 10 to 12, and
-// Fenwick in 15 and 16. Rushden is missed, and Lynmoor's warning is a false alarm and a reversal.
+// Works river 2 in one storm, alone. Rushden's flood is missed, and Lynmoor's warning is a false
+// alarm and a reversal.
 pub fn finish_first_attempt() -> BrowserTab {
   tab = start_shift(2, :single, shows_advice: false)
-  work(tab, 0, [
+  work(tab, calls: [
     (4, "Quarley", "Warning"),
     (6, "Lynmoor", "Warning"),
     (8, "Lynmoor", "Normal"),

@@ -1,5 +1,5 @@
 import test_tabs { css, open_tab, wait }
-import ./helpers { card, pass_hours, start_shift, towns_at }
+import ./helpers { card, start_shift, towns_at, work }
 
 with test_tabs
 
@@ -10,7 +10,7 @@ test "every screen fits a phone, and begins at its top" {
   tab.click("Start the shift")
   wait(1s)
   expect tab.bounding_box(css("main")).y == 0.0
-  for _ in 0..29 { tab.press("n") }
+  work(tab, until: 29)
   expect not tab.overflows_horizontally(css("html"))
   tab.focus(css("[role=log]"))
   tab.press("n")
@@ -22,7 +22,7 @@ test "every screen fits a phone, and begins at its top" {
 test "the map, the chart and all six towns fit a laptop's window" {
   tab = start_shift(1, :single)
   tab.resize(1280, 800)
-  pass_hours(tab, 8)
+  work(tab, until: 8)
   expect tab.bounding_box(css("main")).height <= 800.0
 }
 
@@ -30,7 +30,7 @@ test "a reversal's mark covers no level on a timeline" {
   set_time_limit(2m)
   tab = start_shift(212, :wild)
   for key in ["2", "n", "1", "n", "3", "n", "1"] { tab.press(key) }
-  for _ in 3..48 { tab.press("n") }
+  work(tab, from: 3, until: 48)
   marks = tab.bounding_boxes(css(".reversal circle"))
   levels = tab.bounding_boxes(css(".ribbon rect"))
   expect marks.size >= 3
@@ -40,7 +40,7 @@ test "a reversal's mark covers no level on a timeline" {
 test "a phone's page doesn't scroll after a card that changes place" {
   tab = start_shift(2, :single)
   tab.resize(390, 500)
-  pass_hours(tab, 9)
+  work(tab, until: 9)
 
   // Quarley's card is at the top of the window, and is about to be passed by two others.
   tab.scroll_by(css("html"), 0.0, tab.bounding_box(card("Quarley")).y)

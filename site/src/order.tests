@@ -1,6 +1,6 @@
 // The order of the cards in a column.
 import test_tabs { BrowserTab, css, wait }
-import ./helpers { card, clock, lane, move, pass_hours, replay_hour, start_shift, towns_at, work }
+import ./helpers { card, clock, lane, move, replay_hour, start_shift, towns_at, work }
 
 with test_tabs
 
@@ -33,18 +33,18 @@ const river_2_at_two =
 
 test "the order is worked out afresh each hour, by centimeters and not by the bars" {
   tab = start_shift(2, :single)
-  pass_hours(tab, 8)
+  work(tab, until: 8)
   expect cards_at(tab, "normal") == river_2_at_two
-  pass_hours(tab, 2)
+  work(tab, from: 8, until: 10)
   expect cards_at(tab, "normal")
     == "Rushden Flooded by 2 cm, Lynmoor 26, Quarley 40, Fenwick 93, Cotter 96, Marlby 106"
-  pass_hours(tab, 5)
+  work(tab, from: 10, until: 15)
   expect clock(tab) == "Mon 21:00" and towns_at(tab, "normal")[0] == "Fenwick"
 }
 
 test "the deepest flood is at the top, and equal floods keep the river's order" {
   tab = start_shift(18, :single)
-  pass_hours(tab, 12)
+  work(tab, until: 12)
   expect cards_at(tab, "normal")
     == "Otterby Flooded by 8 cm, Thorpe Flooded by 1 cm, Marlby Flooded by 1 cm, "
       + "Garsby 4, Ivybank 51, Dunmere 123"
@@ -53,7 +53,7 @@ test "the deepest flood is at the top, and equal floods keep the river's order" 
 test "a town at its line follows the flooded ones, whether or not the adviser is shown" {
   shows_advice = each(false, true)
   tab = start_shift(1, :single, shows_advice: shows_advice)
-  pass_hours(tab, 11)
+  work(tab, until: 11)
   expect cards_at(tab, "normal")
     == "Quarley Flooded by 2 cm, Selwyn At the flood line, "
       + "Yarnton 27, Lynmoor 37, Bramwell 101, Penny 109"
@@ -61,9 +61,9 @@ test "a town at its line follows the flooded ones, whether or not the adviser is
 
 test "a silent town stays above every dry one, though it last read further from its line" {
   tab = start_shift(212, :wild)
-  pass_hours(tab, 8)
+  work(tab, until: 8)
   expect cards_at(tab, "normal").starts_with("Dunmere 64, ")
-  pass_hours(tab, 4)
+  work(tab, from: 8, until: 12)
   expect cards_at(tab, "normal")
     == "Dunmere Gauge silent, Cotter 12, Thorpe 103, Kelby 103, Selwyn 112, Fenwick 165"
 }
@@ -82,7 +82,7 @@ fn drag_to(tab: BrowserTab, town: Str, target: Str, y: F64) {
 fn warn_three() -> BrowserTab {
   tab = start_shift(2, :single)
   tab.resize(1280, 800)
-  pass_hours(tab, 9)
+  work(tab, until: 9)
   move(tab, "Rushden", "Warning")
   wait(500ms)
   drag_to(tab, "Quarley", lane("warning"), tab.bounding_box(lane("warning")).height - 10.0)
@@ -143,7 +143,7 @@ test "the focus follows a town into another column, and no other move takes it" 
 test "a replay has each hour's order, and so does working again from it" {
   set_time_limit(2m)
   tab = warn_three()
-  work(tab, 9, [])
+  work(tab, from: 9)
   replay_hour(tab, 8)
   expect cards_at(tab, "normal") == river_2_at_two
   tab.click("Show Quarley")

@@ -9,7 +9,7 @@
 //   13:00     153        205         244?       255      277     143     224      133      188      195
 //   14:00     159        165         263        244      291     154     273      166      208      215
 import test_tabs { BrowserTab, css }
-import ./helpers { card, lane, marker, move, pass_hours, start_shift, towns_at }
+import ./helpers { card, lane, marker, move, start_shift, towns_at, work }
 import ./rules/columns { column }
 import ./rules/level { Level }
 import ./rules/scenario { Scenario, lead_in }
@@ -21,7 +21,7 @@ with test_tabs
 
 test "the map gives each reading, and never the level behind a silent gauge" {
   tab = start_shift(1, :single)
-  pass_hours(tab, 6)
+  work(tab, until: 6)
   expect tab.texts(css(".marker .reading")) == [
     "1.38 m ▲", "2.45 m ▼", "silent", "2.40 m ▲", "2.45 m ▲", "1.38 m ▲", "1.73 m ▲", "1.20 m",
     "1.75 m ▲", "1.76 m ▲",
@@ -38,7 +38,7 @@ test "the map gives each reading, and never the level behind a silent gauge" {
 
 test "a card says how far its town is from the flood line" {
   tab = start_shift(1, :single)
-  pass_hours(tab, 8)
+  work(tab, until: 8)
   expect towns_at(tab, "normal") == ["Selwyn", "Quarley", "Yarnton", "Lynmoor", "Penny", "Bramwell"]
   expect tab.texts(css(".town-card .standing")) == [
     "Flooded by 11 cm",
@@ -55,7 +55,7 @@ test "a card says how far its town is from the flood line" {
 
 test "the map marks the selected town with a square, and a flooded one with a disc" {
   tab = start_shift(1, :single)
-  pass_hours(tab, 8)
+  work(tab, until: 8)
   tab.click("Show Penny")
   expect tab.attribute(css(".marker[aria-pressed=true]:has(rect.halo)"), "data-station") == "Penny"
   expect tab.attribute(css(".marker:has(circle.ripple)"), "data-station") == "Selwyn"
@@ -109,7 +109,7 @@ fn inked(tab: BrowserTab, gauge: Str) -> List<(Int, Int)> {
 
 test "the chart has a town's readings up to now, the rises upstream and the estimate" {
   tab = start_shift(1, :single)
-  pass_hours(tab, 6)
+  work(tab, until: 6)
   expect charted(tab, "path.heard").last_items(3) == [(-2, 132), (-1, 187), (0, 245)]
 
   // Selwyn is usually 30 cm higher than Raven Gill, and 60 cm higher than Hart Moss.
@@ -123,18 +123,18 @@ test "the chart has a town's readings up to now, the rises upstream and the esti
 
 test "the chart of a silent gauge stops at its last reading" {
   tab = start_shift(1, :single)
-  pass_hours(tab, 7)
+  work(tab, until: 7)
   tab.click(marker("Hart Moss"))
   expect charted(tab, "path.heard").last() == (-3, 60)
   expect tab.count(css("rect.silence")) == 1 and tab.count(css("circle.latest")) == 0
   expect tab.is_visible("Nobody lives at this hill gauge. Its water reaches Selwyn next.")
-  pass_hours(tab, 1)
+  tab.click("Next hour")
   expect tab.count(css("path.heard")) == 2
 }
 
 test "a gauge upstream is on the chart in the hour that it comes back" {
   tab = start_shift(1, :single)
-  pass_hours(tab, 8)
+  work(tab, until: 8)
 
   // Hart Moss was last heard at 60 cm, and is back at 263. Selwyn is usually 60 cm higher.
   expect inked(tab, "[data-inflow='1']").last_items(2) == [(-4, 120), (0, 323)]
@@ -145,7 +145,7 @@ const wexley_at_three = ".hour[aria-label='Replay Wexley at Mon 15:00']"
 // Replays river 53's storm train in the hour that Wexley's gauge goes silent.
 fn replay_wexley() -> BrowserTab {
   tab = start_shift(53, :wild)
-  for _ in 0..48 { tab.press("n") }
+  work(tab, until: 48)
   tab.click(css(wexley_at_three))
   tab
 }
@@ -188,22 +188,22 @@ test "the adviser counts safe readings, and stands down on the third" {
   tab = start_shift(1, :single)
 
   // Selwyn is at its line at 17:00, and below it from 18:00.
-  pass_hours(tab, 11)
+  work(tab, until: 11)
   expect tab.texts(css(".advice"))
     == ["Adviser: Warning The town is flooded, and the water should rise no further."]
-  pass_hours(tab, 2)
+  work(tab, from: 11, until: 13)
   expect tab.texts(css(".advice"))
     == ["Adviser: Warning Safe readings in a row: 2 of the 3 that I need to stand down."]
-  pass_hours(tab, 1)
+  tab.click("Next hour")
   expect tab.texts(css(".advice .level-tag")) == ["Adviser: Receding"]
 }
 
 test "a town whose card shows a rise is put on watch, and isn't called receding" {
   tab = start_shift(193, :single)
   tab.click("Show Holt")
-  pass_hours(tab, 7)
+  work(tab, until: 7)
   expect tab.texts(css(".advice .level-tag")) == ["Adviser: Warning"]
-  pass_hours(tab, 1)
+  tab.click("Next hour")
   expect tab.texts(css(".station h2")) == ["Holt 2.39 m ▲"]
   expect tab.texts(css("[data-town=Holt] :is(.level-tag, .trend)")) == ["Adviser: Watch", "▲ 59 cm"]
   expect tab.texts(css(".advice"))[0].starts_with("Adviser: Watch The water is still rising.")
@@ -211,14 +211,14 @@ test "a town whose card shows a rise is put on watch, and isn't called receding"
   // The trainee may disagree.
   tab.click("Receding")
   expect towns_at(tab, "receding") == ["Holt"]
-  pass_hours(tab, 1)
+  tab.click("Next hour")
   expect tab.texts(css(".advice .level-tag")) == ["Adviser: Warning"]
 }
 
 test "a town on watch stays there while its card shows a rise, and the reason says why" {
   tab = start_shift(2, :single)
   tab.click("Show Rushden")
-  pass_hours(tab, 7)
+  work(tab, until: 7)
   expect tab.texts(css("[data-town=Rushden] :is(.level-tag, .trend)"))
     == ["Adviser: Watch", "▲ 16 cm"]
   expect tab.texts(css(".advice"))[0].starts_with("Adviser: Watch The water is still rising.")
@@ -226,7 +226,7 @@ test "a town on watch stays there while its card shows a rise, and the reason sa
 
 test "a town that's falling is put on watch if its estimate climbs" {
   tab = start_shift(1, :twin)
-  pass_hours(tab, 16)
+  work(tab, until: 16)
   expect tab.texts(css(".station h2")) == ["Selwyn 1.82 m ▼"]
   expect tab.texts(css("[data-town=Selwyn] .trend")) == ["▼ 30 cm"]
   expect charted(tab, "path.estimate").map(point => point.1).max() == 196
@@ -236,12 +236,12 @@ test "a town that's falling is put on watch if its estimate climbs" {
 test "a flood that's seen to rise isn't said to rise no further" {
   tab = start_shift(287, :twin)
   tab.click("Show Lynmoor")
-  pass_hours(tab, 13)
+  work(tab, until: 13)
   expect tab.texts(css("[data-town=Lynmoor] .trend")) == ["▲ 12 cm"]
   expect tab.texts(css(".advice")) == [
     "Adviser: Warning The town is flooded, and the water is still rising, but should be near its crest.",
   ]
-  pass_hours(tab, 1)
+  tab.click("Next hour")
   expect tab.texts(css("[data-town=Lynmoor] .trend"))[0].starts_with("▼")
   expect tab.texts(css(".advice"))
     == ["Adviser: Warning The town is flooded, and the water should rise no further."]
@@ -249,7 +249,7 @@ test "a flood that's seen to rise isn't said to rise no further" {
 
 test "a card shows the advice only while the town is at another level" {
   tab = start_shift(1, :single)
-  pass_hours(tab, 9)
+  work(tab, until: 9)
   tab.click("Show Quarley")
   expect tab.texts(css("[data-town=Quarley] .level-tag")) == ["Adviser: Warning"]
   tab.click("Warning")
@@ -261,14 +261,14 @@ test "a card shows the advice only while the town is at another level" {
 test "the duty log tells Tuesday's times from Monday's" {
   set_time_limit(2m)
   tab = start_shift(1, :single)
-  for _ in 0..21 { tab.press("n") }
+  work(tab, until: 21)
   times = tab.texts(css("[role=log] time"))
   expect times.first() == "Tue 03:00" and times.last() == "Mon 06:00"
 }
 
 test "the duty log has what has happened so far, latest first" {
   tab = start_shift(1, :single)
-  pass_hours(tab, 8)
+  work(tab, until: 8)
   expect tab.texts(css("[data-event] time"))
     == ["Mon 14:00", "Mon 14:00", "Mon 11:00", "Mon 10:00", "Mon 10:00", "Mon 10:00", "Mon 08:00"]
   expect tab.texts(css("[data-event] span")) == [
@@ -286,7 +286,7 @@ test "the duty log has what has happened so far, latest first" {
 
 test "the map has the travel times that the adviser has learned" {
   tab = start_shift(1, :single)
-  pass_hours(tab, 16)
+  work(tab, until: 16)
 
   // Grey Scar crests at 14:00 and Penny at 18:00, Lark Moor at 13:00 and Lynmoor at 17:00.
   expect tab.texts(css("[data-from='Grey Scar']")) == ["≈4 h"]
@@ -299,7 +299,7 @@ test "the map has the travel times that the adviser has learned" {
 
 test "a card's bar fills from the usual level to the flood line" {
   tab = start_shift(1, :single)
-  pass_hours(tab, 11)
+  work(tab, until: 11)
 
   // Penny is at 191, on the way from 110 to 300.
   expect tab.attribute(css("[data-town=Penny] .fill"), "style") == "width: 42%;"
@@ -311,7 +311,7 @@ test "a card's bar fills from the usual level to the flood line" {
 
 test "a silent town is never shown as a low one" {
   tab = start_shift(212, :wild)
-  pass_hours(tab, 11)
+  work(tab, until: 11)
   tab.click("Show Dunmere")
   expect tab.texts(css("[data-town=Dunmere] :is(.standing, .trend)")) == ["Gauge silent"]
   expect tab.count(css(".town-card.silent[data-town=Dunmere]")) == 1
@@ -327,7 +327,7 @@ test "a silent town is never shown as a low one" {
 test "a town that goes silent on a rise is warned, though its chart stays under the line" {
   tab = start_shift(53, :wild)
   tab.click("Show Wexley")
-  pass_hours(tab, 9)
+  work(tab, until: 9)
   expect tab.texts(css(".advice"))[0]
     .starts_with("Adviser: Warning The gauge went silent on a rising river.")
   expect charted(tab, "path.estimate").all(point => point.1 < 280)
@@ -336,11 +336,11 @@ test "a town that goes silent on a rise is warned, though its chart stays under 
 test "the adviser says when it's only waiting for a gauge further upstream" {
   tab = start_shift(2, :single)
   tab.click("Show Fenwick")
-  pass_hours(tab, 18)
+  work(tab, until: 18)
   expect tab.texts(css(".advice"))
     == ["Adviser: Warning Safe readings in a row: 2 of the 3 that I need to stand down."]
   for _ in 0..3 {
-    pass_hours(tab, 1)
+    tab.click("Next hour")
     expect tab.texts(css(".advice"))
       == ["Adviser: Warning A gauge further upstream is silent, so I can't lift the warning yet."]
   }

@@ -1,6 +1,6 @@
 import test_tabs { BrowserTab, css }
 import ./helpers {
-  card, clock, finish_first_attempt, lane, marker, move, replay_hour, start_shift, towns_at,
+  card, clock, finish_first_attempt, lane, marker, move, replay_hour, start_shift, towns_at, work,
 }
 import ./rules/level { Level }
 
@@ -127,7 +127,7 @@ test "a reversal, a false alarm and an hour on a timeline each open their own ho
 test "the adviser's reversals are listed too, and open their hours" {
   set_time_limit(2m)
   tab = start_shift(37, :single)
-  for _ in 0..30 { tab.press("n") }
+  work(tab)
   rows = tab.texts(css("#reversals td")).chunks(4).list().map(row => row.join(", "))
   expect rows.size == 3 and rows.has("Bramwell, Adviser, Mon 21:00, Watch to Warning")
   tab.click(css("#reversals [aria-label='Replay Bramwell at Mon 21:00']"))

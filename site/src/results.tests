@@ -2,7 +2,7 @@
 // 8 to 11, Quarley in 10 and 11, and Yarnton in 13 to 16. The adviser warns Selwyn in hours 4 to
 // 13, Quarley in 5 to 13, Yarnton in 6 to 18, and Bramwell, which stays dry, in 8 to 13.
 import test_tabs { BrowserTab, css }
-import ./helpers { move, pass_hours, start_shift, towns_at }
+import ./helpers { start_shift, towns_at, work }
 import ./rules/spans { numbers }
 
 with test_tabs
@@ -10,21 +10,17 @@ with test_tabs
 // Warns Selwyn in time, Lynmoor for nothing, Quarley too late and Yarnton not at all.
 fn finish_mixed_shift() -> BrowserTab {
   tab = start_shift(1, :single)
-  pass_hours(tab, 5)
-  move(tab, "Selwyn", "Warning")
-  move(tab, "Lynmoor", "Warning")
-  pass_hours(tab, 4)
-  move(tab, "Lynmoor", "Normal")
-
-  // A move that's taken back within its hour is never issued.
-  move(tab, "Penny", "Warning")
-  move(tab, "Penny", "Normal")
-  pass_hours(tab, 2)
-  move(tab, "Quarley", "Warning")
-  pass_hours(tab, 3)
-  move(tab, "Quarley", "Receding")
-  move(tab, "Selwyn", "Receding")
-  pass_hours(tab, 15)
+  work(tab, until: 29, calls: [
+    (5, "Selwyn", "Warning"),
+    (5, "Lynmoor", "Warning"),
+    (9, "Lynmoor", "Normal"),
+    // A move that's taken back within its hour is never issued.
+    (9, "Penny", "Warning"),
+    (9, "Penny", "Normal"),
+    (11, "Quarley", "Warning"),
+    (14, "Quarley", "Receding"),
+    (14, "Selwyn", "Receding"),
+  ])
   tab.click("End the shift")
   tab
 }
@@ -94,7 +90,7 @@ test "a timeline's water is over its flood line in just the hours of the flood" 
 test "a flood that begins behind a silent gauge is scored once, and so is the next one there" {
   set_time_limit(2m)
   tab = start_shift(212, :wild)
-  for _ in 0..48 { tab.press("n") }
+  work(tab, until: 48)
 
   // Dunmere is silent in hours 9 to 12, and floods in hours 10 to 13 and 22 to 24.
   expect band(tab, "[data-town=Dunmere] .silence", hours: 48.0) == [9, 4]
@@ -106,7 +102,7 @@ test "a flood that begins behind a silent gauge is scored once, and so is the ne
 test "the debrief has a rising town on watch after its warning, and scores it so" {
   set_time_limit(2m)
   tab = start_shift(37, :single)
-  for _ in 0..30 { tab.press("n") }
+  work(tab)
 
   // Monday at 20:00 is hour 14. Bramwell then goes silent on its rise, and is warned again for
   // 7 hours, which is a reversal and a false alarm. So is Garsby, for 5 hours from hour 10.
@@ -151,26 +147,10 @@ test "the tables list each flood and each false alarm once" {
 test "a flood that the adviser warned of too late is missed in every table" {
   set_time_limit(2m)
   tab = start_shift(2, :single)
-  for _ in 0..30 { tab.press("n") }
+  work(tab)
   expect tab.texts(css("#floods td")).chunks(6).list().count(row => row[5] == "Missed") == 1
   expect tab.texts(css("[data-who=Adviser] b")) == ["8", "1", "0", "0", "0", "9"]
   expect tab.texts(css("#runs b")) == ["Your choice: 3", "8", "1", "0", "0", "9"]
-}
-
-// Works river 2 in one storm, giving each town a warning from one hour up to another, and normal
-// otherwise. Quarley floods in hours 7 and 8, Rushden in 10 to 12, and Fenwick in 15 and 16.
-fn finish_with_warnings(warnings: [(Str, Int, Int)]) -> BrowserTab {
-  tab = start_shift(2, :single)
-  for hour in 0..30 {
-    for (town, from, until) in warnings {
-      if hour == from { move(tab, town, "Warning") }
-      if hour == until { move(tab, town, "Normal") }
-    }
-
-    tab.press("n")
-  }
-
-  tab
 }
 
 // The trainee's notice and the adviser's, from each row of "Every flood".
@@ -180,7 +160,15 @@ fn notices(tab: BrowserTab) -> List<(Text, Text)> {
 
 test "walking away from every flood doesn't outdo the adviser" {
   set_time_limit(2m)
-  tab = finish_with_warnings([("Quarley", 6, 7), ("Rushden", 9, 10), ("Fenwick", 14, 15)])
+  tab = start_shift(2, :single)
+  work(tab, calls: [
+    (6, "Quarley", "Warning"),
+    (7, "Quarley", "Normal"),
+    (9, "Rushden", "Warning"),
+    (10, "Rushden", "Normal"),
+    (14, "Fenwick", "Warning"),
+    (15, "Fenwick", "Normal"),
+  ])
   expect tab.texts(css("[data-who=You] b"))[..2] == ["3", "0"]
   expect tab.texts(css("[data-who=Adviser] b"))[..2] == ["8", "1"]
   expect tab.texts(css("h1")) == ["You troubled the towns less, but the adviser kept them safer."]
@@ -196,7 +184,15 @@ test "walking away from every flood doesn't outdo the adviser" {
 
 test "one abandoned flood ties with one that's missed, and then notice decides" {
   set_time_limit(2m)
-  tab = finish_with_warnings([("Quarley", 3, 9), ("Rushden", 6, 13), ("Fenwick", 11, 16)])
+  tab = start_shift(2, :single)
+  work(tab, calls: [
+    (3, "Quarley", "Warning"),
+    (6, "Rushden", "Warning"),
+    (9, "Quarley", "Normal"),
+    (11, "Fenwick", "Warning"),
+    (13, "Rushden", "Normal"),
+    (16, "Fenwick", "Normal"),
+  ])
   expect tab.texts(css(":is([data-measure=notice], [data-measure=unwarned]) [data-who=You] b"))
     == ["12", "1"]
   expect tab.texts(css("h1")) == ["You outdid the adviser."]

@@ -1,5 +1,5 @@
 import test_tabs { css, open_tab }
-import ./helpers { pass_hours, start_shift }
+import ./helpers { start_shift, work }
 
 with test_tabs
 
@@ -38,17 +38,17 @@ test "the adviser waits for the run of safe readings that was chosen" {
   tab = start_shift(1, :single, safe_run: 5)
 
   // Selwyn's first reading below the line is 12 hours in.
-  pass_hours(tab, 15)
+  work(tab, until: 15)
   expect tab.texts(css(".advice"))
     == ["Adviser: Warning Safe readings in a row: 4 of the 5 that I need to stand down."]
-  pass_hours(tab, 1)
+  tab.click("Next hour")
   expect tab.texts(css(".advice .level-tag")) == ["Adviser: Receding"]
 }
 
 test "working alone hides the advice, the estimate and the travel times" {
   is_alone = each(true, false)
   tab = start_shift(1, :single, shows_advice: not is_alone)
-  pass_hours(tab, 9)
+  work(tab, until: 9)
   for hint in [".level-tag", ".travel", "figcaption .estimate", "path.estimate[d^=M]"] {
     expect (tab.count(css(hint)) == 0) == is_alone
   }
@@ -58,7 +58,7 @@ test "the choices hold through the debrief, a second try and the next briefing" 
   set_time_limit(2m)
   tab = start_shift(1, :single, safe_run: 5, shows_advice: false)
   at_start = tab.screen()
-  for _ in 0..30 { tab.press("n") }
+  work(tab)
 
   // With 3 the adviser has 12 idle hours, and each of its four warnings now stands 2 hours longer.
   // Yarnton's then waits 4 more for Raven Gill, which is silent in hours 21 to 24.
@@ -68,7 +68,7 @@ test "the choices hold through the debrief, a second try and the next briefing" 
   expect tab.texts(css("#runs b")) == ["Your choice: 5", "16", "0", "1", "1", "24"]
   tab.click("Try it again")
   expect tab.screen() == at_start
-  for _ in 0..30 { tab.press("n") }
+  work(tab)
   expect tab.texts(css("#runs b")) == ["Your choice: 5", "16", "0", "1", "1", "24"]
   tab.click("New river")
   tab.click("Leave")
