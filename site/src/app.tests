@@ -1,5 +1,5 @@
 import test_tabs { open_tab, wait }
-import ./helpers { card, lane, start_shift, towns_at, work }
+import ./helpers { card, lane, open_old_save, start_shift, towns_at, work }
 
 with test_tabs
 
@@ -42,12 +42,7 @@ test "a shift outlasts a reload, and a second tab follows it" {
 }
 
 test "a shift that an earlier version saved still opens" {
-  settings = `{"river":1,"weather":"single","safe_run":3,"shows_advice":true}`
-  orders = `[{"hour":1,"town":5,"level":"watch"}]`
-  shift = `{"settings":` + settings + `,"hour":1,"orders":` + orders + `}`
-  tab = open_tab("/")
-  tab.store(:local, "shift", `{"shift":` + shift + `,"last_settings":` + settings + `}`)
-  tab.reload()
+  tab = open_old_save(1, true, 1, [(1, 5, "watch")])
   expect towns_at(tab, "watch") == ["Penny"] and tab.is_visible("Hour 2 of 30")
 }
 

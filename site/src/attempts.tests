@@ -1,19 +1,10 @@
 import test_tabs { BrowserTab, css, open_tab, wait }
-import ./helpers { clock, finish_first_attempt, move, replay_hour, start_shift, towns_at, work }
+import ./helpers {
+  clock, finish_first_attempt, leave, move, open_first_attempt, replay_hour, rows, start_shift,
+  totals, towns_at, work, work_again,
+}
 
 with test_tabs
-
-fn totals(tab: BrowserTab) -> Text { tab.texts(css("[data-who=You] b")).join(" ") }
-
-fn work_again(tab: BrowserTab, hour: Int) {
-  replay_hour(tab, hour)
-  tab.click("Work again from here")
-}
-
-fn leave(tab: BrowserTab) {
-  tab.click("Leave the shift")
-  tab.click("Leave")
-}
 
 // Works again from Mon 13:00, and catches Rushden's flood but not Fenwick's.
 fn finish_second_attempt(tab: BrowserTab) {
@@ -44,14 +35,14 @@ test "an attempt is scored on the hours before the join as well as those after i
   expect totals(tab) == "6 1 1 1 3 2"
   finish_second_attempt(tab)
   expect totals(tab) == "6 1 1 1 2 1"
-  expect tab.texts(css("#floods td")).chunks(6).list().map(row => "{row[0]} {row[4]}")
+  expect rows(tab, "floods").map(row => "{row[0]} {row[4]}")
     == ["Quarley 3 h", "Rushden 3 h", "Fenwick Missed"]
   expect tab.texts(css("#reversals td")) == ["Lynmoor", "You", "Mon 13:00", "Warning to Normal"]
   expect tab.texts(css("#alarms td"))[..4] == ["Lynmoor", "You", "Mon 12:00", "1 h"]
 }
 
 test "a double click on Work again doesn't end the hour that it goes back to" {
-  tab = open_old_shift(30)
+  tab = open_first_attempt(30)
   (width, x) = each((1280, 140.0), (900, 140.0), (360, 100.0))
   tab.resize(width, 800)
   replay_hour(tab, 7)
@@ -103,7 +94,7 @@ test "a yes to leaving keeps an attempt that another tab has just finished" {
 
 test "a question about leaving goes when another tab changes the screen behind it" {
   set_time_limit(2m)
-  tab = open_old_shift(29)
+  tab = open_first_attempt(29)
   other = open_tab("/")
   for (ask, change) in [("Leave the shift", "End the shift"), ("New river", "Try it again")] {
     other.click(ask)
@@ -116,7 +107,7 @@ test "a question about leaving goes when another tab changes the screen behind i
 
 test "a tab that comes back with its question open doesn't drop the attempt that it missed" {
   set_time_limit(2m)
-  tab = open_old_shift(30)
+  tab = open_first_attempt(30)
   tab.click("Try it again")
   empty = tab.stored(:local, "shift")
   leave(tab)
@@ -185,26 +176,8 @@ test "a debrief that hasn't heard of an unfinished attempt neither replaces nor 
   expect clock(tab) == "Mon 08:00" and tab.stored(:local, "shift") == begun
 }
 
-// Opens the first attempt of `finish_first_attempt` at this hour, as it was saved before there were
-// attempts.
-fn open_old_shift(hour: Int) -> BrowserTab {
-  settings = `{"river":2,"weather":"single","safe_run":3,"shows_advice":false}`
-  orders = [
-    (4, 5, "warning"), (6, 7, "warning"), (8, 7, "normal"), (9, 5, "normal"), (12, 9, "warning"),
-    (17, 9, "normal"),
-  ]
-    .filter(order => order.0 <= hour)
-    .map(((at, town, level)) => "\{\"hour\":{at},\"town\":{town},\"level\":\"{level}\"}")
-  shift =
-    `{"settings":` + settings + `,"hour":` + "{hour}" + `,"orders":[` + orders.join(",") + `]}`
-  tab = open_tab("/")
-  tab.store(:local, "shift", `{"shift":` + shift + `,"last_settings":` + settings + `}`)
-  tab.reload()
-  tab
-}
-
 test "an unfinished shift from before there were attempts goes on, and is left for the briefing" {
-  tab = open_old_shift(7)
+  tab = open_first_attempt(7)
   tab.click("Next hour")
   tab.reload()
   expect clock(tab) == "Mon 14:00" and towns_at(tab, "warning") == ["Quarley", "Lynmoor"]
@@ -215,15 +188,13 @@ test "an unfinished shift from before there were attempts goes on, and is left f
 
 fn listed(tab: BrowserTab) -> List<Text> { tab.texts(css("#attempts .row-link")) }
 
-fn rows(tab: BrowserTab) -> List<Text> {
-  tab.texts(css("#attempts td")).chunks(10).list().map(row => row.join(" | "))
-}
+fn lines(tab: BrowserTab) -> List<Text> { rows(tab, "attempts").map(row => row.join(" | ")) }
 
 fn shown(tab: BrowserTab) -> List<Text> { tab.texts(css("#attempts [aria-current]")) }
 
 test "a finished shift from before there were attempts is attempt 1, and can be worked again" {
   set_time_limit(2m)
-  tab = open_old_shift(30)
+  tab = open_first_attempt(30)
   expect totals(tab) == "6 1 1 1 3 2"
   expect not tab.is_visible("Your attempts") and not tab.is_visible("With hindsight")
   work_again(tab, 29)
@@ -255,7 +226,7 @@ test "the debrief lists the attempts, and any of them can be chosen and worked a
     "Attempt 2 With hindsight | From attempt 1, Mon 13:00 | {safer} | 6 | 1 | 1 | 1 | 2 | 1 | 0",
     "Attempt 3 With hindsight | From attempt 1, Mon 12:00 | You outdid the adviser. | 10 | 0 | 0 | 0 | 0 | 0 | 0",
   ]
-  expect rows(tab) == three
+  expect lines(tab) == three
 
   // The latest shows after a reload, and when an attempt is left.
   tab.click("Attempt 2")
@@ -265,7 +236,7 @@ test "the debrief lists the attempts, and any of them can be chosen and worked a
   tab.click("Try it again")
   work(tab, until: 3)
   leave(tab)
-  expect shown(tab) == ["Attempt 3"] and rows(tab) == three
+  expect shown(tab) == ["Attempt 3"] and lines(tab) == three
 
   // This one has a different figure in each column.
   tab.click("Try it again")
@@ -278,13 +249,13 @@ test "the debrief lists the attempts, and any of them can be chosen and worked a
     (4, "Cotter", "Warning"),
     (8, "Quarley", "Normal"),
   ])
-  expect rows(tab)[3]
+  expect lines(tab)[3]
     == "Attempt 4 With hindsight | From the start | The adviser had the better shift. | 5 | 2 | 4 | 3 | 6 | 28 | 1"
 }
 
 // The attempts after the second are only worked for their last hour.
 fn finish_six() -> BrowserTab {
-  tab = open_old_shift(30)
+  tab = open_first_attempt(30)
   finish_second_attempt(tab)
   for _ in 3..=6 {
     work_again(tab, 29)
@@ -297,22 +268,22 @@ fn finish_six() -> BrowserTab {
 test "a seventh attempt asks to drop the second, even when that's the one it's worked from" {
   set_time_limit(2m)
   tab = finish_six()
-  six = rows(tab)
+  six = lines(tab)
   tab.click("Attempt 2")
   work_again(tab, 10)
   expect tab.is_visible("Drop attempt 2?") and tab.is_focused("Keep it")
   tab.click("Keep it")
   expect clock(tab) == "Mon 16:00"
   tab.click("Back to the debrief")
-  expect rows(tab) == six and six.size == 6
+  expect lines(tab) == six and six.size == 6
 
   work_again(tab, 10)
   tab.click("Drop it and begin")
   expect clock(tab) == "Mon 16:00" and towns_at(tab, "warning") == ["Rushden"]
   work(tab, from: 10)
   expect listed(tab) == [1, 3, 4, 5, 6, 7].map(number => "Attempt {number}")
-  expect rows(tab)[..5] == six[..1] + six[2..]
-  expect rows(tab)[5].contains("| From attempt 2, Mon 16:00 |")
+  expect lines(tab)[..5] == six[..1] + six[2..]
+  expect lines(tab)[5].contains("| From attempt 2, Mon 16:00 |")
 
   tab.click("New river")
   tab.click("Leave")
@@ -363,7 +334,7 @@ test "the replay and six attempts fit a phone and a laptop" {
 
 test "random use of a debrief and its replay breaks nothing" {
   set_time_limit(2m)
-  tab = open_old_shift(30)
+  tab = open_first_attempt(30)
   work_again(tab, 29)
   tab.click("End the shift")
   if each(true, false) { replay_hour(tab, 28) }

@@ -1,5 +1,7 @@
 import test_tabs { css, open_tab, wait }
-import ./helpers { card, marker, move, start_shift, towns_at, work }
+import ./helpers {
+  carry, clock, leave, let_go, lift, marker, move, selected, start_shift, towns_at, work,
+}
 
 with test_tabs
 
@@ -44,11 +46,10 @@ test "the clock stops when the tab is hidden" {
 
 test "a drag that's called off moves nothing" {
   tab = start_shift(1, :single)
-  tab.point_at(card("Penny"), 120.0, 10.0)
-  tab.pointer_down()
-  tab.point_at(css(".lane[data-level=warning]"), 50.0, 80.0)
+  lift(tab, :mouse, "Penny")
+  carry(tab, :mouse, css(".lane[data-level=warning]"), 50.0, 80.0)
   tab.press("escape")
-  tab.pointer_up()
+  let_go(tab, :mouse)
   expect towns_at(tab, "normal").size == 6
 }
 
@@ -70,9 +71,9 @@ test "holding N ends one hour, and pressing it again ends another" {
   tab.key_down("n")
   for _ in 0..5 { tab.key_repeat("n") }
   tab.key_up("n")
-  expect tab.texts(css(".clock strong")) == ["Mon 07:00"]
+  expect clock(tab) == "Mon 07:00"
   tab.press("n")
-  expect tab.texts(css(".clock strong")) == ["Mon 08:00"]
+  expect clock(tab) == "Mon 08:00"
 }
 
 test "every key that ends an hour ends just one, however long it's held" {
@@ -90,7 +91,7 @@ test "holding J still steps through the towns" {
   tab.key_down("j")
   tab.key_repeat("j")
   tab.key_up("j")
-  expect tab.texts(css(".town-card.selected button")) == ["Quarley"]
+  expect selected(tab) == "Quarley"
 }
 
 test "each level has its key" {
@@ -117,8 +118,7 @@ test "leaving asks first, and the briefing remembers the last choices" {
   tab.press("n")
   tab.click("Stay")
   expect tab.is_visible("Hour 2 of 48")
-  tab.click("Leave the shift")
-  tab.click("Leave")
+  leave(tab)
   expect tab.is_checked("Storm train")
 }
 
@@ -153,8 +153,7 @@ test "a briefing joins a shift that it hasn't yet heard of, and doesn't replace 
   tab = start_shift(1, :single)
   move(tab, "Penny", "Watch")
   begun = tab.stored(:local, "shift")
-  tab.click("Leave the shift")
-  tab.click("Leave")
+  leave(tab)
   tab.store(:local, "shift", begun, is_heard: false)
   tab.click("Start the shift")
   expect towns_at(tab, "watch") == ["Penny"]
@@ -191,8 +190,7 @@ test "a shift goes on when it can't be saved, and can still be left" {
   move(tab, "Penny", "Watch")
   work(tab, until: 2)
   expect towns_at(tab, "watch") == ["Penny"] and tab.is_visible("Hour 3 of 30")
-  tab.click("Leave the shift")
-  tab.click("Leave")
+  leave(tab)
   expect tab.is_visible("Start the shift")
 }
 

@@ -1,12 +1,13 @@
 // Where a dragged card lands.
 import random
 import test_tabs { BoundingBox, BrowserTab, becomes_true, css, open_blank_tab, wait }
-import ./helpers { card, lane, level_of, move, river_2_towns, start_shift, told, towns_at, work }
+import ./helpers {
+  Hand, card, carry, lane, let_go, level_of, lift, move, river_2_towns, rows, selected, start_shift,
+  told, towns_at, work,
+}
 import ./rules/level { Level }
 
 with test_tabs
-
-type Hand = mouse | finger
 
 // Starts river 2 in one storm, in a window of this size.
 fn start_in_window(hand: Hand, width: Int, height: Int) -> BrowserTab {
@@ -28,29 +29,9 @@ fn scroll_to_board(tab: BrowserTab) {
   wait(300ms)
 }
 
-fn lift(tab: BrowserTab, hand: Hand, town: Str) {
-  if hand == :finger {
-    tab.finger_down(card(town), 40.0, 28.0)
-    wait(600ms)
-  } else {
-    tab.point_at(card(town), 40.0, 28.0)
-    tab.pointer_down()
-    tab.point_at(card(town), 50.0, 28.0)
-  }
-}
-
-fn carry(tab: BrowserTab, hand: Hand, target: Str, x: F64, y: F64) {
-  if hand == :finger { tab.finger_move(target, x, y) } else { tab.point_at(target, x, y) }
-  wait(50ms)
-}
-
 fn carry_to_middle(tab: BrowserTab, hand: Hand, target: Str) {
   size = tab.bounding_box(target)
   carry(tab, hand, target, size.width / 2.0, size.height / 2.0)
-}
-
-fn let_go(tab: BrowserTab, hand: Hand) {
-  if hand == :finger { tab.finger_up() } else { tab.pointer_up() }
 }
 
 // The columns that are showing a place for the held card.
@@ -72,7 +53,7 @@ test "on a phone, a town that's dropped on the word Warning is warned" {
   expect towns_at(tab, "warning") == ["Quarley"]
   work(tab, from: 6)
   tab.resize(1280, 800)
-  expect tab.texts(css("#floods td")).chunks(6).list().map(row => "{row[0]} {row[4]}")
+  expect rows(tab, "floods").map(row => "{row[0]} {row[4]}")
     == ["Quarley 1 h", "Rushden Missed", "Fenwick Missed"]
 }
 
@@ -187,7 +168,7 @@ test "a town is moved by tapping its handle and then a column, and a tap elsewhe
     tap(tab, hand, "Move {town}")
     tap(tab, hand, target)
     expect told(tab) == "Dropped {town} in Warning." and level_of(tab, town) == :warning
-    expect tab.texts(css(".selected button")) == [town]
+    expect selected(tab) == town
   }
 
   for target in [heading("watch"), css(".clock")] {

@@ -6,7 +6,7 @@
 // - On river 2, one storm floods Quarley in hours 7 and 8, Rushden in 10 to 12, and Fenwick in 15
 //   and 16.
 // - In river 212's storm train, Dunmere's gauge fails just before it floods.
-import test_tabs { BrowserTab, css, open_tab }
+import test_tabs { BrowserTab, css, open_tab, wait }
 import ./rules/level { Level }
 import ./rules/weather { Weather }
 
@@ -14,6 +14,50 @@ import ./rules/weather { Weather }
 pub const river_2_towns: List<Text> = [
   "Cotter", "Quarley", "Rushden", "Lynmoor", "Marlby", "Fenwick",
 ]
+
+// Targets.
+
+pub fn lane(level: Str) -> Text { css(".lane[data-level={level}] ul") }
+
+pub fn card(town: Str) -> Text { css(".town-card[data-town={town}]") }
+
+pub fn marker(station: Str) -> Text { css(".marker[data-station='{station}']") }
+
+// Reading the page.
+
+pub fn clock(tab: BrowserTab) -> Text { tab.texts(css(".clock strong")).join(", ") }
+
+pub fn towns_at(tab: BrowserTab, level: Str) -> List<Text> {
+  tab.texts(css(".lane[data-level={level}] .town-card button"))
+}
+
+pub fn level_of(tab: BrowserTab, town: Str) -> Level {
+  name = tab.attribute(css(".lane:has([data-town={town}])"), "data-level") else ""
+  Level.from_name(name) else panic("every column has a level")
+}
+
+pub fn selected(tab: BrowserTab) -> Text { tab.texts(css(".town-card.selected button")).join(", ") }
+
+// What a screen reader was last told of a card.
+pub fn told(tab: BrowserTab) -> Text { tab.texts(css("[aria-live]")).join("") }
+
+// The trainee's figure on each scorecard.
+pub fn totals(tab: BrowserTab) -> Text { tab.texts(css("[data-who=You] b")).join(" ") }
+
+// The cells in each row of the debrief's table that has this id.
+pub fn rows(tab: BrowserTab, id: Str) -> List<List<Text>> {
+  tab.texts(css("#{id} td")).chunks(tab.count(css("#{id} th"))).list().map(row => row.list())
+}
+
+pub fn number_in(text: Str?) -> F64 { text?.to_float() else panic("that isn't a number") }
+
+// The points of a path, from the top left of its drawing.
+pub fn corners(tab: BrowserTab, line: Str) -> List<(F64, F64)> {
+  path = tab.attribute(css(line), "d") else panic("the line isn't drawn")
+  path.words().list().chunks(3).list().map(step => (number_in(step[1]), number_in(step[2])))
+}
+
+// Steps.
 
 // Fills in the briefing and starts the shift, in a new tab unless one is given.
 pub fn start_shift(
@@ -31,24 +75,6 @@ pub fn start_shift(
   tab.click("Start the shift")
   tab
 }
-
-pub fn towns_at(tab: BrowserTab, level: Str) -> List<Text> {
-  tab.texts(css(".lane[data-level={level}] .town-card button"))
-}
-
-pub fn level_of(tab: BrowserTab, town: Str) -> Level {
-  name = tab.attribute(css(".lane:has([data-town={town}])"), "data-level") else ""
-  Level.from_name(name) else panic("every column has a level")
-}
-
-pub fn lane(level: Str) -> Text { css(".lane[data-level={level}] ul") }
-
-pub fn card(town: Str) -> Text { css(".town-card[data-town={town}]") }
-
-pub fn marker(station: Str) -> Text { css(".marker[data-station='{station}']") }
-
-// What a screen reader was last told of a card.
-pub fn told(tab: BrowserTab) -> Text { tab.texts(css("[aria-live]")).join("") }
 
 // Moves a town with the buttons above its chart.
 pub fn move(tab: BrowserTab, town: Str, level: Str) {
@@ -71,6 +97,65 @@ pub fn work(tab: BrowserTab, from: Int = 0, until: Int = 30, calls: List<Call> =
   }
 }
 
+pub type Hand = mouse | finger
+
+pub fn lift(tab: BrowserTab, hand: Hand, town: Str) {
+  if hand == :finger {
+    tab.finger_down(card(town), 40.0, 28.0)
+    wait(600ms)
+  } else {
+    tab.point_at(card(town), 40.0, 28.0)
+    tab.pointer_down()
+    tab.point_at(card(town), 50.0, 28.0)
+  }
+}
+
+// Carries a lifted card to this many pixels from the target's top left corner.
+pub fn carry(tab: BrowserTab, hand: Hand, target: Str, x: F64, y: F64) {
+  if hand == :finger { tab.finger_move(target, x, y) } else { tab.point_at(target, x, y) }
+  wait(50ms)
+}
+
+pub fn let_go(tab: BrowserTab, hand: Hand) {
+  if hand == :finger { tab.finger_up() } else { tab.pointer_up() }
+}
+
+pub fn leave(tab: BrowserTab) {
+  tab.click("Leave the shift")
+  tab.click("Leave")
+}
+
+pub fn replay_hour(tab: BrowserTab, hour: Int) {
+  tab.click("Replay the shift")
+  tab.type("Hour", "{hour}")
+}
+
+pub fn work_again(tab: BrowserTab, hour: Int) {
+  replay_hour(tab, hour)
+  tab.click("Work again from here")
+}
+
+// Opens a shift in one storm, as it was saved before there were attempts. An order has an hour, a
+// town's id and a level.
+pub fn open_old_save(
+  river: Int,
+  shows_advice: Bool,
+  hour: Int,
+  orders: List<(Int, Int, Text)>,
+) -> BrowserTab {
+  settings =
+    "\{\"river\":{river},\"weather\":\"single\",\"safe_run\":3,\"shows_advice\":{shows_advice}}"
+  given =
+    orders.map(((at, town, level)) => "\{\"hour\":{at},\"town\":{town},\"level\":\"{level}\"}")
+  shift = "\{\"settings\":{settings},\"hour\":{hour},\"orders\":[{given.join(",")}]}"
+  tab = open_tab("/")
+  tab.store(:local, "shift", "\{\"shift\":{shift},\"last_settings\":{settings}}")
+  tab.reload()
+  tab
+}
+
+// One attempt that many tests begin with.
+
 // Works river 2 in one storm, alone. Rushden's flood is missed, and Lynmoor's warning is a false
 // alarm and a reversal.
 pub fn finish_first_attempt() -> BrowserTab {
@@ -86,9 +171,11 @@ pub fn finish_first_attempt() -> BrowserTab {
   tab
 }
 
-pub fn clock(tab: BrowserTab) -> Text { tab.texts(css(".clock strong")).join(", ") }
-
-pub fn replay_hour(tab: BrowserTab, hour: Int) {
-  tab.click("Replay the shift")
-  tab.type("Hour", "{hour}")
+// Opens the same attempt at this hour from an old save, which is quicker than working it.
+pub fn open_first_attempt(hour: Int) -> BrowserTab {
+  orders: List<(Int, Int, Text)> = [
+    (4, 5, "warning"), (6, 7, "warning"), (8, 7, "normal"), (9, 5, "normal"), (12, 9, "warning"),
+    (17, 9, "normal"),
+  ]
+  open_old_save(2, false, hour, orders.filter(order => order.0 <= hour))
 }

@@ -1,6 +1,8 @@
 // The order of the cards in a column.
 import test_tabs { BrowserTab, css, wait }
-import ./helpers { card, clock, lane, move, replay_hour, start_shift, towns_at, work }
+import ./helpers {
+  carry, clock, lane, let_go, lift, move, replay_hour, selected, start_shift, towns_at, work,
+}
 
 with test_tabs
 
@@ -14,8 +16,6 @@ fn cards_at(tab: BrowserTab, level: Str) -> Text {
 
   cards.join(", ")
 }
-
-fn selected(tab: BrowserTab) -> Text { tab.texts(css(".town-card.selected button")).join(", ") }
 
 test "a shift opens with the least room at the top, but J and K go from the hills down" {
   tab = start_shift(2, :single)
@@ -68,16 +68,6 @@ test "a silent town stays above every dry one, though it last read further from 
     == "Dunmere Gauge silent, Cotter 12, Thorpe 103, Kelby 103, Selwyn 112, Fenwick 165"
 }
 
-// Drags a town to this many pixels below the top of the target.
-fn drag_to(tab: BrowserTab, town: Str, target: Str, y: F64) {
-  tab.point_at(card(town), 120.0, 10.0)
-  tab.pointer_down()
-  tab.point_at(target, 60.0, y)
-  wait(500ms)
-  tab.pointer_up()
-  wait(500ms)
-}
-
 // Works river 2 with no moves until Mon 15:00, and then warns three towns, each in its own way.
 fn warn_three() -> BrowserTab {
   tab = start_shift(2, :single)
@@ -85,7 +75,9 @@ fn warn_three() -> BrowserTab {
   work(tab, until: 9)
   move(tab, "Rushden", "Warning")
   wait(500ms)
-  drag_to(tab, "Quarley", lane("warning"), tab.bounding_box(lane("warning")).height - 10.0)
+  lift(tab, :mouse, "Quarley")
+  carry(tab, :mouse, lane("warning"), 60.0, tab.bounding_box(lane("warning")).height - 10.0)
+  let_go(tab, :mouse)
   tab.click("Show Lynmoor")
   tab.press("3")
   wait(500ms)
@@ -109,7 +101,10 @@ test "a moved town takes its place wherever it's dropped, and can't be arranged 
   tab = warn_three()
   expect_order_at_three(tab)
   saved = tab.stored(:local, "shift")
-  drag_to(tab, "Rushden", lane("warning"), 5.0)
+  lift(tab, :mouse, "Rushden")
+  carry(tab, :mouse, lane("warning"), 60.0, 5.0)
+  let_go(tab, :mouse)
+  wait(500ms)
   expect_order_at_three(tab)
 
   // The drop was heard, since it selected the town.

@@ -9,7 +9,7 @@
 //   13:00     153        205         244?       255      277     143     224      133      188      195
 //   14:00     159        165         263        244      291     154     273      166      208      215
 import test_tabs { BrowserTab, css }
-import ./helpers { card, lane, marker, move, start_shift, towns_at, work }
+import ./helpers { card, corners, lane, marker, move, number_in, start_shift, towns_at, work }
 import ./rules/columns { column }
 import ./rules/level { Level }
 import ./rules/scenario { Scenario, lead_in }
@@ -68,8 +68,6 @@ test "a town on the map takes the color of its level" {
   expect tab.attribute(marker("Penny"), "data-level") == "normal"
 }
 
-fn number_in(text: Str?) -> F64 { text?.to_float() else panic("that isn't a number") }
-
 // Reads places on the chart against its own axis, as hours from now and centimeters.
 fn read_off(tab: BrowserTab, places: [(F64, F64)]) -> List<(Int, Int)> {
   lowest = tab.texts(css(".meters"))[0].cut(' ').0.to_int() else panic("the axis has no numbers")
@@ -82,11 +80,6 @@ fn read_off(tab: BrowserTab, places: [(F64, F64)]) -> List<(Int, Int)> {
     meters = F64(lowest) + (y - mark) / meter
     (hours.round().to_int_clamped(), (100.0 * meters).round().to_int_clamped())
   })
-}
-
-fn corners(tab: BrowserTab, line: Str) -> List<(F64, F64)> {
-  path = tab.attribute(css(line), "d") else panic("the line isn't drawn")
-  path.words().list().chunks(3).list().map(step => (number_in(step[1]), number_in(step[2])))
 }
 
 fn charted(tab: BrowserTab, line: Str) -> List<(Int, Int)> { read_off(tab, corners(tab, line)) }

@@ -1,6 +1,7 @@
 import test_tabs { BrowserTab, css }
 import ./helpers {
-  card, clock, finish_first_attempt, lane, marker, move, replay_hour, start_shift, towns_at, work,
+  card, clock, finish_first_attempt, lane, marker, move, replay_hour, rows, selected, start_shift,
+  towns_at, work,
 }
 import ./rules/level { Level }
 
@@ -45,7 +46,7 @@ test "any station can be selected in a replay, but nothing can be moved" {
   tab.drag(card("Rushden"), lane("warning"))
   expect towns_at(tab, "normal").size == 6 and tab.stored(:local, "shift") == saved
   tab.press("j")
-  expect tab.texts(css(".town-card.selected button")) == ["Lynmoor"]
+  expect selected(tab) == "Lynmoor"
   tab.click(marker("Wolf Edge"))
   expect tab.has_text(css(".station h2"), "Wolf Edge")
   tab.press("left")
@@ -113,7 +114,7 @@ test "a reversal, a false alarm and an hour on a timeline each open their own ho
     ("Replay Fenwick at Tue 01:00", "Tue 01:00", "Fenwick"),
   ] {
     tab.click(way_in)
-    expect clock(tab) == hour and tab.texts(css(".town-card.selected button")) == [town]
+    expect clock(tab) == hour and selected(tab) == town
     if town == "Fenwick" {
       expect tab.texts(css(".advice"))
         == ["Adviser: Warning A gauge further upstream is silent, so I can't lift the warning yet."]
@@ -128,8 +129,8 @@ test "the adviser's reversals are listed too, and open their hours" {
   set_time_limit(2m)
   tab = start_shift(37, :single)
   work(tab)
-  rows = tab.texts(css("#reversals td")).chunks(4).list().map(row => row.join(", "))
-  expect rows.size == 3 and rows.has("Bramwell, Adviser, Mon 21:00, Watch to Warning")
+  reversals = rows(tab, "reversals").map(row => row.join(", "))
+  expect reversals.size == 3 and reversals.has("Bramwell, Adviser, Mon 21:00, Watch to Warning")
   tab.click(css("#reversals [aria-label='Replay Bramwell at Mon 21:00']"))
   expect tab.texts(css(".advice .level-tag")) == ["Adviser: Warning"]
 }

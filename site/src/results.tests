@@ -2,7 +2,7 @@
 // 8 to 11, Quarley in 10 and 11, and Yarnton in 13 to 16. The adviser warns Selwyn in hours 4 to
 // 13, Quarley in 5 to 13, Yarnton in 6 to 18, and Bramwell, which stays dry, in 8 to 13.
 import test_tabs { BrowserTab, css }
-import ./helpers { start_shift, towns_at, work }
+import ./helpers { corners, number_in, rows, start_shift, towns_at, work }
 import ./rules/spans { numbers }
 
 with test_tabs
@@ -28,8 +28,7 @@ fn finish_mixed_shift() -> BrowserTab {
 // The first hour and the length of a band on a timeline, which is 1,000 wide.
 fn band(tab: BrowserTab, selector: Str, hours: F64 = 30.0, which: Str = "rect") -> List<Int> {
   ["x", "width"].map(name => {
-    length =
-      tab.attribute(css("{selector} {which}"), name)?.to_float() else panic("there's no band")
+    length = number_in(tab.attribute(css("{selector} {which}"), name))
     (length * hours / 1000.0).round().to_int_clamped()
   })
 }
@@ -73,18 +72,12 @@ test "the timelines show each flood, each warning and how it turned out" {
   expect tab.texts(css(".timeline small"))[..2] == ["Crest 18 cm over", "Crest 106 cm under"]
 }
 
-// The heights of a path's points, from the top of its drawing.
-fn heights(tab: BrowserTab, selector: Str) -> List<F64> {
-  path = tab.attribute(css(selector), "d") else panic("the line isn't drawn")
-  path.words().list().chunks(3).list().map(step => step[2].to_float() else panic("not a number"))
-}
-
 test "a timeline's water is over its flood line in just the hours of the flood" {
   set_time_limit(2m)
   tab = finish_mixed_shift()
-  line = heights(tab, "[data-town=Yarnton] .flood-line")[0]
-  water = heights(tab, "[data-town=Yarnton] .water")
-  expect numbers(0, 30).filter(hour => water[hour] <= line) == [13, 14, 15, 16]
+  line = corners(tab, "[data-town=Yarnton] .flood-line")[0].1
+  water = corners(tab, "[data-town=Yarnton] .water")
+  expect numbers(0, 30).filter(hour => water[hour].1 <= line) == [13, 14, 15, 16]
 }
 
 test "a flood that begins behind a silent gauge is scored once, and so is the next one there" {
@@ -94,8 +87,7 @@ test "a flood that begins behind a silent gauge is scored once, and so is the ne
 
   // Dunmere is silent in hours 9 to 12, and floods in hours 10 to 13 and 22 to 24.
   expect band(tab, "[data-town=Dunmere] .silence", hours: 48.0) == [9, 4]
-  rows = tab.texts(css("#floods td")).chunks(6).list()
-  expect rows.filter(row => row[0] == "Dunmere").map(row => row[1..3].join(" for "))
+  expect rows(tab, "floods").filter(row => row[0] == "Dunmere").map(row => row[1..3].join(" for "))
     == ["Mon 16:00 for 4 h", "Tue 04:00 for 3 h"]
 }
 
@@ -112,7 +104,7 @@ test "the debrief has a rising town on watch after its warning, and scores it so
   expect band(tab, "{row} [data-level=warning]", which: "rect:last-of-type") == [15, 7]
   expect band(tab, "{row} [data-level=watch]", which: "rect:last-of-type") == [14, 1]
   expect tab.texts(css("[data-who=Adviser] b")) == ["12", "0", "3", "4", "0", "29"]
-  expect tab.texts(css("#runs td"))[12..18] == ["Your choice: 3", "12", "0", "3", "4", "29"]
+  expect rows(tab, "runs")[2] == ["Your choice: 3", "12", "0", "3", "4", "29"]
 }
 
 test "a reload scores nothing twice, and trying again starts clean" {
@@ -139,23 +131,23 @@ test "the tables list each flood and each false alarm once" {
   ]
 
   // Each reading more keeps each of the adviser's four warnings up for another hour.
-  runs = tab.texts(css("#runs td"))
-  expect runs[12..18] == ["Your choice: 3", "16", "0", "0", "1", "12"]
-  expect runs[18..24] == ["4", "16", "0", "0", "1", "16"]
+  runs = rows(tab, "runs")
+  expect runs[2] == ["Your choice: 3", "16", "0", "0", "1", "12"]
+  expect runs[3] == ["4", "16", "0", "0", "1", "16"]
 }
 
 test "a flood that the adviser warned of too late is missed in every table" {
   set_time_limit(2m)
   tab = start_shift(2, :single)
   work(tab)
-  expect tab.texts(css("#floods td")).chunks(6).list().count(row => row[5] == "Missed") == 1
+  expect rows(tab, "floods").count(row => row[5] == "Missed") == 1
   expect tab.texts(css("[data-who=Adviser] b")) == ["8", "1", "0", "0", "0", "9"]
   expect tab.texts(css("#runs b")) == ["Your choice: 3", "8", "1", "0", "0", "9"]
 }
 
 // The trainee's notice and the adviser's, from each row of "Every flood".
 fn notices(tab: BrowserTab) -> List<(Text, Text)> {
-  tab.texts(css("#floods td")).chunks(6).list().map(row => (row[4], row[5]))
+  rows(tab, "floods").map(row => (row[4], row[5]))
 }
 
 test "walking away from every flood doesn't outdo the adviser" {
