@@ -1,5 +1,5 @@
 import test_tabs { open_tab, wait }
-import ./helpers { card, lane, open_old_save, start_shift, towns_at, work }
+import ./helpers { card, lane, open_old_save, start_shift, towns_at }
 
 with test_tabs
 
@@ -7,27 +7,6 @@ test "a shift begins with every town at normal" {
   tab = start_shift(1, :single)
   expect towns_at(tab, "normal") == ["Yarnton", "Selwyn", "Quarley", "Lynmoor", "Penny", "Bramwell"]
   expect tab.is_visible("Mon 06:00") and tab.is_visible("Hour 1 of 30")
-}
-
-test "a town is dragged to another level, and stays there as the hours pass" {
-  tab = start_shift(1, :single)
-  tab.drag(card("Penny"), lane("warning"))
-  work(tab, until: 2)
-  expect towns_at(tab, "warning") == ["Penny"]
-  expect towns_at(tab, "normal").size == 5
-  expect tab.is_visible("Mon 08:00")
-}
-
-test "a town is moved by the keys, and Escape puts it back" {
-  tab = start_shift(1, :single)
-  tab.press_in("Move Penny", "space")
-  tab.press("right")
-  tab.press("space")
-  expect towns_at(tab, "watch") == ["Penny"]
-  tab.press_in("Move Selwyn", "space")
-  tab.press("right")
-  tab.press("escape")
-  expect towns_at(tab, "watch") == ["Penny"]
 }
 
 test "a shift outlasts a reload, and a second tab follows it" {

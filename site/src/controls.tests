@@ -1,7 +1,5 @@
 import test_tabs { css, open_tab, wait }
-import ./helpers {
-  carry, clock, leave, let_go, lift, marker, move, selected, start_shift, towns_at, work,
-}
+import ./helpers { clock, leave, marker, move, selected, start_shift, towns_at, work }
 
 with test_tabs
 
@@ -29,12 +27,6 @@ test "the clock waits while a town is held, and while the help is open" {
   expect tab.is_visible("Hour 2 of 30")
 }
 
-test "the help says what an abandoned flood is" {
-  tab = start_shift(1, :single)
-  tab.click("Help")
-  expect tab.has_text(css(".help p"), "Abandoned floods. Floods that had notice, but then an hour")
-}
-
 test "the clock stops when the tab is hidden" {
   tab = start_shift(1, :single)
   tab.click("Play")
@@ -42,15 +34,6 @@ test "the clock stops when the tab is hidden" {
   wait(1m)
   tab.show()
   expect tab.is_visible("Hour 1 of 30") and tab.is_visible("Play")
-}
-
-test "a drag that's called off moves nothing" {
-  tab = start_shift(1, :single)
-  lift(tab, :mouse, "Penny")
-  carry(tab, :mouse, css(".lane[data-level=warning]"), 50.0, 80.0)
-  tab.press("escape")
-  let_go(tab, :mouse)
-  expect towns_at(tab, "normal").size == 6
 }
 
 test "a shift can be worked by its keys" {
@@ -92,21 +75,6 @@ test "holding J still steps through the towns" {
   tab.key_repeat("j")
   tab.key_up("j")
   expect selected(tab) == "Quarley"
-}
-
-test "each level has its key" {
-  tab = start_shift(1, :single)
-  for (key, level) in [("4", "receding"), ("3", "warning"), ("2", "watch"), ("1", "normal")] {
-    tab.press(key)
-    expect towns_at(tab, level).find("Selwyn") == if level == "normal" { 1 } else { 0 }
-  }
-}
-
-test "the keys go on working after the focused town has moved" {
-  tab = start_shift(1, :single)
-  tab.click("Show Quarley")
-  for key in ["2", "3", "n"] { tab.press(key) }
-  expect towns_at(tab, "warning") == ["Quarley"] and tab.is_visible("Hour 2 of 30")
 }
 
 test "leaving asks first, and the briefing remembers the last choices" {

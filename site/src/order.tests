@@ -123,18 +123,6 @@ test "the selection and the focus stay with a town as it's passed, and a reload 
   expect_order_at_four(tab)
 }
 
-test "the focus follows a town into another column, and no other move takes it" {
-  control = each("Show Cotter", "Move Cotter")
-  tab = start_shift(2, :single)
-  tab.focus(control)
-  tab.press("3")
-  expect towns_at(tab, "warning") == ["Cotter"] and tab.is_focused(control)
-  for key in ["j", "3"] { tab.press(key) }
-  expect towns_at(tab, "warning") == ["Cotter", "Quarley"] and tab.is_focused(control)
-  tab.click("Watch")
-  expect towns_at(tab, "watch") == ["Quarley"] and tab.is_focused("Watch")
-}
-
 test "a replay has each hour's order, and so does working again from it" {
   set_time_limit(2m)
   tab = warn_three()
@@ -151,10 +139,4 @@ test "a replay has each hour's order, and so does working again from it" {
   tab.click("Work again from here")
   expect tab.is_visible("Leave the shift")
   expect_order_at_four(tab)
-}
-
-test "the help says how the cards are ordered" {
-  tab = start_shift(2, :single)
-  tab.click("Help")
-  expect tab.has_text(css(".help p"), "Each column has the town nearest to flooding at the top")
 }

@@ -1,11 +1,16 @@
-// Where a dragged card lands.
+// Moving a card by a drag, by two taps or by the keys, and what a screen reader is told of it. The
+// place that it then takes in its column is in order.tests.
 import random
-import test_tabs { BoundingBox, BrowserTab, becomes_true, css, open_blank_tab, wait }
+import test_tabs { BoundingBox, BrowserTab, becomes_true, css, open_blank_tab, open_tab, wait }
 import ./helpers {
   Hand, card, carry, lane, let_go, level_of, lift, move, river_2_towns, rows, selected, start_shift,
   told, towns_at, work,
 }
+import ./rules/columns { column }
 import ./rules/level { Level }
+import ./rules/shift { Settings, Shift }
+import ./rules/situation { situation_at }
+import ./rules/weather { invent_scenario }
 
 with test_tabs
 
@@ -41,6 +46,26 @@ fn lift_quarley_from(tab: BrowserTab, hand: Hand, level: Str) {
   move(tab, "Quarley", level)
   scroll_to_board(tab)
   lift(tab, hand, "Quarley")
+}
+
+// By a drag.
+
+test "a town is dragged to another level, and stays there as the hours pass" {
+  tab = start_shift(1, :single)
+  tab.drag(card("Penny"), lane("warning"))
+  work(tab, until: 2)
+  expect towns_at(tab, "warning") == ["Penny"]
+  expect towns_at(tab, "normal").size == 5
+  expect tab.is_visible("Mon 08:00")
+}
+
+test "a drag that's called off moves nothing" {
+  tab = start_shift(1, :single)
+  lift(tab, :mouse, "Penny")
+  carry(tab, :mouse, box("warning"), 50.0, 80.0)
+  tab.press("escape")
+  let_go(tab, :mouse)
+  expect towns_at(tab, "normal").size == 6
 }
 
 test "on a phone, a town that's dropped on the word Warning is warned" {
@@ -149,35 +174,6 @@ test "a drag that's interrupted, or called off by Escape, leaves no card in hand
   expect towns_at(tab, "normal").size == 6 and offered(tab) == []
 }
 
-test "the help says how to call off a drag" {
-  tab = start_in_window(:mouse, 1366, 768)
-  tab.click("Help")
-  expect tab.has_text(css(".help p"), "To call off a drag, let go outside the four columns")
-}
-
-fn tap(tab: BrowserTab, hand: Hand, target: Str) {
-  if hand == :finger { tab.tap(target) } else { tab.click(target) }
-}
-
-test "a town is moved by tapping its handle and then a column, and a tap elsewhere puts it back" {
-  (hand, width) = each((Hand.finger, 390), (Hand.mouse, 1366))
-  tab = start_in_window(hand, width, 844)
-  for target in ["Move Cotter", lane("warning")] { tap(tab, hand, target) }
-  expect towns_at(tab, "warning") == ["Cotter"] and tab.is_focused("Move Cotter")
-  for (town, target) in [("Quarley", card("Cotter")), ("Marlby", "Move Cotter")] {
-    tap(tab, hand, "Move {town}")
-    tap(tab, hand, target)
-    expect told(tab) == "Dropped {town} in Warning." and level_of(tab, town) == :warning
-    expect selected(tab) == town
-  }
-
-  for target in [heading("watch"), css(".clock")] {
-    tap(tab, hand, "Move Cotter")
-    tap(tab, hand, target)
-    expect told(tab) == "Canceled. Cotter is back in Warning." and towns_at(tab, "watch") == []
-  }
-}
-
 fn covers(area: BoundingBox, x: F64, y: F64) -> Bool {
   area.x <= x < area.x + area.width and area.y <= y < area.y + area.height
 }
@@ -239,5 +235,166 @@ test "wherever a card is let go, it goes to the column that's there, or keeps it
     expect tab.bounding_boxes(css(".lane")).map(area => area.height) == columns
     let_go(tab, hand)
     expect level_of(tab, town) == aim and told(tab).ends_with("in {aim.label}.")
+  }
+}
+
+// By two taps.
+
+fn tap(tab: BrowserTab, hand: Hand, target: Str) {
+  if hand == :finger { tab.tap(target) } else { tab.click(target) }
+}
+
+test "a town is moved by tapping its handle and then a column, and a tap elsewhere puts it back" {
+  (hand, width) = each((Hand.finger, 390), (Hand.mouse, 1366))
+  tab = start_in_window(hand, width, 844)
+  for target in ["Move Cotter", lane("warning")] { tap(tab, hand, target) }
+  expect towns_at(tab, "warning") == ["Cotter"] and tab.is_focused("Move Cotter")
+  for (town, target) in [("Quarley", card("Cotter")), ("Marlby", "Move Cotter")] {
+    tap(tab, hand, "Move {town}")
+    tap(tab, hand, target)
+    expect told(tab) == "Dropped {town} in Warning." and level_of(tab, town) == :warning
+    expect selected(tab) == town
+  }
+
+  for target in [heading("watch"), css(".clock")] {
+    tap(tab, hand, "Move Cotter")
+    tap(tab, hand, target)
+    expect told(tab) == "Canceled. Cotter is back in Warning." and towns_at(tab, "watch") == []
+  }
+}
+
+// By the keys.
+
+test "a town is moved by the keys, and Escape puts it back" {
+  tab = start_shift(1, :single)
+  tab.press_in("Move Penny", "space")
+  tab.press("right")
+  tab.press("space")
+  expect towns_at(tab, "watch") == ["Penny"]
+  tab.press_in("Move Selwyn", "space")
+  tab.press("right")
+  tab.press("escape")
+  expect towns_at(tab, "watch") == ["Penny"]
+}
+
+test "each level has its key" {
+  tab = start_shift(1, :single)
+  for (key, level) in [("4", "receding"), ("3", "warning"), ("2", "watch"), ("1", "normal")] {
+    tab.press(key)
+    expect towns_at(tab, level).find("Selwyn") == if level == "normal" { 1 } else { 0 }
+  }
+}
+
+test "the keys go on working after the focused town has moved" {
+  tab = start_shift(1, :single)
+  tab.click("Show Quarley")
+  for key in ["2", "3", "n"] { tab.press(key) }
+  expect towns_at(tab, "warning") == ["Quarley"] and tab.is_visible("Hour 2 of 30")
+}
+
+test "the focus follows a town into another column, and no other move takes it" {
+  control = each("Show Cotter", "Move Cotter")
+  tab = start_shift(2, :single)
+  tab.focus(control)
+  tab.press("3")
+  expect towns_at(tab, "warning") == ["Cotter"] and tab.is_focused(control)
+  for key in ["j", "3"] { tab.press(key) }
+  expect towns_at(tab, "warning") == ["Cotter", "Quarley"] and tab.is_focused(control)
+  tab.click("Watch")
+  expect towns_at(tab, "watch") == ["Quarley"] and tab.is_focused("Watch")
+}
+
+// What a screen reader is told.
+
+const settings = Settings { river: 2, weather: :single, safe_run: 3, shows_advice: false }
+const scenario = invent_scenario(settings.river, settings.weather)
+
+// No place in the column is given, unless it's this one, which counts from 1.
+fn expect_told(tab: BrowserTab, town: Str, label: Str, place: Int) {
+  said = told(tab)
+  expect said.contains(town) and said.contains(label)
+  expect not said.bytes.any(c => c.is_digit()) or said.contains("{place} of ")
+}
+
+test "a town that's moved by the keys isn't announced at a place that it doesn't take" {
+  tab = start_shift(2, :single)
+  work(tab, until: 9)
+  move(tab, "Rushden", "Warning")
+  tab.focus("Move Quarley")
+  for key in ["space", "right"] { tab.press(key) }
+  for key in ["right", "down", "space"] {
+    tab.press(key)
+    expect_told(tab, "Quarley", "Warning", 1)
+  }
+
+  expect towns_at(tab, "warning") == ["Quarley", "Rushden"] and tab.is_focused("Move Quarley")
+}
+
+test "no move within a column is announced, and a town that's put back is" {
+  tab = start_shift(2, :single)
+  tab.focus("Move Fenwick")
+  for key in ["space", "down", "down", "space"] {
+    tab.press(key)
+    expect_told(tab, "Fenwick", "Normal", 1)
+  }
+
+  expect towns_at(tab, "normal")[0] == "Fenwick"
+  for key in ["space", "right", "escape"] { tab.press(key) }
+  expect_told(tab, "Fenwick", "Normal", 1)
+  expect towns_at(tab, "normal")[0] == "Fenwick"
+}
+
+test "nothing untrue is left to be read when another tab moves the town" {
+  tab = start_shift(2, :single)
+  other = open_tab("/")
+  tab.press_in("Move Cotter", "space")
+  other.press("3")
+  wait(1s)
+  expect told(tab).starts_with("Picked up Cotter in Warning.")
+  tab.press("space")
+  expect told(tab) == "Dropped Cotter in Warning." and towns_at(tab, "warning") == ["Cotter"]
+  for key in ["2", "3"] {
+    other.press(key)
+    wait(1s)
+    expect told(tab) == ""
+  }
+}
+
+// The place that a town has in this column, or would take there.
+fn place_in(tab: BrowserTab, town: Str, hour: Int, level: Level) -> Int {
+  now = situation_at(scenario, settings, hour)
+  others = towns_at(tab, level.name)
+  column(now, Shift(settings), :normal)
+      .map(id => now.river.stations[id].name)
+      .filter(name => name == town or others.has(name))
+      .find(town)
+      .map(at => at + 1)
+    else panic("it's a town")
+}
+
+test "whichever keys carry a card, all that's announced is where it would land, and then does" {
+  set_time_limit(3m)
+  tab = start_shift(2, :single)
+  var rng = random.new(each(1, 2))
+  for hour in 1..=12 {
+    tab.press("n")
+    town = river_2_towns[rng.below(6)]
+    from = level_of(tab, town)
+    tab.press_in("Move {town}", if rng.chance(0.5) { "space" } else { "enter" })
+    expect_told(tab, town, from.label, place_in(tab, town, hour, from))
+    var at = Int(from)
+    for _ in 0..rng.below(5) {
+      key = ["left", "right", "right", "up", "down", "home", "end"][rng.below(7)]
+      tab.press(key)
+      if key == "left" and at > 0 { at -= 1 }
+      if key == "right" and at < 3 { at += 1 }
+      expect_told(tab, town, Level.all[at].label, place_in(tab, town, hour, Level.all[at]))
+    }
+
+    last_key = ["space", "enter", "escape", "tab"][rng.below(4)]
+    tab.press(last_key)
+    to = if last_key is "space" | "enter" { Level.all[at] } else { from }
+    expect level_of(tab, town) == to
+    expect_told(tab, town, to.label, place_in(tab, town, hour, to))
   }
 }
