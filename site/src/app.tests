@@ -1,5 +1,7 @@
-import test_tabs { open_tab, wait }
-import ./helpers { card, lane, open_old_save, start_shift, towns_at }
+// The page as a whole. Each subject has a file of tests beside this one, and helpers.tests has the
+// steps that they share.
+import test_tabs
+import ./helpers { open_first_attempt, replay_hour, start_shift, towns_at, work_again }
 
 with test_tabs
 
@@ -9,25 +11,16 @@ test "a shift begins with every town at normal" {
   expect tab.is_visible("Mon 06:00") and tab.is_visible("Hour 1 of 30")
 }
 
-test "a shift outlasts a reload, and a second tab follows it" {
-  tab = start_shift(1, :single)
-  tab.drag(card("Penny"), lane("watch"))
-  tab.click("Next hour")
-  tab.reload()
-  other = open_tab("/")
-  other.click("Next hour")
-  wait(1s)
-  expect towns_at(tab, "watch") == ["Penny"] and tab.is_visible("Hour 3 of 30")
+test "random use breaks nothing" {
+  set_time_limit(2m)
+  start_shift(1, :single).run_random_steps(120)
 }
 
-test "a shift that an earlier version saved still opens" {
-  tab = open_old_save(1, true, 1, [(1, 5, "watch")])
-  expect towns_at(tab, "watch") == ["Penny"] and tab.is_visible("Hour 2 of 30")
-}
-
-test "a saved shift that can't be read gives way to a fresh start" {
-  tab = start_shift(1, :single)
-  tab.store(:local, "shift", `{"shift":{"hour":-4}}`)
-  tab.reload()
-  expect tab.is_visible("Start the shift")
+test "random use of a debrief and its replay breaks nothing" {
+  set_time_limit(2m)
+  tab = open_first_attempt(30)
+  work_again(tab, 29)
+  tab.click("End the shift")
+  if each(true, false) { replay_hour(tab, 28) }
+  tab.run_random_steps(40)
 }

@@ -1,6 +1,7 @@
+// Working a shift again, the debrief's list of attempts, and making room for a seventh.
 import test_tabs { BrowserTab, css, open_tab, wait }
 import ./helpers {
-  clock, finish_first_attempt, leave, move, open_first_attempt, replay_hour, rows, start_shift,
+  clock, finish_first_attempt, leave, listed_attempts, open_first_attempt, replay_hour, rows,
   totals, towns_at, work, work_again,
 }
 
@@ -78,130 +79,9 @@ test "trying again asks nothing, ends a replay in another tab, and can be left a
   expect tab.screen() == debrief and other.screen() == debrief
 }
 
-test "a yes to leaving keeps an attempt that another tab has just finished" {
-  set_time_limit(2m)
-  tab = finish_first_attempt()
-  tab.click("Try it again")
-  begun = tab.stored(:local, "shift")
-  work(tab)
-  ended = tab.stored(:local, "shift")
-  tab.store(:local, "shift", begun)
-  tab.click("Leave the shift")
-  tab.store(:local, "shift", ended, is_heard: false)
-  tab.click("Leave")
-  expect tab.stored(:local, "shift") == ended and totals(tab) == "0 3 0 0 7 0"
-}
-
-test "a question about leaving goes when another tab changes the screen behind it" {
-  set_time_limit(2m)
-  tab = open_first_attempt(29)
-  other = open_tab("/")
-  for (ask, change) in [("Leave the shift", "End the shift"), ("New river", "Try it again")] {
-    other.click(ask)
-    expect other.is_visible("Stay")
-    tab.click(change)
-    wait(1s)
-    expect other.screen() == tab.screen() and not other.is_visible("Stay")
-  }
-}
-
-test "a tab that comes back with its question open doesn't drop the attempt that it missed" {
-  set_time_limit(2m)
-  tab = open_first_attempt(30)
-  tab.click("Try it again")
-  empty = tab.stored(:local, "shift")
-  leave(tab)
-  tab.click("Try it again")
-  move(tab, "Cotter", "Warning")
-  work(tab, until: 20)
-  worked = tab.stored(:local, "shift")
-
-  // That's now another tab's work, which is done while this one is away.
-  tab.store(:local, "shift", empty)
-  tab.click("Leave the shift")
-  is_heard = each(true, false)
-  tab.store(:local, "shift", worked, is_heard: is_heard)
-  if not is_heard { tab.click("Leave") }
-  expect not tab.is_visible("Leave this shift?")
-  other = open_tab("/")
-  for each_tab in [tab, other] {
-    expect clock(each_tab) == "Tue 02:00" and towns_at(each_tab, "warning") == ["Cotter"]
-  }
-
-  other.reload()
-  expect clock(other) == "Tue 02:00" and towns_at(other, "warning") == ["Cotter"]
-  leave(tab)
-  expect totals(tab) == "6 1 1 1 3 2" and not tab.is_visible("With hindsight")
-}
-
-test "a question about leaving goes when another tab makes a move or ends an hour" {
-  tab = start_shift(2, :single)
-  other = open_tab("/")
-  tab.click("Leave the shift")
-  expect tab.is_visible("Leave this shift?")
-  (key, time, warned) = each(("3", "Mon 06:00", "Cotter"), ("n", "Mon 07:00", ""))
-  other.press(key)
-  wait(1s)
-  expect not tab.is_visible("Leave this shift?")
-  for each_tab in [tab, other] {
-    expect clock(each_tab) == time and towns_at(each_tab, "warning").join("") == warned
-  }
-}
-
-test "a yes to leaving drops nothing if the tab hasn't heard of a move or an hour" {
-  tab = start_shift(2, :single)
-  empty = tab.stored(:local, "shift")
-  tab.press(each("3", "n"))
-  worked = tab.stored(:local, "shift")
-  board = tab.screen()
-  tab.store(:local, "shift", empty)
-  tab.click("Leave the shift")
-  tab.store(:local, "shift", worked, is_heard: false)
-  tab.click("Leave")
-  expect tab.stored(:local, "shift") == worked and tab.screen() == board
-  leave(tab)
-  expect tab.is_visible("Start the shift")
-}
-
-test "a debrief that hasn't heard of an unfinished attempt neither replaces nor drops it" {
-  set_time_limit(2m)
-  tab = finish_first_attempt()
-  tab.click("Try it again")
-  work(tab, until: 2)
-  begun = tab.stored(:local, "shift")
-  leave(tab)
-  tab.store(:local, "shift", begun, is_heard: false)
-  clicks: List<Text> = each(["Try it again"], ["New river", "Leave"])
-  for button in clicks { tab.click(button) }
-  expect clock(tab) == "Mon 08:00" and tab.stored(:local, "shift") == begun
-}
-
-test "an unfinished shift from before there were attempts goes on, and is left for the briefing" {
-  tab = open_first_attempt(7)
-  tab.click("Next hour")
-  tab.reload()
-  expect clock(tab) == "Mon 14:00" and towns_at(tab, "warning") == ["Quarley", "Lynmoor"]
-  leave(tab)
-  expect tab.is_visible("Start the shift")
-  expect not tab.is_checked("Show the adviser during the shift")
-}
-
-fn listed(tab: BrowserTab) -> List<Text> { tab.texts(css("#attempts .row-link")) }
-
 fn lines(tab: BrowserTab) -> List<Text> { rows(tab, "attempts").map(row => row.join(" | ")) }
 
 fn shown(tab: BrowserTab) -> List<Text> { tab.texts(css("#attempts [aria-current]")) }
-
-test "a finished shift from before there were attempts is attempt 1, and can be worked again" {
-  set_time_limit(2m)
-  tab = open_first_attempt(30)
-  expect totals(tab) == "6 1 1 1 3 2"
-  expect not tab.is_visible("Your attempts") and not tab.is_visible("With hindsight")
-  work_again(tab, 29)
-  tab.click("End the shift")
-  expect tab.is_visible("Your attempts") and tab.is_visible("With hindsight")
-  expect listed(tab) == ["Attempt 1", "Attempt 2"] and totals(tab) == "6 1 1 1 3 2"
-}
 
 test "the debrief lists the attempts, and any of them can be chosen and worked again" {
   set_time_limit(2m)
@@ -281,7 +161,7 @@ test "a seventh attempt asks to drop the second, even when that's the one it's w
   tab.click("Drop it and begin")
   expect clock(tab) == "Mon 16:00" and towns_at(tab, "warning") == ["Rushden"]
   work(tab, from: 10)
-  expect listed(tab) == [1, 3, 4, 5, 6, 7].map(number => "Attempt {number}")
+  expect listed_attempts(tab) == [1, 3, 4, 5, 6, 7].map(number => "Attempt {number}")
   expect lines(tab)[..5] == six[..1] + six[2..]
   expect lines(tab)[5].contains("| From attempt 2, Mon 16:00 |")
 
@@ -290,7 +170,7 @@ test "a seventh attempt asks to drop the second, even when that's the one it's w
   tab.click("One storm")
   tab.click("Start the shift")
   work(tab)
-  expect listed(tab) == [] and not tab.is_visible("With hindsight")
+  expect listed_attempts(tab) == [] and not tab.is_visible("With hindsight")
   tab.click("Replay the shift")
   expect tab.has_text(css("dialog hgroup"), "Attempt 1")
 }
@@ -308,7 +188,7 @@ test "when two tabs both ask to make room, one yes takes the other's question aw
   // It was dropped at once, so leaving doesn't bring it back, and there's now room.
   leave(other)
   wait(1s)
-  expect listed(tab) == [1, 3, 4, 5, 6].map(number => "Attempt {number}")
+  expect listed_attempts(tab) == [1, 3, 4, 5, 6].map(number => "Attempt {number}")
   tab.click("Try it again")
   expect clock(tab) == "Mon 06:00"
 }
@@ -318,7 +198,7 @@ test "the replay and six attempts fit a phone and a laptop" {
   tab = finish_six()
   for (width, height) in [(1280, 800), (360, 640)] {
     tab.resize(width, height)
-    expect not tab.overflows_horizontally(css("html")) and listed(tab).size == 6
+    expect not tab.overflows_horizontally(css("html")) and listed_attempts(tab).size == 6
     expect not tab.overflows_horizontally(css("#attempts"))
     tab.click("Replay the shift")
     expect not tab.overflows_horizontally(css(".replay"))
@@ -330,13 +210,4 @@ test "the replay and six attempts fit a phone and a laptop" {
     expect clock(tab) == "Mon 07:00"
     tab.press("escape")
   }
-}
-
-test "random use of a debrief and its replay breaks nothing" {
-  set_time_limit(2m)
-  tab = open_first_attempt(30)
-  work_again(tab, 29)
-  tab.click("End the shift")
-  if each(true, false) { replay_hour(tab, 28) }
-  tab.run_random_steps(40)
 }

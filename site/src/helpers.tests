@@ -44,6 +44,8 @@ pub fn told(tab: BrowserTab) -> Text { tab.texts(css("[aria-live]")).join("") }
 // The trainee's figure on each scorecard.
 pub fn totals(tab: BrowserTab) -> Text { tab.texts(css("[data-who=You] b")).join(" ") }
 
+pub fn listed_attempts(tab: BrowserTab) -> List<Text> { tab.texts(css("#attempts .row-link")) }
+
 // The cells in each row of the debrief's table that has this id.
 pub fn rows(tab: BrowserTab, id: Str) -> List<List<Text>> {
   tab.texts(css("#{id} td")).chunks(tab.count(css("#{id} th"))).list().map(row => row.list())

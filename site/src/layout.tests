@@ -1,3 +1,4 @@
+// That the screens fit their windows, and that nothing overlaps or jumps.
 import test_tabs { css, open_tab, wait }
 import ./helpers { card, start_shift, towns_at, work }
 

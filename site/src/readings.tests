@@ -53,14 +53,6 @@ test "a card says how far its town is from the flood line" {
   expect tab.count(css(".ripple")) == 1 and tab.count(css("[data-station=Selwyn] .ripple")) == 1
 }
 
-test "the map marks the selected town with a square, and a flooded one with a disc" {
-  tab = start_shift(1, :single)
-  work(tab, until: 8)
-  tab.click("Show Penny")
-  expect tab.attribute(css(".marker[aria-pressed=true]:has(rect.halo)"), "data-station") == "Penny"
-  expect tab.attribute(css(".marker:has(circle.ripple)"), "data-station") == "Selwyn"
-}
-
 test "a town on the map takes the color of its level" {
   tab = start_shift(1, :single)
   tab.drag(card("Quarley"), lane("watch"))

@@ -1,3 +1,4 @@
+// Opening a replay and stepping through it. Its real water is in chart.tests.
 import test_tabs { BrowserTab, css }
 import ./helpers {
   card, clock, finish_first_attempt, lane, marker, move, replay_hour, rows, selected, start_shift,

@@ -1,3 +1,4 @@
+// The briefing, and what each of its choices does.
 import test_tabs { css, open_tab }
 import ./helpers { start_shift, work }
 
