@@ -6,6 +6,16 @@
 // - On river 2, one storm floods Quarley in hours 7 and 8, Rushden in 10 to 12, and Fenwick in 15
 //   and 16.
 // - In river 212's storm train, Dunmere's gauge fails just before it floods.
+//
+// These are river 1's real levels in one storm. A ? is a silent gauge.
+//
+//   Hour   Grey Scar  Raven Gill  Hart Moss  Lark Moor  Selwyn  Penny  Quarley  Lynmoor  Yarnton  Bramwell
+//   line      260        250         210        250      280     300     310      300      320      370
+//   10:00      95        237          60        130      132     126     128      116      164      166
+//   11:00     117        263         110?       193      187     134     144      118      167      167
+//   12:00     138        245         186?       240      245     138     173      120      175      176
+//   13:00     153        205         244?       255      277     143     224      133      188      195
+//   14:00     159        165         263        244      291     154     273      166      208      215
 import test_tabs { BrowserTab, css, open_tab, wait }
 import ./rules/level { Level }
 import ./rules/weather { Weather }
@@ -58,6 +68,23 @@ pub fn corners(tab: BrowserTab, line: Str) -> List<(F64, F64)> {
   path = tab.attribute(css(line), "d") else panic("the line isn't drawn")
   path.words().list().chunks(3).list().map(step => (number_in(step[1]), number_in(step[2])))
 }
+
+// Reads places on the chart against its own axis, as hours from now and centimeters.
+pub fn read_off(tab: BrowserTab, places: [(F64, F64)]) -> List<(Int, Int)> {
+  lowest = tab.texts(css(".meters"))[0].cut(' ').0.to_int() else panic("the axis has no numbers")
+  mark = number_in(tab.attribute(css("[data-meters='{lowest}']"), "y")) - 4.0
+  meter = number_in(tab.attribute(css("[data-meters='{lowest + 1}']"), "y")) - 4.0 - mark
+  now = number_in(tab.attribute(css("rect.future"), "x"))
+  hour_width = number_in(tab.attribute(css("rect.future"), "width")) / 8.0
+  places.map(((x, y)) => {
+    hours = (x - now) / hour_width
+    meters = F64(lowest) + (y - mark) / meter
+    (hours.round().to_int_clamped(), (100.0 * meters).round().to_int_clamped())
+  })
+}
+
+// The hours and levels of a line on the chart.
+pub fn charted(tab: BrowserTab, line: Str) -> List<(Int, Int)> { read_off(tab, corners(tab, line)) }
 
 // Steps.
 

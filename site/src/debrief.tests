@@ -1,6 +1,6 @@
-// These read back the debrief of river 1 in one storm. Counting from hour 0, Selwyn floods in hours
-// 8 to 11, Quarley in 10 and 11, and Yarnton in 13 to 16. The adviser warns Selwyn in hours 4 to
-// 13, Quarley in 5 to 13, Yarnton in 6 to 18, and Bramwell, which stays dry, in 8 to 13.
+// The debrief's headline, scorecards, timelines and tables. On river 1 in one storm, the adviser
+// warns Selwyn in hours 4 to 13, Quarley in 5 to 13, Yarnton in 6 to 18, and Bramwell, which stays
+// dry, in 8 to 13.
 import test_tabs { BrowserTab, css }
 import ./helpers { corners, number_in, rows, start_shift, towns_at, work }
 import ./rules/spans { numbers }
