@@ -1,5 +1,5 @@
 // What a town's card says. River 1's real levels are in helpers.tests.
-import test_tabs { css }
+import test_tabs { BrowserTab, css }
 import ./helpers { start_shift, towns_at, work }
 
 with test_tabs
@@ -19,6 +19,24 @@ test "a card says how far its town is from the flood line" {
   expect tab.texts(css(".town-card .trend"))
     == ["▲ 14 cm", "▲ 49 cm", "▲ 20 cm", "▲ 33 cm", "▲ 11 cm", "▲ 20 cm"]
   expect tab.count(css(".ripple")) == 1 and tab.count(css("[data-station=Selwyn] .ripple")) == 1
+}
+
+// What a town's card and the map each say of its water.
+fn trend_and_reading(tab: BrowserTab, town: Str) -> List<Text> {
+  tab.texts(css("[data-town={town}] .trend")) + tab.texts(css("[data-station={town}] .reading"))
+}
+
+test "a change of 4 cm earns an arrow on the card and on the map, and one of 3 cm on neither" {
+  tab = start_shift(1, :single)
+  tab.resize(1366, 768)
+  work(tab, until: 2)
+  expect trend_and_reading(tab, "Bramwell") == ["▼ 4 cm", "1.72 m ▼"]
+  tab.click("Next hour")
+  expect trend_and_reading(tab, "Penny") == ["▲ 4 cm", "1.16 m ▲"]
+
+  // Selwyn is up 3 cm, and Bramwell is down 3.
+  expect trend_and_reading(tab, "Selwyn") == ["steady", "1.14 m"]
+  expect trend_and_reading(tab, "Bramwell") == ["steady", "1.69 m"]
 }
 
 test "a card's bar fills from the usual level to the flood line" {

@@ -14,6 +14,14 @@ test "Play moves the clock on until it's paused" {
   expect tab.is_visible("Hour 3 of 30")
 }
 
+test "P turns Play into Pause, and back" {
+  tab = start_shift(2, :single)
+  for label in ["Pause", "Play"] {
+    tab.press("p")
+    expect tab.texts(css(".play")) == [label]
+  }
+}
+
 test "the clock waits while a town is held, and while the help is open" {
   tab = start_shift(1, :single)
   tab.click("Play")

@@ -2,7 +2,7 @@
 // warns Selwyn in hours 4 to 13, Quarley in 5 to 13, Yarnton in 6 to 18, and Bramwell, which stays
 // dry, in 8 to 13.
 import test_tabs { BrowserTab, css }
-import ./helpers { corners, number_in, rows, start_shift, towns_at, work }
+import ./helpers { clock, corners, number_in, rows, selected, start_shift, towns_at, work }
 import ./rules/spans { numbers }
 
 with test_tabs
@@ -31,6 +31,26 @@ fn band(tab: BrowserTab, selector: Str, hours: F64 = 30.0, which: Str = "rect") 
     length = number_in(tab.attribute(css("{selector} {which}"), name))
     (length * hours / 1000.0).round().to_int_clamped()
   })
+}
+
+// This is README.md's example.
+test "three timely warnings outdo the adviser, and leave no false alarm or reversal to list" {
+  set_time_limit(2m)
+  tab = start_shift(2, :single)
+  work(tab, calls: [
+    (3, "Quarley", "Warning"),
+    (7, "Rushden", "Warning"),
+    (9, "Quarley", "Normal"),
+    (12, "Fenwick", "Warning"),
+    (13, "Rushden", "Normal"),
+    (17, "Fenwick", "Normal"),
+  ])
+  expect tab.texts(css("h1, .summary")) == [
+    "You outdid the adviser.",
+    "You warned of 3 of 3 floods, gave 10 hours of notice in all, and raised 0 false alarms.",
+  ]
+  expect tab.has_text(css("#alarms"), "Neither of you raised a false alarm.")
+  expect tab.has_text(css("#reversals"), "Neither of you made a needless reversal.")
 }
 
 test "the debrief compares the trainee's totals with the adviser's" {
@@ -91,6 +111,16 @@ test "a flood that begins behind a silent gauge is scored once, and so is the ne
     == ["Mon 16:00 for 4 h", "Tue 04:00 for 3 h"]
 }
 
+test "a flood that begins and ends inside a silence is scored, though the log never had it" {
+  set_time_limit(2m)
+  tab = start_shift(173, :twin)
+  work(tab, until: 11)
+  expect tab.texts(css("[role=log] p", showing: "Quarley"))
+    == ["Mon 17:00 Quarley is reporting again.", "Mon 13:00 Quarley has gone silent."]
+  work(tab, from: 11, until: 42)
+  expect rows(tab, "floods").has(["Quarley", "Mon 13:00", "4 h", "101 cm", "Missed", "4 h"])
+}
+
 test "the debrief has a rising town on watch after its warning, and scores it so" {
   set_time_limit(2m)
   tab = start_shift(37, :single)
@@ -134,6 +164,25 @@ test "the tables list each flood and each false alarm once" {
   runs = rows(tab, "runs")
   expect runs[2] == ["Your choice: 3", "16", "0", "0", "1", "12"]
   expect runs[3] == ["4", "16", "0", "0", "1", "16"]
+}
+
+test "false alarms sort by their figures, and a sorted row still opens its own hour and town" {
+  set_time_limit(2m)
+  tab = start_shift(1, :twin)
+  work(tab, until: 42, calls: [
+    (2, "Penny", "Warning"),
+    (3, "Penny", "Normal"),
+    (19, "Penny", "Warning"),
+    (31, "Penny", "Normal"),
+  ])
+  expect rows(tab, "alarms").map(row => row[2])
+    == ["Mon 08:00", "Mon 13:00", "Tue 00:00", "Tue 00:00", "Tue 01:00"]
+  tab.click("Closest the water came")
+  alarms = rows(tab, "alarms")
+  expect alarms.map(row => row[4]) == [4, 29, 55, 81, 189].map(room => "{room} cm under")
+  expect alarms[0][1] == "Adviser"
+  tab.click(css("#alarms tbody tr:first-of-type .row-link"))
+  expect clock(tab) == "Tue 00:00" and selected(tab) == "Selwyn"
 }
 
 test "a flood that the adviser warned of too late is missed in every table" {

@@ -3,8 +3,8 @@
 import random
 import test_tabs { BoundingBox, BrowserTab, becomes_true, css, open_blank_tab, open_tab, wait }
 import ./helpers {
-  Hand, card, carry, lane, let_go, level_of, lift, move, river_2_towns, rows, selected, start_shift,
-  told, towns_at, work,
+  Hand, card, carry, clock, lane, let_go, level_of, lift, move, river_2_towns, rows, selected,
+  start_shift, told, towns_at, work,
 }
 import ./rules/columns { column }
 import ./rules/level { Level }
@@ -277,6 +277,22 @@ test "a town is moved by the keys, and Escape puts it back" {
   expect towns_at(tab, "watch") == ["Penny"]
 }
 
+test "a card stays in hand when the hour ends, and is moved in the hour that it's dropped" {
+  set_time_limit(2m)
+  tab = start_shift(2, :single)
+  work(tab, until: 6)
+  tab.focus("Move Quarley")
+  for key in ["space", "right", "right", "n"] { tab.press(key) }
+  expect clock(tab) == "Mon 13:00" and level_of(tab, "Quarley") == :normal
+  expect told(tab) == "Quarley is over Warning."
+  tab.press("space")
+  expect towns_at(tab, "warning") == ["Quarley"]
+  work(tab, from: 7)
+  expect rows(tab, "floods").filter(row => row[0] == "Quarley").map(row => row[4]) == ["Missed"]
+  expect tab.texts(css(":is([data-measure=unwarned], [data-measure=idle]) [data-who=You] b"))
+    == ["5", "21"]
+}
+
 test "each level has its key" {
   tab = start_shift(1, :single)
   for (key, level) in [("4", "receding"), ("3", "warning"), ("2", "watch"), ("1", "normal")] {
@@ -328,6 +344,19 @@ test "a town that's moved by the keys isn't announced at a place that it doesn't
   }
 
   expect towns_at(tab, "warning") == ["Quarley", "Rushden"] and tab.is_focused("Move Quarley")
+}
+
+test "a dragged card is only said to be over its own column once it has left it" {
+  tab = start_in_window(:mouse, 1366, 768)
+  lift(tab, :mouse, "Cotter")
+  carry_to_middle(tab, :mouse, heading("normal"))
+  expect told(tab).starts_with("Picked up Cotter in Normal.")
+  carry_to_middle(tab, :mouse, box("watch"))
+  expect told(tab) == "Cotter is over Watch."
+  carry_to_middle(tab, :mouse, heading("normal"))
+  expect told(tab) == "Cotter is over Normal."
+  let_go(tab, :mouse)
+  expect told(tab) == "Dropped Cotter in Normal." and towns_at(tab, "normal").size == 6
 }
 
 test "no move within a column is announced, and a town that's put back is" {

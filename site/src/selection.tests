@@ -17,6 +17,24 @@ test "a shift can be worked by its keys" {
   expect tab.stored(:local, "shift") == saved
 }
 
+test "a hill gauge has no levels, and K goes from it to the first town, in a replay too" {
+  set_time_limit(2m)
+  tab = start_shift(2, :single)
+  level_buttons = css(".station .segmented button")
+  expect tab.count(level_buttons) == 4
+  if each(false, true) {
+    work(tab)
+    tab.click("Replay the shift")
+  }
+
+  tab.click(marker("Grey Scar"))
+  expect tab.is_visible("Top of the bank, 2.00 m") and tab.count(level_buttons) == 0
+  for town in ["Cotter", "Fenwick"] {
+    tab.press("k")
+    expect selected(tab) == town
+  }
+}
+
 test "holding J still steps through the towns" {
   tab = start_shift(1, :single)
   tab.key_down("j")
