@@ -15,7 +15,7 @@ spec fn all_report(readings: Readings, station: Station, id: Int) -> Bool {
   reports(readings, id) and every inflow in station.inflows { reports(readings, inflow) }
 }
 
-spec fn is_any_upstream_silent(river: River, readings: Readings, town: Int) -> Bool {
+spec fn is_silent_anywhere_upstream(river: River, readings: Readings, town: Int) -> Bool {
   any above in river.upstream(town) { not reports(readings, above) }
 }
 
@@ -90,7 +90,7 @@ spec fn has_safe_run(river: River, log: [Readings], town: Int, hour: Int, safe_r
 spec fn is_faithful(evidence: Evidence, river: River, log: [Readings], town: Int) -> Bool {
   (station, latest) = (river.stations[town], log[log.size - 1])
   evidence.is_blind() != all_report(latest, station, town)
-    and evidence.is_any_upstream_silent == is_any_upstream_silent(river, latest, town)
+    and evidence.is_silent_anywhere_upstream == is_silent_anywhere_upstream(river, latest, town)
     and evidence.is_flooded() == reads_flood(latest, station, town)
     and evidence.is_flood_near() == should_reach(river, log, town, station.flood_line, 6)
     and evidence.could_flood_unseen == could_flood_unseen(river, log, town)
@@ -129,8 +129,8 @@ fn evidence_from(river: River, log: [Readings], town: Int) -> Evidence {
     has_risen: rises_of(readings_at(log, town))[log.size - 1] is some(rise) and rise > wobble,
     could_flood_unseen: carries_to_line(river, log, town),
     flood_line: station.flood_line,
-    is_upstream_silent: station.inflows.any(inflow => latest[inflow] is none),
-    is_any_upstream_silent: river.upstream(town).any(above => latest[above] is none),
+    is_silent_just_upstream: station.inflows.any(inflow => latest[inflow] is none),
+    is_silent_anywhere_upstream: river.upstream(town).any(above => latest[above] is none),
     floods_in: ahead.find_where(level => level >= station.flood_line),
     crest,
     is_expected_to_rise: crest > ahead[0] + wobble,
@@ -179,7 +179,7 @@ pub fn counsel(river: River, log: [Readings], town: Int, safe_run: SafeRun) -> L
   // A town never loses its warning while water that's bound for it is out of sight.
   claim every hour in 1..result.size {
     if result[hour - 1].level == :warning
-        and is_any_upstream_silent(river, log[lead_in + hour], town) {
+        and is_silent_anywhere_upstream(river, log[lead_in + hour], town) {
       result[hour].level == :warning
     }
   }
@@ -212,14 +212,14 @@ pub fn counsel(river: River, log: [Readings], town: Int, safe_run: SafeRun) -> L
     is_kept = hour > 0
       and result[hour - 1].level == :warning
       and (not has_safe_run(river, log, town, hour, safe_run)
-        or is_any_upstream_silent(river, log[lead_in + hour], town))
+        or is_silent_anywhere_upstream(river, log[lead_in + hour], town))
     (advice.level == :warning) == (is_called_for or is_kept)
   }
 
   // Nothing but such a silence makes a warning outlast that run.
   claim every hour, advice in result {
     if has_safe_run(river, log, town, hour, safe_run) and advice.level == :warning {
-      is_any_upstream_silent(river, log[lead_in + hour], town)
+      is_silent_anywhere_upstream(river, log[lead_in + hour], town)
     }
   }
 

@@ -20,8 +20,8 @@ test "it warns a town of a rise that's still upstream, and stands down once that
     has_risen: false,
     could_flood_unseen: false,
     flood_line: 200,
-    is_upstream_silent: false,
-    is_any_upstream_silent: false,
+    is_silent_just_upstream: false,
+    is_silent_anywhere_upstream: false,
     floods_in: 2,
     crest: 220,
     is_expected_to_rise: true,

@@ -16,15 +16,13 @@ pub const watch_margin = 40
 // What's known of one town in one hour. `floods_in` and `crest` are estimates, up to the horizon.
 // `has_risen` says that the reading is up on the hour before by more than a wobble.
 // `could_flood_unseen` says that the gauge went silent on a rise that would soon reach the line.
-// `is_upstream_silent` is about the gauges directly upstream, and `is_any_upstream_silent` about
-// all.
 pub data Evidence {
   reading: Reading,
   has_risen: Bool,
   could_flood_unseen: Bool,
   flood_line: Int,
-  is_upstream_silent: Bool,
-  is_any_upstream_silent: Bool,
+  is_silent_just_upstream: Bool,
+  is_silent_anywhere_upstream: Bool,
   floods_in: Int?,
   crest: Int,
   is_expected_to_rise: Bool,
@@ -35,7 +33,7 @@ pub data Evidence {
 // weren't rising.
 pub data Advice { level: Level, safe_hours: Int, is_held_by_rise: Bool, evidence: Evidence }
 
-pub fn Evidence.is_blind(self) -> Bool { @reading is none or @is_upstream_silent }
+pub fn Evidence.is_blind(self) -> Bool { @reading is none or @is_silent_just_upstream }
 
 pub fn Evidence.is_flooded(self) -> Bool { @reading is some(level) and level >= @flood_line }
 
@@ -53,7 +51,7 @@ pub fn Evidence.is_rising(self) -> Bool { @has_risen or @is_expected_to_rise }
 
 pub fn Evidence.is_safe(self) -> Bool {
   claim if result {
-    @reading is some(level) and level < @flood_line and not @is_upstream_silent
+    @reading is some(level) and level < @flood_line and not @is_silent_just_upstream
   }
 
   not @is_blind() and not @calls_for_warning()
@@ -62,7 +60,7 @@ pub fn Evidence.is_safe(self) -> Bool {
 // The level that this hour's evidence asks for by itself.
 fn wanted_level(current: Level, evidence: Evidence) -> Level {
   if evidence.calls_for_warning() { return :warning }
-  if current == :warning and evidence.is_any_upstream_silent { return :warning }
+  if current == :warning and evidence.is_silent_anywhere_upstream { return :warning }
   if evidence.is_blind() or evidence.is_flood_in_sight() { return :watch }
   if evidence.is_close() and evidence.is_expected_to_rise { return :watch }
   match current {
@@ -138,7 +136,7 @@ pub fn advise(hours: [Evidence], safe_run: SafeRun) -> List<Advice> {
   // It doesn't wait any longer than that to lower a warning, unless a gauge upstream is silent.
   claim every hour in safe_run - 1..result.size {
     if (every at in hour + 1 - safe_run..=hour { hours[at].is_safe() })
-        and not hours[hour].is_any_upstream_silent {
+        and not hours[hour].is_silent_anywhere_upstream {
       result[hour].level != :warning
     }
   }
@@ -149,7 +147,7 @@ pub fn advise(hours: [Evidence], safe_run: SafeRun) -> List<Advice> {
     was_warned = hour > 0 and result[hour - 1].level == :warning
     has_safe_run = hour + 1 >= safe_run
       and every at in hour + 1 - safe_run..=hour { hours[at].is_safe() }
-    is_kept = was_warned and (not has_safe_run or hours[hour].is_any_upstream_silent)
+    is_kept = was_warned and (not has_safe_run or hours[hour].is_silent_anywhere_upstream)
     (advice.level == :warning) == (hours[hour].calls_for_warning() or is_kept)
   }
 

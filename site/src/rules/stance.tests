@@ -8,8 +8,8 @@ fn evidence_of(letter: u8) -> Evidence {
     has_risen: false,
     could_flood_unseen: false,
     flood_line: 200,
-    is_upstream_silent: false,
-    is_any_upstream_silent: false,
+    is_silent_just_upstream: false,
+    is_silent_anywhere_upstream: false,
     floods_in: none,
     crest: 159,
     is_expected_to_rise: false,
@@ -26,8 +26,8 @@ fn evidence_of(letter: u8) -> Evidence {
     'e' => Evidence { ..calm, is_expected_to_rise: true }
     '*' => Evidence { ..calm, reading: 190, has_risen: true, crest: 190 }
     '?' => Evidence { ..calm, reading: none }
-    'u' => Evidence { ..calm, is_upstream_silent: true, is_any_upstream_silent: true }
-    'd' => Evidence { ..calm, is_any_upstream_silent: true }
+    'u' => Evidence { ..calm, is_silent_just_upstream: true, is_silent_anywhere_upstream: true }
+    'd' => Evidence { ..calm, is_silent_anywhere_upstream: true }
     else => calm
   }
 }

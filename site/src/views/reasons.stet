@@ -20,7 +20,7 @@ fn usual_reason(advice: Advice, safe_run: Int) -> Text {
     }
   }
 
-  if advice.level == :warning and evidence.is_any_upstream_silent {
+  if advice.level == :warning and evidence.is_silent_anywhere_upstream {
     return "A gauge further upstream is silent, so I can't lift the warning yet."
   }
 

@@ -10,8 +10,8 @@ const calm = Evidence {
   has_risen: false,
   could_flood_unseen: false,
   flood_line: 200,
-  is_upstream_silent: false,
-  is_any_upstream_silent: false,
+  is_silent_just_upstream: false,
+  is_silent_anywhere_upstream: false,
   floods_in: none,
   crest: 120,
   is_expected_to_rise: false,
@@ -47,7 +47,7 @@ expect said(:warning, 0, Evidence { ..calm, reading: none, floods_in: 0, crest: 
 expect said(:watch, 0, Evidence { ..calm, reading: none })
   == "The gauge is silent, so I can't count this hour as safe."
 
-expect said(:watch, 0, Evidence { ..calm, is_upstream_silent: true })
+expect said(:watch, 0, Evidence { ..calm, is_silent_just_upstream: true })
   == "A gauge just upstream is silent, so I can't count this hour as safe."
 
 expect said(:warning, 2, Evidence { ..calm, crest: 190 })
@@ -65,7 +65,7 @@ test "a silence on a rise is the reason only if the estimate doesn't call for th
 }
 
 test "a distant silence is the reason only if nothing else keeps the warning up" {
-  distant = Evidence { ..calm, is_any_upstream_silent: true }
+  distant = Evidence { ..calm, is_silent_anywhere_upstream: true }
   expect said(:warning, 3, Evidence { ..distant, floods_in: each(none, some(7)) })
     == "A gauge further upstream is silent, so I can't lift the warning yet."
   expect said(:warning, 2, distant)
@@ -88,7 +88,14 @@ expect said_when_held(Evidence { ..calm, reading: 198, has_risen: true, floods_i
 
 // Such an estimate is only flat because a silent gauge is held where it was last heard.
 test "a flood isn't said to have crested because the gauge above it has gone silent" {
-  flooded = Evidence { ..calm, reading: 205, floods_in: 0, crest: 205, is_upstream_silent: true }
+  flooded = Evidence {
+    ..calm,
+    reading: 205,
+    floods_in: 0,
+    crest: 205,
+    is_silent_just_upstream: true,
+  }
+
   expect said(:warning, 0, flooded)
     == "The town is flooded. A gauge just upstream is silent, so the water may go higher."
 }
