@@ -144,68 +144,35 @@ pub spec fn is_evidence_of(hours: [Evidence], river: River, log: [Readings], tow
   }
 }
 
-// The advice for a town in each hour of the shift that the log reaches.
+// The advice for a town in each hour of the shift that the log reaches. Its claims are grouped by
+// rule.
 pub fn counsel(river: River, log: [Readings], town: Int, safe_run: SafeRun) -> List<Advice> {
   require log.size >= lead_in and 0 <= town < river.stations.size
   spec station = river.stations[town]
   claim result.size == log.size - lead_in
 
-  // The advice keeps each hour's evidence, and can be worked out again from that alone.
-  claim is_given_in_turn(result, safe_run)
+  // Rule 1. Advice uses only readings already revealed. Each hour's evidence is from the log as it
+  // stood then, and the advice follows from that alone. The proofs below this function compare two
+  // exercises.
   claim is_evidence_of(result.map(advice => advice.evidence), river, log, town)
   claim advise(result.map(advice => advice.evidence), safe_run) returns _
   claim result == advise(result.map(advice => advice.evidence), safe_run)
 
-  // A level is only lowered after the chosen run of safe readings.
+  // Rule 2. A silent gauge is never treated as a low one. Rule 5 covers this, but it's one of
+  // SPEC.md's, so it's said plainly too.
+  claim every hour, advice in result {
+    if not all_report(log[lead_in + hour], station, town) { advice.level is :watch | :warning }
+  }
+
+  // Rule 3. A level is only lowered after the chosen run of safe readings.
   claim every hour in 1..result.size {
     if result[hour].level.urgency < result[hour - 1].level.urgency {
       has_safe_run(river, log, town, hour, safe_run)
     }
   }
 
-  claim every hour, advice in result {
-    if not all_report(log[lead_in + hour], station, town) { advice.level is :watch | :warning }
-  }
-
-  claim every hour, advice in result {
-    if reads_flood(log[lead_in + hour], station, town) { advice.level == :warning }
-  }
-
-  // A town isn't left without a warning because its gauge failed while the water was climbing.
-  claim every hour, advice in result {
-    if could_flood_unseen(river, log[..=lead_in + hour], town) { advice.level == :warning }
-  }
-
-  // A town never loses its warning while water that's bound for it is out of sight.
-  claim every hour in 1..result.size {
-    if result[hour - 1].level == :warning
-        and is_silent_anywhere_upstream(river, log[lead_in + hour], town) {
-      result[hour].level == :warning
-    }
-  }
-
-  // A town is never told that there's no flood in sight, or that the worst has passed, while its
-  // estimate reaches the line in any hour.
-  claim every hour, advice in result {
-    if is_flood_in_sight(river, log, town, hour) { advice.level is :watch | :warning }
-  }
-
-  // A town is only told that the worst has passed when its gauge reports and it isn't rising.
-  claim every hour, advice in result {
-    if advice.level == :receding {
-      reports(log[lead_in + hour], town) and not is_rising(river, log[..=lead_in + hour], town)
-    }
-  }
-
-  // Nobody is given the all clear while the water is seen to climb.
-  claim every hour in 1..result.size {
-    if result[hour - 1].level != :normal and shows_rise(log[..=lead_in + hour], town) {
-      result[hour].level is :watch | :warning
-    }
-  }
-
-  // A town is warned in just the hours when a flood is near or could come unseen, and then until
-  // the chosen run is full and no gauge upstream is silent.
+  // Rule 4. A town is warned in just the hours when a flood is near or could come unseen, and then
+  // until the chosen run is full and no gauge upstream is silent.
   claim every hour, advice in result {
     is_called_for = is_flood_near(river, log, town, hour)
       or could_flood_unseen(river, log[..=lead_in + hour], town)
@@ -216,10 +183,41 @@ pub fn counsel(river: River, log: [Readings], town: Int, safe_run: SafeRun) -> L
     (advice.level == :warning) == (is_called_for or is_kept)
   }
 
-  // Nothing but such a silence makes a warning outlast that run.
+  // That goes by the estimate. Whatever the estimate is, a town that reads flooded has a warning.
   claim every hour, advice in result {
-    if has_safe_run(river, log, town, hour, safe_run) and advice.level == :warning {
-      is_silent_anywhere_upstream(river, log[lead_in + hour], town)
+    if reads_flood(log[lead_in + hour], station, town) { advice.level == :warning }
+  }
+
+  // Rule 5. A flood in sight, a silence, or water that should rise to within 40 cm of the line is
+  // at least watched, and nothing else takes a town off normal.
+  claim every hour, advice in result {
+    has_cause = is_flood_in_sight(river, log, town, hour)
+      or not all_report(log[lead_in + hour], station, town)
+      or (is_line_close(river, log, town, hour)
+        and should_rise(river, log[..=lead_in + hour], town))
+    if has_cause {
+      advice.level is :watch | :warning
+    } else if hour == 0 or result[hour - 1].level == :normal {
+      advice.level == :normal
+    }
+  }
+
+  // After a full run, with the line far off, a town is back at normal, unless its warning has only
+  // just ended or its card shows ▲.
+  claim every hour in 1..result.size {
+    if has_safe_run(river, log, town, hour, safe_run)
+        and not is_line_close(river, log, town, hour)
+        and result[hour - 1].level != :warning {
+      is_held = result[hour - 1].level != :normal and shows_rise(log[..=lead_in + hour], town)
+      result[hour].level == if is_held { Level.watch } else { Level.normal }
+    }
+  }
+
+  // Rule 6. A town is only told that the worst has passed when its gauge reports and it isn't
+  // rising.
+  claim every hour, advice in result {
+    if advice.level == :receding {
+      reports(log[lead_in + hour], town) and not is_rising(river, log[..=lead_in + hour], town)
     }
   }
 
@@ -233,30 +231,15 @@ pub fn counsel(river: River, log: [Readings], town: Int, safe_run: SafeRun) -> L
     }
   }
 
-  // Water that should rise to within 40 cm of the line is at least watched. Only that, a silence or
-  // a flood that's in sight takes a town off normal.
-  claim every hour, advice in result {
-    has_cause = is_flood_in_sight(river, log, town, hour)
-      or not all_report(log[lead_in + hour], station, town)
-      or (is_line_close(river, log, town, hour)
-        and should_rise(river, log[..=lead_in + hour], town))
-    if has_cause {
-      advice.level is :watch | :warning
-    } else if hour == 0 or result[hour - 1].level == :normal {
-      advice.level == :normal
+  // Nobody is given the all clear while the water is seen to climb.
+  claim every hour in 1..result.size {
+    if result[hour - 1].level != :normal and shows_rise(log[..=lead_in + hour], town) {
+      result[hour].level is :watch | :warning
     }
   }
 
-  // A town isn't kept on alert for nothing. After a full run, with the line far off, it's back at
-  // normal, unless its warning has only just ended or its card shows ▲.
-  claim every hour in 1..result.size {
-    if has_safe_run(river, log, town, hour, safe_run)
-        and not is_line_close(river, log, town, hour)
-        and result[hour - 1].level != :warning {
-      is_held = result[hour - 1].level != :normal and shows_rise(log[..=lead_in + hour], town)
-      result[hour].level == if is_held { Level.watch } else { Level.normal }
-    }
-  }
+  // This is no rule, but a step that `hindsight_changes_no_advice` needs.
+  claim is_given_in_turn(result, safe_run)
 
   // Each hour is judged on the log as it stood then, so that hindsight can't improve old advice.
   var hours = List<Evidence>()

@@ -159,9 +159,6 @@ pub fn score_town(hours: [Hour]) -> TownScore {
 
   claim every flood in result.floods { is_whole_run(flood.span, hours.map(it => it.is_flooded)) }
 
-  // The floods and their order depend on the water alone, so both forecasters have the same list.
-  claim result.floods.map(flood => flood.span) == runs(hours.map(it => it.is_flooded))
-
   // Nobody is credited with notice that the town didn't get, or blamed for a flood they warned of.
   claim every flood in result.floods {
     start = flood.span.start
@@ -195,11 +192,6 @@ pub fn score_town(hours: [Hour]) -> TownScore {
     }
   }
 
-  // A warning that stood during a flood is never called a false alarm.
-  claim every alarm in result.false_alarms {
-    every at in alarm.start..alarm.end { hours[at].level == :warning and not hours[at].is_flooded }
-  }
-
   // Every false alarm is found, and is listed once.
   claim every span: Span { result.false_alarms.has(span) == is_false_alarm(span, hours) }
   claim are_in_order(result.false_alarms)
@@ -219,6 +211,9 @@ pub fn score_town(hours: [Hour]) -> TownScore {
 
   // No hour is counted as notice twice, which could leave fewer than none.
   claim result.idle_hours >= 0
+
+  // This is no rule, but a step that `review_shift` needs to give both forecasters the same floods.
+  claim result.floods.map(flood => flood.span) == runs(hours.map(it => it.is_flooded))
 
   floods = find_floods(hours)
   proof notice_fits(hours, floods, hours.size)

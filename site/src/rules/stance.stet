@@ -127,22 +127,22 @@ pub proof fn same_evidence_gives_same_advice(
   if hours > 0 { same_evidence_gives_same_advice(a, b, safe_run, hours - 1) }
 }
 
+// The advice for each hour of evidence. Its claims are `counsel`'s rules 2 to 6, for any evidence
+// at all, where those in adviser.stet are about the readings that it came from.
 pub fn advise(hours: [Evidence], safe_run: SafeRun) -> List<Advice> {
   claim result.size == hours.size
     and every hour, advice in result { advice.evidence == hours[hour] }
-  claim is_given_in_turn(result, safe_run)
-  claim every hour in 0..result.size { waits_for_safe_run(result, hour, safe_run) }
 
-  // It doesn't wait any longer than that to lower a warning, unless a gauge upstream is silent.
-  claim every hour in safe_run - 1..result.size {
-    if (every at in hour + 1 - safe_run..=hour { hours[at].is_safe() })
-        and not hours[hour].is_silent_anywhere_upstream {
-      result[hour].level != :warning
-    }
+  // Rule 2. A town is never told that all is well while the adviser can't see.
+  claim every advice in result {
+    if advice.evidence.is_blind() { advice.level is :watch | :warning }
   }
 
-  // A town is warned in just the hours that call for it, and then until it has its run of safe
-  // readings and no gauge upstream is silent.
+  // Rule 3. A level is only lowered after the chosen run of safe readings.
+  claim every hour in 0..result.size { waits_for_safe_run(result, hour, safe_run) }
+
+  // Rule 4. A town is warned in just the hours that call for it, and then until it has its run of
+  // safe readings and no gauge upstream is silent.
   claim every hour, advice in result {
     was_warned = hour > 0 and result[hour - 1].level == :warning
     has_safe_run = hour + 1 >= safe_run
@@ -151,39 +151,8 @@ pub fn advise(hours: [Evidence], safe_run: SafeRun) -> List<Advice> {
     (advice.level == :warning) == (hours[hour].calls_for_warning() or is_kept)
   }
 
-  // A rising town is never told that the worst has passed.
-  claim every advice in result {
-    if advice.evidence.is_rising() { advice.level != :receding }
-  }
-
-  // Nor is a town lowered to normal while it's seen to rise.
-  claim every hour in 1..result.size {
-    if result[hour - 1].level != :normal and hours[hour].has_risen {
-      result[hour].level is :watch | :warning
-    }
-  }
-
-  // When a warning ends, the town is on watch if it's rising or another flood is in sight, and is
-  // otherwise receding.
-  claim every hour in 1..result.size {
-    if result[hour - 1].level == :warning and result[hour].level != :warning {
-      is_at_risk = hours[hour].is_rising() or hours[hour].floods_in is not none
-      result[hour].level == if is_at_risk { Level.watch } else { Level.receding }
-    }
-  }
-
-  // A town that's reported to be under water always has a warning.
-  claim every advice in result {
-    if advice.evidence.is_flooded() { advice.level == :warning }
-  }
-
-  // A town is never told that all is well while the adviser can't see.
-  claim every advice in result {
-    if advice.evidence.is_blind() { advice.level is :watch | :warning }
-  }
-
-  // A flood in sight, or water that's close and expected to rise, is at least watched, and nothing
-  // is raised without cause.
+  // Rule 5. A flood in sight, or water that's close and expected to rise, is at least watched, and
+  // nothing is raised without cause.
   claim every hour, evidence in hours {
     if evidence.floods_in is not none
         or (evidence.crest >= evidence.flood_line - watch_margin and evidence.is_expected_to_rise) {
@@ -204,6 +173,30 @@ pub fn advise(hours: [Evidence], safe_run: SafeRun) -> List<Advice> {
       result[hour].level == if is_held { Level.watch } else { Level.normal }
     }
   }
+
+  // Rule 6. A rising town is never told that the worst has passed.
+  claim every advice in result {
+    if advice.evidence.is_rising() { advice.level != :receding }
+  }
+
+  // When a warning ends, the town is on watch if it's rising or another flood is in sight, and is
+  // otherwise receding.
+  claim every hour in 1..result.size {
+    if result[hour - 1].level == :warning and result[hour].level != :warning {
+      is_at_risk = hours[hour].is_rising() or hours[hour].floods_in is not none
+      result[hour].level == if is_at_risk { Level.watch } else { Level.receding }
+    }
+  }
+
+  // No town is lowered to normal while it's seen to rise.
+  claim every hour in 1..result.size {
+    if result[hour - 1].level != :normal and hours[hour].has_risen {
+      result[hour].level is :watch | :warning
+    }
+  }
+
+  // This is no rule, but a step that `same_evidence_gives_same_advice` needs.
+  claim is_given_in_turn(result, safe_run)
 
   var given = List<Advice>(), level = Level.normal, safe_hours = 0
   for now, evidence in hours {
