@@ -5,11 +5,11 @@ import ../rules/columns { column }
 import ../rules/level { Level }
 import ../rules/shift { Shift }
 import ../rules/situation { Situation }
-import ./carrying { Landing, carrying }
+import ./carrying { carrying }
 import ./words
 
 pub view Board(now: Situation, shift: Shift, edit selected: Int, on.hold: Bool) {
-  live hand = carrying(now.river, shift, on.drop: drop(value))
+  live hand = carrying(now.river, shift, on.drop: drop(value.0, value.1))
 
   task report_hold {
     restart on @hand.is_busy
@@ -17,9 +17,9 @@ pub view Board(now: Situation, shift: Shift, edit selected: Int, on.hold: Bool) 
     on.hold(@hand.is_busy)
   }
 
-  fn drop(landing: Landing) {
-    desk.move(landing.town, landing.level)
-    @selected = landing.town
+  fn drop(town: Int, level: Level) {
+    desk.move(town, level)
+    @selected = town
   }
 
   <Lanes now={now} shift={shift}>
@@ -32,7 +32,8 @@ pub view Board(now: Situation, shift: Shift, edit selected: Int, on.hold: Bool) 
           on.touchmove={if @hand.is_dragging { event.prevent_default() }}
         >
           <ul aria-label={level.label}>
-            for town in column_with(now, shift, level, @hand.landing) {
+            arriving = if @hand.landing_level == level { @hand.held_town } else { none }
+            for town in column_with(now, shift, level, arriving) {
               if shift.level(town) == level {
                 <Slot hand={@hand} town={town} name={now.river.stations[town].name} level={level}>
                   <TownCard
@@ -55,19 +56,19 @@ pub view Board(now: Situation, shift: Shift, edit selected: Int, on.hold: Bool) 
   </Lanes>
 }
 
-// A column's towns, with a held one in the place that it would take, if it would land here.
-fn column_with(now: Situation, shift: Shift, level: Level, landing: Landing?) -> List<Int> {
+// A column's towns, with any that's about to land here in the place that it would take.
+fn column_with(now: Situation, shift: Shift, level: Level, arriving: Int?) -> List<Int> {
   var after = copy shift
-  if landing is some(it) and it.level == level { after.move(it.town, level) }
+  if arriving is some(town) { after.move(town, level) }
   column(now, after, level)
 }
 
 // A card's slot keeps its size while the card is away, so that no column shifts under a drag.
 view Slot(hand: carrying, town: Int, name: Str, level: Level, children: view()) {
-  live is_held = hand.landing?.town == town
+  live is_held = hand.held_town == town
 
   <li
-    id={if hand.landing == Landing { town, level } { "landing" } else { none }}
+    id={if @is_held and hand.landing_level == level { "landing" } else { none }}
     class.vacant={@is_held and hand.is_dragging}
     style.--x="{hand.card_box.x}px"
     style.--y="{hand.card_box.y}px"

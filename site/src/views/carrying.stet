@@ -6,14 +6,39 @@ import ../rules/level { Level }
 import ../rules/river { River }
 import ../rules/shift { Shift }
 
-pub data Landing { town: Int, level: Level }
+// How far a card has got. It's carried to a column and never to a place in one, since the readings
+// set those. Once it has been let go, it's only kept for the sake of its announcement.
+type Stage = picked_up | over(Level) | off_board | dropped(Level) | put_back(Level)
 
-// Where a card has been carried. It's never a place in a column, since the readings set those.
-type Aim = unmoved | over(Level) | away
+data Card { town: Int, stage: Stage }
 
-data Hold { town: Int, aim: Aim }
+fn Card.is_held(self) -> Bool { @stage is :picked_up | :over(_) | :off_board }
 
-data Release { landing: Landing, is_dropped: Bool }
+// The level that letting go would give its town, or gave it. The board, the announcements and the
+// drop itself all go by this.
+fn Card.level(self, shift: Shift) -> Level {
+  match @stage {
+    :picked_up | :off_board => shift.level(@town)
+    :over(level) | :dropped(level) | :put_back(level) => level
+  }
+}
+
+// What was said of a card stops being true once its town is moved in some other way.
+fn Card.is_out_of_date(self, shift: Shift) -> Bool {
+  not @is_held() and @level(shift) != shift.level(@town)
+}
+
+fn announce(card: Card, river: River, shift: Shift) -> Text {
+  name = river.stations[card.town].name
+  label = card.level(shift).label
+  match card.stage {
+    :picked_up => "Picked up {name} in {label}. Left and Right move it, Space drops it, and Escape cancels."
+    :over(_) => "{name} is over {label}."
+    :off_board => "{name} is off the board, and would go back to {label}."
+    :dropped(_) => "Dropped {name} in {label}."
+    :put_back(_) => "Canceled. {name} is back in {label}."
+  }
+}
 
 fn is_inside(event: Event?, selector: Str) -> Bool {
   event?.target?.as<Element>()?.closest(selector) is not none
@@ -28,9 +53,10 @@ fn column_at(point: dragging.Point) -> Level? {
   })
 }
 
-pub helper carrying(river: River, shift: Shift, on.drop: Landing) {
-  var hold: Hold? = none
-  var release: Release? = none
+// `on.drop` is given the town and its new level.
+pub helper carrying(river: River, shift: Shift, on.drop: (Int, Level)) {
+  // The last card to be picked up.
+  var card: Card? = none
 
   // The pressed card's size, and where in it the pointer is.
   var grip = Rect { x: 0.0, y: 0.0, width: 0.0, height: 0.0 }
@@ -42,33 +68,19 @@ pub helper carrying(river: River, shift: Shift, on.drop: Landing) {
     on.cancel: put_back(),
   )
 
-  pub live is_dragging = @drag.is_lifted
-  pub live is_busy = @drag.is_pressed or @hold is not none
+  live held: Card? = if @card is some(card) and card.is_held() { card } else { none }
 
-  // What letting go would do. The board, the announcements and the drop itself all go by this.
-  pub live landing: Landing? = @hold.map(hold => Landing {
-    town: hold.town,
-    level: if hold.aim is :over(level) { level } else { shift.level(hold.town) },
-  })
+  pub live held_town = @held?.town
+  pub live landing_level = @held.map(held => held.level(shift))
+  pub live is_dragging = @drag.is_lifted
+  pub live is_busy = @drag.is_pressed or @held is not none
 
   // Where in the window a dragged card is drawn.
   pub live card_box = Rect { ..@grip, x: @drag.pointer.x - @grip.x, y: @drag.pointer.y - @grip.y }
 
-  pub live announcement = announce()
+  pub live announcement = if @card is some(card) { announce(card, river, shift) } else { "" }
 
-  fn announce() -> Text {
-    Landing { town, level } = (@landing else @release?.landing) else return ""
-    name = river.stations[town].name
-    match @hold?.aim {
-      some(:unmoved) => "Picked up {name} in {level.label}. Left and Right move it, Space drops it, and Escape cancels."
-      some(:over(_)) => "{name} is over {level.label}."
-      some(:away) => "{name} is off the board, and would go back to {level.label}."
-      none if @release?.is_dropped == true => "Dropped {name} in {level.label}."
-      none => "Canceled. {name} is back in {level.label}."
-    }
-  }
-
-  // The page may scroll under a pointer that's at rest, so the aim is taken at every frame.
+  // The page may scroll under a pointer that's at rest, so it's followed at every frame.
   task follow_pointer {
     run while @drag.is_lifted
 
@@ -83,82 +95,84 @@ pub helper carrying(river: River, shift: Shift, on.drop: Landing) {
     }
   }
 
-  // What was said of a card stops being true once its town is moved in some other way.
-  task forget_release {
-    run while @release?.landing is some(landed) and shift.level(landed.town) != landed.level
+  task forget_card {
+    run while @card?.is_out_of_date(shift) == true
 
-    @release = none
+    @card = none
   }
 
   task call_off {
-    run while @hold is not none
+    run while @held is not none
 
     document.on_keydown(event => if event.key is "Escape" | "Tab" { put_back() })
     document.on_click(event => if not is_inside(event, ".board .cards") { put_back() })
     await until false
   }
 
-  fn pick_up(town: Int) { @hold = Hold { town, aim: :unmoved } }
+  fn pick_up(town: Int) { @card = Card { town, stage: :picked_up } }
 
-  fn carry_to(aim: Aim) {
-    Hold { town, aim: was } = @hold else return
-    if was == :unmoved and aim == :over(shift.level(town)) { return }
-    @hold = Hold { town, aim }
+  fn carry_to(stage: Stage) {
+    Card { town, stage: was } = @held else return
+
+    // A drag begins over the card's own column. To announce that would cut off "Picked up", with
+    // its instructions, so a card stays picked up until it has left that column.
+    if was == :picked_up and stage == :over(shift.level(town)) { return }
+    @card = Card { town, stage }
   }
 
   fn follow() {
-    carry_to(if column_at(@drag.pointer) is some(level) { :over(level) } else { :away })
+    carry_to(if column_at(@drag.pointer) is some(level) { :over(level) } else { :off_board })
   }
 
   fn end_drag() {
     follow()
-    if @hold?.aim == :away { put_back() } else { drop() }
+    if @held?.stage == :off_board { put_back() } else { drop() }
   }
 
-  fn let_go(landed: Landing, is_dropped: Bool) {
-    @release = Release { landing: landed, is_dropped }
-    @hold = none
+  fn let_go(town: Int, stage: Stage) {
+    @card = Card { town, stage }
     @drag.stop()
   }
 
   fn drop() {
-    landed = @landing else return
-    let_go(landed, true)
-    on.drop(landed)
+    (some(town), some(level)) = (@held_town, @landing_level) else return
+    let_go(town, :dropped(level))
+    on.drop((town, level))
   }
 
   fn put_back() {
-    town = @hold?.town else return
-    let_go(Landing { town, level: shift.level(town) }, false)
+    town = @held_town else return
+    let_go(town, :put_back(shift.level(town)))
   }
 
   // While one card is held, a press on another is a tap on that one's column.
   pub fn press_card(town: Int, event: PointerEvent) {
-    if @hold is some(hold) and hold.town != town { return }
+    if @held is some(held) and held.town != town { return }
     if @drag.begin(town, event.handle, on_handle: is_inside(event_of(event.handle), ".handle")) {
       @grip = Rect { x: event.x, y: event.y, width: event.width, height: event.height }
     }
   }
 
   pub fn click_handle(town: Int, event: PointerEvent) {
-    if @hold is some(hold) and hold.town != town { return }
+    if @held is some(held) and held.town != town { return }
     event.stop_propagation()
-    if @hold is none { pick_up(town) } else { drop() }
+    if @held is none { pick_up(town) } else { drop() }
     Window.focus("handle-{town}")
   }
 
   pub fn click_column(level: Level) {
-    town = @hold?.town else return
+    town = @held_town else return
     carry_to(:over(level))
     drop()
     Window.focus("handle-{town}")
   }
 
   pub fn press_key(event: KeyEvent) {
-    from = @landing?.level else return
+    from = @landing_level else return
     step = match event.key {
       "ArrowLeft" => -1
       "ArrowRight" => 1
+      // A card can't be moved within its column, but these mustn't scroll the page away from it.
       "ArrowUp" | "ArrowDown" | "Home" | "End" => 0
       else => return
     }
