@@ -103,7 +103,7 @@ function unreadable() {
 
 // The towns whose cards have a much heavier top edge than the plainest card's.
 function standingOut() {
-  const cards = [...document.querySelectorAll(".lane li:has(.town-card)")].map(card => {
+  const cards = [...document.querySelectorAll(".column li:has(.town-card)")].map(card => {
     const { x, y } = card.getBoundingClientRect()
     const edge = pixelsOf({ x: x + 120, y: y - 2, width: 1, height: 6 })
     const [ground] = pixelsOf({ x: 1, y, width: 1, height: 1 })

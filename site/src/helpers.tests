@@ -27,7 +27,8 @@ pub const river_2_towns: List<Text> = [
 
 // Targets.
 
-pub fn lane(level: Str) -> Text { css(".lane[data-level={level}] ul") }
+// The part of a column that's below its heading.
+pub fn card_list(level: Str) -> Text { css(".column[data-level={level}] ul") }
 
 pub fn card(town: Str) -> Text { css(".town-card[data-town={town}]") }
 
@@ -38,11 +39,11 @@ pub fn marker(station: Str) -> Text { css(".marker[data-station='{station}']") }
 pub fn clock(tab: BrowserTab) -> Text { tab.texts(css(".clock strong")).join(", ") }
 
 pub fn towns_at(tab: BrowserTab, level: Str) -> List<Text> {
-  tab.texts(css(".lane[data-level={level}] .town-card button"))
+  tab.texts(css(".column[data-level={level}] .town-card button"))
 }
 
 pub fn level_of(tab: BrowserTab, town: Str) -> Level {
-  name = tab.attribute(css(".lane:has([data-town={town}])"), "data-level") else ""
+  name = tab.attribute(css(".column:has([data-town={town}])"), "data-level") else ""
   Level.from_name(name) else panic("every column has a level")
 }
 

@@ -1,6 +1,6 @@
 // What the map shows. River 1's real levels are in helpers.tests.
 import test_tabs { css }
-import ./helpers { card, lane, marker, start_shift, work }
+import ./helpers { card, card_list, marker, start_shift, work }
 
 with test_tabs
 
@@ -23,7 +23,7 @@ test "the map gives each reading, and never the level behind a silent gauge" {
 
 test "a town on the map takes the color of its level" {
   tab = start_shift(1, :single)
-  tab.drag(card("Quarley"), lane("watch"))
+  tab.drag(card("Quarley"), card_list("watch"))
   expect tab.attribute(marker("Quarley"), "data-level") == "watch"
   expect tab.attribute(marker("Penny"), "data-level") == "normal"
 }

@@ -3,7 +3,7 @@
 import random
 import test_tabs { BoundingBox, BrowserTab, becomes_true, css, open_blank_tab, open_tab, wait }
 import ./helpers {
-  Hand, card, carry, clock, lane, let_go, level_of, lift, move, river_2_towns, rows, selected,
+  Hand, card, card_list, carry, clock, let_go, level_of, lift, move, river_2_towns, rows, selected,
   start_shift, told, towns_at, work,
 }
 import ./rules/columns { column }
@@ -25,9 +25,9 @@ fn start_in_window(hand: Hand, width: Int, height: Int) -> BrowserTab {
 }
 
 // A column's whole colored box.
-fn box(level: Str) -> Text { css(".lane[data-level={level}]") }
+fn box(level: Str) -> Text { css(".column[data-level={level}]") }
 
-fn heading(level: Str) -> Text { css(".lane[data-level={level}] h2") }
+fn heading(level: Str) -> Text { css(".column[data-level={level}] h2") }
 
 fn scroll_to_board(tab: BrowserTab) {
   tab.scroll_by(css(".top-bar"), 0.0, tab.bounding_box(css(".board")).y - 150.0)
@@ -40,7 +40,7 @@ fn carry_to_middle(tab: BrowserTab, hand: Hand, target: Str) {
 }
 
 // The columns that are showing a place for the held card.
-fn offered(tab: BrowserTab) -> List<Text> { tab.texts(css(".lane:has(#landing) h2")) }
+fn offered(tab: BrowserTab) -> List<Text> { tab.texts(css(".column:has(#landing) h2")) }
 
 fn lift_quarley_from(tab: BrowserTab, hand: Hand, level: Str) {
   move(tab, "Quarley", level)
@@ -52,7 +52,7 @@ fn lift_quarley_from(tab: BrowserTab, hand: Hand, level: Str) {
 
 test "a town is dragged to another level, and stays there as the hours pass" {
   tab = start_shift(1, :single)
-  tab.drag(card("Penny"), lane("warning"))
+  tab.drag(card("Penny"), card_list("warning"))
   work(tab, until: 2)
   expect towns_at(tab, "warning") == ["Penny"]
   expect towns_at(tab, "normal").size == 5
@@ -183,7 +183,7 @@ fn covers(area: BoundingBox, x: F64, y: F64) -> Bool {
 fn column_seen_at(tab: BrowserTab, x: F64, y: F64) -> Level? {
   if covers(tab.bounding_box(css(".top-bar")), x, y) { return none }
   if not covers(tab.bounding_box(css(".board")), x, y) { return none }
-  areas = tab.bounding_boxes(css(".lane"))
+  areas = tab.bounding_boxes(css(".column"))
     .map(area => BoundingBox { ..area, width: area.width + 11.0, height: area.height + 11.0 })
   Level.all[try areas.find_last_where(area => covers(area, x, y))]
 }
@@ -220,9 +220,9 @@ test "wherever a card is let go, it goes to the column that's there, or keeps it
     before = level_of(tab, town)
     tab.scroll_by(css(".top-bar"), 0.0, tab.bounding_box(card(town)).y - F64(height) / 2.0)
     wait(300ms)
-    columns = tab.bounding_boxes(css(".lane")).map(area => area.height)
+    columns = tab.bounding_boxes(css(".column")).map(area => area.height)
     lift(tab, hand, town)
-    (near_x, near_y) = near_an_edge(edit rng, tab.bounding_boxes(css(".lane"))[rng.below(4)])
+    (near_x, near_y) = near_an_edge(edit rng, tab.bounding_boxes(css(".column"))[rng.below(4)])
     (x, y) = if 0.0 < near_y < F64(height) and rng.chance(0.75) {
       (near_x, near_y)
     } else {
@@ -232,7 +232,7 @@ test "wherever a card is let go, it goes to the column that's there, or keeps it
     carry(tab, hand, css(".top-bar"), x - bar.x, y - bar.y)
     aim = column_seen_at(tab, x, y) else before
     expect offered(tab) == [aim.label] and told(tab).contains(aim.label)
-    expect tab.bounding_boxes(css(".lane")).map(area => area.height) == columns
+    expect tab.bounding_boxes(css(".column")).map(area => area.height) == columns
     let_go(tab, hand)
     expect level_of(tab, town) == aim and told(tab).ends_with("in {aim.label}.")
   }
@@ -247,7 +247,7 @@ fn tap(tab: BrowserTab, hand: Hand, target: Str) {
 test "a town is moved by tapping its handle and then a column, and a tap elsewhere puts it back" {
   (hand, width) = each((Hand.finger, 390), (Hand.mouse, 1366))
   tab = start_in_window(hand, width, 844)
-  for target in ["Move Cotter", lane("warning")] { tap(tab, hand, target) }
+  for target in ["Move Cotter", card_list("warning")] { tap(tab, hand, target) }
   expect towns_at(tab, "warning") == ["Cotter"] and tab.is_focused("Move Cotter")
   for (town, target) in [("Quarley", card("Cotter")), ("Marlby", "Move Cotter")] {
     tap(tab, hand, "Move {town}")

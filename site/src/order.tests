@@ -1,14 +1,14 @@
 // The order of the cards in a column.
 import test_tabs { BrowserTab, css, wait }
 import ./helpers {
-  carry, clock, lane, let_go, lift, move, replay_hour, selected, start_shift, towns_at, work,
+  card_list, carry, clock, let_go, lift, move, replay_hour, selected, start_shift, towns_at, work,
 }
 
 with test_tabs
 
 // Each card's town and standing, where a figure alone is centimeters below the line.
 fn cards_at(tab: BrowserTab, level: Str) -> Text {
-  standings = tab.texts(css(".lane[data-level={level}] .standing"))
+  standings = tab.texts(css(".column[data-level={level}] .standing"))
   var cards = List<Text>()
   for at, town in towns_at(tab, level) {
     cards.push("{town} {standings[at].replace(" cm below the line", "")}")
@@ -76,7 +76,13 @@ fn warn_three() -> BrowserTab {
   move(tab, "Rushden", "Warning")
   wait(500ms)
   lift(tab, :mouse, "Quarley")
-  carry(tab, :mouse, lane("warning"), 60.0, tab.bounding_box(lane("warning")).height - 10.0)
+  carry(
+    tab,
+    :mouse,
+    card_list("warning"),
+    60.0,
+    tab.bounding_box(card_list("warning")).height - 10.0,
+  )
   let_go(tab, :mouse)
   tab.click("Show Lynmoor")
   tab.press("3")
@@ -102,7 +108,7 @@ test "a moved town takes its place wherever it's dropped, and can't be arranged 
   expect_order_at_three(tab)
   saved = tab.stored(:local, "shift")
   lift(tab, :mouse, "Rushden")
-  carry(tab, :mouse, lane("warning"), 60.0, 5.0)
+  carry(tab, :mouse, card_list("warning"), 60.0, 5.0)
   let_go(tab, :mouse)
   wait(500ms)
   expect_order_at_three(tab)

@@ -1,8 +1,8 @@
 // Opening a replay and stepping through it. Its real water is in chart.tests.
 import test_tabs { BrowserTab, css }
 import ./helpers {
-  card, clock, finish_first_attempt, lane, marker, move, replay_hour, rows, selected, start_shift,
-  towns_at, work,
+  card, card_list, clock, finish_first_attempt, marker, move, replay_hour, rows, selected,
+  start_shift, towns_at, work,
 }
 import ./rules/level { Level }
 
@@ -44,7 +44,7 @@ test "any station can be selected in a replay, but nothing can be moved" {
   replay_hour(tab, 9)
   tab.click("Show Rushden")
   tab.press("3")
-  tab.drag(card("Rushden"), lane("warning"))
+  tab.drag(card("Rushden"), card_list("warning"))
   expect towns_at(tab, "normal").size == 6 and tab.stored(:local, "shift") == saved
   tab.press("j")
   expect selected(tab) == "Lynmoor"

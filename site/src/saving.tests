@@ -1,7 +1,7 @@
 // What's saved, and how a reload, another tab and an older page's save bear on it.
 import test_tabs { open_tab, wait }
 import ./helpers {
-  card, clock, finish_first_attempt, lane, leave, listed_attempts, move, open_first_attempt,
+  card, card_list, clock, finish_first_attempt, leave, listed_attempts, move, open_first_attempt,
   open_old_save, start_shift, totals, towns_at, work, work_again,
 }
 
@@ -9,7 +9,7 @@ with test_tabs
 
 test "a shift outlasts a reload, and a second tab follows it" {
   tab = start_shift(1, :single)
-  tab.drag(card("Penny"), lane("watch"))
+  tab.drag(card("Penny"), card_list("watch"))
   tab.click("Next hour")
   tab.reload()
   other = open_tab("/")

@@ -1,6 +1,6 @@
 .board { display: grid; min-height: 22rem; grid-template-columns: repeat(4, minmax(0, 1fr)); gap: 0.65rem }
 
-.lane {
+.column {
   display: flex;
   flex-direction: column;
   border-top: 4px solid var(--level);
@@ -97,16 +97,16 @@
 
 /* High contrast has no washes or shadows, so outlines stand in for them. */
 @media (forced-colors: active) {
-  .lane { outline: 1px solid }
-  .lane:has(#landing) { outline-width: 4px }
+  .column { outline: 1px solid }
+  .column:has(#landing) { outline-width: 4px }
   :is(.movable, .fixed li):has(.selected) { outline: 3px solid Highlight; outline-offset: -1px }
 }
 
 @media (width < 56rem) {
   .board { grid-template-columns: repeat(2, minmax(0, 1fr)); gap: 0.4rem }
-  .lane { min-height: 8rem }
+  .column { min-height: 8rem }
   /* With two rows of columns, a gap that took any room would push the lower row about. */
-  .lane .gap { height: 4px; margin-block: -4px; background: var(--level); font-size: 0 }
+  .column .gap { height: 4px; margin-block: -4px; background: var(--level); font-size: 0 }
 }
 
 @media (width < 32rem) {

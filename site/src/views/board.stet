@@ -22,9 +22,9 @@ pub view Board(now: Situation, shift: Shift, edit selected: Int, on.hold: Bool) 
     @selected = town
   }
 
-  <Lanes now={now} shift={shift}>
+  <FocusKeeper now={now} shift={shift}>
     for level in Level.all {
-      <Lane level={level}>
+      <Column level={level}>
         <div
           class="cards"
           role="presentation"
@@ -50,10 +50,10 @@ pub view Board(now: Situation, shift: Shift, edit selected: Int, on.hold: Bool) 
             }
           </ul>
         </div>
-      </Lane>
+      </Column>
     }
     <p class="sr-only" aria-live="assertive" aria-atomic="true">{@hand.announcement}</p>
-  </Lanes>
+  </FocusKeeper>
 }
 
 // A column's towns, with any that's about to land here in the place that it would take.
@@ -93,9 +93,9 @@ view Slot(hand: carrying, town: Int, name: Str, level: Level, children: view()) 
 
 // The same columns for a replay, where a town can be selected but not moved.
 pub view FixedBoard(now: Situation, shift: Shift, edit selected: Int) {
-  <Lanes now={now} shift={shift}>
+  <FocusKeeper now={now} shift={shift}>
     for level in Level.all {
-      <Lane level={level}>
+      <Column level={level}>
         <ul class="fixed" aria-label={level.label}>
           for town in column(now, shift, level) {
             <li>
@@ -109,12 +109,13 @@ pub view FixedBoard(now: Situation, shift: Shift, edit selected: Int) {
             </li>
           }
         </ul>
-      </Lane>
+      </Column>
     }
-  </Lanes>
+  </FocusKeeper>
 }
 
-view Lanes(now: Situation, shift: Shift, children: view()) {
+// Goes around the columns, and keeps the keyboard's focus on a town that moves between them.
+view FocusKeeper(now: Situation, shift: Shift, children: view()) {
   live levels = now.river.towns().map(town => shift.level(town))
 
   // A card keeps the focus within its column, but one that changes column is drawn anew. This
@@ -132,8 +133,8 @@ view Lanes(now: Situation, shift: Shift, children: view()) {
   <div class="board">children()</div>
 }
 
-view Lane(level: Level, children: view()) {
-  <section class="lane" data-level={level.name}>
+view Column(level: Level, children: view()) {
+  <section class="column" data-level={level.name}>
     <header><h2>{level.label}</h2><small>{level.meaning}</small></header>
     children()
   </section>

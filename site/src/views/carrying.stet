@@ -32,7 +32,8 @@ fn announce(card: Card, river: River, shift: Shift) -> Text {
   name = river.stations[card.town].name
   label = card.level(shift).label
   match card.stage {
-    :picked_up => "Picked up {name} in {label}. Left and Right move it, Space drops it, and Escape cancels."
+    :picked_up =>
+      "Picked up {name} in {label}. Left and Right move it, Space drops it, and Escape cancels."
     :over(_) => "{name} is over {label}."
     :off_board => "{name} is off the board, and would go back to {label}."
     :dropped(_) => "Dropped {name} in {label}."
@@ -48,7 +49,7 @@ fn is_inside(event: Event?, selector: Str) -> Bool {
 fn column_at(point: dragging.Point) -> Level? {
   if document.element_from_point(point.x, point.y)?.closest(".board") is none { return none }
   Level.all.last_where(level => {
-    box = page.rect(".lane[data-level={level.name}]") else panic("every level has a column")
+    box = page.rect(".column[data-level={level.name}]") else panic("every level has a column")
     box.x <= point.x and box.y <= point.y
   })
 }
