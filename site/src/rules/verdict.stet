@@ -4,6 +4,7 @@ import ./score { Totals }
 // A false alarm or a reversal troubles a town as much as this many hours of idle warning.
 const hours_per_upset = 3
 
+// The figures that are given for a shift, in the order that they're shown.
 pub table Measure | label: Str {
   notice          | "Hours of notice"
   missed          | "Missed floods"
@@ -11,6 +12,7 @@ pub table Measure | label: Str {
   false_alarms    | "False alarms"
   unwarned        | "Unwarned flood hours"
   idle            | "Idle warning hours"
+  abandoned       | "Abandoned floods"
 }
 
 pub type Standing = ahead | level | behind
@@ -23,6 +25,7 @@ pub fn Measure.of(self, totals: Totals) -> Int {
     :false_alarms => totals.false_alarms
     :unwarned => totals.unwarned_hours
     :idle => totals.idle_hours
+    :abandoned => totals.abandoned_floods
   }
 }
 

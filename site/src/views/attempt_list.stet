@@ -62,7 +62,6 @@ pub view AttemptList(scenario: Scenario, finished: [Attempt], chosen: Int, on.ch
     column("headline", "Headline", sortable: false),
   ]
     + Measure.all.map(measure => figure(measure.name, measure.label))
-    + [figure("abandoned", "Abandoned floods")]
   live table = data_table.table(@rows, row => row.name, @columns, is_paged: false)
 
   <data_table.Table table={@table} label="Attempts" id="attempts" class="attempts">

@@ -7,7 +7,8 @@ import ../rules/attempts { Attempt }
 import ../rules/scenario { Scenario }
 import ../rules/situation { situation_at }
 import ./board { Board }
-import ./commands { Action, Help, commands }
+import ./commands { Action, commands }
+import ./help { Help }
 import ./questions
 import ./station { LevelButtons, StationPanel }
 import ./top_bar { TopBar }

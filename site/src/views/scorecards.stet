@@ -1,17 +1,10 @@
 // The trainee's totals beside the adviser's.
-import ../rules/score { Totals, most_notice, reversal_window }
+import ../rules/score { Totals }
 import ../rules/verdict { Measure, Standing }
+import ./words
 
-pub fn definition(measure: Measure) -> Text {
-  match measure {
-    :notice => "Unbroken warning just before a flood, up to {most_notice} hours for each."
-    :missed => "Floods that began with no warning in force."
-    :reversals => "Moves that turned back one from the last {reversal_window} hours, except to stand down after a flood."
-    :false_alarms => "Warnings during which the town never flooded."
-    :unwarned => "Hours that a town spent flooded without a warning."
-    :idle => "Hours of warning that were neither notice nor flood."
-  }
-}
+// The adviser never abandons a flood, so there's nothing to compare there.
+const compared = Measure.all.filter(measure => measure != :abandoned)
 
 table label(standing: Standing) -> Str {
   :ahead  => "You did better"
@@ -21,7 +14,7 @@ table label(standing: Standing) -> Str {
 
 pub view Scorecards(trainee: Totals, adviser: Totals) {
   <div class="scorecards">
-    for measure in Measure.all {
+    for measure in compared {
       standing = measure.standing(trainee, adviser)
       most = max(max(measure.of(trainee), measure.of(adviser)), 1)
       <section class="panel" data-measure={measure.name}>
@@ -33,7 +26,7 @@ pub view Scorecards(trainee: Totals, adviser: Totals) {
           <Bar who="You" amount={measure.of(trainee)} most={most}/>
           <Bar who="Adviser" amount={measure.of(adviser)} most={most}/>
         </dl>
-        <p>{definition(measure)}</p>
+        <p>{words.definition(measure)}</p>
       </section>
     }
   </div>

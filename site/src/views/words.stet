@@ -1,6 +1,8 @@
-// How times, levels and rises are written.
+// How times, levels and rises are written, and what each of a shift's figures means.
 import ../rules/river { wobble }
+import ../rules/score { most_notice, reversal_window }
 import ../rules/situation { Situation }
+import ../rules/verdict { Measure }
 
 // Every shift begins at 06:00 on a Monday, and its lead-in on the Sunday.
 const first_hour = 24 + 6
@@ -44,5 +46,17 @@ pub fn crest(level: Int, flood_line: Int) -> Text {
     "Crest {level - flood_line} cm over"
   } else {
     "Crest {flood_line - level} cm under"
+  }
+}
+
+pub fn definition(measure: Measure) -> Text {
+  match measure {
+    :notice => "Unbroken warning just before a flood, up to {most_notice} hours for each."
+    :missed => "Floods that began with no warning in force."
+    :reversals => "Moves that turned back one from the last {reversal_window} hours, except to stand down after a flood."
+    :false_alarms => "Warnings during which the town never flooded."
+    :unwarned => "Hours that a town spent flooded without a warning."
+    :idle => "Hours of warning that were neither notice nor flood."
+    :abandoned => "Floods that had notice, but then an hour under water without a warning. The notice still counts, but the headline weighs each like a missed flood."
   }
 }
