@@ -60,8 +60,7 @@ pub view AttemptList(scenario: Scenario, finished: [Attempt], chosen: Int, on.ch
     column("name", "Attempt", sortable: false, width: 124),
     column("began", "Began", sortable: false, width: 132),
     column("headline", "Headline", sortable: false),
-  ]
-    + Measure.all.map(measure => figure(measure.name, measure.label))
+  ] + Measure.all.map(measure => figure(measure.name, measure.label))
   live table = data_table.table(@rows, row => row.name, @columns, is_paged: false)
 
   <data_table.Table table={@table} label="Attempts" id="attempts" class="attempts">

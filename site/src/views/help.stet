@@ -25,7 +25,9 @@ pub view Help(on.close) {
     <div class="parts">
       <div>
         <h3>"What's scored"</h3>
-        for measure in Measure.all { <p><b>"{measure.label}. "</b>{words.definition(measure)}</p> }
+        for measure in Measure.all {
+          <p><b>"{measure.label}. "</b>{words.definition(measure)}</p>
+        }
       </div>
       <div><h3>"Keys"</h3><shortcuts.Sheet commands={commands}/></div>
     </div>

@@ -9,7 +9,7 @@ import ./replay { Cue }
 import ./words
 
 data FloodRow {
-  id: Int,
+  town_id: Int,
   town: Text,
   began: Int,
   hours: Int,
@@ -21,11 +21,15 @@ data FloodRow {
 
 FloodRow is fields.Fields
 
-data AlarmRow { id: Int, who: Text, town: Text, issued: Int, hours: Int, closest: Int }
-AlarmRow is fields.Fields
+// A false alarm or a reversal, with the `details` that only its own kind has.
+data MistakeRow<T> { town_id: Int, town: Text, who: Text, hour: Int, details: T }
+MistakeRow<T: fields.Fields> is fields.Fields
 
-data ReversalRow { id: Int, who: Text, town: Text, hour: Int, move: Text }
-ReversalRow is fields.Fields
+data Alarm { hours: Int, closest: Int }
+Alarm is fields.Fields
+
+data Reversal { move: Text }
+Reversal is fields.Fields
 
 data RunRow { run: Int, notice: Int, missed: Int, reversals: Int, false_alarms: Int, idle: Int }
 RunRow is fields.Fields
@@ -42,7 +46,7 @@ fn flood_rows(town: TownReview) -> List<FloodRow> {
   List.filled_by(town.trainee.score.floods.size, at => {
     flood = town.trainee.score.floods[at]
     FloodRow {
-      id: town.id,
+      town_id: town.id,
       town: town.station.name,
       began: flood.span.start,
       hours: flood.span.hours(),
@@ -54,25 +58,36 @@ fn flood_rows(town: TownReview) -> List<FloodRow> {
   })
 }
 
-fn alarm_rows(town: TownReview, who: Str, calls: Calls) -> List<AlarmRow> {
-  calls.score.false_alarms.map(alarm => AlarmRow {
-    id: town.id,
-    who,
+// The trainee's mistakes of one kind, and then the adviser's. `find` gives the hour and details of
+// each.
+fn mistake_rows<T: Copy>(
+  review: Review,
+  find: fn(TownReview, Calls) -> List<(Int, T)>,
+) -> List<MistakeRow<T>> {
+  review.towns.flat_map(town => rows_for(town, "You", find(town, town.trainee)))
+    + review.towns.flat_map(town => rows_for(town, "Adviser", find(town, town.adviser)))
+}
+
+fn rows_for<T: Copy>(town: TownReview, who: Str, found: [(Int, T)]) -> List<MistakeRow<T>> {
+  found.map(((hour, details)) => MistakeRow {
+    town_id: town.id,
     town: town.station.name,
-    issued: alarm.start,
-    hours: alarm.hours(),
-    closest: -depth(town, alarm.start, alarm.end + 1),
+    who,
+    hour,
+    details,
+  })
+}
+
+fn alarms(town: TownReview, calls: Calls) -> List<(Int, Alarm)> {
+  calls.score.false_alarms.map(span => {
+    (span.start, Alarm { hours: span.hours(), closest: -depth(town, span.start, span.end + 1) })
   })
 }
 
 // A reversal turns back an earlier move, so it's never in the first hour.
-fn reversal_rows(town: TownReview, who: Str, calls: Calls) -> List<ReversalRow> {
-  calls.score.reversals.map(hour => ReversalRow {
-    id: town.id,
-    who,
-    town: town.station.name,
-    hour,
-    move: "{calls.levels[hour - 1].label} to {calls.levels[hour].label}",
+fn reversals(_town: TownReview, calls: Calls) -> List<(Int, Reversal)> {
+  calls.score.reversals.map(hour => {
+    (hour, Reversal { move: "{calls.levels[hour - 1].label} to {calls.levels[hour].label}" })
   })
 }
 
@@ -107,14 +122,15 @@ pub view FloodLedger(review: Review, on.replay: Cue) {
         // No exercise has a flood in its first hours, so there's always one before.
         "town" => <ReplayLink
           name={row.town}
-          cue={Cue { hour: row.began - 1, town: row.id }}
+          cue={Cue { hour: row.began - 1, town: row.town_id }}
           on.replay={on.replay(value)}
         />
         "began" => "{words.day_and_time(row.began)}"
         "hours" => "{row.hours} h"
         "depth" => "{row.depth} cm"
         "trainee" => <Notice hours={row.trainee} abandoned_at={row.abandoned_at}/>
-        else => <Notice hours={row.adviser}/>
+        "adviser" => <Notice hours={row.adviser}/>
+        else => "{panic("there's no such column")}"
       }
     }
   </data_table.Table>
@@ -135,78 +151,82 @@ view Notice(hours: Int, abandoned_at: Int? = none) {
 }
 
 pub view AlarmLedger(review: Review, on.replay: Cue) {
-  live rows = review.towns.flat_map(town => alarm_rows(town, "You", town.trainee))
-    + review.towns.flat_map(town => alarm_rows(town, "Adviser", town.adviser))
-  live columns = [
-    column("town", "Town"),
-    column("who", "Raised by"),
-    column("issued", "Issued"),
-    column("hours", "Stood for", numeric: true),
-    column("closest", "Closest the water came", numeric: true),
-  ]
-  live table = data_table.table(
-    @rows,
-    row => "{row.who} {row.town} {row.issued}",
-    @columns,
-    default_sort: "issued",
-    is_paged: false,
-  )
-
-  <data_table.Table
-    table={@table}
+  <MistakeLedger
+    rows={mistake_rows(review, alarms)}
+    columns={[
+      column("town", "Town"),
+      column("who", "Raised by"),
+      column("hour", "Issued"),
+      column("details.hours", "Stood for", numeric: true),
+      column("details.closest", "Closest the water came", numeric: true),
+    ]}
     label="False alarms"
     id="alarms"
     empty="Neither of you raised a false alarm."
+    on.replay={on.replay(value)}
   >
-    view cell(row, field) {
+    view detail(alarm, field) {
       match field {
-        "town" => <ReplayLink
-          name={row.town}
-          cue={Cue { hour: row.issued, town: row.id }}
-          on.replay={on.replay(value)}
-        />
-        "who" => "{row.who}"
-        "issued" => "{words.day_and_time(row.issued)}"
-        "hours" => "{row.hours} h"
-        else => "{row.closest} cm under"
+        "details.hours" => "{alarm.hours} h"
+        "details.closest" => "{alarm.closest} cm under"
+        else => "{panic("there's no such column")}"
       }
     }
-  </data_table.Table>
+  </MistakeLedger>
 }
 
 pub view ReversalLedger(review: Review, on.replay: Cue) {
-  live rows = review.towns.flat_map(town => reversal_rows(town, "You", town.trainee))
-    + review.towns.flat_map(town => reversal_rows(town, "Adviser", town.adviser))
-  live columns = [
-    column("town", "Town"),
-    column("who", "Made by"),
-    column("hour", "Hour"),
-    column("move", "Move"),
-  ]
+  <MistakeLedger
+    rows={mistake_rows(review, reversals)}
+    columns={[
+      column("town", "Town"),
+      column("who", "Made by"),
+      column("hour", "Hour"),
+      column("details.move", "Move"),
+    ]}
+    label="Reversals"
+    id="reversals"
+    empty="Neither of you made a needless reversal."
+    on.replay={on.replay(value)}
+  >
+    view detail(reversal, field) {
+      match field {
+        "details.move" => "{reversal.move}"
+        else => "{panic("there's no such column")}"
+      }
+    }
+  </MistakeLedger>
+}
+
+// `detail` draws the columns that come from a row's details.
+view MistakeLedger<T: fields.Fields + Owned + Copy>(
+  rows: List<MistakeRow<T>>,
+  columns: List<data_table.Column>,
+  label: Str,
+  id: Literal,
+  empty: Str,
+  detail: view(T, Text),
+  on.replay: Cue,
+) {
   live table = data_table.table(
-    @rows,
+    rows,
     row => "{row.who} {row.town} {row.hour}",
-    @columns,
+    columns,
     default_sort: "hour",
     is_paged: false,
   )
 
-  <data_table.Table
-    table={@table}
-    label="Reversals"
-    id="reversals"
-    empty="Neither of you made a needless reversal."
-  >
+  <data_table.Table table={@table} label={label} id={id} empty={empty}>
     view cell(row, field) {
       match field {
         "town" => <ReplayLink
           name={row.town}
-          cue={Cue { hour: row.hour, town: row.id }}
+          cue={Cue { hour: row.hour, town: row.town_id }}
           on.replay={on.replay(value)}
         />
         "who" => "{row.who}"
         "hour" => "{words.day_and_time(row.hour)}"
-        else => "{row.move}"
+        else => detail(row.details, field)
       }
     }
   </data_table.Table>
