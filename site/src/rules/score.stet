@@ -1,5 +1,6 @@
 // Scores a forecaster's levels against what the river really did. The trainee and the adviser are
 // both scored here, by the same rules.
+import fields
 import ./level { Level }
 import ./spans { Span, are_in_order, final_run, is_whole_run, numbers, runs }
 
@@ -37,6 +38,8 @@ pub data Totals {
   unwarned_hours: Int,
   idle_hours: Int,
 }
+
+pub Totals is fields.Fields
 
 pub fn Flood.outcome(self) -> Outcome {
   if @notice <= 0 { return :missed }

@@ -4,7 +4,9 @@ import extra/data_table { column }
 import ../rules/attempts { Attempt }
 import ../rules/review { review_shift }
 import ../rules/scenario { Scenario }
+import ../rules/score { Totals }
 import ../rules/verdict { Measure, headline }
+import ./ledgers { totals_field }
 import ./words
 
 data AttemptRow {
@@ -13,13 +15,7 @@ data AttemptRow {
   has_hindsight: Bool,
   began: Text,
   headline: Text,
-  notice: Int,
-  missed: Int,
-  reversals: Int,
-  false_alarms: Int,
-  unwarned: Int,
-  idle: Int,
-  abandoned: Int,
+  totals: Totals,
 }
 
 AttemptRow is fields.Fields
@@ -31,25 +27,18 @@ fn beginning(attempt: Attempt) -> Text {
 
 fn attempt_row(scenario: Scenario, attempt: Attempt) -> AttemptRow {
   review = review_shift(scenario, attempt.shift)
-  totals = review.trainee
   AttemptRow {
     number: attempt.number,
     name: "Attempt {attempt.number}",
     has_hindsight: attempt.has_hindsight(),
     began: beginning(attempt),
-    headline: headline(totals, review.adviser),
-    notice: totals.notice,
-    missed: totals.missed_floods,
-    reversals: totals.reversals,
-    false_alarms: totals.false_alarms,
-    unwarned: totals.unwarned_hours,
-    idle: totals.idle_hours,
-    abandoned: totals.abandoned_floods,
+    headline: headline(review.trainee, review.adviser),
+    totals: review.trainee,
   }
 }
 
-fn figure(field: Str, label: Str) -> data_table.Column {
-  column(field, label, sortable: false, width: 92, numeric: true)
+fn figure_column(measure: Measure) -> data_table.Column {
+  column(totals_field(measure), measure.label, sortable: false, width: 92, numeric: true)
 }
 
 pub view Hindsight() { <span class="badge warning">"With hindsight"</span> }
@@ -60,7 +49,7 @@ pub view AttemptList(scenario: Scenario, finished: [Attempt], chosen: Int, on.ch
     column("name", "Attempt", sortable: false, width: 124),
     column("began", "Began", sortable: false, width: 132),
     column("headline", "Headline", sortable: false),
-  ] + Measure.all.map(measure => figure(measure.name, measure.label))
+  ] + Measure.all.map(figure_column)
   live table = data_table.table(@rows, row => row.name, @columns, is_paged: false)
 
   <data_table.Table table={@table} label="Attempts" id="attempts" class="attempts">

@@ -3,6 +3,7 @@
 import fields
 import extra/data_table { column }
 import ../rules/review { Calls, Review, TownReview }
+import ../rules/score { Totals }
 import ../rules/stance { longest_safe_run }
 import ../rules/verdict { Measure }
 import ./replay { Cue }
@@ -31,8 +32,19 @@ Alarm is fields.Fields
 data Reversal { move: Text }
 Reversal is fields.Fields
 
-data RunRow { run: Int, notice: Int, missed: Int, reversals: Int, false_alarms: Int, idle: Int }
+data RunRow { run: Int, totals: Totals }
 RunRow is fields.Fields
+
+// The field that a column reads a measure from, in a row that has `totals`.
+pub table totals_field(measure: Measure) -> Str {
+  :notice => "totals.notice"
+  :missed => "totals.missed_floods"
+  :reversals => "totals.reversals"
+  :false_alarms => "totals.false_alarms"
+  :unwarned => "totals.unwarned_hours"
+  :idle => "totals.idle_hours"
+  :abandoned => "totals.abandoned_floods"
+}
 
 // How far over the flood line the water came in these hours. It's negative if the town stayed dry.
 fn depth(town: TownReview, start: Int, end: Int) -> Int {
@@ -232,27 +244,16 @@ view MistakeLedger<T: fields.Fields + Owned + Copy>(
   </data_table.Table>
 }
 
+const run_measures: List<Measure> = [:notice, :missed, :reversals, :false_alarms, :idle]
+
 pub view RunLedger(review: Review, chosen: Int) {
-  live rows = List.filled_by(longest_safe_run, at => {
-    totals = review.adviser_with(at + 1)
-    RunRow {
-      run: at + 1,
-      notice: totals.notice,
-      missed: totals.missed_floods,
-      reversals: totals.reversals,
-      false_alarms: totals.false_alarms,
-      idle: totals.idle_hours,
-    }
+  live rows = List.filled_by(longest_safe_run, at => RunRow {
+    run: at + 1,
+    totals: review.adviser_with(at + 1),
   })
 
-  live columns = [
-    column("run", "Safe readings"),
-    column("notice", Measure.notice.label, numeric: true),
-    column("missed", Measure.missed.label, numeric: true),
-    column("reversals", Measure.reversals.label, numeric: true),
-    column("false_alarms", Measure.false_alarms.label, numeric: true),
-    column("idle", Measure.idle.label, numeric: true),
-  ]
+  live columns = [column("run", "Safe readings")]
+    + run_measures.map(measure => column(totals_field(measure), measure.label, numeric: true))
   live table = data_table.table(@rows, row => "{row.run}", @columns, is_paged: false)
 
   <data_table.Table table={@table} label="Other runs of safe readings" id="runs">
