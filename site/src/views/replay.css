@@ -40,18 +40,8 @@ header {
 }
 
 .stepper { display: grid; grid-template-columns: auto 1fr auto; gap: 0.6rem; align-items: center }
-
-.clock {
-  display: grid;
-  grid-template-columns: 1fr auto;
-  gap: 0 1rem;
-  align-items: baseline;
-  min-width: 14rem;
-
-  & strong { font-size: 1.3rem; line-height: 1.2 }
-  & span { font-size: 0.85rem }
-  & input { grid-column: 1 / -1; width: 100%; height: 1.7rem; min-height: 0; margin: -0.25rem 0 }
-}
+.stepper :global(.clock) { gap: 0 1rem; min-width: 14rem }
+.stepper input { height: 1.7rem; min-height: 0; margin: -0.25rem 0 }
 
 @media (width < 68rem) {
   header { grid-template-columns: auto 1fr }
@@ -60,8 +50,7 @@ header {
 
 @media (width < 56rem) {
   .sheet { padding-inline: 0.6rem }
-  .clock { min-width: 0 }
-  .clock strong { font-size: 1.1rem }
+  .stepper :global(.clock) { min-width: 0 }
 }
 
 @media (width < 36rem) {

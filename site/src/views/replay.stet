@@ -7,6 +7,7 @@ import ../rules/attempts { Attempt, Origin }
 import ../rules/replay { real_water, replay_at }
 import ../rules/scenario { Scenario }
 import ./board { FixedBoard }
+import ./clock_face { ClockFace }
 import ./station { StationPanel }
 import ./words
 import ./workspace { Workspace, town_after }
@@ -92,9 +93,7 @@ view Stepper(edit hour: Int, hours: Int, on.step: Int) {
     >
       <Icon name={icons.chevron_left}/>
     </button>
-    <div class="clock">
-      <strong>{words.day_and_time(@hour)}</strong>
-      <span>"Hour {@hour + 1} of {hours}"</span>
+    <ClockFace hour={@hour} hours={hours}>
       <input
         type="range"
         aria-label="Hour"
@@ -104,7 +103,7 @@ view Stepper(edit hour: Int, hours: Int, on.step: Int) {
         value={edit @hour}
         autofocus
       />
-    </div>
+    </ClockFace>
     <button
       class="icon"
       aria-label="Next hour"

@@ -13,17 +13,9 @@
   & p { margin: 0; font-size: 0.8rem }
 }
 
-.clock {
-  display: grid;
-  grid-template-columns: 1fr auto;
-  gap: 0.2rem 1.5rem;
-  align-items: baseline;
-  min-width: 16rem;
-
-  & strong { font-size: 1.3rem; line-height: 1.2 }
-  & span { color: var(--muted-foreground); font-size: 0.85rem }
-  & progress { grid-column: 1 / -1; width: 100%; height: 5px }
-}
+.top-bar :global(.clock) { gap: 0.2rem 1.5rem; min-width: 16rem }
+.top-bar :global(.clock span) { color: var(--muted-foreground) }
+progress { height: 5px }
 
 .running { justify-content: end }
 .play { min-width: 5.6rem }
@@ -31,8 +23,7 @@
 @media (width < 56rem) {
   .top-bar { grid-template-columns: 1fr auto; gap: 0.3rem }
   .top-bar h1 { font-size: 1.15rem }
-  .clock { grid-template-columns: auto; gap: 0; min-width: 0; text-align: right }
-  .clock strong { font-size: 1.1rem }
+  .top-bar :global(.clock) { grid-template-columns: auto; gap: 0; min-width: 0; text-align: right }
   .running { grid-column: 1 / -1 }
   .running .primary { flex: 1 }
 }

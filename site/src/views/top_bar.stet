@@ -1,8 +1,8 @@
 // The river's name, the clock and the buttons that run it.
 import icons { Icon }
 import ../rules/shift { Shift }
+import ./clock_face { ClockFace }
 import ./commands { Action }
-import ./words
 
 pub view TopBar(river_name: Str, shift: Shift, is_playing: Bool, on.run: Action, on.leave) {
   live weather = shift.settings.weather
@@ -22,11 +22,9 @@ pub view TopBar(river_name: Str, shift: Shift, is_playing: Bool, on.run: Action,
         <p>"River {shift.settings.river} · {@weather.label}"</p>
       </hgroup>
     </div>
-    <div class="clock">
-      <strong>{words.day_and_time(shift.hour)}</strong>
-      <span>"Hour {shift.hour + 1} of {@weather.hours}"</span>
+    <ClockFace hour={shift.hour} hours={@weather.hours}>
       <progress aria-label="Shift" value={shift.hour + 1} max={@weather.hours}></progress>
-    </div>
+    </ClockFace>
     <div class="controls running">
       <button class="ghost" on.click={on.run(:help)}>"Help"</button>
       <button
