@@ -10,7 +10,7 @@ import ./board { FixedBoard }
 import ./clock_face { ClockFace }
 import ./station { StationPanel }
 import ./words
-import ./workspace { Workspace, town_after }
+import ./workspace { Workspace, town_after, town_commands }
 
 // Where a replay opens.
 pub data Cue { hour: Int, town: Int }
@@ -20,9 +20,7 @@ type Action = step(hours: Int) | select(step: Int)
 const commands: List<Command<Action>> = [
   Command { id: :step(-1), label: "Go back an hour", keys: "left" },
   Command { id: :step(1), label: "Go on an hour", keys: "right" },
-  Command { id: :select(1), label: "Select the next town", keys: "j" },
-  Command { id: :select(-1), label: "Select the town before", keys: "k" },
-]
+] + town_commands(step => Action.select(step))
 
 pub view Replay(scenario: Scenario, attempt: Attempt, cue: Cue, on.close, on.work_again: Origin) {
   var hour = cue.hour
