@@ -43,7 +43,7 @@ view Exercise(settings: Settings, attempts: Attempts) {
   live scenario = invent_scenario(settings.river, settings.weather)
   live number = attempts.latest()?.number
 
-  // The keys start each screen afresh, even in a tab that never saw the screens in between.
+  // A new `key` gives a screen fresh state, even in a tab that never saw the screens in between.
   if attempts.unfinished is some(attempt) {
     <Duty key={(@number, attempt.origin)} scenario={@scenario} attempt={attempt}/>
   } else {

@@ -37,13 +37,13 @@ RunRow is fields.Fields
 
 // The field that a column reads a measure from, in a row that has `totals`.
 pub table totals_field(measure: Measure) -> Str {
-  :notice => "totals.notice"
-  :missed => "totals.missed_floods"
-  :reversals => "totals.reversals"
+  :notice       => "totals.notice"
+  :missed       => "totals.missed_floods"
+  :reversals    => "totals.reversals"
   :false_alarms => "totals.false_alarms"
-  :unwarned => "totals.unwarned_hours"
-  :idle => "totals.idle_hours"
-  :abandoned => "totals.abandoned_floods"
+  :unwarned     => "totals.unwarned_hours"
+  :idle         => "totals.idle_hours"
+  :abandoned    => "totals.abandoned_floods"
 }
 
 // How far over the flood line the water came in these hours. It's negative if the town stayed dry.

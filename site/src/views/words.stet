@@ -19,8 +19,13 @@ pub fn replay(town: Str, hour: Int) -> Text { "Replay {town} at {day_and_time(ho
 
 pub fn meters(centimeters: Int) -> Text { "{(F64(centimeters) / 100.0).to_fixed(2)} m" }
 
+// A change that may be only a gauge's wobble earns no arrow.
+fn arrow(rise: Int) -> Text? {
+  if rise > wobble { "▲" } else if rise < -wobble { "▼" } else { none }
+}
+
 pub fn trend(rise: Int) -> Text {
-  if rise > wobble { "▲ {rise} cm" } else if rise < -wobble { "▼ {-rise} cm" } else { "steady" }
+  if arrow(rise) is some(mark) { "{mark} {rise.abs()} cm" } else { "steady" }
 }
 
 // A station's reading, measured from its flood line.
@@ -38,7 +43,7 @@ pub fn standing(now: Situation, id: Int) -> Text {
 pub fn reading(now: Situation, id: Int) -> Text {
   level = meters(now.reading(id) else return "silent")
   rise = now.rise(id) else return level
-  if rise > wobble { "{level} ▲" } else if rise < -wobble { "{level} ▼" } else { level }
+  if arrow(rise) is some(mark) { "{level} {mark}" } else { level }
 }
 
 pub fn crest(level: Int, flood_line: Int) -> Text {
